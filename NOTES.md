@@ -1,0 +1,21 @@
+# Notes
+
+## Open questions
+SPEC.md is silent on these. Each says what the service does until the owner decides otherwise.
+
+1. **When is a report complete?** As soon as its reporter has given a product, a description and an impact. The service records that time itself, so the order in which triagers work can't change who is first. Nothing judges the words: a triager rejects a report that's only a placeholder.
+2. **Which reports qualify?** Those that are complete, linked to the finding, and neither withdrawn nor rejected.
+3. **Two merged findings affect one product, and only one has a fix for it. Is that product fixed?** Yes, since a merge says that they're the same defect. The fix stays with the finding that it was recorded on, so the other is unfixed again once they're separated.
+4. **Can a promised disclosure date be put back?** No, only brought forward, so a date that's too early by mistake stays. A promise also still counts after its report is withdrawn or rejected, for as long as the report is linked.
+5. **Who may become a reporter?** Anyone. Names aren't checked and needn't be unique, so it's the account's id that says who has the credit.
+
+## Rules that must always hold
+1. A finding that has a qualifying report credits exactly one first reporter, and any other finding credits none.
+2. Nobody is credited ahead of me if my report was complete before theirs. If they were complete at the same time, the earlier submission wins.
+3. No other reporter ever sees what I wrote.
+4. A finding never counts as fixed while a product that it affects has no fix.
+5. A finding's disclosure date is never later than one that was promised to any of its reporters.
+6. Separating a finding that was merged by mistake loses nothing: each side has its own reports, products and fixes again, and the credit and date that follow from them.
+7. Nobody gets an earlier report's place in line for something that they wrote later.
+
+## Other rules

@@ -1,0 +1,60 @@
+// Who is calling, and which rows they may reach. A statement takes each table from one of these
+// functions, so a handler can only do what its caller's type allows.
+
+import json { Json }
+import keys
+import sql { Row }
+import server/auth
+import server/http { Staff }
+import server/tables
+import server/verbs { NoDatabase }
+
+// ## Callers
+
+// In order of rank, since the library knows a role by its number. A reporter is an outsider. Staff
+// can read everything, a triager can also change findings, and an admin can also manage accounts.
+pub type Role = reporter | staff | triager | admin
+pub Role is Json
+pub Role is Row
+
+// The first migration adds this account.
+const first_admin_id = 1
+
+data TokenOwner is Row { id: Int, role: Role }
+
+// The first admin's token is a setting. Every other is stored, as its hash.
+pub fn sign_in(request: http.SignInRequest, admin_token: keys.Key) -> auth.SignIn<Text> {
+  proof = auth.verify_key("ADMIN_TOKEN", request.bearer(), admin_token) catch e {
+    return auth.key_unavailable(e)
+  }
+
+  if proof is not none {
+    return auth.by_proof_lookup(proof, _ => :found("{first_admin_id}", Int(Role.admin)))
+  }
+
+  auth.by_hash(request.bearer(), hash => {
+    owner = Accounts.whole().find_by_token<TokenOwner>("token_hash", hash) else return :unknown
+    :found("{owner.id}", Int(owner.role))
+  })
+}
+
+pub check Admin { staff: Staff<Text> }
+
+pub Admin is verbs.Caller<Text> {
+  checks = ["admin"]
+  role = Int(Role.admin)
+  fn admit(take by: Staff<Text>, _given: (), edit _tx: NoDatabase) -> Admin { Admin { staff: by } }
+}
+
+// ## Accounts
+
+pub type Accounts {}
+
+Accounts is tables.OfMember {
+  name = "account"
+  member_column = "id"
+}
+
+pub fn Admin.accounts(self) -> sql.Writable<Accounts, sql.Everyone> {
+  Accounts.whole().for_staff(@staff)
+}

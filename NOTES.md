@@ -19,3 +19,5 @@ SPEC.md is silent on these. Each says what the service does until the owner deci
 7. Nobody gets an earlier report's place in line for something that they wrote later.
 
 ## Other rules
+- One address may sign up 20 times an hour.
+- The first admin's token is always ADMIN_TOKEN, so asking for a new one for account 1 gets 404.

@@ -5,7 +5,9 @@ import json { Json }
 import keys
 import sql { Row }
 import server/auth
+import server/db { Tx }
 import server/http { Staff }
+import server/row
 import server/tables
 import server/verbs { NoDatabase }
 
@@ -57,4 +59,17 @@ Accounts is tables.OfMember {
 
 pub fn Admin.accounts(self) -> sql.Writable<Accounts, sql.Everyone> {
   Accounts.whole().for_staff(@staff)
+}
+
+// Leaves out the first admin, since a stored token would outlast a change of the setting.
+pub fn Admin.token_holders(self) -> sql.Writable<Accounts, sql.Everyone> {
+  @accounts().where("id <> {first_admin_id}")
+}
+
+// Anyone may do this, so the role isn't a parameter.
+pub fn add_reporter(edit tx: Tx, name: Str, token_hash: [u8; 32]) -> Int {
+  row.required(tx.execute_one<Int>("""
+    insert into {Accounts.whole().shared()} (name, role, token_hash)
+    values ({name}, {Role.reporter}, {token_hash}) returning id
+    """))
 }

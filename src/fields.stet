@@ -1,5 +1,9 @@
-// The kinds of text that callers send.
+// The kinds of input that several routes take.
 import unicode
+import server/owned
+
+// Reads a list's `after` and `limit` from the query string.
+pub type Paging = owned.Wanted<100>
 
 fn is_filled_in(text: Str, max_chars: Int) -> Bool {
   not unicode.trim(text).is_empty() and text.char_count() <= max_chars

@@ -40,3 +40,24 @@ test "only an admin adds accounts" {
     expect admin().post("/accounts", `{"name":" ","role":"staff"}`).status() == 400
   })
 }
+
+test "anyone can sign up, but only as a reporter and only so often" {
+  with_server(() => {
+    expect anonymous().post("/reporters", `{"name":"eve","role":"admin"}`).status() == 400
+    signed_up = anonymous().post("/reporters", `{"name":"ann"}`)
+    expect with_token("ann", signed_up.text_at("token")).get("/accounts").status() == 403
+    expect admin().get("/accounts").json_at("items.1") == `{"id":2,"name":"ann","role":"reporter"}`
+
+    for _ in 0..20 { _ = anonymous().post("/reporters", `{"name":"eve"}`) }
+    expect anonymous().post("/reporters", `{"name":"eve"}`).status() == 429
+  })
+}
+
+test "a new token ends the last one" {
+  with_server(() => {
+    before = add_account("ada", :admin)
+    after = with_token("ada", admin().post("/accounts/2/token", "").text_at("token"))
+    expect before.get("/accounts").status() == 401 and after.get("/accounts").status() == 200
+    expect after.post("/accounts/1/token", "").status() == 404
+  })
+}

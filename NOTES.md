@@ -21,3 +21,6 @@ SPEC.md is silent on these. Each says what the service does until the owner deci
 ## Other rules
 - One address may sign up 20 times an hour.
 - The first admin's token is always ADMIN_TOKEN, so asking for a new one for account 1 gets 404.
+- Only reporters submit reports. Staff can read them all, so they can't compete for credit.
+- A complete report's text can't be changed. Anything more goes in a new report.
+- A reporter can have 1,000 reports.

@@ -1,13 +1,15 @@
 // Who is calling, and which rows they may reach. A statement takes each table from one of these
 // functions, so a handler can only do what its caller's type allows.
 
+import error
 import json { Json }
 import keys
 import sql { Row }
 import server/auth
 import server/db { Tx }
-import server/http { Staff }
+import server/http { MaybeStaff, SignedIn, Staff }
 import server/row
+import server/row_ids
 import server/tables
 import server/verbs { NoDatabase }
 
@@ -38,6 +40,18 @@ pub fn sign_in(request: http.SignInRequest, admin_token: keys.Key) -> auth.SignI
     owner = Accounts.whole().find_by_token<TokenOwner>("token_hash", hash) else return :unknown
     :found("{owner.id}", Int(owner.role))
   })
+}
+
+pub check Reporter { caller: SignedIn<Text> }
+
+// Staff can read every report, so they mustn't compete for credit.
+pub Reporter is verbs.Caller<Text> {
+  checks = ["reporter"]
+
+  fn admit(take by: SignedIn<Text>, _given: (), edit _tx: NoDatabase) -> Reporter {
+    if by.role != Int(Role.reporter) { fail error.forbidden("only a reporter may do this") }
+    Reporter { caller: by }
+  }
 }
 
 pub check Admin { staff: Staff<Text> }
@@ -72,4 +86,27 @@ pub fn add_reporter(edit tx: Tx, name: Str, token_hash: [u8; 32]) -> Int {
     insert into {Accounts.whole().shared()} (name, role, token_hash)
     values ({name}, {Role.reporter}, {token_hash}) returning id
     """))
+}
+
+// ## Reports
+
+pub type Reports {}
+
+Reports is tables.OfMember {
+  name = "report"
+  member_column = "reporter_id"
+  fixed = ["submitted_at"]
+}
+
+pub Reports is row_ids.Table {
+  Key = Int
+  fn column() -> row_ids.Column { Reports.whole().ids_in("id") }
+}
+
+pub fn Reporter.reports(self) -> sql.Writable<Reports> { Reports.writable(@caller.owner()) }
+
+// Staff see everyone's reports, and a reporter only their own.
+pub fn visible_reports(user: MaybeStaff<Text>) -> sql.Rows<Reports> {
+  if user.staff is some(staff) { return Reports.whole().for_staff(staff).read_only() }
+  Reports.readable(user.caller.owner())
 }

@@ -1,5 +1,6 @@
 // The tables, and the rules that the database keeps.
 import server/db
+import server/db_rules
 import server/idempotency_sql
 
 pub type Migrations {}
@@ -20,6 +21,33 @@ pub Migrations is db.Schema {
           role text not null check (role in ('reporter', 'staff', 'triager', 'admin')),
           token_hash bytea unique);
         insert into account (name, role) values ('admin', 'admin')
+        """,
+    ),
+    db.step(
+      "create_report",
+      """
+        create table report (
+          id bigserial primary key,
+          reporter_id bigint not null references account,
+          title text not null,
+          product text,
+          description text,
+          impact text,
+          submitted_at timestamptz not null default now(),
+          completed_at timestamptz,
+          constraint complete_has_every_part
+            check ((completed_at is not null) = (num_nulls(product, description, impact) = 0)));
+        create index report_by_reporter on report (reporter_id, id)
+        """,
+    ),
+    db_rules.on_update(
+      "complete_report_is_final",
+      "report",
+      """
+        old.completed_at is null
+          or (new.completed_at = old.completed_at and new.title = old.title
+            and new.product = old.product and new.description = old.description
+            and new.impact = old.impact)
         """,
     ),
   ]

@@ -10,3 +10,6 @@ fn is_filled_in(text: Str, max_chars: Int) -> Bool {
 }
 
 pub type Line = Text where is_filled_in(it, 200), "must be 1 to 200 characters, and not blank"
+
+pub type Passage = Text
+  where is_filled_in(it, 10_000), "must be 1 to 10000 characters, and not blank"

@@ -1,8 +1,9 @@
 // These tests run the real server beside an empty database, on a simulated network and clock.
 import json
 import keys { FakeKeys }
+import sql
 import server/db { Schema }
-import server/scenarios { Reply, TestClient, anonymous, as_user, kill, start }
+import server/scenarios { Reply, TestClient, anonymous, as_user, kill, move_clock, start }
 import server/test_db
 
 with scenarios
@@ -59,5 +60,94 @@ test "a new token ends the last one" {
     after = with_token("ada", admin().post("/accounts/2/token", "").text_at("token"))
     expect before.get("/accounts").status() == 401 and after.get("/accounts").status() == 200
     expect after.post("/accounts/1/token", "").status() == 404
+  })
+}
+
+// ## Reports
+
+const last_part: Str = `{"impact":"A made-up impact"}`
+
+fn draft(title: Str) -> json.Writer {
+  json.object().put("title", title).put("product", "Kettle").put("description", "About {title}")
+}
+
+fn submit_incomplete(reporter: TestClient, title: Str = "a flaw") -> Int {
+  reporter.post("/reports", draft(title).finish()).int_at("id")
+}
+
+fn submit(reporter: TestClient, title: Str = "a flaw") -> Int {
+  reporter.post("/reports", draft(title).put("impact", "Harm by {title}").finish()).int_at("id")
+}
+
+// Sends a statement that no route would, and says whether the database refused it.
+fn is_refused(statement: Sql) -> Bool {
+  with db.Pool = db.new_pool(), db.Db = test_db.of_scene() {
+    db.transaction(tx => tx.execute(db.unchecked(statement))) catch _ { return true }
+  }
+
+  false
+}
+
+test "a report is complete from when its last part arrives" {
+  with_server(() => {
+    ann = add_account("ann", :reporter)
+    begun = ann.post("/reports", `{"title":"A flaw","product":"Kettle"}`)
+    expect begun.status() == 201 and begun.json_at("completed_at") == "null"
+    expect ann.patch("/reports/1", `{"description":"\u00a0 "}`).status() == 400
+    expect ann.patch("/reports/1", `{"completed_at":"2020-01-01T00:00:00Z"}`).status() == 400
+    expect ann.patch("/reports/1", `{"description":"Made up"}`).json_at("completed_at") == "null"
+
+    move_clock(2h)
+    expect ann.patch("/reports/1", last_part).status() == 200
+    shown = ann.get("/reports/1")
+    expect shown.text_at("submitted_at").starts_with("2027-03-01T09:00")
+    expect shown.text_at("completed_at").starts_with("2027-03-01T11:00")
+    expect shown.text_at("product") == "Kettle" and shown.text_at("description") == "Made up"
+  })
+}
+
+test "a complete report can't be rewritten" {
+  with_server(() => {
+    ann = add_account("ann", :reporter)
+    id = submit(ann)
+    expect ann.patch("/reports/{id}", `{"description":"Another flaw"}`).status() == 409
+    expect ann.patch("/reports/{id}", `{"impact":null}`).status() == 409
+    expect is_refused("update report set description = 'Another flaw'")
+    expect is_refused("update report set completed_at = completed_at - interval '1 day'")
+    expect not is_refused("update report set title = title")
+  })
+}
+
+test "a reporter sees only their own reports, and staff see all but submit none" {
+  with_server(() => {
+    (ann, bo) = (add_account("ann", :reporter), add_account("bo", :reporter))
+    (sam, id) = (add_account("sam", :staff), submit_incomplete(ann))
+    expect bo.get("/reports").int_at("items.size") == 0
+    expect bo.get("/reports/{id}").status() == 404
+    expect bo.patch("/reports/{id}", last_part).status() == 404
+    expect sam.get("/reports").int_at("items.size") == 1
+    expect sam.get("/reports/{id}").text_at("description") == "About a flaw"
+    expect sam.patch("/reports/{id}", last_part).status() == 403
+    expect sam.post("/reports", `{"title":"Mine"}`).status() == 403
+  })
+}
+
+test "a retry doesn't submit twice, even if a reply is lost" {
+  with_server(() => {
+    ann = add_account("ann", :reporter).with_header("idempotency-key", "k")
+    _ = simulate(only: [:lost_reply], () => ann.post("/reports", `{"title":"A flaw"}`))
+    expect ann.post("/reports", `{"title":"A flaw"}`).status() == 201
+    expect ann.get("/reports").int_at("items.size") == 1
+  })
+}
+
+test "a reporter can have 1,000 reports" {
+  filler: Sql =
+    "insert into report (reporter_id, title) select 2, 'old' from generate_series(1, 999)"
+  with_server(() => {
+    (ann, bo) = (add_account("ann", :reporter), add_account("bo", :reporter))
+    expect not is_refused(filler)
+    statuses = [ann, ann, bo].map(each => each.post("/reports", `{"title":"New"}`).status())
+    expect statuses == [201, 409, 201]
   })
 }

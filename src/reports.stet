@@ -1,0 +1,106 @@
+// Reporters submit and complete their reports. Staff can read them all.
+import error
+import format { Flat }
+import json { Json }
+import sql { Row }
+import server/db { Page, Tx }
+import server/http { Created, MaybeStaff }
+import server/row
+import server/row_ids { Id }
+import server/verbs { Verbs }
+import ./access { Reporter, Reports }
+import ./fields { Line, Paging, Passage }
+
+pub fn add_routes(edit router: http.Router<Text>) {
+  router.query("GET /reports", list_reports)
+  router.query("GET /reports/:id", show_report)
+
+  // The longest report fits, even if JSON escapes every character.
+  router.with(http.Options { max_body: 262_144 }, group => {
+    group.change("POST /reports", submit)
+    group.change("PATCH /reports/:id", amend)
+  })
+}
+
+const max_reports_each = 1000
+
+// All that a reporter writes.
+data Draft {
+  title: Line,
+  product: Line? = none,
+  description: Passage? = none,
+  impact: Passage? = none,
+}
+
+Draft is Json
+Draft is Row
+
+fn Draft.is_complete(self) -> Bool {
+  @product is not none and @description is not none and @impact is not none
+}
+
+fn find_draft(edit tx: Tx, rows: sql.Rows<Reports>, id: Id<Reports>) -> Draft {
+  error.found(tx.one<Draft>("select * from {rows} where id = {id}"))
+}
+
+// A report without its longer texts.
+data Report {
+  id: Id<Reports>,
+  reporter_id: Int,
+  title: Text,
+  submitted_at: Moment,
+  completed_at: Moment?,
+}
+
+Report is Json { writes_null = true }
+Report is Row
+
+fn list_reports(user: MaybeStaff<Text>, edit tx: Tx, paging: Paging) -> Page<Report> {
+  tx.page<Report>(access.visible_reports(user), "id", paging.page())
+}
+
+data ReportView { report: Flat<Report>, product: Text?, description: Text?, impact: Text? }
+ReportView is Json { writes_null = true }
+
+fn show_report(user: MaybeStaff<Text>, edit tx: Tx, id: Id<Reports>) -> ReportView {
+  rows = access.visible_reports(user)
+  report = error.found(tx.find<Report>(rows, id))
+  draft = find_draft(edit tx, rows, id)
+  ReportView {
+    report: Flat(report),
+    product: draft.product,
+    description: draft.description,
+    impact: draft.impact,
+  }
+}
+
+fn submit(reporter: Reporter, edit tx: Tx, draft: Draft) -> Created<Report> {
+  if row.required(tx.one<Int>("select count(*) from {reporter.reports()}")) >= max_reports_each {
+    fail error.conflict("you have as many reports as one account may", code: "too_many_reports")
+  }
+
+  Created(row.required(tx.execute_one<Report>("""
+    insert into {reporter.reports()} (title, product, description, impact, completed_at)
+    values ({draft.title}, {draft.product}, {draft.description}, {draft.impact},
+      case when {draft.is_complete()} then now() end)
+    returning *
+    """)))
+}
+
+fn amend(reporter: Reporter, edit tx: Tx, id: Id<Reports>, patch: http.Patch<Draft>) -> Report {
+  rows = reporter.reports()
+  before = find_draft(edit tx, rows.read_only(), id)
+
+  // Otherwise a flaw that was found later could take this report's place in line.
+  if before.is_complete() {
+    fail error.conflict("a complete report can't be changed", code: "already_complete")
+  }
+
+  draft = patch.applied_to(before)
+  row.required(tx.execute_one<Report>("""
+    update {rows} set title = {draft.title}, product = {draft.product},
+      description = {draft.description}, impact = {draft.impact},
+      completed_at = case when {draft.is_complete()} then now() end
+    where id = {id} returning *
+    """))
+}

@@ -24,3 +24,4 @@ SPEC.md is silent on these. Each says what the service does until the owner deci
 - Only reporters submit reports. Staff can read them all, so they can't compete for credit.
 - A complete report's text can't be changed. Anything more goes in a new report.
 - A reporter can have 1,000 reports.
+- A finding that's already merged has to be separated before it's merged into another.

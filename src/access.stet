@@ -54,6 +54,17 @@ pub Reporter is verbs.Caller<Text> {
   }
 }
 
+pub check Triager { staff: Staff<Text> }
+
+pub Triager is verbs.Caller<Text> {
+  checks = ["triager"]
+  role = Int(Role.triager)
+
+  fn admit(take by: Staff<Text>, _given: (), edit _tx: NoDatabase) -> Triager {
+    Triager { staff: by }
+  }
+}
+
 pub check Admin { staff: Staff<Text> }
 
 pub Admin is verbs.Caller<Text> {
@@ -110,3 +121,21 @@ pub fn visible_reports(user: MaybeStaff<Text>) -> sql.Rows<Reports> {
   if user.staff is some(staff) { return Reports.whole().for_staff(staff).read_only() }
   Reports.readable(user.caller.owner())
 }
+
+// ## Findings
+
+pub type Findings {}
+Findings is tables.Shared { name = "finding" }
+
+pub Findings is row_ids.Table {
+  Key = Int
+  fn column() -> row_ids.Column { Findings.whole().ids_in("id") }
+}
+
+pub fn findings(_: Staff<Text>) -> sql.Rows<Findings> { Findings.rows().read_only() }
+pub fn Triager.findings(self) -> sql.Writable<Findings, sql.Everyone> { Findings.rows() }
+
+// ## Every caller's rows
+// package.stet lets only groups.stet call these.
+
+pub fn all_findings() -> sql.Writable<Findings, sql.Everyone> { Findings.rows() }

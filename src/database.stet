@@ -50,5 +50,26 @@ pub Migrations is db.Schema {
             and new.impact = old.impact)
         """,
     ),
+    db.step(
+      "create_finding",
+      """
+        create table finding (
+          id bigserial primary key,
+          summary text not null,
+          merged_into bigint references finding,
+          head_id bigint not null references finding,
+          constraint head_is_unmerged check ((merged_into is null) = (head_id = id)));
+        create index finding_by_merged_into on finding (merged_into);
+        create index finding_by_head on finding (head_id)
+        """,
+    ),
+    db_rules.always(
+      "merged_findings_share_a_head",
+      "finding",
+      """
+        not exists (select 1 from finding parent
+          where parent.id = finding.merged_into and parent.head_id <> finding.head_id)
+        """,
+    ),
   ]
 }

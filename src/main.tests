@@ -2,6 +2,7 @@
 import json
 import keys { FakeKeys }
 import sql
+import tasks
 import server/db { Schema }
 import server/scenarios { Reply, TestClient, anonymous, as_user, kill, move_clock, start }
 import server/test_db
@@ -149,5 +150,71 @@ test "a reporter can have 1,000 reports" {
     expect not is_refused(filler)
     statuses = [ann, ann, bo].map(each => each.post("/reports", `{"title":"New"}`).status())
     expect statuses == [201, 409, 201]
+  })
+}
+
+// ## Findings
+
+fn add_finding(summary: Str = "A made-up defect") -> Int {
+  admin().post("/findings", json.object().put("summary", summary).finish()).int_at("id")
+}
+
+fn merge(id: Int, into: Int) -> Reply {
+  admin().post("/findings/{id}/merge", json.object().put("into", into).finish())
+}
+
+fn separate(id: Int) -> Reply { admin().post("/findings/{id}/separate", "") }
+
+fn finding(id: Int) -> Reply { admin().get("/findings/{id}") }
+
+// One field of each item in a list.
+fn column(reply: Reply, list: Str, field: Str) -> List<Text> {
+  List.filled_by(reply.int_at("{list}.size"), at => reply.text_at("{list}.{at}.{field}"))
+}
+
+test "triagers write findings, staff read them, and reporters do neither" {
+  with_server(() => {
+    (tess, sam) = (add_account("tess", :triager), add_account("sam", :staff))
+    ann = add_account("ann", :reporter)
+    statuses = [tess, sam, ann].map(each => each.post("/findings", `{"summary":"Old"}`).status())
+    expect statuses == [201, 403, 403]
+    expect tess.patch("/findings/1", `{"summary":"New"}`).status() == 200
+    expect sam.get("/findings/1").text_at("summary") == "New"
+    expect sam.get("/findings/2").status() == 404
+    expect ann.get("/findings/1").status() == 403 and ann.get("/findings").status() == 403
+  })
+}
+
+test "a separated finding takes along what was merged into it" {
+  with_server(() => {
+    (a, b, c, d) = (add_finding(), add_finding(), add_finding(), add_finding())
+    for (id, into) in [(d, c), (c, b), (b, a)] { expect merge(id, into).int_at("id") == into }
+    expect finding(d).int_at("id") == a
+    expect column(finding(a), "parts", "id") == ["1", "2", "3", "4"]
+    expect column(admin().get("/findings"), "items", "id") == ["1"]
+
+    expect separate(c).int_at("id") == c
+    expect column(finding(a), "parts", "id") == ["1", "2"]
+    expect column(finding(d), "parts", "id") == ["3", "4"]
+    expect is_refused("update finding set head_id = 1 where id = 4")
+  })
+}
+
+test "a merge that makes no sense is refused" {
+  with_server(() => {
+    (a, b, c) = (add_finding(), add_finding(), add_finding())
+    expect merge(b, a).status() == 200
+    expect merge(a, a).status() == 409 and merge(a, b).status() == 409
+    expect merge(b, c).status() == 409 and separate(a).status() == 409
+    expect merge(c, 99).status() == 404 and merge(99, c).status() == 404
+  })
+}
+
+test "two findings that are merged into each other at once don't make a loop" {
+  with_server(() => {
+    ids = [add_finding(), add_finding()]
+    statuses = simulate(only: [], () => tasks.map_index(2, i => merge(ids[i], ids[1 - i]).status()))
+    expect statuses.sorted() == [200, 409]
+    expect admin().get("/findings").int_at("items.size") == 1
   })
 }

@@ -1,0 +1,32 @@
+// A group is a finding, called its head, and all that has been merged into it. A merge moves
+// nothing: each finding in the group keeps its own rows, so a separation can undo it exactly.
+import error
+import json { Json }
+import sql { Row }
+import server/db { Tx }
+import server/row_ids { Id }
+import ./access { Findings }
+
+// A group, as its head's row describes it.
+pub data Head { id: Id<Findings>, summary: Text }
+pub Head is Json { writes_null = true }
+pub Head is Row
+
+// Returns the head of this finding's group, or fails with 404.
+pub fn head_of(edit tx: Tx, id: Id<Findings>) -> Head {
+  findings = access.all_findings()
+  error.found(tx.one<Head>("""
+    select * from {findings} where id = (select part.head_id from {findings} part where part.id = {id})
+    """))
+}
+
+// Returns this finding, and all that's merged into it at any depth.
+pub fn with_merged(edit tx: Tx, id: Id<Findings>) -> List<Id<Findings>> {
+  findings = access.all_findings()
+  tx.all<Id<Findings>>("""
+    with recursive within (id) as (
+      select id from {findings} where id = {id}
+      union select part.id from {findings} part join within on part.merged_into = within.id)
+    select id from within
+    """)
+}

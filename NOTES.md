@@ -25,3 +25,4 @@ SPEC.md is silent on these. Each says what the service does until the owner deci
 - A complete report's text can't be changed. Anything more goes in a new report.
 - A reporter can have 1,000 reports.
 - A finding that's already merged has to be separated before it's merged into another.
+- Two products' names have to differ by more than case, or spaces at either end.

@@ -122,6 +122,19 @@ pub fn visible_reports(user: MaybeStaff<Text>) -> sql.Rows<Reports> {
   Reports.readable(user.caller.owner())
 }
 
+// ## Products
+
+pub type Products {}
+Products is tables.Shared { name = "product" }
+
+pub Products is row_ids.Table {
+  Key = Int
+  fn column() -> row_ids.Column { Products.whole().ids_in("id") }
+}
+
+pub fn products(_: Staff<Text>) -> sql.Rows<Products> { Products.rows().read_only() }
+pub fn Triager.products(self) -> sql.Writable<Products, sql.Everyone> { Products.rows() }
+
 // ## Findings
 
 pub type Findings {}

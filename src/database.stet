@@ -71,5 +71,14 @@ pub Migrations is db.Schema {
           where parent.id = finding.merged_into and parent.head_id <> finding.head_id)
         """,
     ),
+    db.step(
+      "create_product",
+      """
+        create table product (
+          id bigserial primary key,
+          name text not null,
+          name_key text not null unique)
+        """,
+    ),
   ]
 }

@@ -13,11 +13,13 @@ import ./access { Role }
 import ./accounts
 import ./database
 import ./findings
+import ./products
 import ./reports
 
 fn add_routes(edit router: http.Router<Text>) {
   accounts.add_routes(edit router)
   reports.add_routes(edit router)
+  products.add_routes(edit router)
   findings.add_routes(edit router)
   router.health("/healthz", () => true)
 }

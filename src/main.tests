@@ -218,3 +218,17 @@ test "two findings that are merged into each other at once don't make a loop" {
     expect admin().get("/findings").int_at("items.size") == 1
   })
 }
+
+// ## Products and fixes
+
+fn add_product(name: Str) -> Int {
+  admin().post("/products", json.object().put("name", name).finish()).int_at("id")
+}
+
+test "a product is listed once, however it's spelled" {
+  with_server(() => {
+    _ = add_product("Kettle")
+    expect admin().post("/products", `{"name":" KETTLE"}`).status() == 409
+    expect column(add_account("sam", :staff).get("/products"), "items", "name") == ["Kettle"]
+  })
+}

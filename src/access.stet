@@ -148,7 +148,20 @@ pub Findings is row_ids.Table {
 pub fn findings(_: Staff<Text>) -> sql.Rows<Findings> { Findings.rows().read_only() }
 pub fn Triager.findings(self) -> sql.Writable<Findings, sql.Everyone> { Findings.rows() }
 
+// Which products each finding affects, and their fixes.
+pub type AffectedProducts {}
+AffectedProducts is tables.Shared { name = "affected" }
+
+pub fn affected(_: Staff<Text>) -> sql.Rows<AffectedProducts> {
+  AffectedProducts.rows().read_only()
+}
+
+pub fn Triager.affected(self) -> sql.Writable<AffectedProducts, sql.Everyone> {
+  AffectedProducts.rows()
+}
+
 // ## Every caller's rows
 // package.stet lets only groups.stet call these.
 
 pub fn all_findings() -> sql.Writable<Findings, sql.Everyone> { Findings.rows() }
+pub fn all_affected() -> sql.Rows<AffectedProducts> { AffectedProducts.rows().read_only() }

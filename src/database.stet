@@ -80,5 +80,29 @@ pub Migrations is db.Schema {
           name_key text not null unique)
         """,
     ),
+    db.step(
+      "create_affected",
+      """
+        create table affected (
+          finding_id bigint not null references finding,
+          product_id bigint not null references product,
+          fix_version text,
+          primary key (finding_id, product_id));
+        alter table finding add column is_fixed boolean not null default false
+        """,
+    ),
+    // This and the later rules about a head's columns say in SQL what verdict.stet works out, so a
+    // change that forgets to recalculate is rolled back.
+    db_rules.always(
+      "fixed_when_every_product_is",
+      "finding",
+      """
+        is_fixed = (
+          select count(*) > 0 and count(distinct affected.product_id)
+            = count(distinct case when affected.fix_version is not null then affected.product_id end)
+          from finding part join affected on affected.finding_id = part.id
+          where part.head_id = finding.id)
+        """,
+    ),
   ]
 }

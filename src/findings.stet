@@ -23,8 +23,11 @@ pub fn add_routes(edit router: http.Router<Text>) {
 
 // ## Reading
 
-fn list_findings(staff: Staff<Text>, edit tx: Tx, paging: Paging) -> Page<Head> {
-  heads = access.findings(staff).where("merged_into is null")
+data Filter is http.Query { is_fixed: Bool? = none }
+
+fn list_findings(staff: Staff<Text>, edit tx: Tx, filter: Filter, paging: Paging) -> Page<Head> {
+  var heads = access.findings(staff).where("merged_into is null")
+  if filter.is_fixed is some(is_fixed) { heads = heads.where("is_fixed = {is_fixed}") }
   tx.page<Head>(heads, "id", paging.page())
 }
 
@@ -32,14 +35,25 @@ data Part { id: Int, summary: Text, merged_into: Int? }
 Part is Json { writes_null = true }
 Part is Row
 
-data FindingView is Json { head: Flat<Head>, parts: List<Part> }
+// `listed_by` has the parts that list it, and `fixes` the versions that fix it.
+data AffectedProduct is Json, Row { id: Int, name: Text, listed_by: List<Int>, fixes: List<Text> }
+
+data FindingView is Json { head: Flat<Head>, parts: List<Part>, products: List<AffectedProduct> }
 
 // Any finding of a group shows the whole group.
 fn show_finding(staff: Staff<Text>, edit tx: Tx, id: Id<Findings>) -> FindingView {
   head = groups.head_of(edit tx, id)
-  parts =
-    tx.all<Part>("select * from {access.findings(staff)} where head_id = {head.id} order by id")
-  FindingView { head: Flat(head), parts }
+  group = access.findings(staff).where("head_id = {head.id}")
+  parts = tx.all<Part>("select * from {group} order by id")
+  products = tx.all<AffectedProduct>("""
+    select product.id, product.name, array_agg(finding.id order by finding.id) as listed_by,
+      array_remove(array_agg(distinct fix_version), null) as fixes
+    from {group}
+      join {access.affected(staff)} on affected.finding_id = finding.id
+      join {access.products(staff)} on product.id = affected.product_id
+    group by product.id, product.name order by product.id
+    """)
+  FindingView { head: Flat(head), parts, products }
 }
 
 // ## Changing
@@ -72,11 +86,14 @@ fn merge(triager: Triager, edit tx: Tx, id: Id<Findings>, wanted: Merge) -> Head
     fail error.conflict("those are already one finding", code: "same_finding")
   }
 
+  // Only a head's row describes its group.
+  findings = triager.findings()
   tx.execute("""
-    update {triager.findings()}
-    set head_id = {head.id}, merged_into = coalesce(merged_into, {wanted.into}) where head_id = {id}
+    update {findings} set merged_into = {wanted.into}, head_id = {head.id}, is_fixed = false
+    where id = {id}
     """)
-  head
+  tx.execute("update {findings} set head_id = {head.id} where head_id = {id}")
+  groups.recalculate(edit tx, head.id)
 }
 
 // Undoes this finding's merge. Whatever was merged into it leaves with it.
@@ -92,5 +109,6 @@ fn separate(triager: Triager, edit tx: Tx, id: Id<Findings>) -> Head {
     set head_id = {id}, merged_into = case when id <> {id} then merged_into end
     where id = any({leaving})
     """)
-  groups.head_of(edit tx, id)
+  _ = groups.recalculate(edit tx, old_head.id)
+  groups.recalculate(edit tx, id)
 }

@@ -6,9 +6,10 @@ import sql { Row }
 import server/db { Tx }
 import server/row_ids { Id }
 import ./access { Findings }
+import ./verdict { Affected }
 
 // A group, as its head's row describes it.
-pub data Head { id: Id<Findings>, summary: Text }
+pub data Head { id: Id<Findings>, summary: Text, is_fixed: Bool }
 pub Head is Json { writes_null = true }
 pub Head is Row
 
@@ -29,4 +30,19 @@ pub fn with_merged(edit tx: Tx, id: Id<Findings>) -> List<Id<Findings>> {
       union select part.id from {findings} part join within on part.merged_into = within.id)
     select id from within
     """)
+}
+
+// Brings this finding's group up to date with its rows. Call it after changing any of them.
+pub fn recalculate(edit tx: Tx, id: Id<Findings>) -> Head {
+  findings = access.all_findings()
+  before = head_of(edit tx, id)
+  affected = tx.all<Affected>("""
+    select product_id, fix_version is not null as has_fix
+    from {findings} join {access.all_affected()} on affected.finding_id = finding.id
+    where finding.head_id = {before.id}
+    """)
+
+  after = Head { ..copy before, is_fixed: verdict.is_fixed(affected) }
+  tx.save(findings, before, after)
+  after
 }

@@ -13,6 +13,7 @@ import ./access { Role }
 import ./accounts
 import ./database
 import ./findings
+import ./fixes
 import ./products
 import ./reports
 
@@ -21,6 +22,7 @@ fn add_routes(edit router: http.Router<Text>) {
   reports.add_routes(edit router)
   products.add_routes(edit router)
   findings.add_routes(edit router)
+  fixes.add_routes(edit router)
   router.health("/healthz", () => true)
 }
 

@@ -232,3 +232,43 @@ test "a product is listed once, however it's spelled" {
     expect column(add_account("sam", :staff).get("/products"), "items", "name") == ["Kettle"]
   })
 }
+
+fn affect(id: Int, product: Int) -> Reply { admin().put("/findings/{id}/products/{product}", "") }
+
+fn fix(id: Int, product: Int) -> Reply {
+  admin().put("/findings/{id}/products/{product}/fix", `{"version":"2.1"}`)
+}
+
+fn is_fixed(reply: Reply) -> Bool { reply.json_at("is_fixed") == "true" }
+
+test "a merged finding is fixed only when every product is" {
+  with_server(() => {
+    (kettle, lamp) = (add_product("Kettle"), add_product("Lamp"))
+    (a, b) = (add_finding(), add_finding())
+    expect not is_fixed(finding(a))
+    expect fix(a, kettle).status() == 404 and affect(a, 99).status() == 404
+    expect not is_fixed(affect(a, kettle)) and not is_fixed(affect(b, lamp))
+    expect is_fixed(fix(a, kettle))
+    expect column(admin().get("/findings?is_fixed=false"), "items", "id") == ["2"]
+
+    expect not is_fixed(merge(b, a))
+    expect finding(a).json_at("products")
+      == `[{"id":1,"name":"Kettle","listed_by":[1],"fixes":["2.1"]},`
+        + `{"id":2,"name":"Lamp","listed_by":[2],"fixes":[]}]`
+    expect is_refused("update finding set is_fixed = true where id = 1")
+
+    expect is_fixed(fix(a, lamp))
+    expect not is_fixed(admin().delete("/findings/{a}/products/{lamp}/fix"))
+    expect is_fixed(admin().delete("/findings/{a}/products/{lamp}"))
+    expect is_refused("update affected set fix_version = null")
+  })
+}
+
+test "a finding that was merged by mistake doesn't leave with the other's fix" {
+  with_server(() => {
+    (kettle, a, b) = (add_product("Kettle"), add_finding(), add_finding())
+    _ = (affect(a, kettle), affect(b, kettle), merge(b, a))
+    expect is_fixed(fix(a, kettle))
+    expect not is_fixed(separate(b)) and is_fixed(finding(a))
+  })
+}

@@ -116,6 +116,10 @@ pub Reports is row_ids.Table {
 
 pub fn Reporter.reports(self) -> sql.Writable<Reports> { Reports.writable(@caller.owner()) }
 
+pub fn Triager.reports(self) -> sql.Writable<Reports, sql.Everyone> {
+  Reports.whole().for_staff(@staff)
+}
+
 // Staff see everyone's reports, and a reporter only their own.
 pub fn visible_reports(user: MaybeStaff<Text>) -> sql.Rows<Reports> {
   if user.staff is some(staff) { return Reports.whole().for_staff(staff).read_only() }

@@ -104,5 +104,12 @@ pub Migrations is db.Schema {
           where part.head_id = finding.id)
         """,
     ),
+    db.step(
+      "add_report_status",
+      """
+        alter table report add column status text not null default 'open'
+          check (status in ('open', 'withdrawn', 'rejected'))
+        """,
+    ),
   ]
 }

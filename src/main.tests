@@ -153,6 +153,27 @@ test "a reporter can have 1,000 reports" {
   })
 }
 
+fn act_on(client: TestClient, report: Int, action: Str) -> Reply {
+  client.post("/reports/{report}/{action}", "")
+}
+
+test "a rejection can be undone, and a withdrawal can't" {
+  with_server(() => {
+    (ann, bo) = (add_account("ann", :reporter), add_account("bo", :reporter))
+    id = submit_incomplete(ann)
+    expect act_on(admin(), id, "reject").text_at("status") == "rejected"
+    expect ann.patch("/reports/{id}", last_part).status() == 409
+    expect act_on(ann, id, "reinstate").status() == 403
+    expect act_on(admin(), id, "reinstate").text_at("status") == "open"
+
+    expect act_on(bo, id, "withdraw").status() == 404
+    expect act_on(admin(), id, "withdraw").status() == 403
+    expect act_on(ann, id, "withdraw").text_at("status") == "withdrawn"
+    expect act_on(admin(), id, "reject").status() == 409
+    expect act_on(admin(), id, "reinstate").status() == 409
+  })
+}
+
 // ## Findings
 
 fn add_finding(summary: Str = "A made-up defect") -> Int {

@@ -1,4 +1,5 @@
-// Reporters submit and complete their reports. Staff can read them all.
+// Reporters submit, complete and withdraw their reports. Staff can read them all, and triagers can
+// reject them.
 import error
 import format { Flat }
 import json { Json }
@@ -8,12 +9,16 @@ import server/http { Created, MaybeStaff }
 import server/row
 import server/row_ids { Id }
 import server/verbs { Verbs }
-import ./access { Reporter, Reports }
+import ./access { Reporter, Reports, Triager }
 import ./fields { Line, Paging, Passage }
+import ./verdict { Status }
 
 pub fn add_routes(edit router: http.Router<Text>) {
   router.query("GET /reports", list_reports)
   router.query("GET /reports/:id", show_report)
+  router.change("POST /reports/:id/withdraw", withdraw)
+  router.change("POST /reports/:id/reject", reject)
+  router.change("POST /reports/:id/reinstate", reinstate)
 
   // The longest report fits, even if JSON escapes every character.
   router.with(http.Options { max_body: 262_144 }, group => {
@@ -48,12 +53,15 @@ data Report {
   id: Id<Reports>,
   reporter_id: Int,
   title: Text,
+  status: Status,
   submitted_at: Moment,
   completed_at: Moment?,
 }
 
 Report is Json { writes_null = true }
 Report is Row
+
+// ## Reading
 
 fn list_reports(user: MaybeStaff<Text>, edit tx: Tx, paging: Paging) -> Page<Report> {
   tx.page<Report>(access.visible_reports(user), "id", paging.page())
@@ -74,6 +82,8 @@ fn show_report(user: MaybeStaff<Text>, edit tx: Tx, id: Id<Reports>) -> ReportVi
   }
 }
 
+// ## Writing a report
+
 fn submit(reporter: Reporter, edit tx: Tx, draft: Draft) -> Created<Report> {
   if row.required(tx.one<Int>("select count(*) from {reporter.reports()}")) >= max_reports_each {
     fail error.conflict("you have as many reports as one account may", code: "too_many_reports")
@@ -89,18 +99,51 @@ fn submit(reporter: Reporter, edit tx: Tx, draft: Draft) -> Created<Report> {
 
 fn amend(reporter: Reporter, edit tx: Tx, id: Id<Reports>, patch: http.Patch<Draft>) -> Report {
   rows = reporter.reports()
-  before = find_draft(edit tx, rows.read_only(), id)
+  report = error.found(tx.find<Report>(rows, id))
+  if report.status is not :open {
+    fail error.conflict("this report isn't open", code: "not_open")
+  }
 
   // Otherwise a flaw that was found later could take this report's place in line.
-  if before.is_complete() {
+  if report.completed_at is not none {
     fail error.conflict("a complete report can't be changed", code: "already_complete")
   }
 
-  draft = patch.applied_to(before)
+  draft = patch.applied_to(find_draft(edit tx, rows.read_only(), id))
   row.required(tx.execute_one<Report>("""
     update {rows} set title = {draft.title}, product = {draft.product},
       description = {draft.description}, impact = {draft.impact},
       completed_at = case when {draft.is_complete()} then now() end
     where id = {id} returning *
     """))
+}
+
+// ## Changing its status
+
+fn withdraw(reporter: Reporter, edit tx: Tx, id: Id<Reports>) -> Report {
+  set_status(edit tx, reporter.reports(), id, :withdrawn)
+}
+
+fn reject(triager: Triager, edit tx: Tx, id: Id<Reports>) -> Report {
+  set_status(edit tx, triager.reports(), id, :rejected)
+}
+
+fn reinstate(triager: Triager, edit tx: Tx, id: Id<Reports>) -> Report {
+  set_status(edit tx, triager.reports(), id, :open)
+}
+
+fn set_status<W: sql.Ownership>(
+  edit tx: Tx,
+  rows: sql.Writable<Reports, W>,
+  id: Id<Reports>,
+  status: Status,
+) -> Report {
+  before = error.found(tx.find<Report>(rows, id))
+  if before.status is :withdrawn and status is not :withdrawn {
+    fail error.conflict("this report has been withdrawn", code: "withdrawn")
+  }
+
+  after = Report { ..copy before, status }
+  tx.save(rows, before, after)
+  after
 }

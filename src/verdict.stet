@@ -1,6 +1,13 @@
 // What follows from a finding's reports and products. Each function is given the rows of all the
 // findings that are merged together, so a merge is just a longer list.
+import json { Json }
 import sql { Row }
+
+// ## Credit
+
+pub type Status = open | withdrawn | rejected
+pub Status is Json
+pub Status is Row
 
 // ## Fixes
 

@@ -9,6 +9,87 @@ pub type Status = open | withdrawn | rejected
 pub Status is Json
 pub Status is Row
 
+// A report that's linked to a finding. It has none of the reporter's text.
+pub data Entry { report_id: Int, status: Status, submitted_at: Moment, completed_at: Moment? }
+pub Entry is Row
+
+// Reports are ranked by this. Ids count up, so they order two submissions in one microsecond.
+type Place = (Moment, Moment, Int)
+
+// Returns none if the report doesn't qualify.
+fn Entry.place(self) -> Place? {
+  if @status is not :open { return none }
+  (try @completed_at, @submitted_at, @report_id)
+}
+
+spec fn qualifies(entry: Entry) -> Bool { entry.status is :open and entry.completed_at is not none }
+
+spec fn is_ahead(one: Entry, other: Entry) -> Bool {
+  mine = one.completed_at else return false
+  theirs = other.completed_at else return true
+  if mine != theirs { return mine < theirs }
+  if one.submitted_at != other.submitted_at { return one.submitted_at < other.submitted_at }
+  one.report_id < other.report_id
+}
+
+// Returns the id of the report whose reporter has the first credit.
+pub fn first_report(entries: [Entry]) -> Int? {
+  claim (result is not none) == any entry in entries { qualifies(entry) }
+
+  claim if result is some(id) {
+    any first in entries {
+      first.report_id == id and qualifies(first) and every other in entries {
+        if qualifies(other) { not is_ahead(other, first) }
+      }
+    }
+  }
+
+  (_, _, id) = try entries.filter_map(entry => entry.place()).min()
+  id
+}
+
+pub type Credit = first | duplicate | not_qualified
+pub Credit is Json
+
+pub fn Entry.credit(self, first_report_id: Int?) -> Credit {
+  claim (result is :not_qualified) == not qualifies(self)
+  claim (result is :first) == (qualifies(self) and first_report_id == @report_id)
+
+  if @place() is none { return :not_qualified }
+  if first_report_id == @report_id { :first } else { :duplicate }
+}
+
+pub proof fn exactly_one_is_first(entries: [Entry], qualifying: Entry) {
+  require entries.has(qualifying) and qualifies(qualifying)
+
+  claim any entry in entries { entry.credit(first_report(entries)) is :first }
+
+  claim every one in entries {
+    every other in entries {
+      if one.credit(first_report(entries)) is :first
+          and other.credit(first_report(entries)) is :first {
+        one.report_id == other.report_id
+      }
+    }
+  }
+}
+
+// The order in which triagers link and merge makes no difference, and nor does linking a report
+// twice.
+pub proof fn order_of_triage_is_ignored(one: [Entry], other: [Entry]) {
+  require every entry in one { other.has(entry) }
+  require every entry in other { one.has(entry) }
+
+  claim first_report(one) == first_report(other)
+}
+
+// Nobody who was a duplicate on their own finding becomes first by a merge.
+pub proof fn merge_promotes_no_duplicate(one: [Entry], other: [Entry], merged: [Entry]) {
+  require is_permutation(merged, one + other)
+
+  claim first_report(merged) == first_report(one) or first_report(merged) == first_report(other)
+}
+
 // ## Fixes
 
 // A finding's note that it affects a product. Merged findings may each have one for that product.

@@ -30,3 +30,4 @@ SPEC.md is silent on these. Each says what the service does until the owner deci
 - What a triager adds to a merged finding belongs to the part whose id is in the path, and leaves with that part. A fix for a product which that part doesn't list goes to those merged into it that do.
 - What a triager removes from a finding is also removed from all that's merged into it, but not from the finding that it's merged into.
 - A withdrawal is final. A rejected report can't be edited, but a triager can reinstate it, and it keeps its times.
+- Credit is shown for each report, so a reporter who reports one defect twice has a duplicate of their own.

@@ -12,6 +12,7 @@ import server/row
 import server/row_ids
 import server/tables
 import server/verbs { NoDatabase }
+import ./verdict { Entry }
 
 // ## Callers
 
@@ -91,6 +92,12 @@ pub fn Admin.token_holders(self) -> sql.Writable<Accounts, sql.Everyone> {
   @accounts().where("id <> {first_admin_id}")
 }
 
+pub data AccountName is Row { id: Int, name: Text }
+
+pub fn account_names(staff: Staff<Text>) -> sql.Rows<AccountName> {
+  "select id, name from {Accounts.whole().for_staff(staff)}"
+}
+
 // Anyone may do this, so the role isn't a parameter.
 pub fn add_reporter(edit tx: Tx, name: Str, token_hash: [u8; 32]) -> Int {
   row.required(tx.execute_one<Int>("""
@@ -120,9 +127,13 @@ pub fn Triager.reports(self) -> sql.Writable<Reports, sql.Everyone> {
   Reports.whole().for_staff(@staff)
 }
 
+pub fn reports(staff: Staff<Text>) -> sql.Rows<Reports> {
+  Reports.whole().for_staff(staff).read_only()
+}
+
 // Staff see everyone's reports, and a reporter only their own.
 pub fn visible_reports(user: MaybeStaff<Text>) -> sql.Rows<Reports> {
-  if user.staff is some(staff) { return Reports.whole().for_staff(staff).read_only() }
+  if user.staff is some(staff) { return reports(staff) }
   Reports.readable(user.caller.owner())
 }
 
@@ -164,8 +175,20 @@ pub fn Triager.affected(self) -> sql.Writable<AffectedProducts, sql.Everyone> {
   AffectedProducts.rows()
 }
 
+// Which findings each report describes.
+pub type Links {}
+Links is tables.Shared { name = "link" }
+
+pub fn links(_: Staff<Text>) -> sql.Rows<Links> { Links.rows().read_only() }
+pub fn Triager.links(self) -> sql.Writable<Links, sql.Everyone> { Links.rows() }
+
 // ## Every caller's rows
-// package.stet lets only groups.stet call these.
+// A reporter who completes or withdraws a report can move the credit, so recalculating has to reach
+// rows that its caller can't see. package.stet lets only groups.stet call these.
 
 pub fn all_findings() -> sql.Writable<Findings, sql.Everyone> { Findings.rows() }
 pub fn all_affected() -> sql.Rows<AffectedProducts> { AffectedProducts.rows().read_only() }
+pub fn all_links() -> sql.Rows<Links> { Links.rows().read_only() }
+
+// These have no text.
+pub fn all_entries() -> sql.Rows<Entry> { Reports.whole().any_owner_read<Entry>("true") }

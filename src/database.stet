@@ -111,5 +111,29 @@ pub Migrations is db.Schema {
           check (status in ('open', 'withdrawn', 'rejected'))
         """,
     ),
+    db.step(
+      "create_link",
+      """
+        create table link (
+          finding_id bigint not null references finding,
+          report_id bigint not null references report,
+          primary key (finding_id, report_id));
+        create index link_by_report on link (report_id);
+        alter table finding add column first_report_id bigint references report
+        """,
+    ),
+    db_rules.always(
+      "first_complete_report_has_credit",
+      "finding",
+      """
+        coalesce(first_report_id, 0) = coalesce((
+          select report.id
+          from finding part
+            join link on link.finding_id = part.id
+            join report on report.id = link.report_id
+          where part.head_id = finding.id and report.status = 'open' and report.completed_at is not null
+          order by report.completed_at, report.submitted_at, report.id limit 1), 0)
+        """,
+    ),
   ]
 }

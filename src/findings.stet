@@ -11,6 +11,7 @@ import server/verbs { Verbs }
 import ./access { Findings, Triager }
 import ./fields { Line, Paging }
 import ./groups { Head }
+import ./verdict { Credit, Entry }
 
 pub fn add_routes(edit router: http.Router<Text>) {
   router.query("GET /findings", list_findings)
@@ -38,22 +39,66 @@ Part is Row
 // `listed_by` has the parts that list it, and `fixes` the versions that fix it.
 data AffectedProduct is Json, Row { id: Int, name: Text, listed_by: List<Int>, fixes: List<Text> }
 
-data FindingView is Json { head: Flat<Head>, parts: List<Part>, products: List<AffectedProduct> }
+data Linked is Row { entry: Entry, reporter_id: Int, reporter_name: Text, linked_to: List<Int> }
+
+// `linked_to` has the parts that the report is linked to.
+data ReportCredit is Json {
+  report_id: Int,
+  reporter_id: Int,
+  reporter_name: Text,
+  linked_to: List<Int>,
+  credit: Credit,
+}
+
+data FindingView is Json {
+  head: Flat<Head>,
+  parts: List<Part>,
+  products: List<AffectedProduct>,
+  credits: List<ReportCredit>,
+}
 
 // Any finding of a group shows the whole group.
 fn show_finding(staff: Staff<Text>, edit tx: Tx, id: Id<Findings>) -> FindingView {
   head = groups.head_of(edit tx, id)
-  group = access.findings(staff).where("head_id = {head.id}")
-  parts = tx.all<Part>("select * from {group} order by id")
-  products = tx.all<AffectedProduct>("""
+  parts =
+    tx.all<Part>("select * from {access.findings(staff)} where head_id = {head.id} order by id")
+  products = products_of(staff, edit tx, head)
+  credits = credits_of(staff, edit tx, head)
+  FindingView { head: Flat(head), parts, products, credits }
+}
+
+fn products_of(staff: Staff<Text>, edit tx: Tx, head: Head) -> List<AffectedProduct> {
+  tx.all<AffectedProduct>("""
     select product.id, product.name, array_agg(finding.id order by finding.id) as listed_by,
       array_remove(array_agg(distinct fix_version), null) as fixes
-    from {group}
+    from {access.findings(staff)}
       join {access.affected(staff)} on affected.finding_id = finding.id
       join {access.products(staff)} on product.id = affected.product_id
+    where finding.head_id = {head.id}
     group by product.id, product.name order by product.id
     """)
-  FindingView { head: Flat(head), parts, products }
+}
+
+// Lists each report once, in the order that they became complete.
+fn credits_of(staff: Staff<Text>, edit tx: Tx, head: Head) -> List<ReportCredit> {
+  linked = tx.all<Linked>("""
+    select report.id, status, submitted_at, completed_at, reporter_id,
+      reporter.name as reporter_name, linked_to
+    from (
+        select link.report_id, array_agg(finding.id order by finding.id) as linked_to
+        from {access.findings(staff)} join {access.links(staff)} on link.finding_id = finding.id
+        where finding.head_id = {head.id} group by link.report_id) linked
+      join {access.reports(staff)} on report.id = linked.report_id
+      join {access.account_names(staff)} reporter on reporter.id = report.reporter_id
+    order by completed_at, submitted_at, report.id
+    """)
+  linked.map(each => ReportCredit {
+    report_id: each.entry.report_id,
+    reporter_id: each.reporter_id,
+    reporter_name: each.reporter_name,
+    linked_to: each.linked_to,
+    credit: each.entry.credit(head.first_report_id),
+  })
 }
 
 // ## Changing
@@ -89,7 +134,8 @@ fn merge(triager: Triager, edit tx: Tx, id: Id<Findings>, wanted: Merge) -> Head
   // Only a head's row describes its group.
   findings = triager.findings()
   tx.execute("""
-    update {findings} set merged_into = {wanted.into}, head_id = {head.id}, is_fixed = false
+    update {findings} set merged_into = {wanted.into}, head_id = {head.id},
+      first_report_id = null, is_fixed = false
     where id = {id}
     """)
   tx.execute("update {findings} set head_id = {head.id} where head_id = {id}")

@@ -5,11 +5,11 @@ import json { Json }
 import sql { Row }
 import server/db { Tx }
 import server/row_ids { Id }
-import ./access { Findings }
-import ./verdict { Affected }
+import ./access { Findings, Reports }
+import ./verdict { Affected, Entry }
 
 // A group, as its head's row describes it.
-pub data Head { id: Id<Findings>, summary: Text, is_fixed: Bool }
+pub data Head { id: Id<Findings>, summary: Text, first_report_id: Int?, is_fixed: Bool }
 pub Head is Json { writes_null = true }
 pub Head is Row
 
@@ -42,7 +42,29 @@ pub fn recalculate(edit tx: Tx, id: Id<Findings>) -> Head {
     where finding.head_id = {before.id}
     """)
 
-  after = Head { ..copy before, is_fixed: verdict.is_fixed(affected) }
+  entries = tx.all<Entry>("""
+    select entry.* from {findings}
+      join {access.all_links()} on link.finding_id = finding.id
+      join {access.all_entries()} entry on entry.id = link.report_id
+    where finding.head_id = {before.id}
+    """)
+
+  after = Head {
+    ..copy before,
+    first_report_id: verdict.first_report(entries),
+    is_fixed: verdict.is_fixed(affected),
+  }
+
   tx.save(findings, before, after)
   after
+}
+
+// Recalculates each group that this report is linked to.
+pub fn recalculate_for_report(edit tx: Tx, report_id: Id<Reports>) {
+  heads = tx.all<Id<Findings>>("""
+    select distinct head_id from {access.all_findings()}
+      join {access.all_links()} on link.finding_id = finding.id
+    where link.report_id = {report_id} order by head_id
+    """)
+  for id in heads { _ = recalculate(edit tx, id) }
 }

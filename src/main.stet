@@ -14,6 +14,7 @@ import ./accounts
 import ./database
 import ./findings
 import ./fixes
+import ./links
 import ./products
 import ./reports
 
@@ -23,6 +24,7 @@ fn add_routes(edit router: http.Router<Text>) {
   products.add_routes(edit router)
   findings.add_routes(edit router)
   fixes.add_routes(edit router)
+  links.add_routes(edit router)
   router.health("/healthz", () => true)
 }
 

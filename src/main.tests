@@ -293,3 +293,77 @@ test "a finding that was merged by mistake doesn't leave with the other's fix" {
     expect not is_fixed(separate(b)) and is_fixed(finding(a))
   })
 }
+
+// ## Credit
+
+fn link(id: Int, report: Int) -> Reply { admin().put("/findings/{id}/reports/{report}", "") }
+fn unlink(id: Int, report: Int) -> Reply { admin().delete("/findings/{id}/reports/{report}") }
+
+// Describes a finding's credits, as in "ann first, bo duplicate".
+fn credits(id: Int) -> Text {
+  shown = finding(id)
+  (names, kinds) = (column(shown, "credits", "reporter_name"), column(shown, "credits", "credit"))
+  List.filled_by(names.size, at => "{names[at]} {kinds[at]}").join(", ")
+}
+
+test "credit follows the reports as they're completed, rejected and withdrawn" {
+  with_server(() => {
+    (ann, bo) = (add_account("ann", :reporter), add_account("bo", :reporter))
+    (id, anns) = (add_finding(), submit_incomplete(ann))
+    expect link(id, anns).json_at("first_report_id") == "null"
+    expect link(id, 99).status() == 404 and link(99, anns).status() == 404
+    expect credits(id) == "ann not_qualified"
+
+    bos = submit(bo)
+    move_clock(1m)
+    _ = ann.patch("/reports/{anns}", last_part)
+    expect credits(id) == "ann first"
+    expect link(id, bos).int_at("first_report_id") == bos
+    expect credits(id) == "bo first, ann duplicate"
+    expect is_refused("update finding set first_report_id = 1")
+    expect is_refused("delete from link where report_id = 2")
+    expect is_refused("update report set status = 'rejected'")
+
+    _ = act_on(admin(), bos, "reject")
+    expect credits(id) == "bo not_qualified, ann first"
+    _ = act_on(admin(), bos, "reinstate")
+    expect credits(id) == "bo first, ann duplicate"
+    _ = act_on(bo, bos, "withdraw")
+    expect credits(id) == "bo not_qualified, ann first"
+    _ = unlink(id, anns)
+    expect credits(id) == "bo not_qualified" and unlink(id, anns).status() == 404
+  })
+}
+
+test "a merge moves the credit, and a separation gives it back" {
+  with_server(() => {
+    (ann, bo) = (add_account("ann", :reporter), add_account("bo", :reporter))
+    (anns, bos) = (submit(ann), submit(bo))
+    (a, b) = (add_finding(), add_finding())
+    _ = (link(a, bos), link(b, bos), link(b, anns))
+    before = (finding(a).body, finding(b).body)
+    expect credits(a) == "bo first"
+
+    expect merge(b, a).int_at("first_report_id") == anns
+    expect credits(a) == "ann first, bo duplicate"
+    expect finding(a).json_at("credits.1.linked_to") == "[1,2]"
+    _ = separate(b)
+    expect (finding(a).body, finding(b).body) == before
+  })
+}
+
+test "of two reports that were complete at once, the earlier submission is first" {
+  inserts: [Sql] = [
+    """
+      insert into account (name, role) values ('ann', 'reporter'), ('bo', 'reporter');
+      insert into report (reporter_id, title, product, description, impact, submitted_at, completed_at)
+      values (2, 't', 'p', 'd', 'i', '2027-01-01 00:00:00.000002Z', '2027-01-02Z'),
+        (3, 't', 'p', 'd', 'i', '2027-01-01 00:00:00.000001Z', '2027-01-02Z')
+      """,
+  ]
+  test_db.run(main, database.Migrations.steps, inserts: inserts, () => {
+    id = add_finding()
+    _ = (link(id, 1), link(id, 2))
+    expect credits(id) == "bo first, ann duplicate"
+  })
+}

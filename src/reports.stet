@@ -11,6 +11,7 @@ import server/row_ids { Id }
 import server/verbs { Verbs }
 import ./access { Reporter, Reports, Triager }
 import ./fields { Line, Paging, Passage }
+import ./groups
 import ./verdict { Status }
 
 pub fn add_routes(edit router: http.Router<Text>) {
@@ -110,12 +111,14 @@ fn amend(reporter: Reporter, edit tx: Tx, id: Id<Reports>, patch: http.Patch<Dra
   }
 
   draft = patch.applied_to(find_draft(edit tx, rows.read_only(), id))
-  row.required(tx.execute_one<Report>("""
+  amended = row.required(tx.execute_one<Report>("""
     update {rows} set title = {draft.title}, product = {draft.product},
       description = {draft.description}, impact = {draft.impact},
       completed_at = case when {draft.is_complete()} then now() end
     where id = {id} returning *
     """))
+  groups.recalculate_for_report(edit tx, id)
+  amended
 }
 
 // ## Changing its status
@@ -145,5 +148,6 @@ fn set_status<W: sql.Ownership>(
 
   after = Report { ..copy before, status }
   tx.save(rows, before, after)
+  groups.recalculate_for_report(edit tx, id)
   after
 }

@@ -11,7 +11,7 @@ pub Status is Row
 
 // A report that's linked to a finding. It has none of the reporter's text.
 pub data Entry { report_id: Int, status: Status, submitted_at: Moment, completed_at: Moment? }
-pub Entry is Row
+pub Entry is Row { report_id as "id" }
 
 // Reports are ranked by this. Ids count up, so they order two submissions in one microsecond.
 type Place = (Moment, Moment, Int)

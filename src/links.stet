@@ -1,0 +1,31 @@
+// Triagers link a report to each finding that it describes.
+import error
+import server/db { Tx }
+import server/http
+import server/row_ids { Id }
+import server/verbs { Verbs }
+import ./access { Findings, Reports, Triager }
+import ./groups { Head }
+
+pub fn add_routes(edit router: http.Router<Text>) {
+  router.change("PUT /findings/:id/reports/:report_id", link)
+  router.change("DELETE /findings/:id/reports/:report_id", unlink)
+}
+
+fn link(triager: Triager, edit tx: Tx, id: Id<Findings>, report_id: Id<Reports>) -> Head {
+  _ = groups.head_of(edit tx, id)
+  _ = error.found(tx.one<Int>("select id from {triager.reports()} where id = {report_id}"))
+  tx.execute("""
+    insert into {triager.links()} (finding_id, report_id) values ({id}, {report_id})
+    on conflict (finding_id, report_id) do nothing
+    """)
+  groups.recalculate(edit tx, id)
+}
+
+fn unlink(triager: Triager, edit tx: Tx, id: Id<Findings>, report_id: Id<Reports>) -> Head {
+  parts = groups.with_merged(edit tx, id)
+  tx.must_change("""
+    delete from {triager.links()} where finding_id = any({parts}) and report_id = {report_id}
+    """)
+  groups.recalculate(edit tx, id)
+}

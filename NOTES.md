@@ -31,3 +31,4 @@ SPEC.md is silent on these. Each says what the service does until the owner deci
 - What a triager removes from a finding is also removed from all that's merged into it, but not from the finding that it's merged into.
 - A withdrawal is final. A rejected report can't be edited, but a triager can reinstate it, and it keeps its times.
 - Credit is shown for each report, so a reporter who reports one defect twice has a duplicate of their own.
+- A date is promised on a report, and can't be before today in UTC. A finding has only the dates of the reports that are linked to it now.

@@ -135,5 +135,29 @@ pub Migrations is db.Schema {
           order by report.completed_at, report.submitted_at, report.id limit 1), 0)
         """,
     ),
+    db.step(
+      "add_disclosure_dates",
+      """
+        alter table report add column promised_on date;
+        alter table finding add column disclose_on date
+        """,
+    ),
+    db_rules.on_update(
+      "promise_is_never_put_back",
+      "report",
+      "old.promised_on is null or new.promised_on <= old.promised_on",
+    ),
+    db_rules.always(
+      "disclosed_at_earliest_promise",
+      "finding",
+      """
+        disclose_on is not distinct from (
+          select min(report.promised_on)
+          from finding part
+            join link on link.finding_id = part.id
+            join report on report.id = link.report_id
+          where part.head_id = finding.id)
+        """,
+    ),
   ]
 }

@@ -3,6 +3,7 @@ import error
 import format { Flat }
 import json { Json }
 import sql { Row }
+import time { Date }
 import server/db { Page, Tx }
 import server/http { Created, Staff }
 import server/row
@@ -24,11 +25,12 @@ pub fn add_routes(edit router: http.Router<Text>) {
 
 // ## Reading
 
-data Filter is http.Query { is_fixed: Bool? = none }
+data Filter is http.Query { is_fixed: Bool? = none, disclose_by: Date? = none }
 
 fn list_findings(staff: Staff<Text>, edit tx: Tx, filter: Filter, paging: Paging) -> Page<Head> {
   var heads = access.findings(staff).where("merged_into is null")
   if filter.is_fixed is some(is_fixed) { heads = heads.where("is_fixed = {is_fixed}") }
+  if filter.disclose_by is some(date) { heads = heads.where("disclose_on <= {date}") }
   tx.page<Head>(heads, "id", paging.page())
 }
 
@@ -82,7 +84,7 @@ fn products_of(staff: Staff<Text>, edit tx: Tx, head: Head) -> List<AffectedProd
 // Lists each report once, in the order that they became complete.
 fn credits_of(staff: Staff<Text>, edit tx: Tx, head: Head) -> List<ReportCredit> {
   linked = tx.all<Linked>("""
-    select report.id, status, submitted_at, completed_at, reporter_id,
+    select report.id, status, submitted_at, completed_at, promised_on, reporter_id,
       reporter.name as reporter_name, linked_to
     from (
         select link.report_id, array_agg(finding.id order by finding.id) as linked_to
@@ -135,7 +137,7 @@ fn merge(triager: Triager, edit tx: Tx, id: Id<Findings>, wanted: Merge) -> Head
   findings = triager.findings()
   tx.execute("""
     update {findings} set merged_into = {wanted.into}, head_id = {head.id},
-      first_report_id = null, is_fixed = false
+      first_report_id = null, disclose_on = null, is_fixed = false
     where id = {id}
     """)
   tx.execute("update {findings} set head_id = {head.id} where head_id = {id}")

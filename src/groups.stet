@@ -3,13 +3,21 @@
 import error
 import json { Json }
 import sql { Row }
+import time { Date }
 import server/db { Tx }
 import server/row_ids { Id }
 import ./access { Findings, Reports }
 import ./verdict { Affected, Entry }
 
 // A group, as its head's row describes it.
-pub data Head { id: Id<Findings>, summary: Text, first_report_id: Int?, is_fixed: Bool }
+pub data Head {
+  id: Id<Findings>,
+  summary: Text,
+  first_report_id: Int?,
+  disclose_on: Date?,
+  is_fixed: Bool,
+}
+
 pub Head is Json { writes_null = true }
 pub Head is Row
 
@@ -52,6 +60,7 @@ pub fn recalculate(edit tx: Tx, id: Id<Findings>) -> Head {
   after = Head {
     ..copy before,
     first_report_id: verdict.first_report(entries),
+    disclose_on: verdict.earliest_promise(entries),
     is_fixed: verdict.is_fixed(affected),
   }
 

@@ -367,3 +367,43 @@ test "of two reports that were complete at once, the earlier submission is first
     expect credits(id) == "bo first, ann duplicate"
   })
 }
+
+// ## Disclosure
+
+fn promise(report: Int, date: Str) -> Reply {
+  admin().put("/reports/{report}/promise", json.object().put("disclose_on", date).finish())
+}
+
+test "a merged finding has the earliest date that was promised" {
+  with_server(() => {
+    (ann, bo) = (add_account("ann", :reporter), add_account("bo", :reporter))
+    (anns, bos, a, b) = (submit(ann), submit_incomplete(bo), add_finding(), add_finding())
+    _ = (promise(anns, "2027-09-01"), link(a, anns), link(b, bos))
+    expect finding(b).json_at("disclose_on") == "null"
+    _ = promise(bos, "2027-06-30")
+    expect column(admin().get("/findings?disclose_by=2027-06-30"), "items", "id") == ["2"]
+
+    expect merge(b, a).text_at("disclose_on") == "2027-06-30"
+    _ = act_on(bo, bos, "withdraw")
+    expect finding(a).text_at("disclose_on") == "2027-06-30"
+    expect ann.get("/reports/{anns}").text_at("promised_on") == "2027-09-01"
+    expect is_refused("update finding set disclose_on = '2027-09-01' where id = 1")
+    expect is_refused("update finding set disclose_on = null")
+
+    expect separate(b).text_at("disclose_on") == "2027-06-30"
+    expect finding(a).text_at("disclose_on") == "2027-09-01"
+  })
+}
+
+// The clock starts on 2027-03-01.
+test "a promise can be brought forward as far as today, and never put back" {
+  with_server(() => {
+    id = submit(add_account("ann", :reporter))
+    dates = ["9999-12-31", "2027-06-01", "2027-06-02", "2027-02-28", "2027-02-30", "2027-03-01"]
+    expect dates.map(date => promise(id, date).status()) == [200, 200, 409, 400, 400, 200]
+    move_clock(48h)
+    expect promise(id, "2027-03-01").status() == 200
+    expect is_refused("update report set promised_on = '2027-06-02'")
+    expect is_refused("update report set promised_on = null")
+  })
+}

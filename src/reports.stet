@@ -1,9 +1,10 @@
 // Reporters submit, complete and withdraw their reports. Staff can read them all, and triagers can
-// reject them.
+// reject them and promise disclosure dates.
 import error
 import format { Flat }
 import json { Json }
 import sql { Row }
+import time { Date }
 import server/db { Page, Tx }
 import server/http { Created, MaybeStaff }
 import server/row
@@ -20,6 +21,7 @@ pub fn add_routes(edit router: http.Router<Text>) {
   router.change("POST /reports/:id/withdraw", withdraw)
   router.change("POST /reports/:id/reject", reject)
   router.change("POST /reports/:id/reinstate", reinstate)
+  router.change("PUT /reports/:id/promise", promise)
 
   // The longest report fits, even if JSON escapes every character.
   router.with(http.Options { max_body: 262_144 }, group => {
@@ -57,6 +59,7 @@ data Report {
   status: Status,
   submitted_at: Moment,
   completed_at: Moment?,
+  promised_on: Date?,
 }
 
 Report is Json { writes_null = true }
@@ -148,6 +151,29 @@ fn set_status<W: sql.Ownership>(
 
   after = Report { ..copy before, status }
   tx.save(rows, before, after)
+  groups.recalculate_for_report(edit tx, id)
+  after
+}
+
+// ## Promising a date
+
+data Promise is Json { disclose_on: Date }
+
+fn promise(triager: Triager, edit tx: Tx, id: Id<Reports>, new: Promise) -> Report {
+  before = error.found(tx.find<Report>(triager.reports(), id))
+  if before.promised_on == new.disclose_on { return before }
+  if before.promised_on is some(promised) and promised < new.disclose_on {
+    fail error.conflict("an earlier date has been promised", code: "already_promised")
+  }
+
+  // A promise can't be put back, so a mistyped year would otherwise stay for good.
+  today = row.required(tx.one<Date>("select (now() at time zone 'UTC')::date"))
+  if new.disclose_on < today {
+    fail error.bad_request("that date has passed", code: "date_passed")
+  }
+
+  after = Report { ..copy before, promised_on: new.disclose_on }
+  tx.save(triager.reports(), before, after)
   groups.recalculate_for_report(edit tx, id)
   after
 }

@@ -2,6 +2,7 @@
 // findings that are merged together, so a merge is just a longer list.
 import json { Json }
 import sql { Row }
+import time { Date }
 
 // ## Credit
 
@@ -10,7 +11,14 @@ pub Status is Json
 pub Status is Row
 
 // A report that's linked to a finding. It has none of the reporter's text.
-pub data Entry { report_id: Int, status: Status, submitted_at: Moment, completed_at: Moment? }
+pub data Entry {
+  report_id: Int,
+  status: Status,
+  submitted_at: Moment,
+  completed_at: Moment?,
+  promised_on: Date? = none,
+}
+
 pub Entry is Row { report_id as "id" }
 
 // Reports are ranked by this. Ids count up, so they order two submissions in one microsecond.
@@ -88,6 +96,23 @@ pub proof fn merge_promotes_no_duplicate(one: [Entry], other: [Entry], merged: [
   require is_permutation(merged, one + other)
 
   claim first_report(merged) == first_report(one) or first_report(merged) == first_report(other)
+}
+
+// ## Disclosure
+
+// A promise counts whether or not its report qualifies.
+pub fn earliest_promise(entries: [Entry]) -> Date? {
+  // No promise is broken.
+  claim every entry in entries {
+    if entry.promised_on is some(promised) { result is some(date) and date <= promised }
+  }
+
+  // And no date is made up.
+  claim if result is some(date) {
+    any entry in entries { entry.promised_on == date }
+  }
+
+  entries.filter_map(entry => entry.promised_on).min()
 }
 
 // ## Fixes

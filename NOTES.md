@@ -32,3 +32,5 @@ SPEC.md is silent on these. Each says what the service does until the owner deci
 - A withdrawal is final. A rejected report can't be edited, but a triager can reinstate it, and it keeps its times.
 - Credit is shown for each report, so a reporter who reports one defect twice has a duplicate of their own.
 - A date is promised on a report, and can't be before today in UTC. A finding has only the dates of the reports that are linked to it now.
+- Of each finding that their report is linked to, a reporter learns only their own credit and whether it's fixed. They don't see its id, its summary, its other reporters or a date that was promised to someone else.
+- Reports' ids count up, so a reporter can tell how many reports came before theirs.

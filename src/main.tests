@@ -407,3 +407,26 @@ test "a promise can be brought forward as far as today, and never put back" {
     expect is_refused("update report set promised_on = null")
   })
 }
+
+// ## What a reporter sees
+
+test "a report that describes two flaws has a standing with each" {
+  with_server(() => {
+    (ann, bo) = (add_account("ann", :reporter), add_account("bo", :reporter))
+    (anns, bos, a, b) = (submit(ann), submit(bo), add_finding(), add_finding())
+    expect bo.get("/reports/{bos}").json_at("findings") == "[]"
+    kettle = add_product("Kettle")
+    _ = (link(a, bos), link(b, bos), affect(a, kettle), fix(a, kettle))
+    expect column(admin().get("/reports?is_linked=false"), "items", "id") == ["1"]
+    expect column(admin().get("/reports?is_linked=true"), "items", "id") == ["2"]
+
+    _ = link(a, anns)
+    expect bo.get("/reports/{bos}").json_at("findings")
+      == `[{"credit":"first","is_fixed":false},{"credit":"duplicate","is_fixed":true}]`
+    expect column(admin().get("/reports/{bos}"), "findings", "id") == ["1", "2"]
+
+    _ = merge(a, b)
+    expect bo.get("/reports/{bos}").json_at("findings")
+      == `[{"credit":"duplicate","is_fixed":true}]`
+  })
+}

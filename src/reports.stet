@@ -10,10 +10,10 @@ import server/http { Created, MaybeStaff }
 import server/row
 import server/row_ids { Id }
 import server/verbs { Verbs }
-import ./access { Reporter, Reports, Triager }
+import ./access { Outcome, Reporter, Reports, Triager }
 import ./fields { Line, Paging, Passage }
 import ./groups
-import ./verdict { Status }
+import ./verdict { Credit, Entry, Status }
 
 pub fn add_routes(edit router: http.Router<Text>) {
   router.query("GET /reports", list_reports)
@@ -67,11 +67,35 @@ Report is Row
 
 // ## Reading
 
-fn list_reports(user: MaybeStaff<Text>, edit tx: Tx, paging: Paging) -> Page<Report> {
-  tx.page<Report>(access.visible_reports(user), "id", paging.page())
+data Filter is http.Query { is_linked: Bool? = none }
+
+fn list_reports(
+  user: MaybeStaff<Text>,
+  edit tx: Tx,
+  filter: Filter,
+  paging: Paging,
+) -> Page<Report> {
+  var rows = access.visible_reports(user)
+  if filter.is_linked is some(is_linked) {
+    outcomes = access.visible_outcomes(user)
+    rows =
+      rows.where("{is_linked} = exists (select 1 from {outcomes} o where o.report_id = report.id)")
+  }
+
+  tx.page<Report>(rows, "id", paging.page())
 }
 
-data ReportView { report: Flat<Report>, product: Text?, description: Text?, impact: Text? }
+// How a report stands with one finding. Only staff are shown the id.
+data Standing is Json { id: Int?, credit: Credit, is_fixed: Bool }
+
+data ReportView {
+  report: Flat<Report>,
+  product: Text?,
+  description: Text?,
+  impact: Text?,
+  findings: List<Standing>,
+}
+
 ReportView is Json { writes_null = true }
 
 fn show_report(user: MaybeStaff<Text>, edit tx: Tx, id: Id<Reports>) -> ReportView {
@@ -83,7 +107,21 @@ fn show_report(user: MaybeStaff<Text>, edit tx: Tx, id: Id<Reports>) -> ReportVi
     product: draft.product,
     description: draft.description,
     impact: draft.impact,
+    findings: standings_of(user, edit tx, id),
   }
+}
+
+fn standings_of(user: MaybeStaff<Text>, edit tx: Tx, id: Id<Reports>) -> List<Standing> {
+  entry = row.required(tx.find<Entry>(access.visible_reports(user), id))
+  outcomes = tx.all<Outcome>("""
+    select * from {access.visible_outcomes(user)} outcome where report_id = {id}
+    order by finding_id, is_first desc, is_fixed
+    """)
+  outcomes.map(outcome => Standing {
+    id: outcome.finding_id,
+    credit: entry.credit(if outcome.is_first { entry.report_id } else { none }),
+    is_fixed: outcome.is_fixed,
+  })
 }
 
 // ## Writing a report

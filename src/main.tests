@@ -3,9 +3,12 @@ import json
 import keys { FakeKeys }
 import sql
 import tasks
+import server/access_test { Customer }
 import server/db { Schema }
+import server/request_search
 import server/scenarios { Reply, TestClient, anonymous, as_user, kill, move_clock, start }
 import server/test_db
+import server/two_worlds
 
 with scenarios
 
@@ -429,4 +432,68 @@ test "a report that describes two flaws has a standing with each" {
     expect bo.get("/reports/{bos}").json_at("findings")
       == `[{"credit":"duplicate","is_fixed":true}]`
   })
+}
+
+test "a reporter can't tell what another wrote about the same defect" {
+  set_time_limit(5m)
+  two_worlds.run(with_server, worlds => {
+    (ann, bo) = (add_account("ann", :reporter), add_account("bo", :reporter))
+    anns = worlds
+      .secretly_either(
+        owner: ann,
+        outsiders: [bo, anonymous()],
+        () => ann.post("/reports", draft("heron").put("impact", "heron").finish()),
+        () => ann.post("/reports", draft("plover").put("impact", "plover").finish()),
+      )
+      .int_at("id")
+
+    // The triager copies her words into the finding.
+    id = add_finding(admin().get("/reports/{anns}").text_at("description"))
+    _ = (link(id, anns), link(id, submit(bo)), submit_incomplete(bo))
+    worlds.also_get(["/reports?is_linked=true", "/reports?limit=1"])
+  })
+}
+
+// ## Every route
+
+fn set_up_reporter(name: Str) -> Customer {
+  reporter = add_account(name, :reporter)
+  (triager, reader) = (add_account("triager", :triager), add_account("reader", :staff))
+  (report, unfinished) = (submit(reporter, name), submit_incomplete(reporter, name))
+  _ = reporter.patch("/reports/{unfinished}", json.object().put("title", name).finish())
+  _ = reporter.get("/reports?after={reporter.get("/reports?limit=1").text_at("next")}")
+
+  (a, b, product) = (add_finding(name), add_finding(name), add_product("{name} product"))
+  _ = (link(a, report), link(b, unfinished), promise(report, "2027-06-01"))
+  _ = (affect(a, product), fix(a, product), merge(b, a), separate(b), merge(b, a))
+
+  Customer {
+    people: [reporter],
+    staff: [admin(), triager, reader],
+    staff_only: [
+      "/accounts/*",
+      "/findings/*",
+      "/products",
+      "/reports/:id/promise",
+      "/reports/:id/reinstate",
+      "/reports/:id/reject",
+    ],
+    refused: [(triager, "/accounts/*"), (reader, "POST PUT PATCH DELETE /* except /reporters")],
+    never_changes: [
+      ([reporter], "select id, summary, merged_into, disclose_on, is_fixed from finding"),
+      ([reporter], "select * from link"),
+      ([triager], "select id, title, product, description, impact, completed_at from report"),
+    ],
+  }
+}
+
+// This finds each route by itself, including any that's added later.
+test "each route keeps reporters apart, and each role to its own work" {
+  set_time_limit(5m)
+  access_test.run(with_server, set_up_reporter, read_rows: test_db.rows)
+}
+
+test "no request gets a 500 or breaks one of the database's rules" (seed: request_search.Seed) {
+  set_time_limit(5m)
+  request_search.run(with_server, seed, set_up_reporter, requests: 300)
 }

@@ -9,6 +9,7 @@ import server/request_search
 import server/scenarios { Reply, TestClient, anonymous, as_user, kill, move_clock, start }
 import server/test_db
 import server/two_worlds
+import ./model { Action, Model }
 
 with scenarios
 
@@ -496,4 +497,137 @@ test "each route keeps reporters apart, and each role to its own work" {
 test "no request gets a 500 or breaks one of the database's rules" (seed: request_search.Seed) {
   set_time_limit(5m)
   request_search.run(with_server, seed, set_up_reporter, requests: 300)
+}
+
+// ## Against a model
+
+// Four each of reporters, incomplete reports, findings and products. The model's n has the id
+// n + 1.
+fn set_up_world() -> List<TestClient> {
+  List.filled_by(4, n => {
+    reporter = add_account("reporter {n}", :reporter)
+    _ = (submit_incomplete(reporter), add_finding(), add_product("product {n}"))
+    reporter
+  })
+}
+
+fn date_of(day: Int) -> Text { "2027-06-1{day}" }
+
+fn send(reporters: [TestClient], action: Action) -> Reply {
+  match action {
+    :complete(report) => reporters[report].patch("/reports/{report + 1}", last_part)
+    :withdraw(report) => act_on(reporters[report], report + 1, "withdraw")
+    :reject(report) => act_on(admin(), report + 1, "reject")
+    :reinstate(report) => act_on(admin(), report + 1, "reinstate")
+    :promise(report, day) => promise(report + 1, date_of(day))
+    :link(id, report) => link(id + 1, report + 1)
+    :unlink(id, report) => unlink(id + 1, report + 1)
+    :affect(id, product) => affect(id + 1, product + 1)
+    :unaffect(id, product) => admin().delete("/findings/{id + 1}/products/{product + 1}")
+    :fix(id, product) => fix(id + 1, product + 1)
+    :unfix(id, product) => admin().delete("/findings/{id + 1}/products/{product + 1}/fix")
+    :merge(id, into) => merge(id + 1, into + 1)
+    :separate(id) => separate(id + 1)
+  }
+}
+
+fn send_to_both(reporters: [TestClient], edit plain: Model, action: Action) {
+  status = send(reporters, action).status()
+  if plain.apply(action) { expect status == 200 } else { expect status is 404 | 409 }
+}
+
+fn expect_agreement(reporters: [TestClient], plain: Model) {
+  for id in 0..4 {
+    shown = finding(id + 1)
+    expect shown.int_at("id") == plain.head(id) + 1 and is_fixed(shown) == plain.is_fixed(id)
+    expect shown.json_at("disclose_on")
+      == json.encode(plain.disclosure_day(id).map(day => date_of(day)))
+    described = credits(id + 1)
+    expect shown.int_at("credits.size") == plain.reports(id).size
+    for n in plain.reports(id) {
+      expect described.contains("reporter {n} {plain.credit(id, n)}")
+    }
+  }
+
+  for n, reporter in reporters {
+    shown = reporter.get("/reports/{n + 1}")
+    standings = List.filled_by(shown.int_at("findings.size"), at => {
+      (shown.text_at("findings.{at}.credit"), shown.json_at("findings.{at}.is_fixed") == "true")
+    })
+
+    heads = [0, 1, 2, 3].filter(id => plain.head(id) == id and plain.reports(id).has(n))
+    expect standings.sorted() == heads.map(id => (plain.credit(id, n), plain.is_fixed(id))).sorted()
+  }
+}
+
+// A random start is mostly empty, so this one has something for each action to change.
+const opening: List<Action> = [
+  :complete(2),
+  :complete(0),
+  :link(0, 0),
+  :link(1, 1),
+  :link(2, 2),
+  :link(1, 0),
+  :promise(1, 2),
+  :affect(0, 0),
+  :affect(1, 0),
+  :affect(2, 1),
+  :fix(0, 0),
+  :merge(1, 0),
+]
+
+type Actions = List<Action> where it.size <= 12
+
+test "the server agrees with a plain model" (actions: Actions) {
+  set_time_limit(5m)
+  with_server(() => {
+    reporters = set_up_world()
+    var plain = Model.new()
+    for action in opening { send_to_both(reporters, edit plain, action) }
+    for action in actions {
+      send_to_both(reporters, edit plain, action)
+      expect_agreement(reporters, plain)
+    }
+  })
+}
+
+test "reporters and triagers who act at once leave the right credit" {
+  set_time_limit(5m)
+  with_server(() => {
+    reporters = set_up_world()
+    var plain = Model.new()
+    for action in opening { send_to_both(reporters, edit plain, action) }
+
+    // These have the same outcome in any order.
+    actions: List<Action> = [
+      :merge(2, 0),
+      :withdraw(2),
+      :complete(1),
+      :separate(1),
+      :promise(2, 1),
+      :unlink(1, 0),
+    ]
+    statuses =
+      simulate(only: [], () => tasks.map(actions, action => send(reporters, action).status()))
+    expect statuses.all(status => status == 200)
+    for action in actions { expect plain.apply(action) }
+    expect_agreement(reporters, plain)
+  })
+}
+
+test "a merge is whole or not made, whatever fails" {
+  set_time_limit(5m)
+  with_server(() => {
+    reporters = set_up_world()
+    var plain = Model.new()
+    for action in opening { send_to_both(reporters, edit plain, action) }
+
+    reply = simulate(() => send(reporters, :merge(2, 1)))
+    kill()
+    start([])
+    is_merged = finding(3).int_at("id") != 3
+    if reply.end is :status(200) { expect is_merged }
+    if is_merged { expect plain.apply(:merge(2, 1)) }
+    expect_agreement(reporters, plain)
+  })
 }

@@ -1,0 +1,109 @@
+#!/usr/bin/env python3
+"""Runs two copies of the built server on one database, with the largest report and a busy day."""
+import json
+import os
+import random
+import subprocess
+import time
+import urllib.error
+import urllib.request
+from concurrent.futures import ThreadPoolExecutor
+
+ADMIN = "the-admin-token-for-this-script"
+PORTS = [int(os.environ["PORT"]), int(os.environ["PORT"]) + 1]
+
+
+def call(token, method, path, body=None, expected=(200, 201), port=None):
+    request = urllib.request.Request(
+        f"http://127.0.0.1:{port or random.choice(PORTS)}{path}",
+        method=method,
+        data=None if body is None else json.dumps(body).encode(),
+        headers={"Authorization": f"Bearer {token}", "Content-Type": "application/json"},
+    )
+    try:
+        reply = urllib.request.urlopen(request, timeout=60)
+    except urllib.error.HTTPError as refusal:
+        reply = refusal
+    text = reply.read()
+    assert reply.status in expected, (method, path, reply.status, text[:300])
+    return json.loads(text)
+
+
+def wait_until_serving(port):
+    for _ in range(600):
+        try:
+            return call(ADMIN, "GET", "/accounts", port=port)
+        except urllib.error.URLError:
+            time.sleep(0.1)
+    raise TimeoutError(f"nothing is serving on port {port}")
+
+
+def add_reporter(name):
+    return call(ADMIN, "POST", "/accounts", {"name": name, "role": "reporter"})["token"]
+
+
+def largest_report():
+    token = add_reporter("wordy")
+    wide = "\U0001F41B"  # JSON escapes this as 12 bytes.
+    sizes = {"title": 200, "product": 200, "description": 10_000, "impact": 10_000}
+    report = {part: wide * size for part, size in sizes.items()}
+    shown = call(token, "GET", f"/reports/{call(token, 'POST', '/reports', report)['id']}")
+    assert all(shown[part] == report[part] for part in report)
+    for part in report:
+        call(token, "POST", "/reports", {**report, part: report[part] + "x"}, expected=[400])
+    call(token, "POST", "/reports", {"title": "a\0b"}, expected=[400])
+
+
+def busy_day():
+    findings = [call(ADMIN, "POST", "/findings", {"summary": "Made up"})["id"] for _ in range(6)]
+
+    def report_and_triage(n):
+        rng = random.Random(n)
+        token = add_reporter(f"reporter {n}")
+        id = call(token, "POST", "/reports", {"title": "t", "product": "p", "description": "d"})["id"]
+        for finding in rng.sample(findings, 2):
+            call(ADMIN, "PUT", f"/findings/{finding}/reports/{id}")
+        call(ADMIN, "PUT", f"/reports/{id}/promise", {"disclose_on": f"{rng.randrange(2200, 2900)}-01-01"})
+        call(token, "PATCH", f"/reports/{id}", {"impact": "i"})
+        if n % 3 == 0:
+            call(token, "POST", f"/reports/{id}/withdraw")
+
+        # Another thread may have merged or separated these already.
+        one, other, third = rng.sample(findings, 3)
+        call(ADMIN, "POST", f"/findings/{one}/merge", {"into": other}, expected=[200, 409])
+        call(ADMIN, "POST", f"/findings/{third}/separate", expected=[200, 409])
+        return id
+
+    with ThreadPoolExecutor(8) as pool:
+        ids = list(pool.map(report_and_triage, range(60)))
+
+    reports = [call(ADMIN, "GET", f"/reports/{id}") for id in ids]
+    assert all(report["findings"] for report in reports)
+    for head in call(ADMIN, "GET", "/findings")["items"]:
+        linked = [each for each in reports if head["id"] in [f["id"] for f in each["findings"]]]
+        qualifying = [each for each in linked if each["status"] == "open"]
+        first = min(qualifying, key=lambda each: (instant(each["completed_at"]), each["id"]))
+        credits = call(ADMIN, "GET", f"/findings/{head['id']}")["credits"]
+        assert [each["report_id"] for each in credits if each["credit"] == "first"] == [first["id"]]
+        assert head["disclose_on"] == min(each["promised_on"] for each in linked)
+
+
+def instant(text):
+    """Pads a time's fraction, so that times sort as text."""
+    return text.removesuffix("Z").ljust(26, "0")
+
+
+servers = [
+    subprocess.Popen([os.environ["PROGRAM"]], env={**os.environ, "PORT": str(port), "ADMIN_TOKEN": ADMIN})
+    for port in PORTS
+]
+try:
+    for port in PORTS:
+        wait_until_serving(port)
+    largest_report()
+    busy_day()
+finally:
+    for server in servers:
+        server.terminate()
+    for server in servers:
+        server.wait()

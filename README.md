@@ -1,3 +1,67 @@
 # Duplicate Defect Report Credit
 
 An HTTP service on Postgres that groups outside security reports under the defects they describe, and recalculates who gets credit whenever the grouping changes.
+
+A report is *complete* once it has a product, a description and an impact. Triagers link it to a *finding* for each flaw that it describes. Of a finding's reports that are complete and neither withdrawn nor rejected, the one that was complete first has the first credit, and a tie goes to the earlier submission. Merged findings share one first credit, the earliest disclosure date that was promised, and one list of products to fix. NOTES.md has the open questions and the finer rules.
+
+## Running it
+Build it with `stet release`, and give it an empty database on Postgres 14 or later. It creates its own tables, and any number of copies can share them.
+
+    export ADMIN_TOKEN=$(openssl rand -hex 16)
+    DATABASE_URL=postgres://localhost/credit out/main
+
+It listens on `HOST` (127.0.0.1) and `PORT` (8080). If it's reached by a domain name, list that in `HOSTS`. On a new database:
+
+    api() { token=$1 method=$2 path=$3; shift 3; curl -s -X "$method" "127.0.0.1:8080$path" -H "Authorization: Bearer $token" "$@"; }
+    ANN=$(curl -s 127.0.0.1:8080/reporters --json '{"name": "Ann"}' | sed 's/.*"token":"\([^"]*\)".*/\1/')
+    api $ANN POST /reports --json '{"title": "Kettle sings", "product": "Kettle", "description": "Made up", "impact": "Noise"}'
+    api $ADMIN_TOKEN POST /findings --json '{"summary": "The whistle is stuck"}'
+    api $ADMIN_TOKEN PUT /findings/1/reports/1
+    api $ANN GET /reports/1
+
+The last reply ends with `"findings":[{"credit":"first","is_fixed":false}]}`.
+
+## Routes
+Callers send a bearer token. A triager can do all that staff can, and an admin all that a triager can.
+
+| Who | Route | What it does |
+|-|-|-|
+| Anyone | `POST /reporters` `{name}` | Signs up, and returns `id` and `token` |
+| Anyone | `GET /healthz` | Says whether it's serving |
+| Reporter | `POST /reports` `{title, product?, description?, impact?}` | Submits a report |
+| Reporter | `PATCH /reports/:id` | Changes those fields, until it's complete |
+| Reporter | `POST /reports/:id/withdraw` | Gives up its credit |
+| Reporter, staff | `GET /reports?is_linked=` | Lists a reporter's own reports, or everyone's for staff |
+| Reporter, staff | `GET /reports/:id` | Shows its text and, for each finding, `is_fixed` and a `credit` of `first`, `duplicate` or `not_qualified` |
+| Staff | `GET /findings?is_fixed=&disclose_by=` | Lists findings, with merged ones as one |
+| Staff | `GET /findings/:id` | Shows the merged whole, with its parts, products, fixes and credits |
+| Staff | `GET /products` | Lists the products |
+| Triager | `POST /products` `{name}` | Adds a product |
+| Triager | `POST /findings`, `PATCH /findings/:id` `{summary}` | Adds or rewords a finding. Keep attack details out of it |
+| Triager | `PUT`, `DELETE /findings/:id/reports/:report_id` | Links or unlinks a report |
+| Triager | `POST /findings/:id/merge` `{into}` | Merges it into another |
+| Triager | `POST /findings/:id/separate` | Undoes its merge. What was merged into it leaves with it |
+| Triager | `PUT`, `DELETE /findings/:id/products/:product_id` | Says whether it affects a product |
+| Triager | `PUT` `{version}`, `DELETE /findings/:id/products/:product_id/fix` | Records or takes back a fix |
+| Triager | `PUT /reports/:id/promise` `{disclose_on}` | Promises its reporter a date, such as `2027-06-30` |
+| Triager | `POST /reports/:id/reject`, `POST /reports/:id/reinstate` | Disqualifies a report, or undoes that |
+| Admin | `GET /accounts`, `POST /accounts` `{name, role}` | Lists or adds accounts. A role is `reporter`, `staff`, `triager` or `admin` |
+| Admin | `POST /accounts/:id/token` | Replaces a token, which is also how to shut someone out |
+
+A description or an impact has up to 10,000 characters, and any other text 200. A list returns up to 100 `items`, or `limit`, and a `next` to pass as `after`. A write that's sent again with the same `Idempotency-Key` header isn't done twice, except for replacing a token.
+
+## What's proved, checked and tested
+**Proved,** in src/verdict.stet, for any list of a finding's reports and products:
+- If any report qualifies, exactly one has the first credit, and otherwise none has. No qualifying report was complete before it, or was complete at the same time and submitted earlier.
+- The order of linking and merging doesn't change which that is, and a merge gives it to one of the two findings' first reports.
+- The disclosure date is the earliest of those that were promised.
+- A finding is fixed exactly when it affects at least one product and each has a fix.
+
+Reading those lists from the database, saving the answers and showing them aren't proved.
+
+**Checked by the database at every commit:** each finding's stored first report, disclosure date and fixed state agree with its rows. A complete report's text and time never change, and a promise is never put back.
+
+**Only tested:**
+- Reporters never see each other's text, and each role can do only its own work. Generated requests try this on every route.
+- Separating undoes a merge. Random sequences of triage are compared with a plain model.
+- Callers who act at once, also on two copies of the server, and a merge that meets a crash or a lost reply.

@@ -1,5 +1,7 @@
 // What follows from a finding's reports and products. Each function is given the rows of all the
 // findings that are merged together, so a merge is just a longer list.
+must not panic
+
 import json { Json }
 import sql { Row }
 import time { Date }
@@ -16,7 +18,7 @@ pub data Entry {
   status: Status,
   submitted_at: Moment,
   completed_at: Moment?,
-  promised_on: Date? = none,
+  promised_on: Date?,
 }
 
 pub Entry is Row { report_id as "id" }

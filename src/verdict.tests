@@ -4,6 +4,7 @@ fn entry(report_id: Int, submitted: u8, completed: u8?, status: Status = :open) 
     status,
     submitted_at: Moment.from_seconds(submitted),
     completed_at: completed.map(seconds => Moment.from_seconds(seconds)),
+    promised_on: none,
   }
 }
 

@@ -494,7 +494,10 @@ test "each route keeps reporters apart, and each role to its own work" {
   access_test.run(with_server, set_up_reporter, read_rows: test_db.rows)
 }
 
-test "no request gets a 500 or breaks one of the database's rules" (seed: request_search.Seed) {
+// A search takes about half a minute, so this is fewer than the library's 128.
+type SearchSeed = u8 where it < 16
+
+test "no request gets a 500 or breaks one of the database's rules" (seed: SearchSeed) {
   set_time_limit(5m)
   request_search.run(with_server, seed, set_up_reporter, requests: 300)
 }

@@ -356,6 +356,22 @@ test "a merge moves the credit, and a separation gives it back" {
   })
 }
 
+// Neither request writes a row that the other does, and each alone would find nobody to credit.
+test "a report that's completed while it's being linked gets the credit" {
+  with_server(() => {
+    ann = add_account("ann", :reporter)
+    (id, report) = (add_finding(), submit_incomplete(ann))
+    statuses = simulate(
+      only: [],
+      () => tasks.all(
+        () => link(id, report).status(),
+        () => ann.patch("/reports/{report}", last_part).status(),
+      ),
+    )
+    expect statuses == (200, 200) and credits(id) == "ann first"
+  })
+}
+
 test "of two reports that were complete at once, the earlier submission is first" {
   inserts: [Sql] = [
     """

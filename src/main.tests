@@ -19,7 +19,14 @@ const admin_token: Str = "the admin's token for tests"
 with Keys, KeyChecks =
   FakeKeys.with_keys([("DATABASE_URL", "".bytes), ("ADMIN_TOKEN", admin_token.bytes)])
 
-fn with_server(scene: fn()) { test_db.run(main, database.Migrations.steps, scene) }
+// Every scene starts with this triager. Her id leaves the low ones for the scene's own accounts.
+const add_triager: Sql = """
+  insert into account (id, name, role, token_hash) values (100, 'tess', 'triager', sha256('for-tess'))
+  """
+
+fn with_server(scene: fn()) {
+  test_db.run(main, database.Migrations.steps, inserts: [add_triager], scene)
+}
 
 // ## Accounts
 
@@ -28,6 +35,7 @@ fn with_token(name: Str, token: Str) -> TestClient {
 }
 
 fn admin() -> TestClient { with_token("admin", admin_token) }
+fn triager() -> TestClient { with_token("tess", "for-tess") }
 
 fn add_account(name: Str, role: Role) -> TestClient {
   body = json.object().put("name", name).put("role", role).finish()
@@ -165,32 +173,32 @@ test "a rejection can be undone, and a withdrawal can't" {
   with_server(() => {
     (ann, bo) = (add_account("ann", :reporter), add_account("bo", :reporter))
     id = submit_incomplete(ann)
-    expect act_on(admin(), id, "reject").text_at("status") == "rejected"
+    expect act_on(triager(), id, "reject").text_at("status") == "rejected"
     expect ann.patch("/reports/{id}", last_part).status() == 409
     expect act_on(ann, id, "reinstate").status() == 403
-    expect act_on(admin(), id, "reinstate").text_at("status") == "open"
+    expect act_on(triager(), id, "reinstate").text_at("status") == "open"
 
     expect act_on(bo, id, "withdraw").status() == 404
-    expect act_on(admin(), id, "withdraw").status() == 403
+    expect act_on(triager(), id, "withdraw").status() == 403
     expect act_on(ann, id, "withdraw").text_at("status") == "withdrawn"
-    expect act_on(admin(), id, "reject").status() == 409
-    expect act_on(admin(), id, "reinstate").status() == 409
+    expect act_on(triager(), id, "reject").status() == 409
+    expect act_on(triager(), id, "reinstate").status() == 409
   })
 }
 
 // ## Findings
 
 fn add_finding(summary: Str = "A made-up defect") -> Int {
-  admin().post("/findings", json.object().put("summary", summary).finish()).int_at("id")
+  triager().post("/findings", json.object().put("summary", summary).finish()).int_at("id")
 }
 
 fn merge(id: Int, into: Int) -> Reply {
-  admin().post("/findings/{id}/merge", json.object().put("into", into).finish())
+  triager().post("/findings/{id}/merge", json.object().put("into", into).finish())
 }
 
-fn separate(id: Int) -> Reply { admin().post("/findings/{id}/separate", "") }
+fn separate(id: Int) -> Reply { triager().post("/findings/{id}/separate", "") }
 
-fn finding(id: Int) -> Reply { admin().get("/findings/{id}") }
+fn finding(id: Int) -> Reply { triager().get("/findings/{id}") }
 
 // One field of each item in a list.
 fn column(reply: Reply, list: Str, field: Str) -> List<Text> {
@@ -199,8 +207,7 @@ fn column(reply: Reply, list: Str, field: Str) -> List<Text> {
 
 test "triagers write findings, staff read them, and reporters do neither" {
   with_server(() => {
-    (tess, sam) = (add_account("tess", :triager), add_account("sam", :staff))
-    ann = add_account("ann", :reporter)
+    (tess, sam, ann) = (triager(), add_account("sam", :staff), add_account("ann", :reporter))
     statuses = [tess, sam, ann].map(each => each.post("/findings", `{"summary":"Old"}`).status())
     expect statuses == [201, 403, 403]
     expect tess.patch("/findings/1", `{"summary":"New"}`).status() == 200
@@ -216,7 +223,7 @@ test "a separated finding takes along what was merged into it" {
     for (id, into) in [(d, c), (c, b), (b, a)] { expect merge(id, into).int_at("id") == into }
     expect finding(d).int_at("id") == a
     expect column(finding(a), "parts", "id") == ["1", "2", "3", "4"]
-    expect column(admin().get("/findings"), "items", "id") == ["1"]
+    expect column(triager().get("/findings"), "items", "id") == ["1"]
 
     expect separate(c).int_at("id") == c
     expect column(finding(a), "parts", "id") == ["1", "2"]
@@ -240,28 +247,28 @@ test "two findings that are merged into each other at once don't make a loop" {
     ids = [add_finding(), add_finding()]
     statuses = simulate(only: [], () => tasks.map_index(2, i => merge(ids[i], ids[1 - i]).status()))
     expect statuses.sorted() == [200, 409]
-    expect admin().get("/findings").int_at("items.size") == 1
+    expect triager().get("/findings").int_at("items.size") == 1
   })
 }
 
 // ## Products and fixes
 
 fn add_product(name: Str) -> Int {
-  admin().post("/products", json.object().put("name", name).finish()).int_at("id")
+  triager().post("/products", json.object().put("name", name).finish()).int_at("id")
 }
 
 test "a product is listed once, however it's spelled" {
   with_server(() => {
     _ = add_product("Kettle")
-    expect admin().post("/products", `{"name":" KETTLE"}`).status() == 409
+    expect triager().post("/products", `{"name":" KETTLE"}`).status() == 409
     expect column(add_account("sam", :staff).get("/products"), "items", "name") == ["Kettle"]
   })
 }
 
-fn affect(id: Int, product: Int) -> Reply { admin().put("/findings/{id}/products/{product}", "") }
+fn affect(id: Int, product: Int) -> Reply { triager().put("/findings/{id}/products/{product}", "") }
 
 fn fix(id: Int, product: Int) -> Reply {
-  admin().put("/findings/{id}/products/{product}/fix", `{"version":"2.1"}`)
+  triager().put("/findings/{id}/products/{product}/fix", `{"version":"2.1"}`)
 }
 
 fn is_fixed(reply: Reply) -> Bool { reply.json_at("is_fixed") == "true" }
@@ -274,7 +281,7 @@ test "a merged finding is fixed only when every product is" {
     expect fix(a, kettle).status() == 404 and affect(a, 99).status() == 404
     expect not is_fixed(affect(a, kettle)) and not is_fixed(affect(b, lamp))
     expect is_fixed(fix(a, kettle))
-    expect column(admin().get("/findings?is_fixed=false"), "items", "id") == ["2"]
+    expect column(triager().get("/findings?is_fixed=false"), "items", "id") == ["2"]
 
     expect not is_fixed(merge(b, a))
     expect finding(a).json_at("products")
@@ -283,8 +290,8 @@ test "a merged finding is fixed only when every product is" {
     expect is_refused("update finding set is_fixed = true where id = 1")
 
     expect is_fixed(fix(a, lamp))
-    expect not is_fixed(admin().delete("/findings/{a}/products/{lamp}/fix"))
-    expect is_fixed(admin().delete("/findings/{a}/products/{lamp}"))
+    expect not is_fixed(triager().delete("/findings/{a}/products/{lamp}/fix"))
+    expect is_fixed(triager().delete("/findings/{a}/products/{lamp}"))
     expect is_refused("update affected set fix_version = null")
   })
 }
@@ -300,8 +307,8 @@ test "a finding that was merged by mistake doesn't leave with the other's fix" {
 
 // ## Credit
 
-fn link(id: Int, report: Int) -> Reply { admin().put("/findings/{id}/reports/{report}", "") }
-fn unlink(id: Int, report: Int) -> Reply { admin().delete("/findings/{id}/reports/{report}") }
+fn link(id: Int, report: Int) -> Reply { triager().put("/findings/{id}/reports/{report}", "") }
+fn unlink(id: Int, report: Int) -> Reply { triager().delete("/findings/{id}/reports/{report}") }
 
 // Describes a finding's credits, as in "ann first, bo duplicate".
 fn credits(id: Int) -> Text {
@@ -328,9 +335,9 @@ test "credit follows the reports as they're completed, rejected and withdrawn" {
     expect is_refused("delete from link where report_id = 2")
     expect is_refused("update report set status = 'rejected'")
 
-    _ = act_on(admin(), bos, "reject")
+    _ = act_on(triager(), bos, "reject")
     expect credits(id) == "bo not_qualified, ann first"
-    _ = act_on(admin(), bos, "reinstate")
+    _ = act_on(triager(), bos, "reinstate")
     expect credits(id) == "bo first, ann duplicate"
     _ = act_on(bo, bos, "withdraw")
     expect credits(id) == "bo not_qualified, ann first"
@@ -374,6 +381,7 @@ test "a report that's completed while it's being linked gets the credit" {
 
 test "of two reports that were complete at once, the earlier submission is first" {
   inserts: [Sql] = [
+    add_triager,
     """
       insert into account (name, role) values ('ann', 'reporter'), ('bo', 'reporter');
       insert into report (reporter_id, title, product, description, impact, submitted_at, completed_at)
@@ -391,7 +399,7 @@ test "of two reports that were complete at once, the earlier submission is first
 // ## Disclosure
 
 fn promise(report: Int, date: Str) -> Reply {
-  admin().put("/reports/{report}/promise", json.object().put("disclose_on", date).finish())
+  triager().put("/reports/{report}/promise", json.object().put("disclose_on", date).finish())
 }
 
 test "a merged finding has the earliest date that was promised" {
@@ -401,7 +409,7 @@ test "a merged finding has the earliest date that was promised" {
     _ = (promise(anns, "2027-09-01"), link(a, anns), link(b, bos))
     expect finding(b).json_at("disclose_on") == "null"
     _ = promise(bos, "2027-06-30")
-    expect column(admin().get("/findings?disclose_by=2027-06-30"), "items", "id") == ["2"]
+    expect column(triager().get("/findings?disclose_by=2027-06-30"), "items", "id") == ["2"]
 
     expect merge(b, a).text_at("disclose_on") == "2027-06-30"
     _ = act_on(bo, bos, "withdraw")
@@ -437,13 +445,13 @@ test "a report that describes two flaws has a standing with each" {
     expect bo.get("/reports/{bos}").json_at("findings") == "[]"
     kettle = add_product("Kettle")
     _ = (link(a, bos), link(b, bos), affect(a, kettle), fix(a, kettle))
-    expect column(admin().get("/reports?is_linked=false"), "items", "id") == ["1"]
-    expect column(admin().get("/reports?is_linked=true"), "items", "id") == ["2"]
+    expect column(triager().get("/reports?is_linked=false"), "items", "id") == ["1"]
+    expect column(triager().get("/reports?is_linked=true"), "items", "id") == ["2"]
 
     _ = link(a, anns)
     expect bo.get("/reports/{bos}").json_at("findings")
       == `[{"credit":"first","is_fixed":false},{"credit":"duplicate","is_fixed":true}]`
-    expect column(admin().get("/reports/{bos}"), "findings", "id") == ["1", "2"]
+    expect column(triager().get("/reports/{bos}"), "findings", "id") == ["1", "2"]
 
     _ = merge(a, b)
     expect bo.get("/reports/{bos}").json_at("findings")
@@ -465,7 +473,7 @@ test "a reporter can't tell what another wrote about the same defect" {
       .int_at("id")
 
     // The triager copies her words into the finding.
-    id = add_finding(admin().get("/reports/{anns}").text_at("description"))
+    id = add_finding(triager().get("/reports/{anns}").text_at("description"))
     _ = (link(id, anns), link(id, submit(bo)), submit_incomplete(bo))
     worlds.also_get(["/reports?is_linked=true", "/reports?limit=1"])
   })
@@ -473,9 +481,98 @@ test "a reporter can't tell what another wrote about the same defect" {
 
 // ## Every route
 
+// A valid request, the roles that README.md lets send it, and the status that they get.
+data Duty { roles: List<Role>, method: Text, path: Text, body: Text = "", status: Int = 200 }
+
+// These are valid in this order, given an incomplete report, a product and two findings.
+fn duties() -> List<Duty> {
+  anyone: List<Role> = [:reporter, :staff, :triager, :admin]
+  staff: List<Role> = [:staff, :triager, :admin]
+  triage: List<Role> = [:triager, :admin]
+  [
+    Duty { roles: anyone, method: "GET", path: "/reports" },
+    Duty { roles: anyone, method: "GET", path: "/reports/1" },
+    Duty { roles: staff, method: "GET", path: "/findings" },
+    Duty { roles: staff, method: "GET", path: "/findings/1" },
+    Duty { roles: staff, method: "GET", path: "/products" },
+    Duty { roles: triage, method: "POST", path: "/products", body: `{"name":"P"}`, status: 201 },
+    Duty { roles: triage, method: "POST", path: "/findings", body: `{"summary":"S"}`, status: 201 },
+    Duty { roles: triage, method: "PATCH", path: "/findings/1", body: `{"summary":"S"}` },
+    Duty { roles: triage, method: "PUT", path: "/findings/1/reports/1" },
+    Duty { roles: triage, method: "DELETE", path: "/findings/1/reports/1" },
+    Duty { roles: triage, method: "POST", path: "/findings/2/merge", body: `{"into":1}` },
+    Duty { roles: triage, method: "POST", path: "/findings/2/separate" },
+    Duty { roles: triage, method: "PUT", path: "/findings/1/products/1" },
+    Duty {
+      roles: triage,
+      method: "PUT",
+      path: "/findings/1/products/1/fix",
+      body: `{"version":"2"}`,
+    },
+    Duty { roles: triage, method: "DELETE", path: "/findings/1/products/1/fix" },
+    Duty { roles: triage, method: "DELETE", path: "/findings/1/products/1" },
+    Duty {
+      roles: triage,
+      method: "PUT",
+      path: "/reports/1/promise",
+      body: `{"disclose_on":"2027-06-01"}`,
+    },
+    Duty { roles: triage, method: "POST", path: "/reports/1/reject" },
+    Duty { roles: triage, method: "POST", path: "/reports/1/reinstate" },
+    Duty {
+      roles: [:reporter],
+      method: "POST",
+      path: "/reports",
+      body: `{"title":"T"}`,
+      status: 201,
+    },
+    Duty { roles: [:reporter], method: "PATCH", path: "/reports/1", body: last_part },
+    Duty { roles: [:reporter], method: "POST", path: "/reports/1/withdraw" },
+    Duty { roles: [:admin], method: "GET", path: "/accounts" },
+    Duty {
+      roles: [:admin],
+      method: "POST",
+      path: "/accounts",
+      body: `{"name":"N","role":"staff"}`,
+      status: 201,
+    },
+    Duty { roles: [:admin], method: "POST", path: "/accounts/2/token", status: 201 },
+  ]
+}
+
+// Every row that triage or a reporter can change.
+fn stored_work() -> List<List<List<Text?>>> {
+  [
+    test_db.rows("select * from report order by id"),
+    test_db.rows("select * from product order by id"),
+    test_db.rows("select * from finding order by id"),
+    test_db.rows("select * from link order by finding_id, report_id"),
+    test_db.rows("select * from affected order by finding_id, product_id"),
+  ]
+}
+
+test "each role's valid requests are accepted, and the same ones from others change nothing" {
+  role = each(Role.all)
+  with_server(() => {
+    ann = add_account("ann", :reporter)
+    _ = (submit_incomplete(ann), add_product("Kettle"), add_finding(), add_finding())
+    caller = if role is :reporter { copy ann } else { add_account("cy", role) }
+    for duty in duties() {
+      before = stored_work()
+      expect anonymous().call(duty.method, duty.path, duty.body).status() == 401
+      status = caller.call(duty.method, duty.path, duty.body).status()
+      if duty.roles.has(role) {
+        expect status == duty.status
+      } else {
+        expect status == 403 and stored_work() == before
+      }
+    }
+  })
+}
+
 fn set_up_reporter(name: Str) -> Customer {
   reporter = add_account(name, :reporter)
-  (triager, reader) = (add_account("triager", :triager), add_account("reader", :staff))
+  (colleague, reader) = (add_account("triager", :triager), add_account("reader", :staff))
   (report, unfinished) = (submit(reporter, name), submit_incomplete(reporter, name))
   _ = reporter.patch("/reports/{unfinished}", json.object().put("title", name).finish())
   _ = reporter.get("/reports?after={reporter.get("/reports?limit=1").text_at("next")}")
@@ -486,7 +583,7 @@ fn set_up_reporter(name: Str) -> Customer {
 
   Customer {
     people: [reporter],
-    staff: [admin(), triager, reader],
+    staff: [admin(), colleague, reader],
     staff_only: [
       "/accounts/*",
       "/findings/*",
@@ -495,11 +592,11 @@ fn set_up_reporter(name: Str) -> Customer {
       "/reports/:id/reinstate",
       "/reports/:id/reject",
     ],
-    refused: [(triager, "/accounts/*"), (reader, "POST PUT PATCH DELETE /* except /reporters")],
+    refused: [(colleague, "/accounts/*"), (reader, "POST PUT PATCH DELETE /* except /reporters")],
     never_changes: [
       ([reporter], "select id, summary, merged_into, disclose_on, is_fixed from finding"),
       ([reporter], "select * from link"),
-      ([triager], "select id, title, product, description, impact, completed_at from report"),
+      ([colleague], "select id, title, product, description, impact, completed_at from report"),
     ],
   }
 }
@@ -536,15 +633,15 @@ fn send(reporters: [TestClient], action: Action) -> Reply {
   match action {
     :complete(report) => reporters[report].patch("/reports/{report + 1}", last_part)
     :withdraw(report) => act_on(reporters[report], report + 1, "withdraw")
-    :reject(report) => act_on(admin(), report + 1, "reject")
-    :reinstate(report) => act_on(admin(), report + 1, "reinstate")
+    :reject(report) => act_on(triager(), report + 1, "reject")
+    :reinstate(report) => act_on(triager(), report + 1, "reinstate")
     :promise(report, day) => promise(report + 1, date_of(day))
     :link(id, report) => link(id + 1, report + 1)
     :unlink(id, report) => unlink(id + 1, report + 1)
     :affect(id, product) => affect(id + 1, product + 1)
-    :unaffect(id, product) => admin().delete("/findings/{id + 1}/products/{product + 1}")
+    :unaffect(id, product) => triager().delete("/findings/{id + 1}/products/{product + 1}")
     :fix(id, product) => fix(id + 1, product + 1)
-    :unfix(id, product) => admin().delete("/findings/{id + 1}/products/{product + 1}/fix")
+    :unfix(id, product) => triager().delete("/findings/{id + 1}/products/{product + 1}/fix")
     :merge(id, into) => merge(id + 1, into + 1)
     :separate(id) => separate(id + 1)
   }

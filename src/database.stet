@@ -159,5 +159,36 @@ pub Migrations is db.Schema {
           where part.head_id = finding.id)
         """,
     ),
+    // A report's times are its place in line, so each has to be that of the change which earned it.
+    db_rules.on_insert(
+      "new_report_is_dated_now",
+      "report",
+      "new.submitted_at = now() and coalesce(new.completed_at, now()) = now()",
+    ).ignorable(),
+    db_rules.on_update(
+      "completion_is_dated_now",
+      "report",
+      "old.completed_at is not null or coalesce(new.completed_at, now()) = now()",
+    ).ignorable(),
+    db_rules.on_update(
+      "submission_is_final",
+      "report",
+      "new.id = old.id and new.reporter_id = old.reporter_id and new.submitted_at = old.submitted_at",
+    ).ignorable(),
+    db_rules.on_update(
+      "withdrawal_is_final",
+      "report",
+      "old.status <> 'withdrawn' or new.status = 'withdrawn'",
+    ).ignorable(),
+    db_rules.on_update(
+      "only_open_report_is_edited",
+      "report",
+      """
+        old.status = 'open'
+          or (new.title = old.title and new.product is not distinct from old.product
+            and new.description is not distinct from old.description
+            and new.impact is not distinct from old.impact)
+        """,
+    ).ignorable(),
   ]
 }

@@ -6,7 +6,7 @@ import tasks
 import server/access_test { Customer }
 import server/db { Schema }
 import server/request_search
-import server/scenarios { Reply, TestClient, anonymous, as_user, kill, move_clock, start }
+import server/scenarios { Reply, TestClient, anonymous, as_user, kill, move_clock, start, wait }
 import server/test_db
 import server/two_worlds
 import ./model { Action, Model }
@@ -131,6 +131,31 @@ test "a complete report can't be rewritten" {
   })
 }
 
+test "the database refuses to backdate a report, or to give it to someone else" {
+  with_server(() => {
+    _ = (submit_incomplete(add_account("ann", :reporter)), add_account("bo", :reporter))
+    move_clock(1h)
+    expect is_refused("update report set impact = 'i', completed_at = submitted_at")
+    expect is_refused("update report set impact = 'i', completed_at = now() + interval '1 s'")
+    expect is_refused("update report set submitted_at = submitted_at - interval '1 s'")
+    expect is_refused("update report set id = 0")
+      and is_refused("update report set reporter_id = 3")
+    expect not is_refused("update report set impact = 'i', completed_at = now()")
+
+    expect is_refused("""
+      insert into report (reporter_id, title, submitted_at) values (3, 't', now() - interval '1 s')
+      """)
+    expect is_refused("""
+      insert into report (reporter_id, title, product, description, impact, completed_at)
+      values (3, 't', 'p', 'd', 'i', now() - interval '1 s')
+      """)
+    expect not is_refused("""
+      insert into report (reporter_id, title, product, description, impact, completed_at)
+      values (3, 't', 'p', 'd', 'i', now())
+      """)
+  })
+}
+
 test "a reporter sees only their own reports, and staff see all but submit none" {
   with_server(() => {
     (ann, bo) = (add_account("ann", :reporter), add_account("bo", :reporter))
@@ -183,6 +208,24 @@ test "a rejection can be undone, and a withdrawal can't" {
     expect act_on(ann, id, "withdraw").text_at("status") == "withdrawn"
     expect act_on(triager(), id, "reject").status() == 409
     expect act_on(triager(), id, "reinstate").status() == 409
+  })
+}
+
+test "the database keeps a withdrawal final, and a closed report's text as it was" {
+  with_server(() => {
+    ann = add_account("ann", :reporter)
+    _ = (
+      act_on(ann, submit_incomplete(ann), "withdraw"),
+      act_on(triager(), submit_incomplete(ann), "reject"),
+    )
+    expect is_refused("update report set status = 'open' where id = 1")
+    expect is_refused("update report set status = 'rejected' where id = 1")
+    expect is_refused("update report set impact = 'i', completed_at = now() where id = 1")
+    expect is_refused("update report set title = 't' where id = 2")
+    expect is_refused("update report set product = null where id = 2")
+    expect is_refused("update report set description = 'd' where id = 2")
+    expect not is_refused("update report set promised_on = '2027-06-01'")
+    expect not is_refused("update report set status = 'open' where id = 2")
   })
 }
 
@@ -363,6 +406,23 @@ test "a merge moves the credit, and a separation gives it back" {
   })
 }
 
+test "a reporter can't hold a place in line by sending a request slowly" {
+  with_server(() => {
+    (ann, bo) = (add_account("ann", :reporter), add_account("bo", :reporter))
+    (id, anns, slow_ann) = (add_finding(), submit_incomplete(ann), ann.with_slow_body(20s))
+    (_, her_second, bos) = tasks.all(
+      () => slow_ann.patch("/reports/{anns}", last_part),
+      () => submit(slow_ann),
+      () => {
+        wait(10s)
+        submit(bo)
+      },
+    )
+    _ = (link(id, anns), link(id, her_second), link(id, bos))
+    expect credits(id) == "bo first, ann duplicate, ann duplicate"
+  })
+}
+
 // Neither request writes a row that the other does, and each alone would find nobody to credit.
 test "a report that's completed while it's being linked gets the credit" {
   with_server(() => {
@@ -389,7 +449,9 @@ test "of two reports that were complete at once, the earlier submission is first
         (3, 't', 'p', 'd', 'i', '2027-01-01 00:00:00.000001Z', '2027-01-02Z')
       """,
   ]
-  test_db.run(main, database.Migrations.steps, inserts: inserts, () => {
+
+  // Reports can't be given their times any more, so these are from before that rule.
+  test_db.run(main, database.Migrations.steps[..16], inserts: inserts, () => {
     id = add_finding()
     _ = (link(id, 1), link(id, 2))
     expect credits(id) == "bo first, ann duplicate"

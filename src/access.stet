@@ -182,21 +182,11 @@ Links is tables.Shared { name = "link" }
 pub fn links(_: Staff<Text>) -> sql.Rows<Links> { Links.rows().read_only() }
 pub fn Triager.links(self) -> sql.Writable<Links, sql.Everyone> { Links.rows() }
 
-// All that a report's reader may learn from a finding that it's linked to. The finding's summary is
-// left out, since a triager may have taken it from someone else's report.
-pub data Outcome is Row { report_id: Int, finding_id: Int?, is_first: Bool, is_fixed: Bool }
+pub data LinkedReport is Row { report_id: Int }
 
-// Only staff get `finding_id`. A report has one row for each group.
-pub fn visible_outcomes(user: MaybeStaff<Text>) -> sql.Rows<Outcome> {
-  """
-    select report.id as report_id, case when {user.staff is not none} then head.id end as finding_id,
-      head.first_report_id is not distinct from report.id as is_first, head.is_fixed
-    from {visible_reports(user)}
-      join {Links.rows()} on link.report_id = report.id
-      join {Findings.rows()} part on part.id = link.finding_id
-      join {Findings.rows()} head on head.id = part.head_id
-    group by report.id, head.id, head.first_report_id, head.is_fixed
-    """
+// Has a row for each link to a report that this caller can see.
+pub fn visible_links(user: MaybeStaff<Text>) -> sql.Rows<LinkedReport> {
+  "select report_id from {Links.rows()} join {visible_reports(user)} on report.id = link.report_id"
 }
 
 // ## Every caller's rows

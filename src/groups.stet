@@ -5,9 +5,11 @@ import json { Json }
 import sql { Row }
 import time { Date }
 import server/db { Tx }
+import server/http { MaybeStaff }
 import server/row_ids { Id }
 import ./access { Findings, Reports }
-import ./verdict { Affected, Entry }
+import ./standing { Standing }
+import ./verdict { Affected, Entry, Verdict }
 
 // A group, as its head's row describes it.
 pub data Head {
@@ -40,40 +42,77 @@ pub fn with_merged(edit tx: Tx, id: Id<Findings>) -> List<Id<Findings>> {
     """)
 }
 
-// Brings this finding's group up to date with its rows. Call it after changing any of them.
-pub fn recalculate(edit tx: Tx, id: Id<Findings>) -> Head {
+// Returns the answers that follow from a group's rows as they are now.
+fn work_out(edit tx: Tx, head_id: Int) -> Verdict {
   findings = access.all_findings()
-  before = head_of(edit tx, id)
   affected = tx.all<Affected>("""
     select product_id, fix_version is not null as has_fix
     from {findings} join {access.all_affected()} on affected.finding_id = finding.id
-    where finding.head_id = {before.id}
+    where finding.head_id = {head_id}
     """)
 
   entries = tx.all<Entry>("""
     select entry.* from {findings}
       join {access.all_links()} on link.finding_id = finding.id
       join {access.all_entries()} entry on entry.id = link.report_id
-    where finding.head_id = {before.id}
+    where finding.head_id = {head_id}
     """)
 
-  after = Head {
-    ..copy before,
+  Verdict {
+    id: head_id,
     first_report_id: verdict.first_report(entries),
     disclose_on: verdict.earliest_promise(entries),
     is_fixed: verdict.is_fixed(affected),
   }
+}
 
-  tx.save(findings, before, after)
+// Brings this finding's group up to date with its rows. Call it after changing any of them.
+pub fn recalculate(edit tx: Tx, id: Id<Findings>) -> Head {
+  before = head_of(edit tx, id)
+  Verdict { first_report_id, disclose_on, is_fixed, .. } = work_out(edit tx, before.id.value)
+  after = Head { ..copy before, first_report_id, disclose_on, is_fixed }
+  tx.save(access.all_findings(), before, after)
   after
+}
+
+// Returns the answers of each group that this report is linked to. What its reporter is shown comes
+// from the same query as what's recalculated, so the database's rules notice if it misses a group.
+fn verdicts_for_report(edit tx: Tx, report_id: Id<Reports>) -> List<Verdict> {
+  findings = access.all_findings()
+  tx.all<Verdict>("""
+    select * from {findings} head where id in (
+      select part.head_id from {findings} part join {access.all_links()} on link.finding_id = part.id
+      where link.report_id = {report_id})
+    order by id
+    """)
 }
 
 // Recalculates each group that this report is linked to.
 pub fn recalculate_for_report(edit tx: Tx, report_id: Id<Reports>) {
-  heads = tx.all<Id<Findings>>("""
-    select distinct head_id from {access.all_findings()}
-      join {access.all_links()} on link.finding_id = finding.id
-    where link.report_id = {report_id} order by head_id
-    """)
-  for id in heads { _ = recalculate(edit tx, id) }
+  for before in verdicts_for_report(edit tx, report_id) {
+    tx.save(access.all_findings(), before, work_out(edit tx, before.id))
+  }
+}
+
+// Fails with 404 unless this caller can see the report.
+pub fn standings(user: MaybeStaff<Text>, edit tx: Tx, report_id: Id<Reports>) -> List<Standing> {
+  // What's shown follows from that report's groups, and a reporter never gets the staff's version.
+  claim if succeeds {
+    any Tx.find<Entry>(_, _, _) returned some(entry) {
+      any verdicts_for_report(_, asked) returned findings {
+        asked == report_id
+          and result
+            == if user.staff is none {
+              standing.for_reporter(entry, findings)
+            } else {
+              standing.for_staff(entry, findings)
+            }
+      }
+    }
+  }
+
+  entry = error.found(tx.find<Entry>(access.visible_reports(user), report_id))
+  findings = verdicts_for_report(edit tx, report_id)
+  if user.staff is none { return standing.for_reporter(entry, findings) }
+  standing.for_staff(entry, findings)
 }

@@ -10,10 +10,11 @@ import server/http { Created, MaybeStaff }
 import server/row
 import server/row_ids { Id }
 import server/verbs { Verbs }
-import ./access { Outcome, Reporter, Reports, Triager }
+import ./access { Reporter, Reports, Triager }
 import ./fields { Line, Paging, Passage }
 import ./groups
-import ./verdict { Credit, Entry, Status }
+import ./standing { Standing }
+import ./verdict { Status }
 
 pub fn add_routes(edit router: http.Router<Text>) {
   router.query("GET /reports", list_reports)
@@ -77,16 +78,13 @@ fn list_reports(
 ) -> Page<Report> {
   var rows = access.visible_reports(user)
   if filter.is_linked is some(is_linked) {
-    outcomes = access.visible_outcomes(user)
+    links = access.visible_links(user)
     rows =
-      rows.where("{is_linked} = exists (select 1 from {outcomes} o where o.report_id = report.id)")
+      rows.where("{is_linked} = exists (select 1 from {links} l where l.report_id = report.id)")
   }
 
   tx.page<Report>(rows, "id", paging.page())
 }
-
-// How a report stands with one finding. Only staff are shown the id.
-data Standing is Json { id: Int?, credit: Credit, is_fixed: Bool }
 
 data ReportView {
   report: Flat<Report>,
@@ -107,21 +105,8 @@ fn show_report(user: MaybeStaff<Text>, edit tx: Tx, id: Id<Reports>) -> ReportVi
     product: draft.product,
     description: draft.description,
     impact: draft.impact,
-    findings: standings_of(user, edit tx, id),
+    findings: groups.standings(user, edit tx, id),
   }
-}
-
-fn standings_of(user: MaybeStaff<Text>, edit tx: Tx, id: Id<Reports>) -> List<Standing> {
-  entry = row.required(tx.find<Entry>(access.visible_reports(user), id))
-  outcomes = tx.all<Outcome>("""
-    select * from {access.visible_outcomes(user)} outcome where report_id = {id}
-    order by finding_id, is_first desc, is_fixed
-    """)
-  outcomes.map(outcome => Standing {
-    id: outcome.finding_id,
-    credit: entry.credit(if outcome.is_first { entry.report_id } else { none }),
-    is_fixed: outcome.is_fixed,
-  })
 }
 
 // ## Writing a report

@@ -6,6 +6,10 @@ import json { Json }
 import sql { Row }
 import time { Date }
 
+// The answers that are stored on a group's head, whose id this is.
+pub data Verdict { id: Int, first_report_id: Int?, disclose_on: Date?, is_fixed: Bool }
+pub Verdict is Row
+
 // ## Credit
 
 pub type Status = open | withdrawn | rejected
@@ -82,6 +86,20 @@ pub proof fn exactly_one_is_first(entries: [Entry], qualifying: Entry) {
       }
     }
   }
+}
+
+// A reporter is told that theirs is a duplicate only if another really was ahead of it, and is told
+// so whenever one was.
+pub proof fn duplicate_means_another_was_ahead(entries: [Entry], mine: Entry) {
+  require entries.has(mine) and qualifies(mine)
+
+  // A report that's linked to several merged findings is listed once for each.
+  require every other in entries {
+    if other.report_id == mine.report_id { other == mine }
+  }
+
+  claim (mine.credit(first_report(entries)) is :duplicate)
+    == any other in entries { qualifies(other) and is_ahead(other, mine) }
 }
 
 // The order in which triagers link and merge makes no difference, and nor does linking a report

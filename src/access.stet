@@ -12,7 +12,7 @@ import server/row
 import server/row_ids
 import server/tables
 import server/verbs { NoDatabase }
-import ./verdict { Entry }
+import ./verdict { Affected, Entry, Verdict }
 
 // ## Callers
 
@@ -55,7 +55,7 @@ pub Reporter is verbs.Caller<Text> {
   }
 }
 
-pub check Triager { staff: Staff<Text> }
+pub check Triager { pub readonly staff: Staff<Text> }
 
 pub Triager is verbs.Caller<Text> {
   checks = ["triager"]
@@ -121,7 +121,15 @@ pub Reports is row_ids.Table {
   fn column() -> row_ids.Column { Reports.whole().ids_in("id") }
 }
 
-pub fn Reporter.reports(self) -> sql.Writable<Reports> { Reports.writable(@caller.owner()) }
+pub fn Reporter.reports(self) -> sql.Writable<Reports> {
+  claim if succeeds {
+    any tables.OfMember.writable<Reports>(owner, _) returned own {
+      owner == @caller.owner() and identical(result, own)
+    }
+  }
+
+  Reports.writable(@caller.owner())
+}
 
 pub fn Triager.reports(self) -> sql.Writable<Reports, sql.Everyone> {
   Reports.whole().for_staff(@staff)
@@ -133,6 +141,12 @@ pub fn reports(staff: Staff<Text>) -> sql.Rows<Reports> {
 
 // Staff see everyone's reports, and a reporter only their own.
 pub fn visible_reports(user: MaybeStaff<Text>) -> sql.Rows<Reports> {
+  claim if succeeds and user.staff is none {
+    any tables.OfMember.readable<Reports>(owner, _) returned own {
+      owner == user.caller.owner() and identical(result, own)
+    }
+  }
+
   if user.staff is some(staff) { return reports(staff) }
   Reports.readable(user.caller.owner())
 }
@@ -147,8 +161,13 @@ pub Products is row_ids.Table {
   fn column() -> row_ids.Column { Products.whole().ids_in("id") }
 }
 
-pub fn products(_: Staff<Text>) -> sql.Rows<Products> { Products.rows().read_only() }
-pub fn Triager.products(self) -> sql.Writable<Products, sql.Everyone> { Products.rows() }
+pub fn products(staff: Staff<Text>) -> sql.Rows<Products> {
+  Products.whole().for_staff(staff).read_only()
+}
+
+pub fn Triager.products(self) -> sql.Writable<Products, sql.Everyone> {
+  Products.whole().for_staff(@staff)
+}
 
 // ## Findings
 
@@ -160,42 +179,74 @@ pub Findings is row_ids.Table {
   fn column() -> row_ids.Column { Findings.whole().ids_in("id") }
 }
 
-pub fn findings(_: Staff<Text>) -> sql.Rows<Findings> { Findings.rows().read_only() }
-pub fn Triager.findings(self) -> sql.Writable<Findings, sql.Everyone> { Findings.rows() }
+pub fn findings(staff: Staff<Text>) -> sql.Rows<Findings> {
+  Findings.whole().for_staff(staff).read_only()
+}
+
+pub fn Triager.findings(self) -> sql.Writable<Findings, sql.Everyone> {
+  Findings.whole().for_staff(@staff)
+}
 
 // Which products each finding affects, and their fixes.
 pub type AffectedProducts {}
 AffectedProducts is tables.Shared { name = "affected" }
 
-pub fn affected(_: Staff<Text>) -> sql.Rows<AffectedProducts> {
-  AffectedProducts.rows().read_only()
+pub fn affected(staff: Staff<Text>) -> sql.Rows<AffectedProducts> {
+  AffectedProducts.whole().for_staff(staff).read_only()
 }
 
 pub fn Triager.affected(self) -> sql.Writable<AffectedProducts, sql.Everyone> {
-  AffectedProducts.rows()
+  AffectedProducts.whole().for_staff(@staff)
 }
 
 // Which findings each report describes.
 pub type Links {}
 Links is tables.Shared { name = "link" }
 
-pub fn links(_: Staff<Text>) -> sql.Rows<Links> { Links.rows().read_only() }
-pub fn Triager.links(self) -> sql.Writable<Links, sql.Everyone> { Links.rows() }
+pub fn links(staff: Staff<Text>) -> sql.Rows<Links> { Links.whole().for_staff(staff).read_only() }
+pub fn Triager.links(self) -> sql.Writable<Links, sql.Everyone> { Links.whole().for_staff(@staff) }
 
 pub data LinkedReport is Row { report_id: Int }
 
 // Has a row for each link to a report that this caller can see.
 pub fn visible_links(user: MaybeStaff<Text>) -> sql.Rows<LinkedReport> {
-  "select report_id from {Links.rows()} join {visible_reports(user)} on report.id = link.report_id"
+  "select report_id from {all_links()} link join {visible_reports(user)} on report.id = link.report_id"
 }
 
 // ## Every caller's rows
 // A reporter who completes or withdraws a report can move the credit, so recalculating has to reach
-// rows that its caller can't see. package.stet lets only groups.stet call these.
+// rows that its caller can't see. package.stet lets no module but groups.stet call these.
 
-pub fn all_findings() -> sql.Writable<Findings, sql.Everyone> { Findings.rows() }
-pub fn all_affected() -> sql.Rows<AffectedProducts> { AffectedProducts.rows().read_only() }
-pub fn all_links() -> sql.Rows<Links> { Links.rows().read_only() }
+// A Plain record can't hold a Text, so nothing that anyone wrote is among these rows' columns.
+fn without_text<R: Plain>(take rows: sql.Rows<R>) -> sql.Rows<R> { rows }
 
-// These have no text.
-pub fn all_entries() -> sql.Rows<Entry> { Reports.whole().any_owner_read<Entry>("true") }
+pub fn all_entries() -> sql.Rows<Entry> {
+  without_text(Reports.whole().any_owner_read<Entry>("true"))
+}
+
+// A finding without its summary, which a triager may have taken from someone's report.
+pub data BareFinding is Row { verdict: Verdict, head_id: Int }
+
+pub fn all_findings() -> sql.Rows<BareFinding> {
+  without_text<BareFinding>(
+    "select id, first_report_id, disclose_on, is_fixed, head_id from {Findings.rows()}"
+  )
+}
+
+pub data Listing is Row { finding_id: Int, affected: Affected }
+
+pub fn all_affected() -> sql.Rows<Listing> {
+  without_text<Listing>(
+    "select finding_id, product_id, fix_version is not null as has_fix from {AffectedProducts.rows()}"
+  )
+}
+
+pub data Link is Row { finding_id: Int, report_id: Int }
+
+pub fn all_links() -> sql.Rows<Link> {
+  without_text<Link>("select finding_id, report_id from {Links.rows()}")
+}
+
+pub fn save_verdict(edit tx: Tx, before: Verdict, after: Verdict) {
+  tx.save(Findings.rows(), before, after)
+}

@@ -61,7 +61,7 @@ data FindingView is Json {
 
 // Any finding of a group shows the whole group.
 fn show_finding(staff: Staff<Text>, edit tx: Tx, id: Id<Findings>) -> FindingView {
-  head = groups.head_of(edit tx, id)
+  head = groups.head_of(staff, edit tx, id)
   parts =
     tx.all<Part>("select * from {access.findings(staff)} where head_id = {head.id} order by id")
   products = products_of(staff, edit tx, head)
@@ -118,17 +118,17 @@ fn add_finding(triager: Triager, edit tx: Tx, new: Wording) -> Created<Head> {
 
 fn reword(triager: Triager, edit tx: Tx, id: Id<Findings>, new: Wording) -> Head {
   tx.must_change("update {triager.findings()} set summary = {new.summary} where id = {id}")
-  groups.head_of(edit tx, id)
+  groups.head_of(triager.staff, edit tx, id)
 }
 
 data Merge is Json { into: Id<Findings> }
 
 fn merge(triager: Triager, edit tx: Tx, id: Id<Findings>, wanted: Merge) -> Head {
-  if groups.head_of(edit tx, id).id != id {
+  if groups.head_of(triager.staff, edit tx, id).id != id {
     fail error.conflict("this finding is already merged into another", code: "already_merged")
   }
 
-  head = groups.head_of(edit tx, wanted.into)
+  head = groups.head_of(triager.staff, edit tx, wanted.into)
   if head.id == id {
     fail error.conflict("those are already one finding", code: "same_finding")
   }
@@ -141,22 +141,22 @@ fn merge(triager: Triager, edit tx: Tx, id: Id<Findings>, wanted: Merge) -> Head
     where id = {id}
     """)
   tx.execute("update {findings} set head_id = {head.id} where head_id = {id}")
-  groups.recalculate(edit tx, head.id)
+  groups.recalculate(triager, edit tx, head.id)
 }
 
 // Undoes this finding's merge. Whatever was merged into it leaves with it.
 fn separate(triager: Triager, edit tx: Tx, id: Id<Findings>) -> Head {
-  old_head = groups.head_of(edit tx, id)
+  old_head = groups.head_of(triager.staff, edit tx, id)
   if old_head.id == id {
     fail error.conflict("this finding isn't merged into another", code: "not_merged")
   }
 
-  leaving = groups.with_merged(edit tx, id)
+  leaving = groups.with_merged(triager.staff, edit tx, id)
   tx.execute("""
     update {triager.findings()}
     set head_id = {id}, merged_into = case when id <> {id} then merged_into end
     where id = any({leaving})
     """)
-  _ = groups.recalculate(edit tx, old_head.id)
-  groups.recalculate(edit tx, id)
+  _ = groups.recalculate(triager, edit tx, old_head.id)
+  groups.recalculate(triager, edit tx, id)
 }

@@ -17,13 +17,13 @@ pub fn add_routes(edit router: http.Router<Text>) {
 }
 
 fn add_product(triager: Triager, edit tx: Tx, id: Id<Findings>, product_id: Id<Products>) -> Head {
-  _ = groups.head_of(edit tx, id)
+  _ = groups.head_of(triager.staff, edit tx, id)
   _ = error.found(tx.one<Int>("select id from {triager.products()} where id = {product_id}"))
   tx.execute("""
     insert into {triager.affected()} (finding_id, product_id) values ({id}, {product_id})
     on conflict (finding_id, product_id) do nothing
     """)
-  groups.recalculate(edit tx, id)
+  groups.recalculate(triager, edit tx, id)
 }
 
 fn remove_product(
@@ -32,11 +32,11 @@ fn remove_product(
   id: Id<Findings>,
   product_id: Id<Products>,
 ) -> Head {
-  parts = groups.with_merged(edit tx, id)
+  parts = groups.with_merged(triager.staff, edit tx, id)
   tx.must_change("""
     delete from {triager.affected()} where finding_id = any({parts}) and product_id = {product_id}
     """)
-  groups.recalculate(edit tx, id)
+  groups.recalculate(triager, edit tx, id)
 }
 
 data Fix is Json { version: Line }
@@ -53,18 +53,23 @@ fn record_fix(
 ) -> Head {
   listings = triager.affected().where("product_id = {product_id}")
   is_listed = tx.one<Int>("select product_id from {listings} where finding_id = {id}") is not none
-  parts: List<Id<Findings>> = if is_listed { [id] } else { groups.with_merged(edit tx, id) }
+  parts: List<Id<Findings>> = if is_listed {
+    [id]
+  } else {
+    groups.with_merged(triager.staff, edit tx, id)
+  }
+
   tx.must_change(
     "update {listings} set fix_version = {fix.version} where finding_id = any({parts})"
   )
-  groups.recalculate(edit tx, id)
+  groups.recalculate(triager, edit tx, id)
 }
 
 fn remove_fix(triager: Triager, edit tx: Tx, id: Id<Findings>, product_id: Id<Products>) -> Head {
-  parts = groups.with_merged(edit tx, id)
+  parts = groups.with_merged(triager.staff, edit tx, id)
   tx.must_change("""
     update {triager.affected()} set fix_version = null
     where finding_id = any({parts}) and product_id = {product_id}
     """)
-  groups.recalculate(edit tx, id)
+  groups.recalculate(triager, edit tx, id)
 }

@@ -5,9 +5,9 @@ import json { Json }
 import sql { Row }
 import time { Date }
 import server/db { Tx }
-import server/http { MaybeStaff }
+import server/http { MaybeStaff, Staff }
 import server/row_ids { Id }
-import ./access { Findings, Reports }
+import ./access { Findings, Reports, Triager }
 import ./standing { Standing }
 import ./verdict { Affected, Entry, Verdict }
 
@@ -24,16 +24,16 @@ pub Head is Json { writes_null = true }
 pub Head is Row
 
 // Returns the head of this finding's group, or fails with 404.
-pub fn head_of(edit tx: Tx, id: Id<Findings>) -> Head {
-  findings = access.all_findings()
+pub fn head_of(staff: Staff<Text>, edit tx: Tx, id: Id<Findings>) -> Head {
+  findings = access.findings(staff)
   error.found(tx.one<Head>("""
     select * from {findings} where id = (select part.head_id from {findings} part where part.id = {id})
     """))
 }
 
 // Returns this finding, and all that's merged into it at any depth.
-pub fn with_merged(edit tx: Tx, id: Id<Findings>) -> List<Id<Findings>> {
-  findings = access.all_findings()
+pub fn with_merged(staff: Staff<Text>, edit tx: Tx, id: Id<Findings>) -> List<Id<Findings>> {
+  findings = access.findings(staff)
   tx.all<Id<Findings>>("""
     with recursive within (id) as (
       select id from {findings} where id = {id}
@@ -46,14 +46,14 @@ pub fn with_merged(edit tx: Tx, id: Id<Findings>) -> List<Id<Findings>> {
 fn work_out(edit tx: Tx, head_id: Int) -> Verdict {
   findings = access.all_findings()
   affected = tx.all<Affected>("""
-    select product_id, fix_version is not null as has_fix
-    from {findings} join {access.all_affected()} on affected.finding_id = finding.id
+    select affected.* from {findings} finding
+      join {access.all_affected()} affected on affected.finding_id = finding.id
     where finding.head_id = {head_id}
     """)
 
   entries = tx.all<Entry>("""
-    select entry.* from {findings}
-      join {access.all_links()} on link.finding_id = finding.id
+    select entry.* from {findings} finding
+      join {access.all_links()} link on link.finding_id = finding.id
       join {access.all_entries()} entry on entry.id = link.report_id
     where finding.head_id = {head_id}
     """)
@@ -67,11 +67,11 @@ fn work_out(edit tx: Tx, head_id: Int) -> Verdict {
 }
 
 // Brings this finding's group up to date with its rows. Call it after changing any of them.
-pub fn recalculate(edit tx: Tx, id: Id<Findings>) -> Head {
-  before = head_of(edit tx, id)
+pub fn recalculate(triager: Triager, edit tx: Tx, id: Id<Findings>) -> Head {
+  before = head_of(triager.staff, edit tx, id)
   Verdict { first_report_id, disclose_on, is_fixed, .. } = work_out(edit tx, before.id.value)
   after = Head { ..copy before, first_report_id, disclose_on, is_fixed }
-  tx.save(access.all_findings(), before, after)
+  tx.save(triager.findings(), before, after)
   after
 }
 
@@ -81,7 +81,8 @@ fn verdicts_for_report(edit tx: Tx, report_id: Id<Reports>) -> List<Verdict> {
   findings = access.all_findings()
   tx.all<Verdict>("""
     select * from {findings} head where id in (
-      select part.head_id from {findings} part join {access.all_links()} on link.finding_id = part.id
+      select part.head_id from {findings} part
+        join {access.all_links()} link on link.finding_id = part.id
       where link.report_id = {report_id})
     order by id
     """)
@@ -90,7 +91,7 @@ fn verdicts_for_report(edit tx: Tx, report_id: Id<Reports>) -> List<Verdict> {
 // Recalculates each group that this report is linked to.
 pub fn recalculate_for_report(edit tx: Tx, report_id: Id<Reports>) {
   for before in verdicts_for_report(edit tx, report_id) {
-    tx.save(access.all_findings(), before, work_out(edit tx, before.id))
+    access.save_verdict(edit tx, before, work_out(edit tx, before.id))
   }
 }
 

@@ -13,19 +13,19 @@ pub fn add_routes(edit router: http.Router<Text>) {
 }
 
 fn link(triager: Triager, edit tx: Tx, id: Id<Findings>, report_id: Id<Reports>) -> Head {
-  _ = groups.head_of(edit tx, id)
+  _ = groups.head_of(triager.staff, edit tx, id)
   _ = error.found(tx.one<Int>("select id from {triager.reports()} where id = {report_id}"))
   tx.execute("""
     insert into {triager.links()} (finding_id, report_id) values ({id}, {report_id})
     on conflict (finding_id, report_id) do nothing
     """)
-  groups.recalculate(edit tx, id)
+  groups.recalculate(triager, edit tx, id)
 }
 
 fn unlink(triager: Triager, edit tx: Tx, id: Id<Findings>, report_id: Id<Reports>) -> Head {
-  parts = groups.with_merged(edit tx, id)
+  parts = groups.with_merged(triager.staff, edit tx, id)
   tx.must_change("""
     delete from {triager.links()} where finding_id = any({parts}) and report_id = {report_id}
     """)
-  groups.recalculate(edit tx, id)
+  groups.recalculate(triager, edit tx, id)
 }

@@ -9,6 +9,8 @@ import system
 import server/config
 import server/db { Db }
 import server/http
+import server/owned
+import server/tables
 import ./access { Role }
 import ./accounts
 import ./database
@@ -17,6 +19,18 @@ import ./fixes
 import ./links
 import ./products
 import ./reports
+
+// The library gives a caller only their own rows, unless they're staff. These are the ways around
+// that, and none of the functions that take them returns anything that someone wrote.
+claim never uses owned.Whole.shared except [access.add_reporter]
+claim never uses owned.Whole.any_owner_read except [access.all_entries]
+
+claim never uses tables.Shared.rows except [
+  access.all_findings,
+  access.all_affected,
+  access.all_links,
+  access.save_verdict,
+]
 
 fn add_routes(edit router: http.Router<Text>) {
   accounts.add_routes(edit router)

@@ -310,8 +310,9 @@ test "a product is listed once, however it's spelled" {
 
 fn affect(id: Int, product: Int) -> Reply { triager().put("/findings/{id}/products/{product}", "") }
 
-fn fix(id: Int, product: Int) -> Reply {
-  triager().put("/findings/{id}/products/{product}/fix", `{"version":"2.1"}`)
+fn fix(id: Int, product: Int, version: Str = "2.1") -> Reply {
+  body = json.object().put("version", version).finish()
+  triager().put("/findings/{id}/products/{product}/fix", body)
 }
 
 fn is_fixed(reply: Reply) -> Bool { reply.json_at("is_fixed") == "true" }
@@ -538,6 +539,97 @@ test "a reporter can't tell what another wrote about the same defect" {
     id = add_finding(triager().get("/reports/{anns}").text_at("description"))
     _ = (link(id, anns), link(id, submit(bo)), submit_incomplete(bo))
     worlds.also_get(["/reports?is_linked=true", "/reports?limit=1"])
+  })
+}
+
+// Bo reads all that's his, and sends requests that are refused or that might meet Ann's.
+fn pry(bo: TestClient, anns: Int, bos: Int, id: Int) {
+  for path in ["/reports", "/reports?is_linked=true", "/reports/{bos}"] {
+    expect bo.get(path).status() == 200
+  }
+
+  expect bo.get("/reports/{anns}").status() == 404 and bo.get("/findings/{id}").status() == 403
+  expect bo.patch("/reports/{anns}", `{"title":"heron"}`).status() == 404
+  expect bo.patch("/reports/{bos}", `{"title":"heron"}`).status() == 409
+  expect act_on(bo, anns, "withdraw").status() == 404
+}
+
+// Ann sends her words with a new report, or in an edit that may or may not complete it.
+type Sending = submitted | completed | edited
+
+test "a reporter can't tell what another wrote, whatever is done with it afterward" {
+  set_time_limit(5m)
+  sending = each(Sending.all)
+  two_worlds.run(with_server, worlds => {
+    (ann, bo) = (add_account("ann", :reporter), add_account("bo", :reporter))
+    (begun, bos) = (submit_incomplete(ann), submit(bo))
+    (a, b) = (add_finding(), add_finding())
+    _ = (link(a, begun), link(b, bos))
+
+    keyed_ann = ann.with_header("idempotency-key", "k")
+    anns = worlds
+      .secretly_either(
+        owner: ann,
+        outsiders: [bo, anonymous()],
+        () => send_words(keyed_ann, sending, begun, "heron"),
+        () => send_words(keyed_ann, sending, begun, "a much longer plover"),
+      )
+      .int_at("id")
+
+    // Bo guesses both her key and her words.
+    keyed_bo = bo.with_header("idempotency-key", "k")
+    guess = send_words(keyed_bo, sending, begun, "heron")
+    expect guess.status() == if sending is :submitted { 201 } else { 404 }
+
+    // The triager copies her words into each text that staff write.
+    words = triager().get("/reports/{anns}").text_at("description")
+    product = add_product(words)
+    _ = triager().patch("/findings/{a}", json.object().put("summary", words).finish())
+    _ = (link(a, anns), affect(a, product), fix(a, product, words))
+
+    expect merge(b, a).status() == 200
+    pry(bo, anns, bos, a)
+
+    // Completing and withdrawing a report both recalculate the finding that has her words.
+    another = submit_incomplete(bo)
+    _ = link(a, another)
+    expect bo.patch("/reports/{another}", last_part).status() == 200
+    expect act_on(bo, another, "withdraw").status() == 200
+
+    expect act_on(triager(), anns, "reject").status() == 200
+    pry(bo, anns, bos, a)
+    expect separate(b).status() == 200
+    pry(bo, anns, bos, b)
+    _ = (act_on(triager(), anns, "reinstate"), link(a, submit_incomplete(bo)))
+    worlds.also_get(["/reports?is_linked=true", "/reports?is_linked=false", "/reports?limit=1"])
+  })
+}
+
+fn send_words(reporter: TestClient, sending: Sending, begun: Int, words: Str) -> Reply {
+  whole = draft(words).put("impact", words).finish()
+  match sending {
+    :submitted => reporter.post("/reports", whole)
+    :completed => reporter.patch("/reports/{begun}", whole)
+    :edited => reporter.patch("/reports/{begun}", draft(words).finish())
+  }
+}
+
+test "a reporter can't tell who else is on their finding, or what they were promised" {
+  set_time_limit(5m)
+  is_about_the_date = each(false, true)
+  two_worlds.run(with_server, worlds => {
+    (ann, bo) = (add_account("ann", :reporter), add_account("bo", :reporter))
+    (bos, anns, a, b) = (submit(bo), submit(ann), add_finding(), add_finding())
+    _ = (link(a, bos), promise(bos, "2027-09-01"))
+    if is_about_the_date {
+      _ = link(b, anns)
+      _ = worlds.secretly(owner: ann, outsiders: [bo], () => promise(anns, "2027-06-01"))
+    } else {
+      _ = worlds.secretly(owner: ann, outsiders: [bo], () => link(b, anns))
+    }
+
+    expect merge(a, b).status() == 200
+    pry(bo, anns, bos, a)
   })
 }
 

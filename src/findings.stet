@@ -124,6 +124,11 @@ fn reword(triager: Triager, edit tx: Tx, id: Id<Findings>, new: Wording) -> Head
 data Merge is Json { into: Id<Findings> }
 
 fn merge(triager: Triager, edit tx: Tx, id: Id<Findings>, wanted: Merge) -> Head {
+  // A merge moves nothing, so there's nothing for a separation to put back.
+  claim never uses Triager.links
+  claim never uses Triager.affected
+  claim never uses Triager.reports
+
   if groups.head_of(triager.staff, edit tx, id).id != id {
     fail error.conflict("this finding is already merged into another", code: "already_merged")
   }
@@ -146,6 +151,10 @@ fn merge(triager: Triager, edit tx: Tx, id: Id<Findings>, wanted: Merge) -> Head
 
 // Undoes this finding's merge. Whatever was merged into it leaves with it.
 fn separate(triager: Triager, edit tx: Tx, id: Id<Findings>) -> Head {
+  claim never uses Triager.links
+  claim never uses Triager.affected
+  claim never uses Triager.reports
+
   old_head = groups.head_of(triager.staff, edit tx, id)
   if old_head.id == id {
     fail error.conflict("this finding isn't merged into another", code: "not_merged")

@@ -1,6 +1,7 @@
 // These tests run the real server beside an empty database, on a simulated network and clock.
 import json
 import keys { FakeKeys }
+import random
 import sql
 import tasks
 import server/access_test { Customer }
@@ -9,7 +10,7 @@ import server/request_search
 import server/scenarios { Reply, TestClient, anonymous, as_user, kill, move_clock, start, wait }
 import server/test_db
 import server/two_worlds
-import ./model { Action, Model }
+import ./model { Action, Model, date_of, reporter_of }
 
 with scenarios
 
@@ -346,6 +347,22 @@ test "a finding that was merged by mistake doesn't leave with the other's fix" {
     _ = (affect(a, kettle), affect(b, kettle), merge(b, a))
     expect is_fixed(fix(a, kettle))
     expect not is_fixed(separate(b)) and is_fixed(finding(a))
+  })
+}
+
+test "a fix keeps its version through a merge, unless a triager records another" {
+  with_server(() => {
+    (kettle, a, b, c) = (add_product("Kettle"), add_finding(), add_finding(), add_finding())
+    _ = (affect(b, kettle), fix(b, kettle, "1.0"), affect(c, kettle), fix(c, kettle, "1.5"))
+    _ = (merge(b, a), merge(c, a))
+    expect finding(a).json_at("products.0.fixes") == `["1.0","1.5"]`
+    _ = separate(c)
+    expect finding(c).json_at("products.0.fixes") == `["1.5"]`
+
+    // The finding in the path doesn't list the product, so this replaces b's.
+    _ = (fix(a, kettle, "2.0"), separate(b))
+    expect finding(b).json_at("products.0.fixes") == `["2.0"]`
+    expect finding(a).json_at("products") == "[]"
   })
 }
 
@@ -771,22 +788,22 @@ test "no request gets a 500 or breaks one of the database's rules" (seed: Search
 
 // ## Against a model
 
-// Four each of reporters, incomplete reports, findings and products. The model's n has the id
-// n + 1.
+// Two reporters, and four each of incomplete reports, findings and products. The model's n has the
+// id n + 1.
 fn set_up_world() -> List<TestClient> {
-  List.filled_by(4, n => {
-    reporter = add_account("reporter {n}", :reporter)
-    _ = (submit_incomplete(reporter), add_finding(), add_product("product {n}"))
-    reporter
-  })
-}
+  reporters = List.filled_by(2, n => add_account("reporter {n}", :reporter))
+  for n in 0..4 {
+    _ = submit_incomplete(reporters[reporter_of(n)])
+    _ = (add_finding("finding {n}"), add_product("product {n}"))
+  }
 
-fn date_of(day: Int) -> Text { "2027-06-1{day}" }
+  reporters
+}
 
 fn send(reporters: [TestClient], action: Action) -> Reply {
   match action {
-    :complete(report) => reporters[report].patch("/reports/{report + 1}", last_part)
-    :withdraw(report) => act_on(reporters[report], report + 1, "withdraw")
+    :complete(report) => reporters[reporter_of(report)].patch("/reports/{report + 1}", last_part)
+    :withdraw(report) => act_on(reporters[reporter_of(report)], report + 1, "withdraw")
     :reject(report) => act_on(triager(), report + 1, "reject")
     :reinstate(report) => act_on(triager(), report + 1, "reinstate")
     :promise(report, day) => promise(report + 1, date_of(day))
@@ -794,7 +811,7 @@ fn send(reporters: [TestClient], action: Action) -> Reply {
     :unlink(id, report) => unlink(id + 1, report + 1)
     :affect(id, product) => affect(id + 1, product + 1)
     :unaffect(id, product) => triager().delete("/findings/{id + 1}/products/{product + 1}")
-    :fix(id, product) => fix(id + 1, product + 1)
+    :fix(id, product, version) => fix(id + 1, product + 1, "2.{version}")
     :unfix(id, product) => triager().delete("/findings/{id + 1}/products/{product + 1}/fix")
     :merge(id, into) => merge(id + 1, into + 1)
     :separate(id) => separate(id + 1)
@@ -808,25 +825,19 @@ fn send_to_both(reporters: [TestClient], edit plain: Model, action: Action) {
 
 fn expect_agreement(reporters: [TestClient], plain: Model) {
   for id in 0..4 {
-    shown = finding(id + 1)
-    expect shown.int_at("id") == plain.head(id) + 1 and is_fixed(shown) == plain.is_fixed(id)
-    expect shown.json_at("disclose_on")
-      == json.encode(plain.disclosure_day(id).map(day => date_of(day)))
-    described = credits(id + 1)
-    expect shown.int_at("credits.size") == plain.reports(id).size
-    for n in plain.reports(id) {
-      expect described.contains("reporter {n} {plain.credit(id, n)}")
-    }
+    shown = finding(id + 1).body
+    expect json.decode<model.Head>(shown) == plain.shown_head(id)
+    expect json.decode<model.Contents>(shown) == plain.shown_contents(id)
   }
 
-  for n, reporter in reporters {
-    shown = reporter.get("/reports/{n + 1}")
-    standings = List.filled_by(shown.int_at("findings.size"), at => {
-      (shown.text_at("findings.{at}.credit"), shown.json_at("findings.{at}.is_fixed") == "true")
-    })
+  listed = json.decode<List<model.Head>>(triager().get("/findings").json_at("items"))
+  expect listed == plain.heads().map(head => plain.shown_head(head))
 
-    heads = [0, 1, 2, 3].filter(id => plain.head(id) == id and plain.reports(id).has(n))
-    expect standings.sorted() == heads.map(id => (plain.credit(id, n), plain.is_fixed(id))).sorted()
+  for n in 0..4 {
+    own = reporters[reporter_of(n)].get("/reports/{n + 1}").body
+    expect json.decode<model.Report>(own) == plain.shown_report(n, is_for_staff: false)
+    staffs = triager().get("/reports/{n + 1}").body
+    expect json.decode<model.Report>(staffs) == plain.shown_report(n, is_for_staff: true)
   }
 }
 
@@ -842,7 +853,7 @@ const opening: List<Action> = [
   :affect(0, 0),
   :affect(1, 0),
   :affect(2, 1),
-  :fix(0, 0),
+  :fix(0, 0, 1),
   :merge(1, 0),
 ]
 
@@ -857,6 +868,37 @@ test "the server agrees with a plain model" (actions: Actions) {
     for action in actions {
       send_to_both(reporters, edit plain, action)
       expect_agreement(reporters, plain)
+    }
+  })
+}
+
+// This doesn't use the model, whose idea of a merge may have the same mistake as the server's.
+fn expect_each_merge_to_be_undone() {
+  before = stored_work()
+  for id in 1..=4 {
+    for into in 1..=4 {
+      if merge(id, into).status() == 409 { continue }
+      expect separate(id).status() == 200 and stored_work() == before
+    }
+  }
+}
+
+type WalkSeed = u8 where it < 8
+
+// Short lists of actions seldom build deep merges whose parts have fixes of their own.
+test "over a long triage the server agrees with the model, and separating undoes any merge" (
+  seed: WalkSeed,
+) {
+  set_time_limit(5m)
+  with_server(() => {
+    reporters = set_up_world()
+    var plain = Model.new(), rng = random.new(seed)
+    for action in opening { send_to_both(reporters, edit plain, action) }
+    for step in 1..=60 {
+      action = rng.choice(plain.actions_that_change_it()) else panic("a link can always change")
+      send_to_both(reporters, edit plain, action)
+      expect_agreement(reporters, plain)
+      if step % 15 == 0 { expect_each_merge_to_be_undone() }
     }
   })
 }

@@ -1,7 +1,15 @@
 // A slow, plain version of the rules, written from SPEC.md and NOTES.md. It uses none of the
-// server's code. Reports, findings and products are numbered from 0, and dates are days of a month.
+// server's code. Reporters, reports, findings and products are numbered from 0, and dates are days
+// of a month.
+import json { Json }
 
 pub type Index = Int where 0 <= it < 4
+pub type Version = Int where 0 <= it < 3
+
+// There are two reporters, who have two reports each.
+pub fn reporter_of(report: Int) -> Int { report % 2 }
+
+pub fn date_of(day: Int) -> Text { "2027-06-1{day}" }
 
 pub type Action =
   | complete(Index)
@@ -13,10 +21,24 @@ pub type Action =
   | unlink(finding: Index, report: Index)
   | affect(finding: Index, product: Index)
   | unaffect(finding: Index, product: Index)
-  | fix(finding: Index, product: Index)
+  | fix(finding: Index, product: Index, version: Version)
   | unfix(finding: Index, product: Index)
   | merge(finding: Index, into: Index)
   | separate(Index)
+
+fn every_action() -> List<Action> {
+  var actions = List<Action>()
+  for n in 0..4 {
+    actions += [:complete(n), :withdraw(n), :reject(n), :reinstate(n), :separate(n)]
+    for other in 0..4 {
+      actions += [:promise(n, other), :link(n, other), :unlink(n, other), :merge(n, other)]
+      actions += [:affect(n, other), :unaffect(n, other), :unfix(n, other)]
+      for version in 0..3 { actions.push(:fix(n, other, version)) }
+    }
+  }
+
+  actions
+}
 
 pub type Model {
   completed: List<Int> = [],  // in the order that they were
@@ -28,14 +50,12 @@ pub type Model {
   // Each pair begins with a finding.
   links: List<(Int, Int)> = [],
   affected: List<(Int, Int)> = [],
-  fixes: List<(Int, Int)> = [],
+  fixes: Map<(Int, Int), Int> = Map(),
 }
 
 pub fn Model.new() -> Model { Model {} }
 
-pub fn Model.head(self, finding: Int) -> Int {
-  @head(@merged_into.get(finding) else return finding)
-}
+fn Model.head(self, finding: Int) -> Int { @head(@merged_into.get(finding) else return finding) }
 
 fn Model.is_within(self, part: Int, whole: Int) -> Bool {
   part == whole or (@merged_into.get(part) is some(parent) and @is_within(parent, whole))
@@ -74,16 +94,16 @@ pub fn Model.apply(edit self, action: Action) -> Bool {
     :affect(finding, product) => @affected.push_unique((finding, product))
     :unaffect(finding, product) | :unfix(finding, product) => {
       gone = @within(@affected, finding, product)
-      @fixes.retain(pair => not gone.has(pair))
+      @fixes.retain((pair, _) => not gone.has(pair))
       if action is :unaffect(_, _) { @affected.retain(pair => not gone.has(pair)) }
       return not gone.is_empty()
     }
-    :fix(finding, product) => {
+    :fix(finding, product, version) => {
       listed = @within(@affected, finding, product)
       if listed.has((finding, product)) {
-        @fixes.push((finding, product))
+        @fixes[(finding, product)] = version
       } else {
-        @fixes += listed
+        for pair in listed { @fixes[pair] = version }
       }
 
       return not listed.is_empty()
@@ -98,26 +118,134 @@ pub fn Model.apply(edit self, action: Action) -> Bool {
   true
 }
 
-fn Model.gathered(self, pairs: [(Int, Int)], finding: Int) -> Set<Int> {
-  Set.of(pairs.filter(pair => @head(pair.0) == @head(finding)).map(pair => pair.1))
+pub fn Model.actions_that_change_it(self) -> List<Action> {
+  every_action().filter(action => {
+    var after = copy self
+    after.apply(action) and after != self
+  })
 }
 
-pub fn Model.reports(self, finding: Int) -> Set<Int> { @gathered(@links, finding) }
+// ## What the server should show
+// These have the server's ids, which count from 1. Accounts count from 2, since the admin is first.
 
-pub fn Model.credit(self, finding: Int, report: Int) -> Text {
-  qualifying = @completed.filter(each => {
-    @reports(finding).has(each) and not @withdrawn.has(each) and not @rejected.has(each)
-  })
+pub data Head { id: Int, summary: Text, first_report_id: Int?, disclose_on: Text?, is_fixed: Bool }
+pub Head is Json
 
+pub data Part { id: Int, summary: Text, merged_into: Int? }
+pub data Product { id: Int, name: Text, listed_by: List<Int>, fixes: List<Text> }
+
+pub data Credit {
+  report_id: Int,
+  reporter_id: Int,
+  reporter_name: Text,
+  linked_to: List<Int>,
+  credit: Text,
+}
+
+pub data Contents { parts: List<Part>, products: List<Product>, credits: List<Credit> }
+pub Contents is Json
+
+pub data Standing { id: Int?, credit: Text, is_fixed: Bool }
+pub data Report { status: Text, promised_on: Text?, findings: List<Standing> }
+pub Report is Json
+
+const numbers: List<Int> = [0, 1, 2, 3]
+
+pub fn Model.heads(self) -> List<Int> { numbers.filter(finding => @head(finding) == finding) }
+
+fn Model.parts(self, finding: Int) -> List<Int> {
+  numbers.filter(part => @head(part) == @head(finding))
+}
+
+fn Model.linked_to(self, finding: Int, report: Int) -> List<Int> {
+  @parts(finding).filter(part => @links.has((part, report)))
+}
+
+// The complete ones come first.
+fn Model.reports(self, finding: Int) -> List<Int> {
+  in_line = @completed + numbers.filter(report => not @completed.has(report))
+  in_line.filter(report => not @linked_to(finding, report).is_empty())
+}
+
+fn Model.status(self, report: Int) -> Text {
+  if @withdrawn.has(report) {
+    "withdrawn"
+  } else if @rejected.has(report) {
+    "rejected"
+  } else {
+    "open"
+  }
+}
+
+fn Model.qualifying(self, finding: Int) -> List<Int> {
+  @reports(finding).filter(report => @completed.has(report) and @status(report) == "open")
+}
+
+fn Model.credit(self, finding: Int, report: Int) -> Text {
+  qualifying = @qualifying(finding)
   if not qualifying.has(report) { return "not_qualified" }
   if qualifying[0] == report { "first" } else { "duplicate" }
 }
 
-pub fn Model.disclosure_day(self, finding: Int) -> Int? {
-  @reports(finding).keys().filter_map(report => @promises.get(report)).min()
+fn Model.products(self, finding: Int) -> List<Product> {
+  numbers.filter_map(product => {
+    listed_by = @parts(finding).filter(part => @affected.has((part, product)))
+    if listed_by.is_empty() { return none }
+    versions = Set.of(listed_by.filter_map(part => @fixes.get((part, product)))).keys().sorted()
+    Product {
+      id: product + 1,
+      name: "product {product}",
+      listed_by: listed_by.map(part => part + 1),
+      fixes: versions.map(version => "2.{version}"),
+    }
+  })
 }
 
-pub fn Model.is_fixed(self, finding: Int) -> Bool {
-  products = @gathered(@affected, finding)
-  products.size > 0 and products == @gathered(@fixes, finding)
+fn Model.is_fixed(self, finding: Int) -> Bool {
+  products = @products(finding)
+  not products.is_empty() and products.all(product => not product.fixes.is_empty())
+}
+
+pub fn Model.shown_head(self, finding: Int) -> Head {
+  days = @reports(finding).filter_map(report => @promises.get(report))
+  Head {
+    id: @head(finding) + 1,
+    summary: "finding {@head(finding)}",
+    first_report_id: @qualifying(finding).first().map(report => report + 1),
+    disclose_on: days.min().map(day => date_of(day)),
+    is_fixed: @is_fixed(finding),
+  }
+}
+
+pub fn Model.shown_contents(self, finding: Int) -> Contents {
+  parts = @parts(finding).map(part => Part {
+    id: part + 1,
+    summary: "finding {part}",
+    merged_into: @merged_into.get(part).map(into => into + 1),
+  })
+
+  credits = @reports(finding).map(report => Credit {
+    report_id: report + 1,
+    reporter_id: reporter_of(report) + 2,
+    reporter_name: "reporter {reporter_of(report)}",
+    linked_to: @linked_to(finding, report).map(part => part + 1),
+    credit: @credit(finding, report),
+  })
+
+  Contents { parts, products: @products(finding), credits }
+}
+
+pub fn Model.shown_report(self, report: Int, is_for_staff: Bool) -> Report {
+  var findings = @heads().filter(head => @reports(head).has(report)).map(head => Standing {
+    id: if is_for_staff { head + 1 } else { none },
+    credit: @credit(head, report),
+    is_fixed: @is_fixed(head),
+  })
+
+  if not is_for_staff {
+    findings.sort_by(each => (each.credit != "first", each.is_fixed))
+  }
+
+  promised_on = @promises.get(report).map(day => date_of(day))
+  Report { status: @status(report), promised_on, findings }
 }

@@ -742,19 +742,27 @@ test "each role's valid requests are accepted, and the same ones from others cha
 }
 
 fn set_up_reporter(name: Str) -> Customer {
-  reporter = add_account(name, :reporter)
-  (colleague, reader) = (add_account("triager", :triager), add_account("reader", :staff))
-  (report, unfinished) = (submit(reporter, name), submit_incomplete(reporter, name))
-  _ = reporter.patch("/reports/{unfinished}", json.object().put("title", name).finish())
+  (reporter, reader) = (add_account(name, :reporter), add_account("reader", :staff))
+
+  // The test needs an edit that it can repeat, so no one field may complete this report. The
+  // complete one comes last, so that it's the one that the test copies.
+  title = json.object().put("title", name).finish()
+  unfinished = reporter.post("/reports", title).int_at("id")
+  _ = reporter.patch("/reports/{unfinished}", title)
+  report = submit(reporter, name)
   _ = reporter.get("/reports?after={reporter.get("/reports?limit=1").text_at("next")}")
 
-  (a, b, product) = (add_finding(name), add_finding(name), add_product("{name} product"))
+  (a, b) = (add_finding(name), add_finding(name))
+  (product, another) = (add_product("{name} product"), add_product("another {name} product"))
   _ = (link(a, report), link(b, unfinished), promise(report, "2027-06-01"))
-  _ = (affect(a, product), fix(a, product), merge(b, a), separate(b), merge(b, a))
+  _ = (affect(a, product), fix(a, product), affect(b, another))
+
+  // The test takes a merge that's sent twice for one that only works once, and then does less.
+  _ = (merge(a, b), separate(a), merge(b, a))
 
   Customer {
     people: [reporter],
-    staff: [admin(), colleague, reader],
+    staff: [admin(), triager(), reader],
     staff_only: [
       "/accounts/*",
       "/findings/*",
@@ -763,11 +771,11 @@ fn set_up_reporter(name: Str) -> Customer {
       "/reports/:id/reinstate",
       "/reports/:id/reject",
     ],
-    refused: [(colleague, "/accounts/*"), (reader, "POST PUT PATCH DELETE /* except /reporters")],
+    refused: [(triager(), "/accounts/*"), (reader, "POST PUT PATCH DELETE /* except /reporters")],
     never_changes: [
       ([reporter], "select id, summary, merged_into, disclose_on, is_fixed from finding"),
       ([reporter], "select * from link"),
-      ([colleague], "select id, title, product, description, impact, completed_at from report"),
+      ([triager()], "select id, title, product, description, impact, completed_at from report"),
     ],
   }
 }

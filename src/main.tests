@@ -2,12 +2,15 @@
 import json
 import keys { FakeKeys }
 import random
+import sim
 import sql
 import tasks
 import server/access_test { Customer }
 import server/db { Schema }
 import server/request_search
-import server/scenarios { Reply, TestClient, anonymous, as_user, kill, move_clock, start, wait }
+import server/scenarios {
+  Reply, TestClient, anonymous, as_user, kill, move_clock, set_peer, start, wait,
+}
 import server/test_db
 import server/two_worlds
 import ./model { Action, Model, date_of, reporter_of }
@@ -286,10 +289,21 @@ test "a merge that makes no sense is refused" {
   })
 }
 
-test "two findings that are merged into each other at once don't make a loop" {
+// In milliseconds. Generated delays lead to more orders than a simulation has time for by itself.
+type Delay = u8 where it < 16
+
+fn status_after(delay: Duration, request: fn() -> Reply) -> Int {
+  wait(delay)
+  request().status()
+}
+
+test "two findings that are merged into each other at once don't make a loop" (delays: [Delay; 2]) {
   with_server(() => {
     ids = [add_finding(), add_finding()]
-    statuses = simulate(only: [], () => tasks.map_index(2, i => merge(ids[i], ids[1 - i]).status()))
+    statuses = simulate(only: [], () => {
+      tasks.map_index(2, i => status_after(1ms * delays[i], () => merge(ids[i], ids[1 - i])))
+    })
+
     expect statuses.sorted() == [200, 409]
     expect triager().get("/findings").int_at("items.size") == 1
   })
@@ -442,15 +456,15 @@ test "a reporter can't hold a place in line by sending a request slowly" {
 }
 
 // Neither request writes a row that the other does, and each alone would find nobody to credit.
-test "a report that's completed while it's being linked gets the credit" {
+test "a report that's completed while it's being linked gets the credit" (delays: [Delay; 2]) {
   with_server(() => {
     ann = add_account("ann", :reporter)
     (id, report) = (add_finding(), submit_incomplete(ann))
     statuses = simulate(
       only: [],
       () => tasks.all(
-        () => link(id, report).status(),
-        () => ann.patch("/reports/{report}", last_part).status(),
+        () => status_after(1ms * delays[0], () => link(id, report)),
+        () => status_after(1ms * delays[1], () => ann.patch("/reports/{report}", last_part)),
       ),
     )
     expect statuses == (200, 200) and credits(id) == "ann first"
@@ -831,22 +845,24 @@ fn send_to_both(reporters: [TestClient], edit plain: Model, action: Action) {
   if plain.apply(action) { expect status == 200 } else { expect status is 404 | 409 }
 }
 
+fn shown_by_server(reporters: [TestClient]) -> model.Shown {
+  model.Shown {
+    listed: json.decode<List<model.Head>>(triager().get("/findings").json_at("items")),
+    findings: List.filled_by(4, n => {
+      body = finding(n + 1).body
+      (json.decode<model.Head>(body), json.decode<model.Contents>(body))
+    }),
+    reports_for_reporters: List.filled_by(4, n => shown_report(reporters[reporter_of(n)], n)),
+    reports_for_staff: List.filled_by(4, n => shown_report(triager(), n)),
+  }
+}
+
+fn shown_report(reader: TestClient, n: Int) -> model.Report {
+  json.decode<model.Report>(reader.get("/reports/{n + 1}").body)
+}
+
 fn expect_agreement(reporters: [TestClient], plain: Model) {
-  for id in 0..4 {
-    shown = finding(id + 1).body
-    expect json.decode<model.Head>(shown) == plain.shown_head(id)
-    expect json.decode<model.Contents>(shown) == plain.shown_contents(id)
-  }
-
-  listed = json.decode<List<model.Head>>(triager().get("/findings").json_at("items"))
-  expect listed == plain.heads().map(head => plain.shown_head(head))
-
-  for n in 0..4 {
-    own = reporters[reporter_of(n)].get("/reports/{n + 1}").body
-    expect json.decode<model.Report>(own) == plain.shown_report(n, is_for_staff: false)
-    staffs = triager().get("/reports/{n + 1}").body
-    expect json.decode<model.Report>(staffs) == plain.shown_report(n, is_for_staff: true)
-  }
+  expect shown_by_server(reporters) == plain.shown()
 }
 
 // A random start is mostly empty, so this one has something for each action to change.
@@ -911,7 +927,7 @@ test "over a long triage the server agrees with the model, and separating undoes
   })
 }
 
-test "reporters and triagers who act at once leave the right credit" {
+test "reporters and triagers who act at once leave the right credit" (delays: [Delay; 6]) {
   set_time_limit(5m)
   with_server(() => {
     reporters = set_up_world()
@@ -927,27 +943,98 @@ test "reporters and triagers who act at once leave the right credit" {
       :promise(2, 1),
       :unlink(1, 0),
     ]
-    statuses =
-      simulate(only: [], () => tasks.map(actions, action => send(reporters, action).status()))
+    statuses = simulate(only: [], () => {
+      tasks.map_index(6, at => status_after(1ms * delays[at], () => send(reporters, actions[at])))
+    })
+
     expect statuses.all(status => status == 200)
     for action in actions { expect plain.apply(action) }
     expect_agreement(reporters, plain)
   })
 }
 
-test "a merge is whole or not made, whatever fails" {
+// After the opening, each of these reads something that the other writes.
+const rivals: List<(Action, Action)> = [
+  (:merge(2, 3), :merge(3, 2)),
+  (:merge(2, 0), :merge(2, 3)),
+  (:merge(2, 1), :separate(1)),
+  (:merge(2, 0), :withdraw(2)),
+  (:merge(0, 2), :fix(2, 1, 0)),
+  (:separate(1), :fix(0, 0, 2)),
+  (:separate(1), :complete(1)),
+  (:link(3, 3), :complete(3)),
+  (:link(3, 1), :promise(1, 0)),
+  (:promise(1, 0), :promise(1, 1)),
+  (:withdraw(0), :reject(0)),
+  (:withdraw(1), :complete(1)),
+  (:fix(2, 1, 0), :affect(2, 2)),
+]
+
+// A simulation only reaches a few orders of such long runs. So this slows each call to the database
+// down to one tick, and starts the requests each number of ticks apart. Most take 6 to 11 ticks.
+test "two requests that overlap have the effect of one after the other" {
   set_time_limit(5m)
+  ((one, other), lead) = (each(rivals), each(-10..=10))
   with_server(() => {
     reporters = set_up_world()
     var plain = Model.new()
     for action in opening { send_to_both(reporters, edit plain, action) }
 
-    reply = simulate(() => send(reporters, :merge(2, 1)))
+    tick = 100ms
+    set_peer("sql", :slow(tick))
+
+    // Otherwise the second request would always fall behind, while it connects.
+    _ = tasks.map_index(2, _ => finding(1))
+    (ones, others) = tasks.all(
+      () => status_after(tick * max(-lead, 0), () => send(reporters, one)),
+      () => status_after(tick * max(lead, 0), () => send(reporters, other)),
+    )
+    set_peer("sql", :ok)
+
+    shown = shown_by_server(reporters)
+    expect is_explained(plain, [(one, ones), (other, others)], shown)
+      or is_explained(plain, [(other, others), (one, ones)], shown)
+  })
+}
+
+// Says whether these actions, in this order, would get these statuses and leave what's shown.
+fn is_explained(before: Model, calls: [(Action, Int)], shown: model.Shown) -> Bool {
+  var plain = copy before
+  for (action, status) in calls {
+    is_right = if plain.apply(action) { status == 200 } else { status is 404 | 409 }
+    if not is_right { return false }
+  }
+
+  shown == plain.shown()
+}
+
+// One simulation only has time for about 40 faults, so they're shared out.
+type FaultShare = on_requests | on_replies | all_others
+
+fn send_with_faults(share: FaultShare, reporters: [TestClient], action: Action) -> Reply {
+  on_requests: List<sim.FaultKind> = [:lost_request, :outage]
+  on_replies: List<sim.FaultKind> = [:lost_reply, :cut_short]
+  match share {
+    :on_requests => simulate(only: on_requests, () => send(reporters, action))
+    :on_replies => simulate(only: on_replies, () => send(reporters, action))
+    :all_others => simulate(except: on_requests + on_replies, () => send(reporters, action))
+  }
+}
+
+test "a merge or a separation is whole or not made, whatever fails" {
+  set_time_limit(5m)
+  (action, share) = (each(Action.merge(2, 1), Action.separate(1)), each(FaultShare.all))
+  with_server(() => {
+    reporters = set_up_world()
+    var plain = Model.new()
+    for earlier in opening { send_to_both(reporters, edit plain, earlier) }
+
+    reply = send_with_faults(share, reporters, action)
     kill()
     start([])
-    is_merged = finding(3).int_at("id") != 3
-    if reply.end is :status(200) { expect is_merged }
-    if is_merged { expect plain.apply(:merge(2, 1)) }
-    expect_agreement(reporters, plain)
+    shown = shown_by_server(reporters)
+    if reply.end is :status(200) or shown != plain.shown() {
+      expect plain.apply(action) and shown == plain.shown()
+    }
   })
 }

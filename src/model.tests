@@ -149,9 +149,17 @@ pub data Standing { id: Int?, credit: Text, is_fixed: Bool }
 pub data Report { status: Text, promised_on: Text?, findings: List<Standing> }
 pub Report is Json
 
+// All that callers can read.
+pub data Shown {
+  listed: List<Head>,
+  findings: List<(Head, Contents)>,
+  reports_for_reporters: List<Report>,
+  reports_for_staff: List<Report>,
+}
+
 const numbers: List<Int> = [0, 1, 2, 3]
 
-pub fn Model.heads(self) -> List<Int> { numbers.filter(finding => @head(finding) == finding) }
+fn Model.heads(self) -> List<Int> { numbers.filter(finding => @head(finding) == finding) }
 
 fn Model.parts(self, finding: Int) -> List<Int> {
   numbers.filter(part => @head(part) == @head(finding))
@@ -206,7 +214,7 @@ fn Model.is_fixed(self, finding: Int) -> Bool {
   not products.is_empty() and products.all(product => not product.fixes.is_empty())
 }
 
-pub fn Model.shown_head(self, finding: Int) -> Head {
+fn Model.shown_head(self, finding: Int) -> Head {
   days = @reports(finding).filter_map(report => @promises.get(report))
   Head {
     id: @head(finding) + 1,
@@ -217,7 +225,7 @@ pub fn Model.shown_head(self, finding: Int) -> Head {
   }
 }
 
-pub fn Model.shown_contents(self, finding: Int) -> Contents {
+fn Model.shown_contents(self, finding: Int) -> Contents {
   parts = @parts(finding).map(part => Part {
     id: part + 1,
     summary: "finding {part}",
@@ -235,7 +243,7 @@ pub fn Model.shown_contents(self, finding: Int) -> Contents {
   Contents { parts, products: @products(finding), credits }
 }
 
-pub fn Model.shown_report(self, report: Int, is_for_staff: Bool) -> Report {
+fn Model.shown_report(self, report: Int, is_for_staff: Bool) -> Report {
   var findings = @heads().filter(head => @reports(head).has(report)).map(head => Standing {
     id: if is_for_staff { head + 1 } else { none },
     credit: @credit(head, report),
@@ -248,4 +256,13 @@ pub fn Model.shown_report(self, report: Int, is_for_staff: Bool) -> Report {
 
   promised_on = @promises.get(report).map(day => date_of(day))
   Report { status: @status(report), promised_on, findings }
+}
+
+pub fn Model.shown(self) -> Shown {
+  Shown {
+    listed: @heads().map(head => @shown_head(head)),
+    findings: numbers.map(finding => (@shown_head(finding), @shown_contents(finding))),
+    reports_for_reporters: numbers.map(report => @shown_report(report, is_for_staff: false)),
+    reports_for_staff: numbers.map(report => @shown_report(report, is_for_staff: true)),
+  }
 }

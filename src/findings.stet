@@ -138,6 +138,8 @@ fn merge(triager: Triager, edit tx: Tx, id: Id<Findings>, wanted: Merge) -> Head
     fail error.conflict("those are already one finding", code: "same_finding")
   }
 
+  groups.lock(triager, edit tx, [id, head.id])
+
   // Only a head's row describes its group.
   findings = triager.findings()
   tx.execute("""
@@ -160,6 +162,7 @@ fn separate(triager: Triager, edit tx: Tx, id: Id<Findings>) -> Head {
     fail error.conflict("this finding isn't merged into another", code: "not_merged")
   }
 
+  groups.lock(triager, edit tx, [old_head.id])
   leaving = groups.with_merged(triager.staff, edit tx, id)
   tx.execute("""
     update {triager.findings()}

@@ -42,6 +42,14 @@ pub fn with_merged(staff: Staff<Text>, edit tx: Tx, id: Id<Findings>) -> List<Id
     """)
 }
 
+// A change that writes several findings has to lock their heads first, and in the order of their
+// ids. Otherwise two such changes can deadlock, and those that wait behind them get 503.
+pub fn lock(triager: Triager, edit tx: Tx, heads: [Id<Findings>]) {
+  _ = tx.all<Int>("""
+    select id from {triager.findings()} where id = any({heads}) order by id for no key update
+    """)
+}
+
 // Returns the answers that follow from a group's rows as they are now.
 fn work_out(edit tx: Tx, head_id: Int) -> Verdict {
   findings = access.all_findings()
@@ -88,7 +96,7 @@ fn verdicts_for_report(edit tx: Tx, report_id: Id<Reports>) -> List<Verdict> {
     """)
 }
 
-// Recalculates each group that this report is linked to.
+// Recalculates each group that this report is linked to, in the order that `lock` needs.
 pub fn recalculate_for_report(edit tx: Tx, report_id: Id<Reports>) {
   for before in verdicts_for_report(edit tx, report_id) {
     access.save_verdict(edit tx, before, work_out(edit tx, before.id))

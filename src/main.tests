@@ -9,7 +9,7 @@ import server/access_test { Customer }
 import server/db { Schema }
 import server/request_search
 import server/scenarios {
-  Reply, TestClient, anonymous, as_user, kill, move_clock, set_peer, start, wait,
+  Reply, TestClient, anonymous, as_user, checkpoint, kill, move_clock, set_peer, start, wait,
 }
 import server/test_db
 import server/two_worlds
@@ -956,7 +956,9 @@ test "reporters and triagers who act at once leave the right credit" (delays: [D
 // After the opening, each of these reads something that the other writes.
 const rivals: List<(Action, Action)> = [
   (:merge(2, 3), :merge(3, 2)),
+  (:merge(2, 0), :merge(0, 2)),
   (:merge(2, 0), :merge(2, 3)),
+  (:separate(1), :merge(0, 2)),
   (:merge(2, 1), :separate(1)),
   (:merge(2, 0), :withdraw(2)),
   (:merge(0, 2), :fix(2, 1, 0)),
@@ -980,7 +982,7 @@ test "two requests that overlap have the effect of one after the other" {
     var plain = Model.new()
     for action in opening { send_to_both(reporters, edit plain, action) }
 
-    tick = 100ms
+    (tick, since) = (100ms, checkpoint())
     set_peer("sql", :slow(tick))
 
     // Otherwise the second request would always fall behind, while it connects.
@@ -990,6 +992,9 @@ test "two requests that overlap have the effect of one after the other" {
       () => status_after(tick * max(lead, 0), () => send(reporters, other)),
     )
     set_peer("sql", :ok)
+
+    // A deadlock holds its rows for a second, and on a busy day others then use up their retries.
+    expect not since.was_logged("deadlock")
 
     shown = shown_by_server(reporters)
     expect is_explained(plain, [(one, ones), (other, others)], shown)

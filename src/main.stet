@@ -60,6 +60,10 @@ fn main() {
   // Transactions behave as if they ran one at a time, across all copies of the server. So what a
   // handler has checked is still true when it commits.
   var opened = db.open_from_settings(db.all_serializable())
+
+  // A few dozen callers on one finding can use up the default of 16 tries within a second. A
+  // request's own time limit still ends its tries.
+  opened.max_attempts = 200
   opened.migrate<database.Migrations>()
 
   // Up to four cores serve requests. They share what's created above, and the database's

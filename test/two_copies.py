@@ -74,8 +74,8 @@ def busy_day():
         call(ADMIN, "POST", f"/findings/{third}/separate", expected=[200, 409])
         return id
 
-    with ThreadPoolExecutor(8) as pool:
-        ids = list(pool.map(report_and_triage, range(60)))
+    with ThreadPoolExecutor(32) as pool:
+        ids = list(pool.map(report_and_triage, range(200)))
 
     reports = [call(ADMIN, "GET", f"/reports/{id}") for id in ids]
     assert all(report["findings"] for report in reports)

@@ -800,7 +800,8 @@ test "each route keeps reporters apart, and each role to its own work" {
   access_test.run(with_server, set_up_reporter, read_rows: test_db.rows)
 }
 
-// A search takes about half a minute, so this is fewer than the library's 128.
+// Each search takes over ten seconds, so the library's other 112 seeds are left to
+// slow/whole_search.sh.
 type SearchSeed = u8 where it < 16
 
 test "no request gets a 500 or breaks one of the database's rules" (seed: SearchSeed) {

@@ -8,6 +8,7 @@ SPEC.md is silent on these. Each says what the service does until the owner deci
 3. **Two merged findings affect one product, and only one has a fix for it. Is that product fixed?** Yes, since a merge says that they're the same defect. The fix stays with the finding that it was recorded on, so the other is unfixed again once they're separated.
 4. **Can a promised disclosure date be put back?** No, only brought forward, so a date that's too early by mistake stays. A promise also still counts after its report is withdrawn or rejected, for as long as the report is linked.
 5. **Who may become a reporter?** Anyone. Names aren't checked and needn't be unique, so it's the account's id that says who has the credit.
+6. **Should a fix that's recorded on a merged finding replace one that a part already had?** It does, if the finding in the path doesn't list the product itself, since that's how a wrong version is corrected. Separating doesn't bring the old version back, nor anything that a triager removed in the meantime.
 
 ## Rules that must always hold
 1. A finding that has a qualifying report credits exactly one first reporter, and any other finding credits none.
@@ -22,6 +23,9 @@ SPEC.md is silent on these. Each says what the service does until the owner deci
 - One address may sign up 20 times an hour.
 - The first admin's token is always ADMIN_TOKEN, so asking for a new one for account 1 gets 404.
 - Only reporters submit reports. Staff can read them all, so they can't compete for credit.
+- A report's times are those of the changes that were saved. So a slow request counts from its end, and one that conflicts with another counts from its last try, which on a busy finding can be a second or two later.
+- Reports can't be imported with times of their own, unless a migration drops the rule `new_report_is_dated_now`.
+- A change that conflicts with others is tried up to 200 times, within its request's 30 s, before it's given up.
 - A complete report's text can't be changed. Anything more goes in a new report.
 - A reporter can have 1,000 reports.
 - A finding that's already merged has to be separated before it's merged into another.

@@ -57,11 +57,33 @@ A description or an impact has up to 10,000 characters, and any other text 200. 
 - The disclosure date is the earliest of those that were promised.
 - A finding is fixed exactly when it affects at least one product and each has a fix.
 
-Reading those lists from the database, saving the answers and showing them aren't proved.
+Reading those lists from the database and saving the answers aren't proved, but the database checks the outcome (below).
 
-**Checked by the database at every commit:** each finding's stored first report, disclosure date and fixed state agree with its rows. A complete report's text and time never change, and a promise is never put back.
+**Proved,** of the credit that a report's reader is shown, given its findings' stored answers (src/standing.stet, src/groups.stet):
+- A reporter is shown the same credit and fixed state for each finding as staff are, with no id, and in an order that doesn't tell which finding is older.
+- It makes no difference to that list which findings they are, who else is first, or what was promised to anyone else.
+- If the stored first report is the right one, a qualifying report is called a duplicate exactly when another was ahead of it.
+
+The query that finds a report's findings isn't proved. Recalculating uses the same one, so the database refuses a change that misses a finding whose answers it should have moved. That it finds no others is only tested.
+
+**Proved, or checked by the compiler,** of the rows that code can reach (src/access.stet, src/main.stet):
+- The reports that a reporter's request is given are those that the server library picks out for that caller.
+- Any other reports, findings, links or fixes need a staff caller, except in five listed functions. Four of those return records that can't hold text, and the fifth saves a finding's answers.
+- Merging and separating never take write access to links, affected products, fixes or reports.
+
+This trusts sign-in and the library's choice of rows, and a proof can't see what a statement does with them. So that no whole reply depends on another reporter's text is only tested.
+
+**Checked by the database at every commit,** whichever route or program made it:
+- Each finding's stored first report, disclosure date and fixed state agree with its rows.
+- A report is dated by the change that submits it, and by the one that completes it. Those times and its reporter never change.
+- A report's text can't change once it's complete, or while it's rejected or withdrawn.
+- A withdrawal is final, and a promise is never put back.
 
 **Only tested:**
-- Reporters never see each other's text, and each role can do only its own work. Generated requests try this on every route.
-- Separating undoes a merge. Random sequences of triage are compared with a plain model.
-- Callers who act at once, also on two copies of the server, and a merge that meets a crash or a lost reply.
+- No reply to a reporter depends on what another wrote, on who else is behind them on a finding, or on another's promised date. Scenes with edits, merges, separations and refusals are played with and without each secret, and compared. Timing isn't compared.
+- Each role's valid requests are accepted, and refused from every other role. Generated requests also try every route for leaks, wrong roles and crashes.
+- Separating undoes a merge, and leaves every row as it was. Long random sequences of triage are compared with a plain model, on each finding's parts, products, fix versions and credits.
+- Callers who act at once leave the right credit, and none is turned away for it. That's tried on 15 pairs of requests that start up to ten database calls apart, on six requests in many orders, and with 32 callers on two copies of the server.
+- A merge or a separation is whole or not made, under each single fault that the simulator offers, such as a crash or a lost reply.
+
+`stet prove --thorough` and `stet test --thorough --scripts` run all of that, with 16 seeds of the generated requests. slow/whole_search.sh runs all 128, in about ten minutes.

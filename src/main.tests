@@ -80,6 +80,21 @@ test "a new token ends the last one" {
   })
 }
 
+test "an admin who is shut out can't get back in with a request that they had already begun" {
+  with_server(() => {
+    slow_ada = add_account("ada", :admin).with_slow_body(600ms)
+    (hers, replaced) = tasks.all(
+      () => slow_ada.post("/accounts/2/token", "\{}"),
+      () => {
+        wait(200ms)
+        admin().post("/accounts/2/token", "")
+      },
+    )
+    expect hers.status() == 401
+    expect with_token("ada", replaced.text_at("token")).get("/accounts").status() == 200
+  })
+}
+
 // ## Reports
 
 const last_part: Str = `{"impact":"A made-up impact"}`

@@ -770,6 +770,43 @@ test "each role's valid requests are accepted, and the same ones from others cha
   })
 }
 
+// Replaces the token of account 3 while its request is on the way. Returns that request's status,
+// and a client who has the new token.
+fn shut_out_during(duty: Duty, caller: TestClient) -> (Int, TestClient) {
+  // Any request can have a body, which its sender can hold back.
+  body = if duty.body.is_empty() { "\{}" } else { copy duty.body }
+  (reply, replaced) = tasks.all(
+    () => caller.with_slow_body(600ms).call(duty.method, duty.path, body),
+    () => {
+      wait(200ms)
+      admin().post("/accounts/3/token", "")
+    },
+  )
+  (reply.status(), with_token("cy", replaced.text_at("token")))
+}
+
+test "no request is served once its token is replaced, even if it was begun before" {
+  role = each(Role.all)
+  with_server(() => {
+    ann = add_account("ann", :reporter)
+    var cy = add_account("cy", role)
+    _ = submit_incomplete(if role is :reporter { copy cy } else { ann })
+    _ = (add_product("Kettle"), add_finding(), add_finding())
+    for duty in duties().filter(duty => duty.roles.has(role)) {
+      before = (stored_work(), other_accounts())
+      (status, renewed) = shut_out_during(duty, cy)
+      expect status == 401 and (stored_work(), other_accounts()) == before
+
+      cy = renewed
+      expect cy.call(duty.method, duty.path, duty.body).status() == duty.status
+    }
+  })
+}
+
+fn other_accounts() -> List<List<Text?>> {
+  test_db.rows("select id, role, token_hash::text from account where id <> 3 order by id")
+}
+
 fn set_up_reporter(name: Str) -> Customer {
   (reporter, reader) = (add_account(name, :reporter), add_account("reader", :staff))
 

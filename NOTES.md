@@ -18,6 +18,7 @@ SPEC.md is silent on these. Each says what the service does until the owner deci
 5. A finding's disclosure date is never later than one that was promised to any of its reporters.
 6. Separating a finding that was merged by mistake loses nothing: each side has its own reports, products and fixes again, and the credit and date that follow from them.
 7. Nobody gets an earlier report's place in line for something that they wrote later.
+8. Someone whose token has been replaced can do nothing more with it, even in a request that they were still sending.
 
 ## Other rules
 - One address may sign up 20 times an hour.

@@ -82,8 +82,9 @@ This trusts sign-in and the library's choice of rows, and a proof can't see what
 **Only tested:**
 - No reply to a reporter depends on what another wrote, on who else is behind them on a finding, or on another's promised date. Scenes with edits, merges, separations and refusals are played with and without each secret, and compared. Timing isn't compared.
 - Each role's valid requests are accepted, and refused from every other role. Generated requests also try every route for leaks, wrong roles and crashes.
+- A token that's been replaced does nothing more, on any route, even in a request that was still being sent.
 - Separating undoes a merge, and leaves every row as it was. Long random sequences of triage are compared with a plain model, on each finding's parts, products, fix versions and credits.
-- Callers who act at once leave the right credit, and none is turned away for it. That's tried on 15 pairs of requests that start up to ten database calls apart, on six requests in many orders, and with 32 callers on two copies of the server.
+- Callers who act at once leave the right credit, and none is turned away for it. That's tried on 15 pairs of requests that start up to twelve database calls apart, on six requests in many orders, and with 32 callers on two copies of the server.
 - A merge or a separation is whole or not made, under each single fault that the simulator offers, such as a crash or a lost reply.
 
 `stet prove --thorough` and `stet test --thorough --scripts` run all of that, with 16 seeds of the generated requests. slow/whole_search.sh runs all 128, in about ten minutes.

@@ -10,4 +10,8 @@ limits src/main.stet
   only src/groups may use src/access.all_findings, src/access.all_affected
   only src/groups may use src/access.all_links, src/access.all_entries, src/access.save_verdict
   only src/access may use owned.Whole.any_owner_read, owned.Whole.shared
+
+  // The library's own callers don't notice that a token was replaced after it signed in.
+  nobody may use http.SignedIn.admit, http.Staff.admit, http.MaybeStaff.admit
+  nobody may use http.IfSignedIn.admit, verbs.HasRole.admit
   nobody may use db.unchecked, other opt-outs

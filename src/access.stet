@@ -7,11 +7,11 @@ import keys
 import sql { Row }
 import server/auth
 import server/db { Tx }
-import server/http { MaybeStaff, SignedIn, Staff }
+import server/http { SignedIn }
 import server/row
 import server/row_ids
 import server/tables
-import server/verbs { NoDatabase }
+import server/verbs
 import ./verdict { Affected, Entry, Verdict }
 
 // ## Callers
@@ -25,53 +25,108 @@ pub Role is Row
 // The first migration adds this account.
 const first_admin_id = 1
 
+// Who signed in, and with which token. The first admin's token is a setting, so it has no hash.
+pub type Login { account_id: Text, token_hash: [u8; 32]? }
+
 data TokenOwner is Row { id: Int, role: Role }
 
-// The first admin's token is a setting. Every other is stored, as its hash.
-pub fn sign_in(request: http.SignInRequest, admin_token: keys.Key) -> auth.SignIn<Text> {
+pub fn sign_in(request: http.SignInRequest, admin_token: keys.Key) -> auth.SignIn<Login> {
   proof = auth.verify_key("ADMIN_TOKEN", request.bearer(), admin_token) catch e {
     return auth.key_unavailable(e)
   }
 
   if proof is not none {
-    return auth.by_proof_lookup(proof, _ => :found("{first_admin_id}", Int(Role.admin)))
+    first_admin = Login { account_id: "{first_admin_id}", token_hash: none }
+    return auth.by_proof_lookup_with_id(
+      proof,
+      _ => :found(first_admin, Int(Role.admin)),
+      login => login.account_id,
+    )
   }
 
-  auth.by_hash(request.bearer(), hash => {
-    owner = Accounts.whole().find_by_token<TokenOwner>("token_hash", hash) else return :unknown
-    :found("{owner.id}", Int(owner.role))
-  })
+  auth.by_hash_with_id(
+    request.bearer(),
+    hash => {
+      owner = Accounts.whole().find_by_token<TokenOwner>("token_hash", hash) else return :unknown
+      :found(Login { account_id: "{owner.id}", token_hash: hash }, Int(owner.role))
+    },
+    login => login.account_id,
+  )
 }
 
-pub check Reporter { caller: SignedIn<Text> }
+// Sign-in comes before a request's body, which its sender can hold back until they're shut out. So
+// each kind of caller below checks the token again, in the handler's own transaction.
+fn confirm_token(edit tx: Tx, caller: SignedIn<Login>) {
+  hash = caller.id.token_hash else return
+  account = Accounts.readable(caller.owner())
+  if tx.one<Int>("select id from {account} where token_hash = {hash}") is none {
+    fail error.new(401, "this token has been replaced", code: "token_replaced")
+  }
+}
+
+pub check Reporter { caller: SignedIn<Login> }
 
 // Staff can read every report, so they mustn't compete for credit.
-pub Reporter is verbs.Caller<Text> {
+pub Reporter is verbs.Caller<Login> {
   checks = ["reporter"]
 
-  fn admit(take by: SignedIn<Text>, _given: (), edit _tx: NoDatabase) -> Reporter {
+  fn admit(take by: SignedIn<Login>, _given: (), edit tx: Tx) -> Reporter {
     if by.role != Int(Role.reporter) { fail error.forbidden("only a reporter may do this") }
+    confirm_token(edit tx, by)
     Reporter { caller: by }
   }
 }
 
-pub check Triager { pub readonly staff: Staff<Text> }
+// The library gives an `http.Staff` only to the role `staff` and those above it.
+pub check Staff { caller: http.Staff<Login> }
 
-pub Triager is verbs.Caller<Text> {
-  checks = ["triager"]
-  role = Int(Role.triager)
+pub Staff is verbs.Caller<Login> {
+  checks = ["staff"]
 
-  fn admit(take by: Staff<Text>, _given: (), edit _tx: NoDatabase) -> Triager {
-    Triager { staff: by }
+  fn admit(take by: http.Staff<Login>, _given: (), edit tx: Tx) -> Staff {
+    admit_staff(edit tx, by)
   }
 }
 
-pub check Admin { staff: Staff<Text> }
+fn admit_staff(edit tx: Tx, take caller: http.Staff<Login>) -> Staff {
+  confirm_token(edit tx, http.caller_of_staff(caller))
+  Staff { caller }
+}
 
-pub Admin is verbs.Caller<Text> {
+// Anyone with an account, who may be staff.
+pub check Reader { caller: SignedIn<Login>, pub readonly staff: Staff? }
+
+pub Reader is verbs.Caller<Login> {
+  checks = ["reader"]
+
+  fn admit(take by: http.MaybeStaff<Login>, _given: (), edit tx: Tx) -> Reader {
+    confirm_token(edit tx, by.caller)
+    http.MaybeStaff { caller, staff } = take by
+    as_staff = staff else return Reader { caller, staff: none }
+    Reader { caller, staff: Staff { caller: as_staff } }
+  }
+}
+
+pub check Triager { pub readonly staff: Staff }
+
+pub Triager is verbs.Caller<Login> {
+  checks = ["triager"]
+  role = Int(Role.triager)
+
+  fn admit(take by: http.Staff<Login>, _given: (), edit tx: Tx) -> Triager {
+    Triager { staff: admit_staff(edit tx, by) }
+  }
+}
+
+pub check Admin { staff: Staff }
+
+pub Admin is verbs.Caller<Login> {
   checks = ["admin"]
   role = Int(Role.admin)
-  fn admit(take by: Staff<Text>, _given: (), edit _tx: NoDatabase) -> Admin { Admin { staff: by } }
+
+  fn admit(take by: http.Staff<Login>, _given: (), edit tx: Tx) -> Admin {
+    Admin { staff: admit_staff(edit tx, by) }
+  }
 }
 
 // ## Accounts
@@ -84,7 +139,7 @@ Accounts is tables.OfMember {
 }
 
 pub fn Admin.accounts(self) -> sql.Writable<Accounts, sql.Everyone> {
-  Accounts.whole().for_staff(@staff)
+  Accounts.whole().for_staff(@staff.caller)
 }
 
 // Leaves out the first admin, since a stored token would outlast a change of the setting.
@@ -94,8 +149,8 @@ pub fn Admin.token_holders(self) -> sql.Writable<Accounts, sql.Everyone> {
 
 pub data AccountName is Row { id: Int, name: Text }
 
-pub fn account_names(staff: Staff<Text>) -> sql.Rows<AccountName> {
-  "select id, name from {Accounts.whole().for_staff(staff)}"
+pub fn account_names(staff: Staff) -> sql.Rows<AccountName> {
+  "select id, name from {Accounts.whole().for_staff(staff.caller)}"
 }
 
 // Anyone may do this, so the role isn't a parameter.
@@ -132,15 +187,15 @@ pub fn Reporter.reports(self) -> sql.Writable<Reports> {
 }
 
 pub fn Triager.reports(self) -> sql.Writable<Reports, sql.Everyone> {
-  Reports.whole().for_staff(@staff)
+  Reports.whole().for_staff(@staff.caller)
 }
 
-pub fn reports(staff: Staff<Text>) -> sql.Rows<Reports> {
-  Reports.whole().for_staff(staff).read_only()
+pub fn reports(staff: Staff) -> sql.Rows<Reports> {
+  Reports.whole().for_staff(staff.caller).read_only()
 }
 
 // Staff see everyone's reports, and a reporter only their own.
-pub fn visible_reports(user: MaybeStaff<Text>) -> sql.Rows<Reports> {
+pub fn visible_reports(user: Reader) -> sql.Rows<Reports> {
   claim if succeeds and user.staff is none {
     any tables.OfMember.readable<Reports>(owner, _) returned own {
       owner == user.caller.owner() and identical(result, own)
@@ -161,12 +216,12 @@ pub Products is row_ids.Table {
   fn column() -> row_ids.Column { Products.whole().ids_in("id") }
 }
 
-pub fn products(staff: Staff<Text>) -> sql.Rows<Products> {
-  Products.whole().for_staff(staff).read_only()
+pub fn products(staff: Staff) -> sql.Rows<Products> {
+  Products.whole().for_staff(staff.caller).read_only()
 }
 
 pub fn Triager.products(self) -> sql.Writable<Products, sql.Everyone> {
-  Products.whole().for_staff(@staff)
+  Products.whole().for_staff(@staff.caller)
 }
 
 // ## Findings
@@ -179,37 +234,40 @@ pub Findings is row_ids.Table {
   fn column() -> row_ids.Column { Findings.whole().ids_in("id") }
 }
 
-pub fn findings(staff: Staff<Text>) -> sql.Rows<Findings> {
-  Findings.whole().for_staff(staff).read_only()
+pub fn findings(staff: Staff) -> sql.Rows<Findings> {
+  Findings.whole().for_staff(staff.caller).read_only()
 }
 
 pub fn Triager.findings(self) -> sql.Writable<Findings, sql.Everyone> {
-  Findings.whole().for_staff(@staff)
+  Findings.whole().for_staff(@staff.caller)
 }
 
 // Which products each finding affects, and their fixes.
 pub type AffectedProducts {}
 AffectedProducts is tables.Shared { name = "affected" }
 
-pub fn affected(staff: Staff<Text>) -> sql.Rows<AffectedProducts> {
-  AffectedProducts.whole().for_staff(staff).read_only()
+pub fn affected(staff: Staff) -> sql.Rows<AffectedProducts> {
+  AffectedProducts.whole().for_staff(staff.caller).read_only()
 }
 
 pub fn Triager.affected(self) -> sql.Writable<AffectedProducts, sql.Everyone> {
-  AffectedProducts.whole().for_staff(@staff)
+  AffectedProducts.whole().for_staff(@staff.caller)
 }
 
 // Which findings each report describes.
 pub type Links {}
 Links is tables.Shared { name = "link" }
 
-pub fn links(staff: Staff<Text>) -> sql.Rows<Links> { Links.whole().for_staff(staff).read_only() }
-pub fn Triager.links(self) -> sql.Writable<Links, sql.Everyone> { Links.whole().for_staff(@staff) }
+pub fn links(staff: Staff) -> sql.Rows<Links> { Links.whole().for_staff(staff.caller).read_only() }
+
+pub fn Triager.links(self) -> sql.Writable<Links, sql.Everyone> {
+  Links.whole().for_staff(@staff.caller)
+}
 
 pub data LinkedReport is Row { report_id: Int }
 
 // Has a row for each link to a report that this caller can see.
-pub fn visible_links(user: MaybeStaff<Text>) -> sql.Rows<LinkedReport> {
+pub fn visible_links(user: Reader) -> sql.Rows<LinkedReport> {
   "select report_id from {all_links()} link join {visible_reports(user)} on report.id = link.report_id"
 }
 

@@ -8,10 +8,10 @@ import server/http { Anyone }
 import server/rate
 import server/row
 import server/verbs { Verbs }
-import ./access { Admin, Role }
+import ./access { Admin, Login, Role }
 import ./fields { Line, Paging }
 
-pub fn add_routes(edit router: http.Router<Text>) {
+pub fn add_routes(edit router: http.Router<Login>) {
   router.change("POST /reporters", sign_up)
   router.change("POST /accounts", add_account)
   router.query("GET /accounts", list_accounts)

@@ -5,16 +5,16 @@ import json { Json }
 import sql { Row }
 import time { Date }
 import server/db { Page, Tx }
-import server/http { Created, Staff }
+import server/http { Created }
 import server/row
 import server/row_ids { Id }
 import server/verbs { Verbs }
-import ./access { Findings, Triager }
+import ./access { Findings, Login, Staff, Triager }
 import ./fields { Line, Paging }
 import ./groups { Head }
 import ./verdict { Credit, Entry }
 
-pub fn add_routes(edit router: http.Router<Text>) {
+pub fn add_routes(edit router: http.Router<Login>) {
   router.query("GET /findings", list_findings)
   router.query("GET /findings/:id", show_finding)
   router.change("POST /findings", add_finding)
@@ -27,7 +27,7 @@ pub fn add_routes(edit router: http.Router<Text>) {
 
 data Filter is http.Query { is_fixed: Bool? = none, disclose_by: Date? = none }
 
-fn list_findings(staff: Staff<Text>, edit tx: Tx, filter: Filter, paging: Paging) -> Page<Head> {
+fn list_findings(staff: Staff, edit tx: Tx, filter: Filter, paging: Paging) -> Page<Head> {
   var heads = access.findings(staff).where("merged_into is null")
   if filter.is_fixed is some(is_fixed) { heads = heads.where("is_fixed = {is_fixed}") }
   if filter.disclose_by is some(date) { heads = heads.where("disclose_on <= {date}") }
@@ -60,7 +60,7 @@ data FindingView is Json {
 }
 
 // Any finding of a group shows the whole group.
-fn show_finding(staff: Staff<Text>, edit tx: Tx, id: Id<Findings>) -> FindingView {
+fn show_finding(staff: Staff, edit tx: Tx, id: Id<Findings>) -> FindingView {
   head = groups.head_of(staff, edit tx, id)
   parts =
     tx.all<Part>("select * from {access.findings(staff)} where head_id = {head.id} order by id")
@@ -69,7 +69,7 @@ fn show_finding(staff: Staff<Text>, edit tx: Tx, id: Id<Findings>) -> FindingVie
   FindingView { head: Flat(head), parts, products, credits }
 }
 
-fn products_of(staff: Staff<Text>, edit tx: Tx, head: Head) -> List<AffectedProduct> {
+fn products_of(staff: Staff, edit tx: Tx, head: Head) -> List<AffectedProduct> {
   tx.all<AffectedProduct>("""
     select product.id, product.name, array_agg(finding.id order by finding.id) as listed_by,
       array_remove(array_agg(distinct fix_version), null) as fixes
@@ -82,7 +82,7 @@ fn products_of(staff: Staff<Text>, edit tx: Tx, head: Head) -> List<AffectedProd
 }
 
 // Lists each report once, in the order that they became complete.
-fn credits_of(staff: Staff<Text>, edit tx: Tx, head: Head) -> List<ReportCredit> {
+fn credits_of(staff: Staff, edit tx: Tx, head: Head) -> List<ReportCredit> {
   linked = tx.all<Linked>("""
     select report.id, status, submitted_at, completed_at, promised_on, reporter_id,
       reporter.name as reporter_name, linked_to

@@ -5,11 +5,11 @@ import server/db { Tx }
 import server/http
 import server/row_ids { Id }
 import server/verbs { Verbs }
-import ./access { Findings, Products, Triager }
+import ./access { Findings, Login, Products, Triager }
 import ./fields { Line }
 import ./groups { Head }
 
-pub fn add_routes(edit router: http.Router<Text>) {
+pub fn add_routes(edit router: http.Router<Login>) {
   router.change("PUT /findings/:id/products/:product_id", add_product)
   router.change("DELETE /findings/:id/products/:product_id", remove_product)
   router.change("PUT /findings/:id/products/:product_id/fix", record_fix)

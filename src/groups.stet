@@ -5,9 +5,8 @@ import json { Json }
 import sql { Row }
 import time { Date }
 import server/db { Tx }
-import server/http { MaybeStaff, Staff }
 import server/row_ids { Id }
-import ./access { Findings, Reports, Triager }
+import ./access { Findings, Reader, Reports, Staff, Triager }
 import ./standing { Standing }
 import ./verdict { Affected, Entry, Verdict }
 
@@ -24,7 +23,7 @@ pub Head is Json { writes_null = true }
 pub Head is Row
 
 // Returns the head of this finding's group, or fails with 404.
-pub fn head_of(staff: Staff<Text>, edit tx: Tx, id: Id<Findings>) -> Head {
+pub fn head_of(staff: Staff, edit tx: Tx, id: Id<Findings>) -> Head {
   findings = access.findings(staff)
   error.found(tx.one<Head>("""
     select * from {findings} where id = (select part.head_id from {findings} part where part.id = {id})
@@ -32,7 +31,7 @@ pub fn head_of(staff: Staff<Text>, edit tx: Tx, id: Id<Findings>) -> Head {
 }
 
 // Returns this finding, and all that's merged into it at any depth.
-pub fn with_merged(staff: Staff<Text>, edit tx: Tx, id: Id<Findings>) -> List<Id<Findings>> {
+pub fn with_merged(staff: Staff, edit tx: Tx, id: Id<Findings>) -> List<Id<Findings>> {
   findings = access.findings(staff)
   tx.all<Id<Findings>>("""
     with recursive within (id) as (
@@ -104,7 +103,7 @@ pub fn recalculate_for_report(edit tx: Tx, report_id: Id<Reports>) {
 }
 
 // Fails with 404 unless this caller can see the report.
-pub fn standings(user: MaybeStaff<Text>, edit tx: Tx, report_id: Id<Reports>) -> List<Standing> {
+pub fn standings(user: Reader, edit tx: Tx, report_id: Id<Reports>) -> List<Standing> {
   // What's shown follows from that report's groups, and a reporter never gets the staff's version.
   claim if succeeds {
     any Tx.find<Entry>(_, _, _) returned some(entry) {

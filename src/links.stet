@@ -4,10 +4,10 @@ import server/db { Tx }
 import server/http
 import server/row_ids { Id }
 import server/verbs { Verbs }
-import ./access { Findings, Reports, Triager }
+import ./access { Findings, Login, Reports, Triager }
 import ./groups { Head }
 
-pub fn add_routes(edit router: http.Router<Text>) {
+pub fn add_routes(edit router: http.Router<Login>) {
   router.change("PUT /findings/:id/reports/:report_id", link)
   router.change("DELETE /findings/:id/reports/:report_id", unlink)
 }

@@ -11,7 +11,7 @@ import server/db { Db }
 import server/http
 import server/owned
 import server/tables
-import ./access { Role }
+import ./access { Login, Role }
 import ./accounts
 import ./database
 import ./findings
@@ -32,7 +32,7 @@ claim never uses tables.Shared.rows except [
   access.save_verdict,
 ]
 
-fn add_routes(edit router: http.Router<Text>) {
+fn add_routes(edit router: http.Router<Login>) {
   accounts.add_routes(edit router)
   reports.add_routes(edit router)
   products.add_routes(edit router)

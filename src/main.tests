@@ -312,6 +312,20 @@ fn status_after(delay: Duration, request: fn() -> Reply) -> Int {
   request().status()
 }
 
+test "of two admins who shut each other out at once, one is left" (delays: [Delay; 2]) {
+  with_server(() => {
+    admins = [add_account("ada", :admin), add_account("al", :admin)]
+    statuses = simulate(only: [], () => {
+      tasks.map_index(
+        2,
+        i => status_after(1ms * delays[i], () => admins[i].post("/accounts/{3 - i}/token", "")),
+      )
+    })
+
+    expect statuses.sorted() == [201, 401]
+  })
+}
+
 test "two findings that are merged into each other at once don't make a loop" (delays: [Delay; 2]) {
   with_server(() => {
     ids = [add_finding(), add_finding()]
@@ -1026,10 +1040,10 @@ const rivals: List<(Action, Action)> = [
 ]
 
 // A simulation only reaches a few orders of such long runs. So this slows each call to the database
-// down to one tick, and starts the requests each number of ticks apart. Most take 6 to 11 ticks.
+// down to one tick, and starts the requests each number of ticks apart. Most take 7 to 15 ticks.
 test "two requests that overlap have the effect of one after the other" {
   set_time_limit(5m)
-  ((one, other), lead) = (each(rivals), each(-10..=10))
+  ((one, other), lead) = (each(rivals), each(-12..=12))
   with_server(() => {
     reporters = set_up_world()
     var plain = Model.new()

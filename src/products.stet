@@ -4,20 +4,20 @@ import json { Json }
 import sql { Row }
 import unicode
 import server/db { Page, Tx }
-import server/http { Created, Staff }
+import server/http { Created }
 import server/row_ids { Id }
 import server/verbs { Verbs }
-import ./access { Products, Triager }
+import ./access { Login, Products, Staff, Triager }
 import ./fields { Line, Paging }
 
-pub fn add_routes(edit router: http.Router<Text>) {
+pub fn add_routes(edit router: http.Router<Login>) {
   router.query("GET /products", list_products)
   router.change("POST /products", add_product)
 }
 
 data Product is Json, Row { id: Id<Products>, name: Text }
 
-fn list_products(staff: Staff<Text>, edit tx: Tx, paging: Paging) -> Page<Product> {
+fn list_products(staff: Staff, edit tx: Tx, paging: Paging) -> Page<Product> {
   tx.page<Product>(access.products(staff), "id", paging.page())
 }
 

@@ -6,17 +6,17 @@ import json { Json }
 import sql { Row }
 import time { Date }
 import server/db { Page, Tx }
-import server/http { Created, MaybeStaff }
+import server/http { Created }
 import server/row
 import server/row_ids { Id }
 import server/verbs { Verbs }
-import ./access { Reporter, Reports, Triager }
+import ./access { Login, Reader, Reporter, Reports, Triager }
 import ./fields { Line, Paging, Passage }
 import ./groups
 import ./standing { Standing }
 import ./verdict { Status }
 
-pub fn add_routes(edit router: http.Router<Text>) {
+pub fn add_routes(edit router: http.Router<Login>) {
   router.query("GET /reports", list_reports)
   router.query("GET /reports/:id", show_report)
   router.change("POST /reports/:id/withdraw", withdraw)
@@ -70,12 +70,7 @@ Report is Row
 
 data Filter is http.Query { is_linked: Bool? = none }
 
-fn list_reports(
-  user: MaybeStaff<Text>,
-  edit tx: Tx,
-  filter: Filter,
-  paging: Paging,
-) -> Page<Report> {
+fn list_reports(user: Reader, edit tx: Tx, filter: Filter, paging: Paging) -> Page<Report> {
   var rows = access.visible_reports(user)
   if filter.is_linked is some(is_linked) {
     links = access.visible_links(user)
@@ -96,7 +91,7 @@ data ReportView {
 
 ReportView is Json { writes_null = true }
 
-fn show_report(user: MaybeStaff<Text>, edit tx: Tx, id: Id<Reports>) -> ReportView {
+fn show_report(user: Reader, edit tx: Tx, id: Id<Reports>) -> ReportView {
   rows = access.visible_reports(user)
   report = error.found(tx.find<Report>(rows, id))
   draft = find_draft(edit tx, rows, id)

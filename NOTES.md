@@ -3,12 +3,15 @@
 ## Open questions
 SPEC.md is silent on these. Each says what the service does until the owner decides otherwise.
 
-1. **When is a report complete?** As soon as its reporter has given a product, a description and an impact. The service records that time itself, so the order in which triagers work can't change who is first. Nothing judges the words: a triager rejects a report that's only a placeholder.
+1. **When is a report complete?** As soon as its reporter has given a product, a description and an impact. The service records that time itself, so the order in which triagers work can't change who is first. Nothing judges the words: a triager rejects a report that's only a placeholder, even if that's invisible characters. A report that's linked while it's incomplete can still be rewritten entirely. It keeps its link, and so can be credited for text that no triager has read. The alternative is to refuse such links, or to let a linked report only fill in what's missing.
 2. **Which reports qualify?** Those that are complete, linked to the finding, and neither withdrawn nor rejected.
-3. **Two merged findings affect one product, and only one has a fix for it. Is that product fixed?** Yes, since a merge says that they're the same defect. The fix stays with the finding that it was recorded on, so the other is unfixed again once they're separated.
-4. **Can a promised disclosure date be put back?** No, only brought forward, so a date that's too early by mistake stays. A promise also still counts after its report is withdrawn or rejected, for as long as the report is linked.
-5. **Who may become a reporter?** Anyone. Names aren't checked and needn't be unique, so it's the account's id that says who has the credit.
-6. **Should a fix that's recorded on a merged finding replace one that a part already had?** It does, if the finding in the path doesn't list the product itself, since that's how a wrong version is corrected. Separating doesn't bring the old version back, nor anything that a triager removed in the meantime.
+3. **Two merged findings affect one product, and only one has a fix for it. Is that product fixed?** Yes, since a merge says that they're the same defect. The fix stays with the finding that it was recorded on, so the other is unfixed again once they're separated. Until then its reporters are told that it's fixed, as are those of a merged-in finding that names no product. The alternative is that each part needs its own fix.
+4. **Can a promised disclosure date be put back?** No, only brought forward, so a date that's too early by mistake stays. A promise also still counts after its report is withdrawn or rejected, for as long as the report is linked. Unlinking takes the date off the finding, with no warning, while its reporter is still shown the promise.
+5. **Who may become a reporter?** Anyone. Names aren't checked and needn't be unique, so it's the account's id that says who has the credit. So a member of staff can sign up too, and send a complete copy of someone's unfinished report. The alternative is that an admin adds each reporter.
+6. **Should separating undo what triagers did to the merged finding?** It doesn't. Say that B lists a product, and is merged by mistake into A, which doesn't. A fix for that product that's recorded on A goes to B, and replaces any that B had. So after the separation B counts as fixed, by a fix that may have been meant for A. Nor does separating bring back a link, a product or a fix that was removed in the meantime. The alternative is that each such change has to name the part that it's for.
+7. **Is a report dated when its request arrives, or when it's saved?** When it's saved, so that the database can refuse any other time. A request that conflicts with another counts from its last try, which on a busy finding can be a second or two later. So a rival who keeps editing their own unfinished reports on that finding can get a report in ahead of one that was sent just before. The alternative is to date it on arrival, by the server's clock.
+8. **How much may one reporter store or send?** Up to 1,000 reports, which can be 80 MB, at any rate. Nothing is ever deleted but idempotency keys, which last a day and have no limit. So a stranger who keeps signing up can fill the database. The alternative is a daily allowance for each account.
+9. **May an admin act as a reporter?** Yes. Replacing a token gives the admin the new one, with which they can edit that reporter's unfinished reports, or withdraw any for good. The alternative is a way to shut someone out that issues no token.
 
 ## Rules that must always hold
 1. A finding that has a qualifying report credits exactly one first reporter, and any other finding credits none.
@@ -21,11 +24,12 @@ SPEC.md is silent on these. Each says what the service does until the owner deci
 8. Someone whose token has been replaced can do nothing more with it, even in a request that they were still sending.
 
 ## Other rules
-- One address may sign up 20 times an hour.
+- One address may sign up 20 times an hour. Each copy of the server counts for itself, and starts again when it's restarted.
 - The first admin's token is always ADMIN_TOKEN, so asking for a new one for account 1 gets 404.
-- Only reporters submit reports. Staff can read them all, so they can't compete for credit.
-- A report's times are those of the changes that were saved. So a slow request counts from its end, and one that conflicts with another counts from its last try, which on a busy finding can be a second or two later.
+- A staff account can't submit reports, since it can read them all.
+- A request that's sent slowly counts from its end.
 - Reports can't be imported with times of their own, unless a migration drops the rule `new_report_is_dated_now`.
+- An idempotency key lasts a day. A token is shown only once, so repeating a sign-up or a new account under its key gets 409.
 - A change that conflicts with others is tried up to 200 times, within its request's 30 s, before it's given up.
 - A complete report's text can't be changed. Anything more goes in a new report.
 - A reporter can have 1,000 reports.

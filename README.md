@@ -10,7 +10,7 @@ Build it with `stet release`, and give it an empty database on Postgres 14 or la
     export ADMIN_TOKEN=$(openssl rand -hex 16)
     DATABASE_URL=postgres://localhost/credit out/main
 
-It listens on `HOST` (127.0.0.1) and `PORT` (8080). If it's reached by a domain name, list that in `HOSTS`. On a new database:
+It listens on `HOST` (127.0.0.1) and `PORT` (8080). If it's reached by a domain name, list that in `HOSTS`. Behind a proxy, set `STET_BEHIND_PROXY=https`, or all callers share one address's limit on signing up. On a new database:
 
     api() { token=$1 method=$2 path=$3; shift 3; curl -s -X "$method" "127.0.0.1:8080$path" -H "Authorization: Bearer $token" "$@"; }
     ANN=$(curl -s 127.0.0.1:8080/reporters --json '{"name": "Ann"}' | sed 's/.*"token":"\([^"]*\)".*/\1/')

@@ -54,24 +54,24 @@ A description or an impact has up to 10,000 characters, and any other text 200. 
 **Proved,** in src/verdict.stet, for any list of a finding's reports and products:
 - If any report qualifies, exactly one has the first credit, and otherwise none has. No qualifying report was complete before it, or was complete at the same time and submitted earlier.
 - The order of linking and merging doesn't change which that is, and a merge gives it to one of the two findings' first reports.
-- The disclosure date is the earliest of those that were promised.
-- A finding is fixed exactly when it affects at least one product and each has a fix.
+- The disclosure date is the earliest that was promised on any report that's linked now.
+- A finding is fixed exactly when it affects at least one product and each has a fix. If merged findings share a product, one fix for it is enough.
 
-Reading those lists from the database and saving the answers aren't proved, but the database checks the outcome (below).
+The times here are when each change was saved, which can be a little after it arrived (NOTES.md, question 7). Reading those lists from the database and saving the answers aren't proved, but the database checks the outcome (below).
 
 **Proved,** of the credit that a report's reader is shown, given its findings' stored answers (src/standing.stet, src/groups.stet):
 - A reporter is shown the same credit and fixed state for each finding as staff are, with no id, and in an order that doesn't tell which finding is older.
 - It makes no difference to that list which findings they are, who else is first, or what was promised to anyone else.
 - If the stored first report is the right one, a qualifying report is called a duplicate exactly when another was ahead of it.
 
-The query that finds a report's findings isn't proved. Recalculating uses the same one, so the database refuses a change that misses a finding whose answers it should have moved. That it finds no others is only tested.
+The query that finds a report's findings isn't proved. Recalculating uses the same one, so the database refuses a change that misses a finding whose answers it should have moved. It's only tested that it finds no others, and that the report which is read is the one that was asked for.
 
 **Proved, or checked by the compiler,** of the rows that code can reach (src/access.stet, src/main.stet):
-- The reports that a reporter's request is given are those that the server library picks out for that caller.
-- Any other reports, findings, links or fixes need a staff caller, except in five listed functions. Four of those return records that can't hold text, and the fifth saves a finding's answers.
+- A reporter's request is given only that reporter's own reports.
+- Any other reports, findings, links or fixes need a staff caller. The exception is the code that works out credit, which reads them without their text, and saves a finding's answers.
 - Merging and separating never take write access to links, affected products, fixes or reports.
 
-This trusts sign-in and the library's choice of rows, and a proof can't see what a statement does with them. So that no whole reply depends on another reporter's text is only tested.
+This trusts sign-in and the server library, and a proof can't see inside a SQL statement. So the rule that reporters never see each other's text is only tested as a whole.
 
 **Checked by the database at every commit,** whichever route or program made it:
 - Each finding's stored first report, disclosure date and fixed state agree with its rows.

@@ -359,6 +359,14 @@ fn fix(id: Int, product: Int, version: Str = "2.1") -> Reply {
   triager().put("/findings/{id}/products/{product}/fix", body)
 }
 
+fn unaffect(id: Int, product: Int) -> Reply {
+  triager().delete("/findings/{id}/products/{product}")
+}
+
+fn unfix(id: Int, product: Int) -> Reply {
+  triager().delete("/findings/{id}/products/{product}/fix")
+}
+
 fn is_fixed(reply: Reply) -> Bool { reply.json_at("is_fixed") == "true" }
 
 test "a merged finding is fixed only when every product is" {
@@ -378,8 +386,8 @@ test "a merged finding is fixed only when every product is" {
     expect is_refused("update finding set is_fixed = true where id = 1")
 
     expect is_fixed(fix(a, lamp))
-    expect not is_fixed(triager().delete("/findings/{a}/products/{lamp}/fix"))
-    expect is_fixed(triager().delete("/findings/{a}/products/{lamp}"))
+    expect not is_fixed(unfix(a, lamp))
+    expect is_fixed(unaffect(a, lamp))
     expect is_refused("update affected set fix_version = null")
   })
 }
@@ -556,6 +564,81 @@ test "a promise can be brought forward as far as today, and never put back" {
     expect promise(id, "2027-03-01").status() == 200
     expect is_refused("update report set promised_on = '2027-06-02'")
     expect is_refused("update report set promised_on = null")
+  })
+}
+
+// ## A merged finding's parts
+
+fn is_conflict(reply: Reply, code: Str) -> Bool {
+  reply.status() == 409 and reply.text_at("code") == code
+}
+
+// Returns the ids in the message of an `other_part` refusal.
+fn parts_named(reply: Reply) -> List<Int> {
+  expect is_conflict(reply, "other_part")
+  message = reply.text_at("error")
+  message.words().filter_map(word => word.trim_suffix(",").to_int())
+}
+
+test "a report can't be unlinked by the id of a part that doesn't have it" {
+  with_server(() => {
+    (anns, bos) = (submit(add_account("ann", :reporter)), submit(add_account("bo", :reporter)))
+    (a, b) = (add_finding(), add_finding())
+    _ = (link(b, anns), link(b, bos), promise(anns, "2099-03-01"), merge(b, a))
+    expect parts_named(unlink(a, anns)) == [b]
+    expect separate(b).text_at("disclose_on") == "2099-03-01"
+    expect credits(b) == "ann first, bo duplicate"
+  })
+}
+
+test "a fix is recorded only by the id of a part that lists its product" {
+  with_server(() => {
+    (kettle, a, b) = (add_product("Kettle"), add_finding(), add_finding())
+    _ = (affect(b, kettle), fix(b, kettle, "1.0"), merge(b, a))
+    expect parts_named(fix(a, kettle, "2.0")) == [b] and parts_named(unfix(a, kettle)) == [b]
+    expect fix(b, kettle, "2.1").status() == 200
+
+    _ = separate(b)
+    expect finding(b).json_at("products.0.fixes") == `["2.1"]`
+    expect finding(a).json_at("products") == "[]" and not is_fixed(finding(a))
+  })
+}
+
+test "a product is removed only by the id of a part that lists it" {
+  with_server(() => {
+    (kettle, toaster, lamp) = (add_product("Kettle"), add_product("Toaster"), add_product("Lamp"))
+    (a, b) = (add_finding(), add_finding())
+    _ = (affect(b, kettle), affect(b, toaster), fix(b, toaster, "1.0"), merge(b, a))
+    expect parts_named(unaffect(a, kettle)) == [b] and not is_fixed(finding(a))
+    expect unaffect(a, lamp).status() == 404
+    expect unaffect(b, kettle).status() == 200 and is_fixed(finding(a))
+  })
+}
+
+test "taking back one part's fix leaves another's, which still counts" {
+  with_server(() => {
+    (kettle, a, b) = (add_product("Kettle"), add_finding(), add_finding())
+    _ = (affect(a, kettle), fix(a, kettle, "2.0"), affect(b, kettle), fix(b, kettle, "1.0"))
+    _ = merge(b, a)
+    expect unfix(a, kettle).status() == 200 and is_fixed(finding(a))
+    expect finding(a).json_at("products.0.fixes") == `["1.0"]`
+    expect parts_named(unfix(a, kettle)) == [b]
+    expect unfix(b, kettle).status() == 200 and not is_fixed(finding(a))
+    expect unfix(b, kettle).status() == 200
+  })
+}
+
+test "unlinking a report from one part leaves its link to another, which still counts" {
+  with_server(() => {
+    (anns, bos) = (submit(add_account("ann", :reporter)), submit(add_account("bo", :reporter)))
+    (a, b) = (add_finding(), add_finding())
+    _ = (link(a, anns), link(b, anns), link(a, bos), merge(b, a))
+    expect parts_named(unlink(b, bos)) == [a]
+    expect unlink(a, anns).status() == 200 and credits(a) == "ann first, bo duplicate"
+    expect finding(a).json_at("credits.0.linked_to") == "[{b}]"
+
+    _ = separate(b)
+    expect credits(b) == "ann first" and credits(a) == "bo first"
   })
 }
 
@@ -899,9 +982,9 @@ fn send(reporters: [TestClient], action: Action) -> Reply {
     :link(id, report) => link(id + 1, report + 1)
     :unlink(id, report) => unlink(id + 1, report + 1)
     :affect(id, product) => affect(id + 1, product + 1)
-    :unaffect(id, product) => triager().delete("/findings/{id + 1}/products/{product + 1}")
+    :unaffect(id, product) => unaffect(id + 1, product + 1)
     :fix(id, product, version) => fix(id + 1, product + 1, "2.{version}")
-    :unfix(id, product) => triager().delete("/findings/{id + 1}/products/{product + 1}/fix")
+    :unfix(id, product) => unfix(id + 1, product + 1)
     :merge(id, into) => merge(id + 1, into + 1)
     :separate(id) => separate(id + 1)
   }

@@ -1077,6 +1077,40 @@ test "over a long triage the server agrees with the model, and separating undoes
   })
 }
 
+// Returns the id in the path of a request for a link, a product or a fix.
+fn part_in_path(action: Action) -> Int? {
+  match action {
+    :link(id, _) | :unlink(id, _) | :affect(id, _) | :unaffect(id, _) => id + 1
+    :fix(id, _, _) | :unfix(id, _) => id + 1
+    else => none
+  }
+}
+
+fn records_of_parts(except: Int?) -> List<List<Text?>> {
+  records = test_db.rows("""
+    select finding_id, 'link', report_id, null from link
+    union all select finding_id, 'product', product_id, fix_version from affected
+    order by 1, 2, 3
+    """)
+  records.filter(record => record[0] != except.map(id => "{id}"))
+}
+
+// This draws from every action, valid or not, and doesn't ask the model what any should do.
+test "a part's links, products and fixes change only by a request that names it" (seed: WalkSeed) {
+  set_time_limit(5m)
+  with_server(() => {
+    (reporters, actions) = (set_up_world(), model.every_action())
+    var rng = random.new(seed)
+    for action in opening { _ = send(reporters, action) }
+    for _ in 0..200 {
+      action = actions[rng.below(actions.size)]
+      before = records_of_parts(except: part_in_path(action))
+      expect send(reporters, action).status() is 200 | 404 | 409
+      expect records_of_parts(except: part_in_path(action)) == before
+    }
+  })
+}
+
 test "reporters and triagers who act at once leave the right credit" (delays: [Delay; 6]) {
   set_time_limit(5m)
   with_server(() => {

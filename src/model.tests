@@ -26,7 +26,7 @@ pub type Action =
   | merge(finding: Index, into: Index)
   | separate(Index)
 
-fn every_action() -> List<Action> {
+pub fn every_action() -> List<Action> {
   var actions = List<Action>()
   for n in 0..4 {
     actions += [:complete(n), :withdraw(n), :reject(n), :reinstate(n), :separate(n)]

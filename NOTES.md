@@ -8,10 +8,9 @@ SPEC.md is silent on these. Each says what the service does until the owner deci
 3. **Two merged findings affect one product, and only one has a fix for it. Is that product fixed?** Yes, since a merge says that they're the same defect. The fix stays with the finding that it was recorded on, so the other is unfixed again once they're separated. Until then its reporters are told that it's fixed, as are those of a merged-in finding that names no product. The alternative is that each part needs its own fix.
 4. **Can a promised disclosure date be put back?** No, only brought forward, so a date that's too early by mistake stays. A promise also still counts after its report is withdrawn or rejected, for as long as the report is linked. Unlinking takes the date off the finding, with no warning, while its reporter is still shown the promise.
 5. **Who may become a reporter?** Anyone. Names aren't checked and needn't be unique, so it's the account's id that says who has the credit. So a member of staff can sign up too, and send a complete copy of someone's unfinished report. The alternative is that an admin adds each reporter.
-6. **Should separating undo what triagers did to the merged finding?** It doesn't. Say that B lists a product, and is merged by mistake into A, which doesn't. A fix for that product that's recorded on A goes to B, and replaces any that B had. So after the separation B counts as fixed, by a fix that may have been meant for A. Nor does separating bring back a link, a product or a fix that was removed in the meantime. The alternative is that each such change has to name the part that it's for.
-7. **Is a report dated when its request arrives, or when it's saved?** When it's saved, so that the database can refuse any other time. A request that conflicts with another counts from its last try, which on a busy finding can be a second or two later. So a rival who keeps editing their own unfinished reports on that finding can get a report in ahead of one that was sent just before. The alternative is to date it on arrival, by the server's clock.
-8. **How much may one reporter store or send?** Up to 1,000 reports, which can be 80 MB, at any rate. Nothing is ever deleted but idempotency keys, which last a day and have no limit. So a stranger who keeps signing up can fill the database. The alternative is a daily allowance for each account.
-9. **May an admin act as a reporter?** Yes. Replacing a token gives the admin the new one, with which they can edit that reporter's unfinished reports, or withdraw any for good. The alternative is a way to shut someone out that issues no token.
+6. **Is a report dated when its request arrives, or when it's saved?** When it's saved, so that the database can refuse any other time. A request that conflicts with another counts from its last try, which on a busy finding can be a second or two later. So a rival who keeps editing their own unfinished reports on that finding can get a report in ahead of one that was sent just before. The alternative is to date it on arrival, by the server's clock.
+7. **How much may one reporter store or send?** Up to 1,000 reports, which can be 80 MB, at any rate. Nothing is ever deleted but idempotency keys, which last a day and have no limit. So a stranger who keeps signing up can fill the database. The alternative is a daily allowance for each account.
+8. **May an admin act as a reporter?** Yes. Replacing a token gives the admin the new one, with which they can edit that reporter's unfinished reports, or withdraw any for good. The alternative is a way to shut someone out that issues no token.
 
 ## Rules that must always hold
 1. A finding that has a qualifying report credits exactly one first reporter, and any other finding credits none.
@@ -19,7 +18,7 @@ SPEC.md is silent on these. Each says what the service does until the owner deci
 3. No other reporter ever sees what I wrote.
 4. A finding never counts as fixed while a product that it affects has no fix.
 5. A finding's disclosure date is never later than one that was promised to any of its reporters.
-6. Separating a finding that was merged by mistake loses nothing: each side has its own reports, products and fixes again, and the credit and date that follow from them.
+6. A part's own links, products and fixes change only by a request that names that part. So separating gives it back as it went in, apart from such requests, with the credit and date that follow from its records.
 7. Nobody gets an earlier report's place in line for something that they wrote later.
 8. Someone whose token has been replaced can do nothing more with it, even in a request that they were still sending.
 
@@ -36,8 +35,7 @@ SPEC.md is silent on these. Each says what the service does until the owner deci
 - A finding that's already merged has to be separated before it's merged into another.
 - Two products' names have to differ by more than case, or spaces at either end.
 - A finding that names no product isn't fixed.
-- What a triager adds to a merged finding belongs to the part whose id is in the path, and leaves with that part. A fix for a product which that part doesn't list goes to those merged into it that do.
-- What a triager removes from a finding is also removed from all that's merged into it, but not from the finding that it's merged into.
+- Taking back a fix by the id of a part that doesn't list the product names just the parts that have a fix for it. If none has, it names those that list it.
 - A withdrawal is final. A rejected report can't be edited, but a triager can reinstate it, and it keeps its times.
 - Credit is shown for each report, so a reporter who reports one defect twice has a duplicate of their own.
 - A date is promised on a report, and can't be before today in UTC. A finding has only the dates of the reports that are linked to it now.

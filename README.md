@@ -48,6 +48,8 @@ Callers send a bearer token. A triager can do all that staff can, and an admin a
 | Admin | `GET /accounts`, `POST /accounts` `{name, role}` | Lists or adds accounts. A role is `reporter`, `staff`, `triager` or `admin` |
 | Admin | `POST /accounts/:id/token` | Replaces a token, which is also how to shut someone out |
 
+Each *part* of a merged finding keeps its own links, products and fixes, and a request changes only those of the part whose id is in its path. If that part doesn't have the link or list the product but other parts do, unlinking, removing the product, and recording or taking back its fix get 409 `other_part`. So does taking back a fix that only other parts have. The message gives those parts' ids, in rising order. If no part has the link or lists the product, it's 404. Where several parts have the same one, the others keep theirs, which still count for the whole.
+
 A description or an impact has up to 10,000 characters, and any other text 200. A list returns up to 100 `items`, or `limit`, and a `next` to pass as `after`. A write that's sent again with the same `Idempotency-Key` header isn't done twice, except for replacing a token.
 
 ## What's proved, checked and tested
@@ -57,7 +59,7 @@ A description or an impact has up to 10,000 characters, and any other text 200. 
 - The disclosure date is the earliest that was promised on any report that's linked now.
 - A finding is fixed exactly when it affects at least one product and each has a fix. If merged findings share a product, one fix for it is enough.
 
-The times here are when each change was saved, which can be a little after it arrived (NOTES.md, question 7). Reading those lists from the database and saving the answers aren't proved, but the database checks the outcome (below).
+The times here are when each change was saved, which can be a little after it arrived (NOTES.md, question 6). Reading those lists from the database and saving the answers aren't proved, but the database checks the outcome (below).
 
 **Proved,** of the credit that a report's reader is shown, given its findings' stored answers (src/standing.stet, src/groups.stet):
 - A reporter is shown the same credit and fixed state for each finding as staff are, with no id, and in an order that doesn't tell which finding is older.
@@ -83,8 +85,9 @@ This trusts sign-in and the server library, and a proof can't see inside a SQL s
 - No reply to a reporter depends on what another wrote, on who else is behind them on a finding, or on another's promised date. Scenes with edits, merges, separations and refusals are played with and without each secret, and compared. Timing isn't compared.
 - Each role's valid requests are accepted, and refused from every other role. Generated requests also try every route for leaks, wrong roles and crashes.
 - A token that's been replaced does nothing more, on any route, even in a request that was still being sent.
-- Separating undoes a merge, and leaves every row as it was. Long random sequences of triage are compared with a plain model, on each finding's parts, products, fix versions and credits.
-- Callers who act at once leave the right credit, and none is turned away for it. That's tried on 15 pairs of requests that start up to twelve database calls apart, on six requests in many orders, and with 32 callers on two copies of the server.
+- Separating undoes a merge, and leaves every row as it was. No request changes the links, products or fixes of a part that it doesn't name.
+- Long random sequences of triage are compared with a plain model, on each refusal, and on each finding's parts, products, fix versions and credits.
+- Callers who act at once leave the right credit, and none is turned away for it. That's tried on 17 pairs of requests that start up to twelve database calls apart, on six requests in many orders, and with 32 callers on two copies of the server.
 - A merge or a separation is whole or not made, under each single fault that the simulator offers, such as a crash or a lost reply.
 
 `stet prove --thorough` and `stet test --thorough --scripts` run all of that, with 16 seeds of the generated requests. slow/whole_search.sh runs all 128, in about ten minutes.

@@ -1,13 +1,14 @@
 // Triagers say which products a finding affects, and record the fix for each.
 import error
 import json { Json }
+import sql
 import server/db { Tx }
 import server/http
 import server/row_ids { Id }
 import server/verbs { Verbs }
 import ./access { Findings, Login, Products, Triager }
 import ./fields { Line }
-import ./groups { Head }
+import ./groups { Head, Record }
 
 pub fn add_routes(edit router: http.Router<Login>) {
   router.change("PUT /findings/:id/products/:product_id", add_product)
@@ -26,24 +27,32 @@ fn add_product(triager: Triager, edit tx: Tx, id: Id<Findings>, product_id: Id<P
   groups.recalculate(triager, edit tx, id)
 }
 
+fn listings_of(triager: Triager, product_id: Id<Products>) -> sql.Rows<Record> {
+  "select finding_id from {access.affected(triager.staff)} where product_id = {product_id}"
+}
+
+fn fixes_for(triager: Triager, product_id: Id<Products>) -> sql.Rows<Record> {
+  """
+    select finding_id from {access.affected(triager.staff)}
+    where product_id = {product_id} and fix_version is not null
+    """
+}
+
 fn remove_product(
   triager: Triager,
   edit tx: Tx,
   id: Id<Findings>,
   product_id: Id<Products>,
 ) -> Head {
-  parts = groups.with_merged(triager.staff, edit tx, id)
+  groups.refuse_if_elsewhere(triager.staff, edit tx, id, listings_of(triager, product_id))
   tx.must_change("""
-    delete from {triager.affected()} where finding_id = any({parts}) and product_id = {product_id}
+    delete from {triager.affected()} where finding_id = {id} and product_id = {product_id}
     """)
   groups.recalculate(triager, edit tx, id)
 }
 
 data Fix is Json { version: Line }
 
-// If this finding lists the product itself, the fix is its alone, so that a finding which was
-// merged in by mistake doesn't leave with it. Otherwise it goes to the merged findings that list
-// it.
 fn record_fix(
   triager: Triager,
   edit tx: Tx,
@@ -51,25 +60,21 @@ fn record_fix(
   product_id: Id<Products>,
   fix: Fix,
 ) -> Head {
-  listings = triager.affected().where("product_id = {product_id}")
-  is_listed = tx.one<Int>("select product_id from {listings} where finding_id = {id}") is not none
-  parts: List<Id<Findings>> = if is_listed {
-    [id]
-  } else {
-    groups.with_merged(triager.staff, edit tx, id)
-  }
-
-  tx.must_change(
-    "update {listings} set fix_version = {fix.version} where finding_id = any({parts})"
-  )
+  groups.refuse_if_elsewhere(triager.staff, edit tx, id, listings_of(triager, product_id))
+  tx.must_change("""
+    update {triager.affected()} set fix_version = {fix.version}
+    where finding_id = {id} and product_id = {product_id}
+    """)
   groups.recalculate(triager, edit tx, id)
 }
 
 fn remove_fix(triager: Triager, edit tx: Tx, id: Id<Findings>, product_id: Id<Products>) -> Head {
-  parts = groups.with_merged(triager.staff, edit tx, id)
+  // Fixes come first, so that a refusal names just the parts that have one, if any does.
+  groups.refuse_if_elsewhere(triager.staff, edit tx, id, fixes_for(triager, product_id))
+  groups.refuse_if_elsewhere(triager.staff, edit tx, id, listings_of(triager, product_id))
   tx.must_change("""
     update {triager.affected()} set fix_version = null
-    where finding_id = any({parts}) and product_id = {product_id}
+    where finding_id = {id} and product_id = {product_id}
     """)
   groups.recalculate(triager, edit tx, id)
 }

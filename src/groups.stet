@@ -41,6 +41,24 @@ pub fn with_merged(staff: Staff, edit tx: Tx, id: Id<Findings>) -> List<Id<Findi
     """)
 }
 
+// A link, a product or a fix, which belongs to one finding of a group.
+pub data Record is Row { finding_id: Int }
+
+// Fails with 409 if this finding has none of these records itself, but others in its group have.
+pub fn refuse_if_elsewhere(staff: Staff, edit tx: Tx, id: Id<Findings>, records: sql.Rows<Record>) {
+  findings = access.findings(staff)
+  parts = tx.all<Int>("""
+    select finding.id from {findings} join {records} record on record.finding_id = finding.id
+    where finding.head_id = (select named.head_id from {findings} named where named.id = {id})
+    order by finding.id
+    """)
+  if parts.is_empty() or parts.has(id.value) { return }
+
+  var ids: error.Sentence = "{parts[0]}"
+  for part in parts[1..] { ids = "{ids}, {part}" }
+  fail error.conflict("that belongs to other parts of this finding: {ids}", code: "other_part")
+}
+
 // A change that writes several findings has to lock their heads first, and in the order of their
 // ids. Otherwise two such changes can deadlock, and those that wait behind them get 503.
 pub fn lock(triager: Triager, edit tx: Tx, heads: [Id<Findings>]) {

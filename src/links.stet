@@ -23,9 +23,15 @@ fn link(triager: Triager, edit tx: Tx, id: Id<Findings>, report_id: Id<Reports>)
 }
 
 fn unlink(triager: Triager, edit tx: Tx, id: Id<Findings>, report_id: Id<Reports>) -> Head {
-  parts = groups.with_merged(triager.staff, edit tx, id)
-  tx.must_change("""
-    delete from {triager.links()} where finding_id = any({parts}) and report_id = {report_id}
-    """)
+  links = access.links(triager.staff)
+  groups.refuse_if_elsewhere(
+    triager.staff,
+    edit tx,
+    id,
+    "select finding_id from {links} where report_id = {report_id}",
+  )
+  tx.must_change(
+    "delete from {triager.links()} where finding_id = {id} and report_id = {report_id}"
+  )
   groups.recalculate(triager, edit tx, id)
 }

@@ -13,7 +13,7 @@ import server/scenarios {
 }
 import server/test_db
 import server/two_worlds
-import ./model { Action, Model, date_of, reporter_of }
+import ./model { Action, Answer, Model, date_of, reporter_of }
 
 with scenarios
 
@@ -307,9 +307,13 @@ test "a merge that makes no sense is refused" {
 // In milliseconds. Generated delays lead to more orders than a simulation has time for by itself.
 type Delay = u8 where it < 16
 
-fn status_after(delay: Duration, request: fn() -> Reply) -> Int {
+fn reply_after(delay: Duration, request: fn() -> Reply) -> Reply {
   wait(delay)
-  request().status()
+  request()
+}
+
+fn status_after(delay: Duration, request: fn() -> Reply) -> Int {
+  reply_after(delay, request).status()
 }
 
 test "of two admins who shut each other out at once, one is left" (delays: [Delay; 2]) {
@@ -385,9 +389,9 @@ test "a merged finding is fixed only when every product is" {
         + `{"id":2,"name":"Lamp","listed_by":[2],"fixes":[]}]`
     expect is_refused("update finding set is_fixed = true where id = 1")
 
-    expect is_fixed(fix(a, lamp))
-    expect not is_fixed(unfix(a, lamp))
-    expect is_fixed(unaffect(a, lamp))
+    expect is_fixed(fix(b, lamp))
+    expect not is_fixed(unfix(b, lamp))
+    expect is_fixed(unaffect(b, lamp))
     expect is_refused("update affected set fix_version = null")
   })
 }
@@ -410,8 +414,7 @@ test "a fix keeps its version through a merge, unless a triager records another"
     _ = separate(c)
     expect finding(c).json_at("products.0.fixes") == `["1.5"]`
 
-    // The finding in the path doesn't list the product, so this replaces b's.
-    _ = (fix(a, kettle, "2.0"), separate(b))
+    _ = (fix(b, kettle, "2.0"), separate(b))
     expect finding(b).json_at("products.0.fixes") == `["2.0"]`
     expect finding(a).json_at("products") == "[]"
   })
@@ -639,6 +642,32 @@ test "unlinking a report from one part leaves its link to another, which still c
 
     _ = separate(b)
     expect credits(b) == "ann first" and credits(a) == "bo first"
+  })
+}
+
+test "a refusal names each part that has the record, in rising order, and no other finding" {
+  with_server(() => {
+    (kettle, report) = (add_product("Kettle"), submit(add_account("ann", :reporter)))
+    for _ in 1..=11 { _ = add_finding() }
+    _ = (merge(9, 10), merge(10, 3), merge(2, 3), merge(4, 3))
+    for id in [10, 11, 2, 9] { _ = (link(id, report), affect(id, kettle)) }
+    _ = fix(11, kettle)
+
+    // Finding 11 isn't one of the parts, so none of them has a fix yet.
+    before = stored_work()
+    for id in [3, 4] {
+      replies = [unlink(id, report), unaffect(id, kettle), fix(id, kettle), unfix(id, kettle)]
+      for reply in replies { expect parts_named(reply) == [2, 9, 10] }
+    }
+
+    for id in [1, 99] {
+      replies = [unlink(id, report), unaffect(id, kettle), fix(id, kettle), unfix(id, kettle)]
+      for reply in replies { expect reply.status() == 404 }
+    }
+
+    expect stored_work() == before
+    _ = (fix(10, kettle), fix(2, kettle))
+    for id in [3, 4, 9] { expect parts_named(unfix(id, kettle)) == [2, 10] }
   })
 }
 
@@ -990,9 +1019,16 @@ fn send(reporters: [TestClient], action: Action) -> Reply {
   }
 }
 
+fn answer_in(reply: Reply) -> Answer {
+  if reply.status() == 200 { return :done }
+  if reply.status() == 404 { return :not_found }
+  expect reply.status() == 409
+  code = reply.text_at("code")
+  if code == "other_part" { :other_part(parts_named(reply)) } else { :conflict(code) }
+}
+
 fn send_to_both(reporters: [TestClient], edit plain: Model, action: Action) {
-  status = send(reporters, action).status()
-  if plain.apply(action) { expect status == 200 } else { expect status is 404 | 409 }
+  expect answer_in(send(reporters, action)) == plain.apply(action)
 }
 
 fn shown_by_server(reporters: [TestClient]) -> model.Shown {
@@ -1071,6 +1107,8 @@ test "over a long triage the server agrees with the model, and separating undoes
     for step in 1..=60 {
       action = rng.choice(plain.actions_that_change_it()) else panic("a link can always change")
       send_to_both(reporters, edit plain, action)
+      refused = rng.choice(plain.actions_that_it_refuses()) else panic("a head can't be separated")
+      send_to_both(reporters, edit plain, refused)
       expect_agreement(reporters, plain)
       if step % 15 == 0 { expect_each_merge_to_be_undone() }
     }
@@ -1132,7 +1170,7 @@ test "reporters and triagers who act at once leave the right credit" (delays: [D
     })
 
     expect statuses.all(status => status == 200)
-    for action in actions { expect plain.apply(action) }
+    for action in actions { expect plain.apply(action) is :done }
     expect_agreement(reporters, plain)
   })
 }
@@ -1154,6 +1192,8 @@ const rivals: List<(Action, Action)> = [
   (:withdraw(0), :reject(0)),
   (:withdraw(1), :complete(1)),
   (:fix(2, 1, 0), :affect(2, 2)),
+  (:separate(1), :unlink(0, 1)),
+  (:unfix(0, 0), :unfix(1, 0)),
 ]
 
 // A simulation only reaches a few orders of such long runs. So this slows each call to the database
@@ -1172,8 +1212,8 @@ test "two requests that overlap have the effect of one after the other" {
     // Otherwise the second request would always fall behind, while it connects.
     _ = tasks.map_index(2, _ => finding(1))
     (ones, others) = tasks.all(
-      () => status_after(tick * max(-lead, 0), () => send(reporters, one)),
-      () => status_after(tick * max(lead, 0), () => send(reporters, other)),
+      () => answer_in(reply_after(tick * max(-lead, 0), () => send(reporters, one))),
+      () => answer_in(reply_after(tick * max(lead, 0), () => send(reporters, other))),
     )
     set_peer("sql", :ok)
 
@@ -1186,12 +1226,11 @@ test "two requests that overlap have the effect of one after the other" {
   })
 }
 
-// Says whether these actions, in this order, would get these statuses and leave what's shown.
-fn is_explained(before: Model, calls: [(Action, Int)], shown: model.Shown) -> Bool {
+// Says whether these actions, in this order, would get these answers and leave what's shown.
+fn is_explained(before: Model, calls: [(Action, Answer)], shown: model.Shown) -> Bool {
   var plain = copy before
-  for (action, status) in calls {
-    is_right = if plain.apply(action) { status == 200 } else { status is 404 | 409 }
-    if not is_right { return false }
+  for (action, answer) in calls {
+    if plain.apply(action) != answer { return false }
   }
 
   shown == plain.shown()
@@ -1223,7 +1262,7 @@ test "a merge or a separation is whole or not made, whatever fails" {
     start([])
     shown = shown_by_server(reporters)
     if reply.end is :status(200) or shown != plain.shown() {
-      expect plain.apply(action) and shown == plain.shown()
+      expect plain.apply(action) is :done and shown == plain.shown()
     }
   })
 }

@@ -61,67 +61,86 @@ fn Model.is_within(self, part: Int, whole: Int) -> Bool {
   part == whole or (@merged_into.get(part) is some(parent) and @is_within(parent, whole))
 }
 
-fn Model.within(self, pairs: [(Int, Int)], whole: Int, other: Int) -> List<(Int, Int)> {
-  pairs.filter(pair => @is_within(pair.0, whole) and pair.1 == other)
+// The ids in `other_part` are the server's, which count from 1.
+pub type Answer = done | not_found | conflict(code: Text) | other_part(ids: List<Int>)
+
+// Returns the refusal for a finding that hasn't this report or product in `pairs` itself.
+fn Model.lacking(self, pairs: [(Int, Int)], finding: Int, other: Int) -> Answer? {
+  if pairs.has((finding, other)) { return none }
+  having = @parts(finding).filter(part => pairs.has((part, other)))
+  if having.is_empty() { :not_found } else { :other_part(having.map(part => part + 1)) }
 }
 
-// Returns false if the action should be refused.
-pub fn Model.apply(edit self, action: Action) -> Bool {
+pub fn Model.apply(edit self, action: Action) -> Answer {
   match action {
     :complete(report) => {
-      if @completed.has(report) or @withdrawn.has(report) or @rejected.has(report) { return false }
+      if @status(report) != "open" { return :conflict("not_open") }
+      if @completed.has(report) { return :conflict("already_complete") }
       @completed.push(report)
     }
     :withdraw(report) => @withdrawn.add(report)
     :reject(report) => {
-      if @withdrawn.has(report) { return false }
+      if @withdrawn.has(report) { return :conflict("withdrawn") }
       @rejected.add(report)
     }
     :reinstate(report) => {
-      if @withdrawn.has(report) { return false }
+      if @withdrawn.has(report) { return :conflict("withdrawn") }
       @rejected.retain(each => each != report)
     }
     :promise(report, day) => {
-      if @promises.get(report) is some(promised) and promised < day { return false }
+      if @promises.get(report) is some(promised) and promised < day {
+        return :conflict("already_promised")
+      }
+
       @promises[report] = day
     }
     :link(finding, report) => @links.push_unique((finding, report))
     :unlink(finding, report) => {
-      gone = @within(@links, finding, report)
-      @links.retain(pair => not gone.has(pair))
-      return not gone.is_empty()
+      if @lacking(@links, finding, report) is some(refusal) { return refusal }
+      @links.retain(pair => pair != (finding, report))
     }
     :affect(finding, product) => @affected.push_unique((finding, product))
-    :unaffect(finding, product) | :unfix(finding, product) => {
-      gone = @within(@affected, finding, product)
-      @fixes.retain((pair, _) => not gone.has(pair))
-      if action is :unaffect(_, _) { @affected.retain(pair => not gone.has(pair)) }
-      return not gone.is_empty()
+    :unaffect(finding, product) => {
+      if @lacking(@affected, finding, product) is some(refusal) { return refusal }
+      @affected.retain(pair => pair != (finding, product))
+      _ = @fixes.swap_remove((finding, product))
     }
     :fix(finding, product, version) => {
-      listed = @within(@affected, finding, product)
-      if listed.has((finding, product)) {
-        @fixes[(finding, product)] = version
-      } else {
-        for pair in listed { @fixes[pair] = version }
+      if @lacking(@affected, finding, product) is some(refusal) { return refusal }
+      @fixes[(finding, product)] = version
+    }
+    :unfix(finding, product) => {
+      if @lacking(@fixes.keys(), finding, product) is some(:other_part(ids)) {
+        return :other_part(ids)
       }
 
-      return not listed.is_empty()
+      if @lacking(@affected, finding, product) is some(refusal) { return refusal }
+      _ = @fixes.swap_remove((finding, product))
     }
     :merge(finding, into) => {
-      if @merged_into.has(finding) or @is_within(into, finding) { return false }
+      if @merged_into.has(finding) { return :conflict("already_merged") }
+      if @is_within(into, finding) { return :conflict("same_finding") }
       @merged_into[finding] = into
     }
-    :separate(finding) => return @merged_into.swap_remove(finding) is not none
+    :separate(finding) => {
+      if @merged_into.swap_remove(finding) is none { return :conflict("not_merged") }
+    }
   }
 
-  true
+  :done
 }
 
 pub fn Model.actions_that_change_it(self) -> List<Action> {
   every_action().filter(action => {
     var after = copy self
-    after.apply(action) and after != self
+    after.apply(action) is :done and after != self
+  })
+}
+
+pub fn Model.actions_that_it_refuses(self) -> List<Action> {
+  every_action().filter(action => {
+    var after = copy self
+    after.apply(action) is not :done
   })
 }
 

@@ -72,6 +72,7 @@ The query that finds a report's findings isn't proved. Recalculating uses the sa
 - A reporter's request is given only that reporter's own reports.
 - Any other reports, findings, links or fixes need a staff caller. The exception is the code that works out credit, which reads them without their text, and saves a finding's answers.
 - Merging and separating never take write access to links, affected products, fixes or reports.
+- The six routes for links, affected products and fixes each ask to write those rows only for the part in their path. That they're given no others is only tested.
 
 This trusts sign-in and the server library, and a proof can't see inside a SQL statement. So the rule that reporters never see each other's text is only tested as a whole.
 

@@ -9,7 +9,7 @@ import server/auth
 import server/db { Tx }
 import server/http { SignedIn }
 import server/row
-import server/row_ids
+import server/row_ids { Id }
 import server/tables
 import server/verbs
 import ./verdict { Affected, Entry, Verdict }
@@ -250,8 +250,9 @@ pub fn affected(staff: Staff) -> sql.Rows<AffectedProducts> {
   AffectedProducts.whole().for_staff(staff.caller).read_only()
 }
 
-pub fn Triager.affected(self) -> sql.Writable<AffectedProducts, sql.Everyone> {
-  AffectedProducts.whole().for_staff(@staff.caller)
+// These and links are written one part at a time, so that a separation gives back the others'.
+pub fn Triager.affected(self, part: Id<Findings>) -> sql.Writable<AffectedProducts, sql.Everyone> {
+  AffectedProducts.whole().for_staff(@staff.caller).restrict_to("finding_id = {part}")
 }
 
 // Which findings each report describes.
@@ -260,8 +261,8 @@ Links is tables.Shared { name = "link" }
 
 pub fn links(staff: Staff) -> sql.Rows<Links> { Links.whole().for_staff(staff.caller).read_only() }
 
-pub fn Triager.links(self) -> sql.Writable<Links, sql.Everyone> {
-  Links.whole().for_staff(@staff.caller)
+pub fn Triager.links(self, part: Id<Findings>) -> sql.Writable<Links, sql.Everyone> {
+  Links.whole().for_staff(@staff.caller).restrict_to("finding_id = {part}")
 }
 
 pub data LinkedReport is Row { report_id: Int }

@@ -18,10 +18,12 @@ pub fn add_routes(edit router: http.Router<Login>) {
 }
 
 fn add_product(triager: Triager, edit tx: Tx, id: Id<Findings>, product_id: Id<Products>) -> Head {
+  claim before Triager.affected(_, part) { part == id }
+
   _ = groups.head_of(triager.staff, edit tx, id)
   _ = error.found(tx.one<Int>("select id from {triager.products()} where id = {product_id}"))
   tx.execute("""
-    insert into {triager.affected()} (finding_id, product_id) values ({id}, {product_id})
+    insert into {triager.affected(id)} (finding_id, product_id) values ({id}, {product_id})
     on conflict (finding_id, product_id) do nothing
     """)
   groups.recalculate(triager, edit tx, id)
@@ -44,10 +46,10 @@ fn remove_product(
   id: Id<Findings>,
   product_id: Id<Products>,
 ) -> Head {
+  claim before Triager.affected(_, part) { part == id }
+
   groups.refuse_if_elsewhere(triager.staff, edit tx, id, listings_of(triager, product_id))
-  tx.must_change("""
-    delete from {triager.affected()} where finding_id = {id} and product_id = {product_id}
-    """)
+  tx.must_change("delete from {triager.affected(id)} where product_id = {product_id}")
   groups.recalculate(triager, edit tx, id)
 }
 
@@ -60,21 +62,23 @@ fn record_fix(
   product_id: Id<Products>,
   fix: Fix,
 ) -> Head {
+  claim before Triager.affected(_, part) { part == id }
+
   groups.refuse_if_elsewhere(triager.staff, edit tx, id, listings_of(triager, product_id))
   tx.must_change("""
-    update {triager.affected()} set fix_version = {fix.version}
-    where finding_id = {id} and product_id = {product_id}
+    update {triager.affected(id)} set fix_version = {fix.version} where product_id = {product_id}
     """)
   groups.recalculate(triager, edit tx, id)
 }
 
 fn remove_fix(triager: Triager, edit tx: Tx, id: Id<Findings>, product_id: Id<Products>) -> Head {
+  claim before Triager.affected(_, part) { part == id }
+
   // Fixes come first, so that a refusal names just the parts that have one, if any does.
   groups.refuse_if_elsewhere(triager.staff, edit tx, id, fixes_for(triager, product_id))
   groups.refuse_if_elsewhere(triager.staff, edit tx, id, listings_of(triager, product_id))
   tx.must_change("""
-    update {triager.affected()} set fix_version = null
-    where finding_id = {id} and product_id = {product_id}
+    update {triager.affected(id)} set fix_version = null where product_id = {product_id}
     """)
   groups.recalculate(triager, edit tx, id)
 }

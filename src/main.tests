@@ -671,6 +671,49 @@ test "a refusal names each part that has the record, in rising order, and no oth
   })
 }
 
+// ## A linked report's words
+
+test "a linked report can be filled in, but not rewritten" {
+  with_server(() => {
+    (ann, a) = (add_account("ann", :reporter), add_finding())
+    begun = `{"title":"Kettle sings","product":"Kettle","description":"The whistle sticks"}`
+    _ = link(a, ann.post("/reports", begun).int_at("id"))
+    before = ann.get("/reports/1").body
+    rewrites = [
+      `{"description":"x","impact":"Noise"}`,
+      `{"title":"x"}`,
+      `{"product":null}`,
+      `{"title":null}`,
+      `{"title":"x","product":"x","description":"x","impact":"x"}`,
+    ]
+    for rewrite in rewrites {
+      expect is_conflict(ann.patch("/reports/1", rewrite), "already_linked")
+      expect ann.get("/reports/1").body == before
+    }
+
+    expect ann.patch("/reports/1", `{"product":"Kettle","impact":"Noise"}`).status() == 200
+    expect credits(a) == "ann first"
+    expect is_conflict(ann.patch("/reports/1", `{"title":"x"}`), "already_complete")
+  })
+}
+
+test "a report can be rewritten again once its last link is removed" {
+  with_server(() => {
+    (ann, a, c) = (add_account("ann", :reporter), add_finding(), add_finding())
+    id = ann.post("/reports", `{"title":"Kettle sings"}`).int_at("id")
+    _ = (link(a, id), link(c, id))
+    expect ann.patch("/reports/{id}", `{"description":"One"}`).status() == 200
+
+    rewrite = `{"description":"Two"}`
+    expect is_conflict(ann.patch("/reports/{id}", rewrite), "already_linked")
+    _ = unlink(a, id)
+    expect is_conflict(ann.patch("/reports/{id}", rewrite), "already_linked")
+    _ = unlink(c, id)
+    expect ann.patch("/reports/{id}", rewrite).status() == 200
+    expect ann.get("/reports/{id}").text_at("description") == "Two"
+  })
+}
+
 // ## What a reporter sees
 
 test "a report that describes two flaws has a standing with each" {

@@ -190,5 +190,17 @@ pub Migrations is db.Schema {
             and new.impact is not distinct from old.impact)
         """,
     ).ignorable(),
+    // A triager links a report for what it says, so its reporter can then only fill in the rest.
+    db_rules.on_update(
+      "linked_report_keeps_its_words",
+      "report",
+      """
+        (new.title = old.title
+            and (old.product is null or new.product is not distinct from old.product)
+            and (old.description is null or new.description is not distinct from old.description)
+            and (old.impact is null or new.impact is not distinct from old.impact))
+          or not exists (select 1 from link where link.report_id = new.id)
+        """,
+    ),
   ]
 }

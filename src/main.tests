@@ -714,6 +714,89 @@ test "a report can be rewritten again once its last link is removed" {
   })
 }
 
+test "the database keeps a linked report's words as they were" {
+  with_server(() => {
+    ann = add_account("ann", :reporter)
+    _ = (submit_incomplete(ann), ann.post("/reports", `{"title":"t","impact":"i"}`))
+    id = add_finding()
+    _ = (link(id, 1), link(id, 2))
+    rewrites: [Sql] = [
+      "update report set title = 'x' where id = 1",
+      "update report set product = 'x' where id = 1",
+      "update report set product = null where id = 1",
+      "update report set description = 'x' where id = 1",
+      "update report set description = null where id = 1",
+      "update report set impact = 'x' where id = 2",
+      "update report set impact = null where id = 2",
+    ]
+    for rewrite in rewrites { expect is_refused(rewrite) }
+    expect not is_refused("update report set product = 'p' where id = 2")
+
+    _ = (unlink(id, 1), unlink(id, 2))
+    for rewrite in rewrites { expect not is_refused(rewrite) }
+  })
+}
+
+// What a request has for one field.
+type Sent = left_out | old_text | new_text | null
+
+const field_names: List<Text> = ["title", "product", "description", "impact"]
+
+fn body_of(fields: [Sent]) -> Text {
+  var body = json.object()
+  for at, name in field_names {
+    body = match fields[at] {
+      :left_out => body
+      :old_text => body.put(name, "old")
+      :new_text => body.put(name, "new")
+      :null => body.opt_text(name, none)
+    }
+  }
+
+  body.finish()
+}
+
+fn Sent.applied_to(self, text: Text?) -> Text? {
+  match self {
+    :left_out => text
+    :old_text => "old"
+    :new_text => "new"
+    :null => none
+  }
+}
+
+fn words_of_last_report() -> List<Text?> {
+  test_db.rows("select title, product, description, impact from report order by id desc limit 1")[0]
+}
+
+// This tries all 256 edits on a report with each set of fields that leaves it incomplete.
+test "an edit of a linked report is applied just if it keeps all that was written" {
+  set_time_limit(5m)
+  given = each(0..7)
+  begun = List.filled_by(4, at => {
+    if at == 0 or (given >> (at - 1)) % 2 == 1 { Sent.old_text } else { Sent.left_out }
+  })
+
+  with_server(() => {
+    (ann, id) = (add_account("ann", :reporter), add_finding())
+    var report = ann.post("/reports", body_of(begun)).int_at("id")
+    _ = link(id, report)
+    before = words_of_last_report()
+    for n in 0..256 {
+      fields = List.filled_by(4, at => Sent.all[(n >> (2 * at)) % 4])
+      wanted = List.filled_by(4, at => fields[at].applied_to(before[at]))
+      reply = ann.patch("/reports/{report}", body_of(fields))
+      if any at, text in before { text is not none and wanted[at] != text } {
+        expect is_conflict(reply, "already_linked") and words_of_last_report() == before
+      } else {
+        expect reply.status() == 200 and words_of_last_report() == wanted
+        report = ann.post("/reports", body_of(begun)).int_at("id")
+        _ = link(id, report)
+      }
+    }
+  })
+}
+
 // ## What a reporter sees
 
 test "a report that describes two flaws has a standing with each" {

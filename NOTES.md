@@ -3,7 +3,7 @@
 ## Open questions
 SPEC.md is silent on these. Each says what the service does until the owner decides otherwise.
 
-1. **When is a report complete?** As soon as its reporter has given a product, a description and an impact. The service records that time itself, so the order in which triagers work can't change who is first. Nothing judges the words: a triager rejects a report that's only a placeholder, even if that's invisible characters. A report that's linked while it's incomplete can still be rewritten entirely. It keeps its link, and so can be credited for text that no triager has read. The alternative is to refuse such links, or to let a linked report only fill in what's missing.
+1. **When is a report complete?** As soon as its reporter has given a product, a description and an impact. The service records that time itself, so the order in which triagers work can't change who is first. Nothing judges the words: a triager rejects a report that's only a placeholder, even if that's invisible characters.
 2. **Which reports qualify?** Those that are complete, linked to the finding, and neither withdrawn nor rejected.
 3. **Two merged findings affect one product, and only one has a fix for it. Is that product fixed?** Yes, since a merge says that they're the same defect. The fix stays with the finding that it was recorded on, so the other is unfixed again once they're separated. Until then its reporters are told that it's fixed, as are those of a merged-in finding that names no product. The alternative is that each part needs its own fix.
 4. **Can a promised disclosure date be put back?** No, only brought forward, so a date that's too early by mistake stays. A promise also still counts after its report is withdrawn or rejected, for as long as the report is linked. Unlinking takes the date off the finding, with no warning, while its reporter is still shown the promise.
@@ -21,6 +21,7 @@ SPEC.md is silent on these. Each says what the service does until the owner deci
 6. A part's own links, products and fixes change only by a request that names that part. So separating gives it back as it went in, apart from such requests, with the credit and date that follow from its records.
 7. Nobody gets an earlier report's place in line for something that they wrote later.
 8. Someone whose token has been replaced can do nothing more with it, even in a request that they were still sending.
+9. Nothing that a reporter has written in a report changes while that report is linked.
 
 ## Other rules
 - One address may sign up 20 times an hour. Each copy of the server counts for itself, and starts again when it's restarted.
@@ -31,6 +32,8 @@ SPEC.md is silent on these. Each says what the service does until the owner deci
 - An idempotency key lasts a day. A token is shown only once, so repeating a sign-up or a new account under its key gets 409.
 - A change that conflicts with others is tried up to 200 times, within its request's 30 s, before it's given up.
 - A complete report's text can't be changed. Anything more goes in a new report.
+- A null title gets 409 `already_linked` on a linked report, since it would clear it, and 400 on any other. Blank or overlong text gets 400 either way.
+- A link holds a report's words as they are when the link is saved, which may not be as a triager read them a moment before.
 - A reporter can have 1,000 reports.
 - A finding that's already merged has to be separated before it's merged into another.
 - Two products' names have to differ by more than case, or spaces at either end.

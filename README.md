@@ -29,7 +29,7 @@ Callers send a bearer token. A triager can do all that staff can, and an admin a
 | Anyone | `POST /reporters` `{name}` | Signs up, and returns `id` and `token` |
 | Anyone | `GET /healthz` | Says whether it's serving |
 | Reporter | `POST /reports` `{title, product?, description?, impact?}` | Submits a report |
-| Reporter | `PATCH /reports/:id` | Changes those fields, until it's complete |
+| Reporter | `PATCH /reports/:id` | Changes those fields, until it's complete. While it's linked, it can only fill in missing ones |
 | Reporter | `POST /reports/:id/withdraw` | Gives up its credit |
 | Reporter, staff | `GET /reports?is_linked=` | Lists a reporter's own reports, or everyone's for staff |
 | Reporter, staff | `GET /reports/:id` | Shows its text and, for each finding, `is_fixed` and a `credit` of `first`, `duplicate` or `not_qualified` |
@@ -49,6 +49,8 @@ Callers send a bearer token. A triager can do all that staff can, and an admin a
 | Admin | `POST /accounts/:id/token` | Replaces a token, which is also how to shut someone out |
 
 Each *part* of a merged finding keeps its own links, products and fixes, and a request changes only those of the part whose id is in its path. If that part doesn't have the link or list the product but other parts do, unlinking, removing the product, and recording or taking back its fix get 409 `other_part`. So does taking back a fix that only other parts have. The message gives those parts' ids, in rising order. If no part has the link or lists the product, it's 404. Where several parts have the same one, the others keep theirs, which still count for the whole.
+
+While an incomplete report is linked to any finding, an edit that would change or clear a field that has text gets 409 `already_linked`, and none of it is applied. Sending the same text again isn't a change, and the refusals `not_open` and `already_complete` come first.
 
 A description or an impact has up to 10,000 characters, and any other text 200. A list returns up to 100 `items`, or `limit`, and a `next` to pass as `after`. A write that's sent again with the same `Idempotency-Key` header isn't done twice, except for replacing a token.
 
@@ -80,6 +82,7 @@ This trusts sign-in and the server library, and a proof can't see inside a SQL s
 - Each finding's stored first report, disclosure date and fixed state agree with its rows.
 - A report is dated by the change that submits it, and by the one that completes it. Those times and its reporter never change.
 - A report's text can't change once it's complete, or while it's rejected or withdrawn.
+- While a report is linked, a field that has text can't be changed or cleared.
 - A withdrawal is final, and a promise is never put back.
 
 **Only tested:**
@@ -88,7 +91,8 @@ This trusts sign-in and the server library, and a proof can't see inside a SQL s
 - A token that's been replaced does nothing more, on any route, even in a request that was still being sent.
 - Separating undoes a merge, and leaves every row as it was. No request changes the links, products or fixes of a part that it doesn't name.
 - Long random sequences of triage are compared with a plain model, on each refusal, and on each finding's parts, products, fix versions and credits.
-- Callers who act at once leave the right credit, and none is turned away for it. That's tried on 17 pairs of requests that start up to twelve database calls apart, on six requests in many orders, and with 32 callers on two copies of the server.
+- A linked report can still be filled in, and a rewrite gets 409. That's tried with every mix of fields, and while the report is being linked.
+- Callers who act at once leave the right credit, and none is turned away for it. That's tried on 19 pairs of requests that start up to twelve database calls apart, on six requests in many orders, and with 32 callers on two copies of the server.
 - A merge or a separation is whole or not made, under each single fault that the simulator offers, such as a crash or a lost reply.
 
 `stet prove --thorough` and `stet test --thorough --scripts` run all of that, with 16 seeds of the generated requests. slow/whole_search.sh runs all 128, in about ten minutes.

@@ -267,9 +267,9 @@ pub fn Triager.links(self, part: Id<Findings>) -> sql.Writable<Links, sql.Everyo
 
 pub data LinkedReport is Row { report_id: Int }
 
-// Has a row for each link to a report that this caller can see.
-pub fn visible_links(user: Reader) -> sql.Rows<LinkedReport> {
-  "select report_id from {all_links()} link join {visible_reports(user)} on report.id = link.report_id"
+// Has a row for each link to one of these reports.
+pub fn links_to(rows: sql.Rows<Reports>) -> sql.Rows<LinkedReport> {
+  "select report_id from {all_links()} link join {rows} on report.id = link.report_id"
 }
 
 // ## Every caller's rows

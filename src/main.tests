@@ -13,7 +13,7 @@ import server/scenarios {
 }
 import server/test_db
 import server/two_worlds
-import ./model { Action, Answer, Model, date_of, reporter_of }
+import ./model { Action, Answer, Model, date_of, description_of, reporter_of }
 
 with scenarios
 
@@ -714,6 +714,47 @@ test "a report can be rewritten again once its last link is removed" {
   })
 }
 
+test "being linked comes after the other refusals, and doesn't make bad input good" {
+  with_server(() => {
+    (ann, bo) = (add_account("ann", :reporter), add_account("bo", :reporter))
+    (a, id) = (add_finding(), submit_incomplete(ann))
+    expect ann.patch("/reports/{id}", `{"title":null}`).text_at("field") == "title"
+
+    _ = link(a, id)
+    for body in [`{"impact":" "}`, `{"title":""}`, `{"colour":"red"}`, "[]", "\{"] {
+      expect ann.patch("/reports/{id}", body).status() == 400
+    }
+
+    expect bo.patch("/reports/{id}", `{"title":"x"}`).status() == 404
+    _ = act_on(triager(), id, "reject")
+    expect is_conflict(ann.patch("/reports/{id}", `{"title":"x"}`), "not_open")
+    _ = act_on(triager(), id, "reinstate")
+    expect is_conflict(ann.patch("/reports/{id}", `{"title":"x"}`), "already_linked")
+  })
+}
+
+// Each call to the database takes one tick, and the edit starts each number of ticks from the link.
+test "what a triager reads after linking a report stays, even if an edit was under way" {
+  lead = each(-12..=12)
+  with_server(() => {
+    ann = add_account("ann", :reporter)
+    (a, id, tick) = (add_finding(), submit_incomplete(ann), 100ms)
+    set_peer("sql", :slow(tick))
+    _ = tasks.map_index(2, _ => finding(a))
+    (title_read, edited) = tasks.all(
+      () => {
+        expect status_after(tick * max(-lead, 0), () => link(a, id)) == 200
+        test_db.rows("select title from report")[0][0]
+      },
+      () => reply_after(tick * max(lead, 0), () => ann.patch("/reports/{id}", `{"title":"x"}`)),
+    )
+
+    title = ann.get("/reports/{id}").text_at("title")
+    expect title_read == title
+    expect if title == "x" { edited.status() == 200 } else { is_conflict(edited, "already_linked") }
+  })
+}
+
 test "the database keeps a linked report's words as they were" {
   with_server(() => {
     ann = add_account("ann", :reporter)
@@ -852,17 +893,19 @@ fn pry(bo: TestClient, anns: Int, bos: Int, id: Int) {
   expect act_on(bo, anns, "withdraw").status() == 404
 }
 
-// Ann sends her words with a new report, or in an edit that may or may not complete it.
-type Sending = submitted | completed | edited
+// Ann sends her words with a new report, in an edit that may or may not complete one, or to fill in
+// one that's linked.
+type Sending = submitted | completed | edited | filled_in
 
 test "a reporter can't tell what another wrote, whatever is done with it afterward" {
   set_time_limit(5m)
   sending = each(Sending.all)
   two_worlds.run(with_server, worlds => {
     (ann, bo) = (add_account("ann", :reporter), add_account("bo", :reporter))
-    (begun, bos) = (submit_incomplete(ann), submit(bo))
+    (begun, bos) = (ann.post("/reports", `{"title":"a flaw"}`).int_at("id"), submit(bo))
     (a, b) = (add_finding(), add_finding())
-    _ = (link(a, begun), link(b, bos))
+    _ = link(b, bos)
+    if sending is :submitted | :filled_in { _ = link(a, begun) }
 
     keyed_ann = ann.with_header("idempotency-key", "k")
     anns = worlds
@@ -909,6 +952,10 @@ fn send_words(reporter: TestClient, sending: Sending, begun: Int, words: Str) ->
     :submitted => reporter.post("/reports", whole)
     :completed => reporter.patch("/reports/{begun}", whole)
     :edited => reporter.patch("/reports/{begun}", draft(words).finish())
+    :filled_in => {
+      rest = json.object().put("product", words).put("description", words).put("impact", words)
+      reporter.patch("/reports/{begun}", rest.finish())
+    }
   }
 }
 
@@ -1062,9 +1109,10 @@ fn other_accounts() -> List<List<Text?>> {
 fn set_up_reporter(name: Str) -> Customer {
   (reporter, reader) = (add_account(name, :reporter), add_account("reader", :staff))
 
-  // The test needs an edit that it can repeat, so no one field may complete this report. The
-  // complete one comes last, so that it's the one that the test copies.
+  // The test needs an edit that it can repeat, so `unfinished` isn't linked, and no one field may
+  // complete it. The complete one comes last, so that it's the one that the test copies.
   title = json.object().put("title", name).finish()
+  linked = reporter.post("/reports", title).int_at("id")
   unfinished = reporter.post("/reports", title).int_at("id")
   _ = reporter.patch("/reports/{unfinished}", title)
   report = submit(reporter, name)
@@ -1072,7 +1120,7 @@ fn set_up_reporter(name: Str) -> Customer {
 
   (a, b) = (add_finding(name), add_finding(name))
   (product, another) = (add_product("{name} product"), add_product("another {name} product"))
-  _ = (link(a, report), link(b, unfinished), promise(report, "2027-06-01"))
+  _ = (link(a, report), link(b, linked), promise(report, "2027-06-01"))
   _ = (affect(a, product), fix(a, product), affect(b, another))
 
   // The test takes a merge that's sent twice for one that only works once, and then does less.
@@ -1130,6 +1178,10 @@ fn set_up_world() -> List<TestClient> {
 fn send(reporters: [TestClient], action: Action) -> Reply {
   match action {
     :complete(report) => reporters[reporter_of(report)].patch("/reports/{report + 1}", last_part)
+    :reword(report, version) => {
+      body = json.object().put("description", description_of(version)).finish()
+      reporters[reporter_of(report)].patch("/reports/{report + 1}", body)
+    }
     :withdraw(report) => act_on(reporters[reporter_of(report)], report + 1, "withdraw")
     :reject(report) => act_on(triager(), report + 1, "reject")
     :reinstate(report) => act_on(triager(), report + 1, "reinstate")
@@ -1320,6 +1372,8 @@ const rivals: List<(Action, Action)> = [
   (:fix(2, 1, 0), :affect(2, 2)),
   (:separate(1), :unlink(0, 1)),
   (:unfix(0, 0), :unfix(1, 0)),
+  (:link(3, 3), :reword(3, 1)),
+  (:unlink(1, 1), :reword(1, 1)),
 ]
 
 // A simulation only reaches a few orders of such long runs. So this slows each call to the database

@@ -11,8 +11,14 @@ pub fn reporter_of(report: Int) -> Int { report % 2 }
 
 pub fn date_of(day: Int) -> Text { "2027-06-1{day}" }
 
+// Each report begins with version 0.
+pub fn description_of(version: Int) -> Text {
+  if version == 0 { "About a flaw" } else { "About flaw {version}" }
+}
+
 pub type Action =
   | complete(Index)
+  | reword(report: Index, version: Version)
   | withdraw(Index)
   | reject(Index)
   | reinstate(Index)
@@ -30,6 +36,7 @@ pub fn every_action() -> List<Action> {
   var actions = List<Action>()
   for n in 0..4 {
     actions += [:complete(n), :withdraw(n), :reject(n), :reinstate(n), :separate(n)]
+    for version in 0..3 { actions.push(:reword(n, version)) }
     for other in 0..4 {
       actions += [:promise(n, other), :link(n, other), :unlink(n, other), :merge(n, other)]
       actions += [:affect(n, other), :unaffect(n, other), :unfix(n, other)]
@@ -42,6 +49,7 @@ pub fn every_action() -> List<Action> {
 
 pub type Model {
   completed: List<Int> = [],  // in the order that they were
+  descriptions: List<Int> = [0, 0, 0, 0],
   withdrawn: Set<Int> = Set(),
   rejected: Set<Int> = Set(),
   promises: Map<Int, Int> = Map(),
@@ -71,12 +79,25 @@ fn Model.lacking(self, pairs: [(Int, Int)], finding: Int, other: Int) -> Answer?
   if having.is_empty() { :not_found } else { :other_part(having.map(part => part + 1)) }
 }
 
+fn Model.closed_to_edits(self, report: Int) -> Answer? {
+  if @status(report) != "open" { return :conflict("not_open") }
+  if @completed.has(report) { return :conflict("already_complete") }
+  none
+}
+
 pub fn Model.apply(edit self, action: Action) -> Answer {
   match action {
     :complete(report) => {
-      if @status(report) != "open" { return :conflict("not_open") }
-      if @completed.has(report) { return :conflict("already_complete") }
+      if @closed_to_edits(report) is some(refusal) { return refusal }
       @completed.push(report)
+    }
+    :reword(report, version) => {
+      if @closed_to_edits(report) is some(refusal) { return refusal }
+      if version != @descriptions[report] and @links.any(pair => pair.1 == report) {
+        return :conflict("already_linked")
+      }
+
+      @descriptions[report] = version
     }
     :withdraw(report) => @withdrawn.add(report)
     :reject(report) => {
@@ -165,7 +186,7 @@ pub data Contents { parts: List<Part>, products: List<Product>, credits: List<Cr
 pub Contents is Json
 
 pub data Standing { id: Int?, credit: Text, is_fixed: Bool }
-pub data Report { status: Text, promised_on: Text?, findings: List<Standing> }
+pub data Report { description: Text, status: Text, promised_on: Text?, findings: List<Standing> }
 pub Report is Json
 
 // All that callers can read.
@@ -274,7 +295,8 @@ fn Model.shown_report(self, report: Int, is_for_staff: Bool) -> Report {
   }
 
   promised_on = @promises.get(report).map(day => date_of(day))
-  Report { status: @status(report), promised_on, findings }
+  description = description_of(@descriptions[report])
+  Report { description, status: @status(report), promised_on, findings }
 }
 
 pub fn Model.shown(self) -> Shown {

@@ -48,6 +48,14 @@ fn Draft.is_complete(self) -> Bool {
   @product is not none and @description is not none and @impact is not none
 }
 
+// Says whether each field that had text still has the same.
+fn Draft.only_adds_to(self, before: Draft) -> Bool {
+  @title == before.title
+    and (before.product is none or @product == before.product)
+    and (before.description is none or @description == before.description)
+    and (before.impact is none or @impact == before.impact)
+}
+
 fn find_draft(edit tx: Tx, rows: sql.Rows<Reports>, id: Id<Reports>) -> Draft {
   error.found(tx.one<Draft>("select * from {rows} where id = {id}"))
 }
@@ -73,7 +81,7 @@ data Filter is http.Query { is_linked: Bool? = none }
 fn list_reports(user: Reader, edit tx: Tx, filter: Filter, paging: Paging) -> Page<Report> {
   var rows = access.visible_reports(user)
   if filter.is_linked is some(is_linked) {
-    links = access.visible_links(user)
+    links = access.links_to(rows)
     rows =
       rows.where("{is_linked} = exists (select 1 from {links} l where l.report_id = report.id)")
   }
@@ -119,7 +127,18 @@ fn submit(reporter: Reporter, edit tx: Tx, draft: Draft) -> Created<Report> {
     """)))
 }
 
-fn amend(reporter: Reporter, edit tx: Tx, id: Id<Reports>, patch: http.Patch<Draft>) -> Report {
+fn is_linked(edit tx: Tx, rows: sql.Rows<Reports>, id: Id<Reports>) -> Bool {
+  tx.one<Int>("select report_id from {access.links_to(rows)} l where report_id = {id} limit 1")
+    is not none
+}
+
+fn amend(
+  reporter: Reporter,
+  edit tx: Tx,
+  id: Id<Reports>,
+  body: http.Later<json.Doc>,
+  patch: http.Patch<Draft>,
+) -> Report {
   rows = reporter.reports()
   report = error.found(tx.find<Report>(rows, id))
   if report.status is not :open {
@@ -131,7 +150,15 @@ fn amend(reporter: Reporter, edit tx: Tx, id: Id<Reports>, patch: http.Patch<Dra
     fail error.conflict("a complete report can't be changed", code: "already_complete")
   }
 
-  draft = patch.applied_to(find_draft(edit tx, rows.read_only(), id))
+  // A triager linked it for what it said. A Draft can't have a null title, so look for that first.
+  before = find_draft(edit tx, rows.read_only(), id)
+  is_rewrite =
+    body.read().at("title").value() is :null or not patch.applied_to(before).only_adds_to(before)
+  if is_rewrite and is_linked(edit tx, rows.read_only(), id) {
+    fail error.conflict("a linked report can only be filled in", code: "already_linked")
+  }
+
+  draft = patch.applied_to(before)
   amended = row.required(tx.execute_one<Report>("""
     update {rows} set title = {draft.title}, product = {draft.product},
       description = {draft.description}, impact = {draft.impact},

@@ -1,16 +1,7 @@
 # Notes
 
 ## Open questions
-SPEC.md is silent on these. Each says what the service does until the owner decides otherwise.
-
-1. **When is a report complete?** As soon as its reporter has given a product, a description and an impact. The service records that time itself, so the order in which triagers work can't change who is first. Nothing judges the words: a triager rejects a report that's only a placeholder, even if that's invisible characters.
-2. **Which reports qualify?** Those that are complete, linked to the finding, and neither withdrawn nor rejected.
-3. **Two merged findings affect one product, and only one has a fix for it. Is that product fixed?** Yes, since a merge says that they're the same defect. The fix stays with the finding that it was recorded on, so the other is unfixed again once they're separated. Until then its reporters are told that it's fixed, as are those of a merged-in finding that names no product. The alternative is that each part needs its own fix.
-4. **Can a promised disclosure date be put back?** No, only brought forward, so a date that's too early by mistake stays. A promise also still counts after its report is withdrawn or rejected, for as long as the report is linked. Unlinking takes the date off the finding, with no warning, while its reporter is still shown the promise.
-5. **Who may become a reporter?** Anyone. Names aren't checked and needn't be unique, so it's the account's id that says who has the credit. So a member of staff can sign up too, and send a complete copy of someone's unfinished report. The alternative is that an admin adds each reporter.
-6. **Is a report dated when its request arrives, or when it's saved?** When it's saved, so that the database can refuse any other time. A request that conflicts with another counts from its last try, which on a busy finding can be a second or two later. So a rival who keeps editing their own unfinished reports on that finding can get a report in ahead of one that was sent just before. The alternative is to date it on arrival, by the server's clock.
-7. **How much may one reporter store or send?** Up to 1,000 reports, which can be 80 MB, at any rate. Nothing is ever deleted but idempotency keys, which last a day and have no limit. So a stranger who keeps signing up can fill the database. The alternative is a daily allowance for each account.
-8. **May an admin act as a reporter?** Yes. Replacing a token gives the admin the new one, with which they can edit that reporter's unfinished reports, or withdraw any for good. The alternative is a way to shut someone out that issues no token.
+None.
 
 ## Rules that must always hold
 1. A finding that has a qualifying report credits exactly one first reporter, and any other finding credits none.
@@ -24,23 +15,28 @@ SPEC.md is silent on these. Each says what the service does until the owner deci
 9. Nothing that a reporter has written in a report changes while that report is linked.
 
 ## Other rules
+- Anyone may sign up as a reporter, even a member of staff. Names aren't checked and needn't be unique, so it's the account's id that says who has the credit.
+- Admins are trusted. One who replaces a reporter's token gets the new one, and can act as that reporter.
 - One address may sign up 20 times an hour. Each copy of the server counts for itself, and starts again when it's restarted.
 - The first admin's token is always ADMIN_TOKEN, so asking for a new one for account 1 gets 404.
 - A staff account can't submit reports, since it can read them all.
-- A request that's sent slowly counts from its end.
+- A report is dated when it's saved, by the database's clock. So a request that's sent slowly counts from its end, and one that conflicts with another from its last try.
+- Nothing judges a report's words. A placeholder, visible or not, is for a triager to reject.
 - Reports can't be imported with times of their own, unless a migration drops the rule `new_report_is_dated_now`.
 - An idempotency key lasts a day. A token is shown only once, so repeating a sign-up or a new account under its key gets 409.
 - A change that conflicts with others is tried up to 200 times, within its request's 30 s, before it's given up.
 - A complete report's text can't be changed. Anything more goes in a new report.
 - A null title gets 409 `already_linked` on a linked report, since it would clear it, and 400 on any other. Blank or overlong text gets 400 either way.
 - A link holds a report's words as they are when the link is saved, which may not be as a triager read them a moment before.
-- A reporter can have 1,000 reports.
+- A reporter can have 1,000 reports. Limiting a caller's rate is left to a proxy.
 - A finding that's already merged has to be separated before it's merged into another.
 - Two products' names have to differ by more than case, or spaces at either end.
 - A finding that names no product isn't fixed.
+- One part's fix for a product is enough for the merged whole, and the reporters of every part are told that it's fixed once the whole is. The fix stays with the part that it was recorded on.
 - Taking back a fix by the id of a part that doesn't list the product names just the parts that have a fix for it. If none has, it names those that list it.
 - A withdrawal is final. A rejected report can't be edited, but a triager can reinstate it, and it keeps its times.
 - Credit is shown for each report, so a reporter who reports one defect twice has a duplicate of their own.
-- A date is promised on a report, and can't be before today in UTC. A finding has only the dates of the reports that are linked to it now.
+- A date is promised on a report, and can't be before today in UTC. It can be brought forward, but never put back.
+- A finding has the dates of the reports that are linked to it now, even if they're withdrawn or rejected. Unlinking takes a date off the finding with no warning, and its reporter is still shown the promise.
 - Of each finding that their report is linked to, a reporter learns only their own credit and whether it's fixed. They don't see its id, its summary, its other reporters or a date that was promised to someone else.
 - Reports' ids count up, so a reporter can tell how many reports came before theirs.

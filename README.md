@@ -2,7 +2,7 @@
 
 An HTTP service on Postgres that groups outside security reports under the defects they describe, and recalculates who gets credit whenever the grouping changes.
 
-A report is *complete* once it has a product, a description and an impact. Triagers link it to a *finding* for each flaw that it describes. Of a finding's reports that are complete and neither withdrawn nor rejected, the one that was complete first has the first credit, and a tie goes to the earlier submission. Merged findings share one first credit, the earliest disclosure date that was promised, and one list of products to fix. NOTES.md has the open questions and the finer rules.
+A report is *complete* once it has a product, a description and an impact. Triagers link it to a *finding* for each flaw that it describes. Of a finding's reports that are complete and neither withdrawn nor rejected, the one that was complete first has the first credit, and a tie goes to the earlier submission. Merged findings share one first credit, the earliest disclosure date that was promised, and one list of products to fix. NOTES.md has the finer rules.
 
 ## Running it
 Build it with `stet release`, and give it an empty database on Postgres 14 or later. It creates its own tables, and any number of copies can share them.
@@ -10,7 +10,7 @@ Build it with `stet release`, and give it an empty database on Postgres 14 or la
     export ADMIN_TOKEN=$(openssl rand -hex 16)
     DATABASE_URL=postgres://localhost/credit out/main
 
-It listens on `HOST` (127.0.0.1) and `PORT` (8080). If it's reached by a domain name, list that in `HOSTS`. Behind a proxy, set `STET_BEHIND_PROXY=https`, or all callers share one address's limit on signing up. On a new database:
+It listens on `HOST` (127.0.0.1) and `PORT` (8080). If it's reached by a domain name, list that in `HOSTS`. On a new database:
 
     api() { token=$1 method=$2 path=$3; shift 3; curl -s -X "$method" "127.0.0.1:8080$path" -H "Authorization: Bearer $token" "$@"; }
     ANN=$(curl -s 127.0.0.1:8080/reporters --json '{"name": "Ann"}' | sed 's/.*"token":"\([^"]*\)".*/\1/')
@@ -20,6 +20,13 @@ It listens on `HOST` (127.0.0.1) and `PORT` (8080). If it's reached by a domain 
     api $ANN GET /reports/1
 
 The last reply ends with `"findings":[{"credit":"first","is_fixed":false}]}`.
+
+### In public, you need a proxy that limits each caller's rate
+Anyone may sign up, and the service limits no caller's rate but that of signing up. So without such a proxy:
+- **A stranger can fill the database.** One account can store 1,000 reports, which can be 80 MB, in seconds, and they're never deleted. Idempotency keys are kept for a day, and there's no limit on how many.
+- **A rival can take someone's first credit.** A report is dated when it's saved, and a change that conflicts with others counts from its last try. So a rival who floods a finding with edits to their own reports can hold up another's, and get in ahead of it.
+
+Behind the proxy, set `STET_BEHIND_PROXY=https`, or all callers share one address's limit on signing up.
 
 ## Routes
 Callers send a bearer token. A triager can do all that staff can, and an admin all that a triager can.
@@ -61,7 +68,7 @@ A description or an impact has up to 10,000 characters, and any other text 200. 
 - The disclosure date is the earliest that was promised on any report that's linked now.
 - A finding is fixed exactly when it affects at least one product and each has a fix. If merged findings share a product, one fix for it is enough.
 
-The times here are when each change was saved, which can be a little after it arrived (NOTES.md, question 6). Reading those lists from the database and saving the answers aren't proved, but the database checks the outcome (below).
+The times here are when each change was saved, which can be a little after it arrived. Reading those lists from the database and saving the answers aren't proved, but the database checks the outcome (below).
 
 **Proved,** of the credit that a report's reader is shown, given its findings' stored answers (src/standing.stet, src/groups.stet):
 - A reporter is shown the same credit and fixed state for each finding as staff are, with no id, and in an order that doesn't tell which finding is older.

@@ -53,10 +53,24 @@ pub fn refuse_if_elsewhere(staff: Staff, edit tx: Tx, id: Id<Findings>, records:
     order by finding.id
     """)
   if parts.is_empty() or parts.has(id.value) { return }
+  fail error.conflict(
+    "that belongs to other parts of this finding: {listed(parts)}",
+    code: "other_part",
+  )
+}
 
-  var ids: error.Sentence = "{parts[0]}"
-  for part in parts[1..] { ids = "{ids}, {part}" }
-  fail error.conflict("that belongs to other parts of this finding: {ids}", code: "other_part")
+// A Sentence is copied whenever it's added to, so a long list has to be built by halves.
+fn listed(ids: [Int]) -> error.Sentence {
+  require not ids.is_empty()
+
+  if ids is [id] { return "{id}" }
+  half = ids.size / 2
+  "{listed(ids[..half])}, {listed(ids[half..])}"
+}
+
+test "a refusal can list any number of parts in time" {
+  ids = List.filled_by(each(1, 2, 3, 200_000), at => at + 1)
+  expect error.conflict(listed(ids)).public_message() == ids.map(id => "{id}").join(", ")
 }
 
 // A change that writes several findings has to lock their heads first, and in the order of their

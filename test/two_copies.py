@@ -1,8 +1,9 @@
 #!/usr/bin/env python3
-"""Runs two copies of the built server on one database, with the largest report and a busy day."""
+"""Runs two copies of the built server on one database, with large inputs and a busy day."""
 import json
 import os
 import random
+import re
 import subprocess
 import time
 import urllib.error
@@ -42,6 +43,10 @@ def add_reporter(name):
     return call(ADMIN, "POST", "/accounts", {"name": name, "role": "reporter"})["token"]
 
 
+def add_finding():
+    return call(ADMIN, "POST", "/findings", {"summary": "Made up"})["id"]
+
+
 def largest_report():
     token = add_reporter("wordy")
     wide = "\U0001F41B"  # JSON escapes this as 12 bytes.
@@ -53,9 +58,28 @@ def largest_report():
         call(token, "POST", "/reports", {**report, part: report[part] + "x"}, expected=[400])
     call(token, "POST", "/reports", {"title": "a\0b"}, expected=[400])
 
+    # Linked with only a title, it can be filled in to the limit, but not changed by one character.
+    id = call(token, "POST", "/reports", {"title": report["title"]})["id"]
+    call(ADMIN, "PUT", f"/findings/{add_finding()}/reports/{id}")
+    call(token, "PATCH", f"/reports/{id}", {**report, "impact": None})
+    rewrite = {**report, "description": report["description"][:-1] + "x"}
+    assert call(token, "PATCH", f"/reports/{id}", rewrite, expected=[409])["code"] == "already_linked"
+    assert call(token, "PATCH", f"/reports/{id}", report)["completed_at"]
+
+
+def many_parts():
+    """A refusal names every part, however long that makes its message."""
+    product = call(ADMIN, "POST", "/products", {"name": "Kettle"})["id"]
+    head, *parts = [add_finding() for _ in range(301)]
+    for part in reversed(parts):
+        call(ADMIN, "PUT", f"/findings/{part}/products/{product}")
+        call(ADMIN, "POST", f"/findings/{part}/merge", {"into": head})
+    refusal = call(ADMIN, "DELETE", f"/findings/{head}/products/{product}", expected=[409])
+    assert [int(id) for id in re.findall(r"\d+", refusal["error"])] == parts
+
 
 def busy_day():
-    findings = [call(ADMIN, "POST", "/findings", {"summary": "Made up"})["id"] for _ in range(6)]
+    findings = [add_finding() for _ in range(6)]
 
     def report_and_triage(n):
         rng = random.Random(n)
@@ -100,8 +124,9 @@ servers = [
 try:
     for port in PORTS:
         wait_until_serving(port)
+    busy_day()  # This comes first, since it checks every finding that there is.
     largest_report()
-    busy_day()
+    many_parts()
 finally:
     for server in servers:
         server.terminate()

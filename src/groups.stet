@@ -62,6 +62,7 @@ pub fn refuse_if_elsewhere(staff: Staff, edit tx: Tx, id: Id<Findings>, records:
 // A Sentence is copied whenever it's added to, so a long list has to be built by halves.
 fn listed(ids: [Int]) -> error.Sentence {
   require not ids.is_empty()
+  claim terminates
 
   if ids is [id] { return "{id}" }
   half = ids.size / 2

@@ -60,6 +60,7 @@ pub fn refuse_if_elsewhere(staff: Staff, edit tx: Tx, id: Id<Findings>, records:
 }
 
 // A Sentence is copied whenever it's added to, so a long list has to be built by halves.
+// allow(deep-input): each level halves the list.
 fn listed(ids: [Int]) -> error.Sentence {
   require not ids.is_empty()
   claim terminates

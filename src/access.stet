@@ -255,14 +255,26 @@ pub fn Triager.affected(self, part: Id<Findings>) -> sql.Writable<AffectedProduc
   AffectedProducts.whole().for_staff(@staff.caller).restrict_to("finding_id = {part}")
 }
 
-// Which findings each report describes.
+// Which findings each report describes. A link's text is for that report's reporter.
 pub type Links {}
-Links is tables.Shared { name = "link" }
 
-pub fn links(staff: Staff) -> sql.Rows<Links> { Links.whole().for_staff(staff.caller).read_only() }
+Links is tables.OfParent {
+  Parent = Reports
+  name = "link"
+  parent_column = "report_id"
+}
+
+pub fn links(staff: Staff) -> sql.Rows<Links> {
+  Links.whole(Reports.whole()).for_staff(staff.caller).read_only()
+}
 
 pub fn Triager.links(self, part: Id<Findings>) -> sql.Writable<Links, sql.Everyone> {
-  Links.whole().for_staff(@staff.caller).restrict_to("finding_id = {part}")
+  Links.whole(Reports.whole()).for_staff(@staff.caller).restrict_to("finding_id = {part}")
+}
+
+pub fn visible_links(user: Reader) -> sql.Rows<Links> {
+  if user.staff is some(staff) { return links(staff) }
+  Links.under(Reports.as_parents(user.caller.owner())).readable()
 }
 
 pub data LinkedReport is Row { report_id: Int }
@@ -303,7 +315,7 @@ pub fn all_affected() -> sql.Rows<Listing> {
 pub data Link is Row { finding_id: Int, report_id: Int }
 
 pub fn all_links() -> sql.Rows<Link> {
-  without_text<Link>("select finding_id, report_id from {Links.rows()}")
+  without_text(Links.whole(Reports.whole()).any_owner_read<Link>("true"))
 }
 
 pub fn save_verdict(edit tx: Tx, before: Verdict, after: Verdict) {

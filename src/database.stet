@@ -202,5 +202,6 @@ pub Migrations is db.Schema {
           or not exists (select 1 from link where link.report_id = new.id)
         """,
     ),
+    db.step("add_link_label", "alter table link add column label text"),
   ]
 }

@@ -12,6 +12,7 @@ import server/verbs { Verbs }
 import ./access { Findings, Login, Staff, Triager }
 import ./fields { Line, Paging }
 import ./groups { Head }
+import ./standing { LabeledLink, ShownLink }
 import ./verdict { Credit, Entry }
 
 pub fn add_routes(edit router: http.Router<Login>) {
@@ -41,7 +42,7 @@ Part is Row
 // `listed_by` has the parts that list it, and `fixes` the versions that fix it.
 data AffectedProduct is Json, Row { id: Int, name: Text, listed_by: List<Int>, fixes: List<Text> }
 
-data Linked is Row { entry: Entry, reporter_id: Int, reporter_name: Text, linked_to: List<Int> }
+data Linked is Row { entry: Entry, reporter_id: Int, reporter_name: Text, link: LabeledLink }
 
 // `linked_to` has the parts that the report is linked to.
 data ReportCredit is Json {
@@ -50,6 +51,7 @@ data ReportCredit is Json {
   reporter_name: Text,
   linked_to: List<Int>,
   credit: Credit,
+  links: List<ShownLink>,
 }
 
 data FindingView is Json {
@@ -83,23 +85,23 @@ fn products_of(staff: Staff, edit tx: Tx, head: Head) -> List<AffectedProduct> {
 
 // Lists each report once, in the order that they became complete.
 fn credits_of(staff: Staff, edit tx: Tx, head: Head) -> List<ReportCredit> {
-  linked = tx.all<Linked>("""
+  rows = tx.all<Linked>("""
     select report.id, status, submitted_at, completed_at, promised_on, reporter_id,
-      reporter.name as reporter_name, linked_to
-    from (
-        select link.report_id, array_agg(finding.id order by finding.id) as linked_to
-        from {access.findings(staff)} join {access.links(staff)} on link.finding_id = finding.id
-        where finding.head_id = {head.id} group by link.report_id) linked
-      join {access.reports(staff)} on report.id = linked.report_id
+      reporter.name as reporter_name, link.*
+    from {access.findings(staff)}
+      join {access.links(staff)} on link.finding_id = finding.id
+      join {access.reports(staff)} on report.id = link.report_id
       join {access.account_names(staff)} reporter on reporter.id = report.reporter_id
-    order by completed_at, submitted_at, report.id
+    where finding.head_id = {head.id}
+    order by completed_at, submitted_at, report.id, finding.id
     """)
-  linked.map(each => ReportCredit {
-    report_id: each.entry.report_id,
-    reporter_id: each.reporter_id,
-    reporter_name: each.reporter_name,
-    linked_to: each.linked_to,
-    credit: each.entry.credit(head.first_report_id),
+  rows.chunks_by(each => each.entry.report_id).map(own => ReportCredit {
+    report_id: own[0].entry.report_id,
+    reporter_id: own[0].reporter_id,
+    reporter_name: own[0].reporter_name,
+    linked_to: own.map(each => each.link.finding_id),
+    credit: own[0].entry.credit(head.first_report_id),
+    links: own.map(each => each.link.for_staff()),
   })
 }
 

@@ -7,7 +7,7 @@ import time { Date }
 import server/db { Tx }
 import server/row_ids { Id }
 import ./access { Findings, Reader, Reports, Staff, Triager }
-import ./standing { Standing }
+import ./standing { Finding, LabeledLink, Standing }
 import ./verdict { Affected, Entry, Verdict }
 
 // A group, as its head's row describes it.
@@ -136,12 +136,29 @@ pub fn recalculate_for_report(edit tx: Tx, report_id: Id<Reports>) {
   }
 }
 
+data LinkInGroup is Row { head_id: Int, link: LabeledLink }
+
+// Returns each group that this report is linked to, with those links.
+fn findings_of(user: Reader, edit tx: Tx, report_id: Id<Reports>) -> List<Finding> {
+  rows = tx.all<LinkInGroup>("""
+    select part.head_id, link.* from {access.visible_links(user)}
+      join {access.all_findings()} part on part.id = link.finding_id
+    where link.report_id = {report_id} order by part.id
+    """)
+
+  by_head = rows.group_by(row => row.head_id)
+  verdicts_for_report(edit tx, report_id).map(found => {
+    links = by_head.get(found.id) else panic("a group is only found by its links")
+    Finding { verdict: found, links: links.map(row => row.link) }
+  })
+}
+
 // Fails with 404 unless this caller can see the report.
 pub fn standings(user: Reader, edit tx: Tx, report_id: Id<Reports>) -> List<Standing> {
   // What's shown follows from that report's groups, and a reporter never gets the staff's version.
   claim if succeeds {
     any Tx.find<Entry>(_, _, _) returned some(entry) {
-      any verdicts_for_report(_, asked) returned findings {
+      any findings_of(_, _, asked) returned findings {
         asked == report_id
           and result
             == if user.staff is none {
@@ -154,7 +171,7 @@ pub fn standings(user: Reader, edit tx: Tx, report_id: Id<Reports>) -> List<Stan
   }
 
   entry = error.found(tx.find<Entry>(access.visible_reports(user), report_id))
-  findings = verdicts_for_report(edit tx, report_id)
+  findings = findings_of(user, edit tx, report_id)
   if user.staff is none { return standing.for_reporter(entry, findings) }
   standing.for_staff(entry, findings)
 }

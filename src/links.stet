@@ -1,10 +1,12 @@
 // Triagers link a report to each finding that it describes.
 import error
+import json { Json }
 import server/db { Tx }
 import server/http
 import server/row_ids { Id }
 import server/verbs { Verbs }
 import ./access { Findings, Login, Reports, Triager }
+import ./fields { Line }
 import ./groups { Head }
 
 pub fn add_routes(edit router: http.Router<Login>) {
@@ -12,14 +14,40 @@ pub fn add_routes(edit router: http.Router<Login>) {
   router.change("DELETE /findings/:id/reports/:report_id", unlink)
 }
 
-fn link(triager: Triager, edit tx: Tx, id: Id<Findings>, report_id: Id<Reports>) -> Head {
+// What a triager sends for a link. A field that's left out is none.
+data Terms is Json { label: Line?? = none }
+
+fn read_terms(body: http.Body, sent: http.Later<Terms>) -> Terms {
+  if body.bytes.is_empty() { Terms {} } else { sent.read() }
+}
+
+fn has_link(triager: Triager, edit tx: Tx, id: Id<Findings>, report_id: Id<Reports>) -> Bool {
+  links = access.links(triager.staff)
+  tx.one<Int>("select report_id from {links} where finding_id = {id} and report_id = {report_id}")
+    is not none
+}
+
+fn link(
+  triager: Triager,
+  edit tx: Tx,
+  id: Id<Findings>,
+  report_id: Id<Reports>,
+  body: http.Body,
+  sent: http.Later<Terms>,
+) -> Head {
   claim before Triager.links(_, part) { part == id }
 
-  _ = groups.head_of(triager.staff, edit tx, id)
+  head = groups.head_of(triager.staff, edit tx, id)
   _ = error.found(tx.one<Int>("select id from {triager.reports()} where id = {report_id}"))
+  terms = read_terms(body, sent)
+  if has_link(triager, edit tx, id, report_id) {
+    if terms == Terms {} { return head }
+    fail error.conflict("this finding already has that link", code: "link_exists")
+  }
+
   tx.execute("""
-    insert into {triager.links(id)} (finding_id, report_id) values ({id}, {report_id})
-    on conflict (finding_id, report_id) do nothing
+    insert into {triager.links(id)} (finding_id, report_id, label)
+    values ({id}, {report_id}, {terms.label else none})
     """)
   groups.recalculate(triager, edit tx, id)
 }

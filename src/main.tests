@@ -422,7 +422,10 @@ test "a fix keeps its version through a merge, unless a triager records another"
 
 // ## Credit
 
-fn link(id: Int, report: Int) -> Reply { triager().put("/findings/{id}/reports/{report}", "") }
+fn link(id: Int, report: Int, body: Str = "") -> Reply {
+  triager().put("/findings/{id}/reports/{report}", body)
+}
+
 fn unlink(id: Int, report: Int) -> Reply { triager().delete("/findings/{id}/reports/{report}") }
 
 // Describes a finding's credits, as in "ann first, bo duplicate".
@@ -838,6 +841,55 @@ test "an edit of a linked report is applied just if it keeps all that was writte
   })
 }
 
+// ## Labels and questions
+
+// What a reporter is shown of a link that was made with no body.
+const plain_link: Str = `{"label":null}`
+
+fn text_body(field: Str, text: Str) -> Text { json.object().put(field, text).finish() }
+
+test "a label tells a reporter which flaw is meant, and only staff are told which finding" {
+  with_server(() => {
+    ann = add_account("ann", :reporter)
+    (id, a) = (submit(ann), add_finding())
+    expect link(a, id, `{"label":"Whistle"}`).int_at("first_report_id") == id
+    expect ann.get("/reports/{id}").json_at("findings.0.links") == `[{"label":"Whistle"}]`
+
+    for_staff = `[{"finding_id":1,"label":"Whistle"}]`
+    expect triager().get("/reports/{id}").json_at("findings.0.links") == for_staff
+    expect finding(a).json_at("credits.0.links") == for_staff
+  })
+}
+
+test "linking again changes nothing, and is refused if it has any field" {
+  with_server(() => {
+    (id, a) = (submit(add_account("ann", :reporter)), add_finding())
+    (reply, before) = (link(a, id, `{"label":"Lid"}`).body, stored_work())
+    for body in [`{"label":"Lid"}`, `{"label":null}`] {
+      expect is_conflict(link(a, id, body), "link_exists")
+    }
+
+    for body in ["", `{}`] { expect link(a, id, body).body == reply }
+    expect stored_work() == before
+  })
+}
+
+fn bad_link_bodies() -> List<Text> {
+  [`{"label":" "}`, text_body("label", "é".repeat(201)), `{"colour":"red"}`, "[]", "null", "\{"]
+}
+
+test "a link with a bad field isn't made" {
+  with_server(() => {
+    (id, a) = (submit(add_account("ann", :reporter)), add_finding())
+    for body in bad_link_bodies() {
+      expect link(a, id, body).status() == 400 and credits(a) == ""
+      expect link(a, 99, body).status() == 404 and link(99, id, body).status() == 404
+    }
+
+    expect link(a, id, text_body("label", "é".repeat(200))).status() == 200
+  })
+}
+
 // ## What a reporter sees
 
 test "a report that describes two flaws has a standing with each" {
@@ -852,12 +904,38 @@ test "a report that describes two flaws has a standing with each" {
 
     _ = link(a, anns)
     expect bo.get("/reports/{bos}").json_at("findings")
-      == `[{"credit":"first","is_fixed":false},{"credit":"duplicate","is_fixed":true}]`
+      == `[{"credit":"first","is_fixed":false,"links":[`
+        + plain_link
+        + `]},`
+        + `{"credit":"duplicate","is_fixed":true,"links":[`
+        + plain_link
+        + `]}]`
     expect column(triager().get("/reports/{bos}"), "findings", "id") == ["1", "2"]
 
     _ = merge(a, b)
     expect bo.get("/reports/{bos}").json_at("findings")
-      == `[{"credit":"duplicate","is_fixed":true}]`
+      == `[{"credit":"duplicate","is_fixed":true,"links":[` + "{plain_link},{plain_link}" + `]}]`
+  })
+}
+
+const differing_links: List<Text> = ["", `{"label":"Lid"}`, `{"label":"Whistle"}`]
+
+test "no order tells a reporter which finding is older" {
+  with_server(() => {
+    ann = add_account("ann", :reporter)
+    for one in differing_links {
+      for other in differing_links.filter(body => body < one) {
+        shown = [(one, other), (other, one)].map(((older, newer)) => {
+          (id, a, b) = (submit(ann), add_finding(), add_finding())
+          _ = (link(a, id, older), link(b, id, newer))
+          apart = ann.get("/reports/{id}").json_at("findings")
+          _ = merge(b, a)
+          (apart, ann.get("/reports/{id}").json_at("findings"))
+        })
+
+        expect shown[0] == shown[1]
+      }
+    }
   })
 }
 
@@ -1175,6 +1253,12 @@ fn set_up_world() -> List<TestClient> {
   reporters
 }
 
+fn body_for(terms: model.Terms) -> Text {
+  var body = json.object()
+  if terms.label is some(label) { body = body.put("label", label.map(n => "label {n}")) }
+  body.finish()
+}
+
 fn send(reporters: [TestClient], action: Action) -> Reply {
   match action {
     :complete(report) => reporters[reporter_of(report)].patch("/reports/{report + 1}", last_part)
@@ -1187,6 +1271,7 @@ fn send(reporters: [TestClient], action: Action) -> Reply {
     :reinstate(report) => act_on(triager(), report + 1, "reinstate")
     :promise(report, day) => promise(report + 1, date_of(day))
     :link(id, report) => link(id + 1, report + 1)
+    :link_with(id, report, terms) => link(id + 1, report + 1, body_for(terms))
     :unlink(id, report) => unlink(id + 1, report + 1)
     :affect(id, product) => affect(id + 1, product + 1)
     :unaffect(id, product) => unaffect(id + 1, product + 1)
@@ -1273,6 +1358,13 @@ fn expect_each_merge_to_be_undone() {
 
 type WalkSeed = u8 where it < 8
 
+// Draws the kind of action first, since some kinds have far more variations than others.
+fn draw(edit rng: random.Rng, actions: [Action]) -> Action {
+  kinds = actions.group_by(action => copy "{action}".cut('(').0).values()
+  kind = rng.choice(kinds) else panic("a link can always change, and a head can't be separated")
+  kind[rng.below(kind.size)]
+}
+
 // Short lists of actions seldom build deep merges whose parts have fixes of their own.
 test "over a long triage the server agrees with the model, and separating undoes any merge" (
   seed: WalkSeed,
@@ -1282,11 +1374,9 @@ test "over a long triage the server agrees with the model, and separating undoes
     reporters = set_up_world()
     var plain = Model.new(), rng = random.new(seed)
     for action in opening { send_to_both(reporters, edit plain, action) }
-    for step in 1..=60 {
-      action = rng.choice(plain.actions_that_change_it()) else panic("a link can always change")
-      send_to_both(reporters, edit plain, action)
-      refused = rng.choice(plain.actions_that_it_refuses()) else panic("a head can't be separated")
-      send_to_both(reporters, edit plain, refused)
+    for step in 1..=75 {
+      send_to_both(reporters, edit plain, draw(edit rng, plain.actions_that_change_it()))
+      send_to_both(reporters, edit plain, draw(edit rng, plain.actions_that_it_refuses()))
       expect_agreement(reporters, plain)
       if step % 15 == 0 { expect_each_merge_to_be_undone() }
     }
@@ -1297,14 +1387,14 @@ test "over a long triage the server agrees with the model, and separating undoes
 fn part_in_path(action: Action) -> Int? {
   match action {
     :link(id, _) | :unlink(id, _) | :affect(id, _) | :unaffect(id, _) => id + 1
-    :fix(id, _, _) | :unfix(id, _) => id + 1
+    :link_with(id, _, _) | :fix(id, _, _) | :unfix(id, _) => id + 1
     else => none
   }
 }
 
 fn records_of_parts(except: Int?) -> List<List<Text?>> {
   records = test_db.rows("""
-    select finding_id, 'link', report_id, null from link
+    select finding_id, 'link', report_id, link::text from link
     union all select finding_id, 'product', product_id, fix_version from affected
     order by 1, 2, 3
     """)
@@ -1318,8 +1408,8 @@ test "a part's links, products and fixes change only by a request that names it"
     (reporters, actions) = (set_up_world(), model.every_action())
     var rng = random.new(seed)
     for action in opening { _ = send(reporters, action) }
-    for _ in 0..200 {
-      action = actions[rng.below(actions.size)]
+    for _ in 0..300 {
+      action = draw(edit rng, actions)
       before = records_of_parts(except: part_in_path(action))
       expect send(reporters, action).status() is 200 | 404 | 409
       expect records_of_parts(except: part_in_path(action)) == before

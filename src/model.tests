@@ -16,6 +16,14 @@ pub fn description_of(version: Int) -> Text {
   if version == 0 { "About a flaw" } else { "About flaw {version}" }
 }
 
+// What's sent for a link. A field that's none is left out, and `some(none)` is a null.
+pub data Terms { label: Version?? = none }
+
+fn every_terms() -> List<Terms> {
+  labels: List<Version??> = [none, some(none), some(0), some(1)]
+  labels.map(label => Terms { label })
+}
+
 pub type Action =
   | complete(Index)
   | reword(report: Index, version: Version)
@@ -24,6 +32,7 @@ pub type Action =
   | reinstate(Index)
   | promise(report: Index, day: Index)
   | link(finding: Index, report: Index)
+  | link_with(finding: Index, report: Index, terms: Terms)
   | unlink(finding: Index, report: Index)
   | affect(finding: Index, product: Index)
   | unaffect(finding: Index, product: Index)
@@ -41,6 +50,7 @@ pub fn every_action() -> List<Action> {
       actions += [:promise(n, other), :link(n, other), :unlink(n, other), :merge(n, other)]
       actions += [:affect(n, other), :unaffect(n, other), :unfix(n, other)]
       for version in 0..3 { actions.push(:fix(n, other, version)) }
+      for terms in every_terms() { actions.push(:link_with(n, other, terms)) }
     }
   }
 
@@ -57,6 +67,7 @@ pub type Model {
 
   // Each pair begins with a finding.
   links: List<(Int, Int)> = [],
+  labels: Map<(Int, Int), Int> = Map(),
   affected: List<(Int, Int)> = [],
   fixes: Map<(Int, Int), Int> = Map(),
 }
@@ -83,6 +94,17 @@ fn Model.closed_to_edits(self, report: Int) -> Answer? {
   if @status(report) != "open" { return :conflict("not_open") }
   if @completed.has(report) { return :conflict("already_complete") }
   none
+}
+
+fn Model.link(edit self, finding: Int, report: Int, terms: Terms) -> Answer {
+  pair = (finding, report)
+  if @links.has(pair) {
+    return if terms == Terms {} { :done } else { :conflict("link_exists") }
+  }
+
+  @links.push(pair)
+  if terms.label is some(some(label)) { @labels[pair] = label }
+  :done
 }
 
 pub fn Model.apply(edit self, action: Action) -> Answer {
@@ -115,10 +137,12 @@ pub fn Model.apply(edit self, action: Action) -> Answer {
 
       @promises[report] = day
     }
-    :link(finding, report) => @links.push_unique((finding, report))
+    :link(finding, report) => return @link(finding, report, Terms {})
+    :link_with(finding, report, terms) => return @link(finding, report, terms)
     :unlink(finding, report) => {
       if @lacking(@links, finding, report) is some(refusal) { return refusal }
       @links.retain(pair => pair != (finding, report))
+      _ = @labels.swap_remove((finding, report))
     }
     :affect(finding, product) => @affected.push_unique((finding, product))
     :unaffect(finding, product) => {
@@ -174,18 +198,21 @@ pub Head is Json
 pub data Part { id: Int, summary: Text, merged_into: Int? }
 pub data Product { id: Int, name: Text, listed_by: List<Int>, fixes: List<Text> }
 
+pub data Link { finding_id: Int?, label: Text? }
+
 pub data Credit {
   report_id: Int,
   reporter_id: Int,
   reporter_name: Text,
   linked_to: List<Int>,
   credit: Text,
+  links: List<Link>,
 }
 
 pub data Contents { parts: List<Part>, products: List<Product>, credits: List<Credit> }
 pub Contents is Json
 
-pub data Standing { id: Int?, credit: Text, is_fixed: Bool }
+pub data Standing { id: Int?, credit: Text, is_fixed: Bool, links: List<Link> }
 pub data Report { description: Text, status: Text, promised_on: Text?, findings: List<Standing> }
 pub Report is Json
 
@@ -265,6 +292,18 @@ fn Model.shown_head(self, finding: Int) -> Head {
   }
 }
 
+fn Model.shown_links(self, finding: Int, report: Int, is_for_staff: Bool) -> List<Link> {
+  links = @linked_to(finding, report).map(part => Link {
+    finding_id: if is_for_staff { part + 1 } else { none },
+    label: @labels.get((part, report)).map(label => "label {label}"),
+  })
+
+  if is_for_staff { links } else { links.sorted_by(link => link.sort_key()) }
+}
+
+// What's missing comes last.
+fn Link.sort_key(self) -> Text { @label else "~" }
+
 fn Model.shown_contents(self, finding: Int) -> Contents {
   parts = @parts(finding).map(part => Part {
     id: part + 1,
@@ -278,6 +317,7 @@ fn Model.shown_contents(self, finding: Int) -> Contents {
     reporter_name: "reporter {reporter_of(report)}",
     linked_to: @linked_to(finding, report).map(part => part + 1),
     credit: @credit(finding, report),
+    links: @shown_links(finding, report, is_for_staff: true),
   })
 
   Contents { parts, products: @products(finding), credits }
@@ -288,10 +328,13 @@ fn Model.shown_report(self, report: Int, is_for_staff: Bool) -> Report {
     id: if is_for_staff { head + 1 } else { none },
     credit: @credit(head, report),
     is_fixed: @is_fixed(head),
+    links: @shown_links(head, report, is_for_staff),
   })
 
   if not is_for_staff {
-    findings.sort_by(each => (each.credit != "first", each.is_fixed))
+    findings.sort_by(
+      each => (each.credit != "first", each.is_fixed, each.links.map(link => link.sort_key()))
+    )
   }
 
   promised_on = @promises.get(report).map(day => date_of(day))

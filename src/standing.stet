@@ -2,51 +2,81 @@
 must not panic
 
 import json { Json }
+import sql { Row }
 import ./verdict { Credit, Entry, Verdict }
 
+// A link, with what a triager wrote on it.
+pub data LabeledLink is Row { finding_id: Int, label: Text? }
+
+// Only staff are shown the id.
+pub data ShownLink { finding_id: Int??, label: Text? }
+pub ShownLink is Json { writes_null = true }
+
+pub fn LabeledLink.for_staff(self) -> ShownLink {
+  ShownLink { finding_id: some(some(@finding_id)), label: @label }
+}
+
+// A finding's answers, and one report's links to any of its parts.
+pub data Finding { verdict: Verdict, links: List<LabeledLink> }
+
 // How a report stands with one finding. Only staff are shown the id.
-pub data Standing { id: Int?, credit: Credit, is_fixed: Bool }
+pub data Standing { id: Int?, credit: Credit, is_fixed: Bool, links: List<ShownLink> }
 pub Standing is Json
 
-pub fn for_staff(entry: Entry, findings: [Verdict]) -> List<Standing> {
+pub fn for_staff(entry: Entry, findings: [Finding]) -> List<Standing> {
   claim result.size == findings.size
   claim every at, finding in findings {
-    result[at].id == finding.id
-      and result[at].credit == entry.credit(finding.first_report_id)
-      and result[at].is_fixed == finding.is_fixed
+    result[at].id == finding.verdict.id
+      and result[at].credit == entry.credit(finding.verdict.first_report_id)
+      and result[at].is_fixed == finding.verdict.is_fixed
+      and result[at].links == finding.links.map(link => link.for_staff())
   }
 
   findings.map(finding => Standing {
-    id: finding.id,
-    credit: entry.credit(finding.first_report_id),
-    is_fixed: finding.is_fixed,
+    id: finding.verdict.id,
+    credit: entry.credit(finding.verdict.first_report_id),
+    is_fixed: finding.verdict.is_fixed,
+    links: finding.links.map(link => link.for_staff()),
   })
 }
 
-// These are sorted by what they show, since the findings' own order would say which is older.
-pub fn for_reporter(entry: Entry, findings: [Verdict]) -> List<Standing> {
-  // A reporter is told just what staff are, but for the id.
-  claim is_permutation(result, for_staff(entry, findings)
-    .map(shown => Standing { ..shown, id: none }))
+// A reporter's lists are sorted by these keys, since the findings' own order would say which is
+// older. Each has all that's shown, or that order would be left to settle a tie.
+type LinkKey = (Bool, Str)
+
+fn ShownLink.key(self) -> LinkKey { (@label is none, @label else "") }
+
+fn Standing.key(self) -> (Int, Bool, List<LinkKey>) {
+  (Int(@credit), @is_fixed, @links.map(link => link.key()))
+}
+
+fn Standing.without_ids(self) -> Standing {
+  links = @links.map(link => ShownLink { ..link, finding_id: none }).sorted_by(link => link.key())
+  Standing { id: none, credit: @credit, is_fixed: @is_fixed, links }
+}
+
+pub fn for_reporter(entry: Entry, findings: [Finding]) -> List<Standing> {
+  // A reporter is told just what staff are, but for the ids.
+  claim is_permutation(result, for_staff(entry, findings).map(shown => shown.without_ids()))
 
   claim every at in 1..result.size {
     (one, next) = (result[at - 1], result[at])
     if one.credit == next.credit { next.is_fixed or not one.is_fixed } else { one.credit is :first }
   }
 
-  for_staff(entry, findings)
-    .map(shown => Standing { ..shown, id: none })
-    .sorted_by(shown => (shown.credit is not :first, shown.is_fixed))
+  for_staff(entry, findings).map(shown => shown.without_ids()).sorted_by(shown => shown.key())
 }
 
 // It makes no difference to a reporter which findings they are, who else is first, or what was
 // promised to anyone else.
-pub proof fn reporter_learns_nothing_else(entry: Entry, one: [Verdict], other: [Verdict]) {
+pub proof fn reporter_learns_nothing_else(entry: Entry, one: [Finding], other: [Finding]) {
   require one.size == other.size
   require every at in 0..one.size {
-    one[at].is_fixed == other[at].is_fixed
-      and (one[at].first_report_id == entry.report_id)
-        == (other[at].first_report_id == entry.report_id)
+    one[at].verdict.is_fixed == other[at].verdict.is_fixed
+      and (one[at].verdict.first_report_id == entry.report_id)
+        == (other[at].verdict.first_report_id == entry.report_id)
+      and one[at].links.map(link => LabeledLink { ..link, finding_id: 0 })
+        == other[at].links.map(link => LabeledLink { ..link, finding_id: 0 })
   }
 
   claim for_reporter(entry, one) == for_reporter(entry, other)

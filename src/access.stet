@@ -312,10 +312,10 @@ pub fn all_affected() -> sql.Rows<Listing> {
   )
 }
 
-pub data Link is Row { finding_id: Int, report_id: Int }
+pub data BareLink is Row { finding_id: Int, report_id: Int, counts_from: Int? }
 
-pub fn all_links() -> sql.Rows<Link> {
-  without_text(Links.whole(Reports.whole()).any_owner_read<Link>("true"))
+pub fn all_links() -> sql.Rows<BareLink> {
+  without_text(Links.whole(Reports.whole()).any_owner_read<BareLink>("true"))
 }
 
 pub fn save_verdict(edit tx: Tx, before: Verdict, after: Verdict) {

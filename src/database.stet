@@ -203,5 +203,28 @@ pub Migrations is db.Schema {
         """,
     ),
     db.step("add_link_label", "alter table link add column label text"),
+    // An older build takes every link to count from the report itself, so it mustn't start.
+    db.step(
+      "add_link_question",
+      """
+        alter table link add column question text, add column counts_from bigint default 0,
+          add constraint link_waits_or_counts check (num_nulls(question, counts_from) = 1)
+        """,
+    ).block_rollback(),
+    db_rules.always(
+      "first_accepted_words_have_credit",
+      "finding",
+      """
+        coalesce(first_report_id, 0) = coalesce((
+          select report.id
+          from finding part
+            join link on link.finding_id = part.id
+            join report on report.id = link.report_id
+          where part.head_id = finding.id and report.status = 'open' and report.completed_at is not null
+            and link.question is null
+          order by report.completed_at, report.submitted_at, report.id limit 1), 0)
+        """,
+    ),
+    db_rules.drop("first_complete_report_has_credit"),
   ]
 }

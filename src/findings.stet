@@ -13,7 +13,7 @@ import ./access { Findings, Login, Staff, Triager }
 import ./fields { Line, Paging }
 import ./groups { Head }
 import ./standing { LabeledLink, ShownLink }
-import ./verdict { Credit, Entry }
+import ./verdict { Credit }
 
 pub fn add_routes(edit router: http.Router<Login>) {
   router.query("GET /findings", list_findings)
@@ -42,17 +42,20 @@ Part is Row
 // `listed_by` has the parts that list it, and `fixes` the versions that fix it.
 data AffectedProduct is Json, Row { id: Int, name: Text, listed_by: List<Int>, fixes: List<Text> }
 
-data Linked is Row { entry: Entry, reporter_id: Int, reporter_name: Text, link: LabeledLink }
+data Linked is Row { reporter_id: Int, reporter_name: Text, link: LabeledLink }
 
 // `linked_to` has the parts that the report is linked to.
-data ReportCredit is Json {
+data ReportCredit {
   report_id: Int,
   reporter_id: Int,
   reporter_name: Text,
   linked_to: List<Int>,
   credit: Credit,
+  counts_at: Moment?,
   links: List<ShownLink>,
 }
+
+ReportCredit is Json { writes_null = true }
 
 data FindingView is Json {
   head: Flat<Head>,
@@ -83,7 +86,7 @@ fn products_of(staff: Staff, edit tx: Tx, head: Head) -> List<AffectedProduct> {
     """)
 }
 
-// Lists each report once, in the order that they became complete.
+// Lists each report once, by its time on this finding, and then by its submission.
 fn credits_of(staff: Staff, edit tx: Tx, head: Head) -> List<ReportCredit> {
   rows = tx.all<Linked>("""
     select report.id, status, submitted_at, completed_at, promised_on, reporter_id,
@@ -93,16 +96,31 @@ fn credits_of(staff: Staff, edit tx: Tx, head: Head) -> List<ReportCredit> {
       join {access.reports(staff)} on report.id = link.report_id
       join {access.account_names(staff)} reporter on reporter.id = report.reporter_id
     where finding.head_id = {head.id}
-    order by completed_at, submitted_at, report.id, finding.id
+    order by submitted_at, report.id, finding.id
     """)
-  rows.chunks_by(each => each.entry.report_id).map(own => ReportCredit {
-    report_id: own[0].entry.report_id,
+
+  // The sort is stable, so ties stay in the order of submission.
+  rows
+    .chunks_by(each => each.link.bare.entry.report_id)
+    .map(own => credit_of(head, own))
+    .sorted_by(each => (each.counts_at is none, each.counts_at else Moment.epoch()))
+}
+
+// `own` has one report's links to this group.
+fn credit_of(head: Head, own: [Linked]) -> ReportCredit {
+  require not own.is_empty()
+
+  entry = own[0].link.bare.entry
+  counts_at = verdict.counts_at(own.map(each => each.link.bare))
+  ReportCredit {
+    report_id: entry.report_id,
     reporter_id: own[0].reporter_id,
     reporter_name: own[0].reporter_name,
     linked_to: own.map(each => each.link.finding_id),
-    credit: own[0].entry.credit(head.first_report_id),
+    credit: entry.credit(counts_at, head.first_report_id),
+    counts_at,
     links: own.map(each => each.link.for_staff()),
-  })
+  }
 }
 
 // ## Changing

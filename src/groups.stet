@@ -8,7 +8,7 @@ import server/db { Tx }
 import server/row_ids { Id }
 import ./access { Findings, Reader, Reports, Staff, Triager }
 import ./standing { Finding, LabeledLink, Standing }
-import ./verdict { Affected, Entry, Verdict }
+import ./verdict { Affected, Entry, Link, Verdict }
 
 // A group, as its head's row describes it.
 pub data Head {
@@ -92,8 +92,8 @@ fn work_out(edit tx: Tx, head_id: Int) -> Verdict {
     where finding.head_id = {head_id}
     """)
 
-  entries = tx.all<Entry>("""
-    select entry.* from {findings} finding
+  links = tx.all<Link>("""
+    select entry.*, link.counts_from from {findings} finding
       join {access.all_links()} link on link.finding_id = finding.id
       join {access.all_entries()} entry on entry.id = link.report_id
     where finding.head_id = {head_id}
@@ -101,8 +101,8 @@ fn work_out(edit tx: Tx, head_id: Int) -> Verdict {
 
   Verdict {
     id: head_id,
-    first_report_id: verdict.first_report(entries),
-    disclose_on: verdict.earliest_promise(entries),
+    first_report_id: verdict.first_report(links),
+    disclose_on: verdict.earliest_promise(links.map(link => link.entry)),
     is_fixed: verdict.is_fixed(affected),
   }
 }
@@ -141,7 +141,8 @@ data LinkInGroup is Row { head_id: Int, link: LabeledLink }
 // Returns each group that this report is linked to, with those links.
 fn findings_of(user: Reader, edit tx: Tx, report_id: Id<Reports>) -> List<Finding> {
   rows = tx.all<LinkInGroup>("""
-    select part.head_id, link.* from {access.visible_links(user)}
+    select part.head_id, entry.*, link.* from {access.visible_links(user)}
+      join {access.all_entries()} entry on entry.id = link.report_id
       join {access.all_findings()} part on part.id = link.finding_id
     where link.report_id = {report_id} order by part.id
     """)

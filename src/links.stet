@@ -6,19 +6,32 @@ import server/http
 import server/row_ids { Id }
 import server/verbs { Verbs }
 import ./access { Findings, Login, Reports, Triager }
-import ./fields { Line }
+import ./fields { Line, Passage }
 import ./groups { Head }
 
 pub fn add_routes(edit router: http.Router<Login>) {
-  router.change("PUT /findings/:id/reports/:report_id", link)
   router.change("DELETE /findings/:id/reports/:report_id", unlink)
+
+  // The longest question fits, even if JSON escapes every character.
+  router.with(http.Options { max_body: 131_072 }, group => {
+    group.change("PUT /findings/:id/reports/:report_id", link)
+  })
 }
 
-// What a triager sends for a link. A field that's left out is none.
-data Terms is Json { label: Line?? = none }
+// What a triager sends for a link. A field that's left out is none, and only a label can be null.
+data Terms { label: Line?? = none, question: Passage? = none, counts_from: Int? = none }
+Terms is Json { null_is_none = false }
 
 fn read_terms(body: http.Body, sent: http.Later<Terms>) -> Terms {
-  if body.bytes.is_empty() { Terms {} } else { sent.read() }
+  if body.bytes.is_empty() { return Terms {} }
+  terms = sent.read()
+  number = terms.counts_from else return terms
+  if terms.question is not none {
+    fail error.bad_request("send either question or counts_from, and not both")
+  }
+
+  if number != 0 { fail error.bad_request("counts_from must be 0") }
+  terms
 }
 
 fn has_link(triager: Triager, edit tx: Tx, id: Id<Findings>, report_id: Id<Reports>) -> Bool {
@@ -45,9 +58,10 @@ fn link(
     fail error.conflict("this finding already has that link", code: "link_exists")
   }
 
+  counts_from: Int? = if terms.question is none { 0 } else { none }
   tx.execute("""
-    insert into {triager.links(id)} (finding_id, report_id, label)
-    values ({id}, {report_id}, {terms.label else none})
+    insert into {triager.links(id)} (finding_id, report_id, label, question, counts_from)
+    values ({id}, {report_id}, {terms.label else none}, {terms.question}, {counts_from})
     """)
   groups.recalculate(triager, edit tx, id)
 }

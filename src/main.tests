@@ -844,7 +844,10 @@ test "an edit of a linked report is applied just if it keeps all that was writte
 // ## Labels and questions
 
 // What a reporter is shown of a link that was made with no body.
-const plain_link: Str = `{"label":null}`
+const plain_link: Str = `{"label":null,"question":null,"counts_from":0}`
+
+const which_lid: Str = `{"question":"Which lid?"}`
+const from_report: Str = `{"counts_from":0}`
 
 fn text_body(field: Str, text: Str) -> Text { json.object().put(field, text).finish() }
 
@@ -853,9 +856,10 @@ test "a label tells a reporter which flaw is meant, and only staff are told whic
     ann = add_account("ann", :reporter)
     (id, a) = (submit(ann), add_finding())
     expect link(a, id, `{"label":"Whistle"}`).int_at("first_report_id") == id
-    expect ann.get("/reports/{id}").json_at("findings.0.links") == `[{"label":"Whistle"}]`
+    expect ann.get("/reports/{id}").json_at("findings.0.links")
+      == `[{"label":"Whistle","question":null,"counts_from":0}]`
 
-    for_staff = `[{"finding_id":1,"label":"Whistle"}]`
+    for_staff = `[{"finding_id":1,"label":"Whistle","question":null,"counts_from":0}]`
     expect triager().get("/reports/{id}").json_at("findings.0.links") == for_staff
     expect finding(a).json_at("credits.0.links") == for_staff
   })
@@ -865,7 +869,7 @@ test "linking again changes nothing, and is refused if it has any field" {
   with_server(() => {
     (id, a) = (submit(add_account("ann", :reporter)), add_finding())
     (reply, before) = (link(a, id, `{"label":"Lid"}`).body, stored_work())
-    for body in [`{"label":"Lid"}`, `{"label":null}`] {
+    for body in [`{"label":"Lid"}`, `{"label":null}`, which_lid, from_report] {
       expect is_conflict(link(a, id, body), "link_exists")
     }
 
@@ -875,7 +879,24 @@ test "linking again changes nothing, and is refused if it has any field" {
 }
 
 fn bad_link_bodies() -> List<Text> {
-  [`{"label":" "}`, text_body("label", "é".repeat(201)), `{"colour":"red"}`, "[]", "null", "\{"]
+  [
+    `{"label":" "}`,
+    text_body("label", "é".repeat(201)),
+    `{"question":"\u00a0"}`,
+    text_body("question", "x".repeat(10_001)),
+    `{"question":null}`,
+    `{"counts_from":null}`,
+    `{"question":"Why?","counts_from":0}`,
+    `{"question":null,"counts_from":0}`,
+    `{"counts_from":-1}`,
+    `{"counts_from":1}`,
+    `{"counts_from":9223372036854775807}`,
+    `{"counts_from":"0"}`,
+    `{"colour":"red"}`,
+    "[]",
+    "null",
+    "\{",
+  ]
 }
 
 test "a link with a bad field isn't made" {
@@ -886,7 +907,74 @@ test "a link with a bad field isn't made" {
       expect link(a, 99, body).status() == 404 and link(99, id, body).status() == 404
     }
 
-    expect link(a, id, text_body("label", "é".repeat(200))).status() == 200
+    // JSON can escape one character as 12 bytes.
+    wide = `\ud83d\udc1b`
+    longest = `{"label":"` + wide.repeat(200) + `","question":"` + wide.repeat(10_000) + `"}`
+    expect link(a, id, longest).status() == 200
+  })
+}
+
+// Ann's report, which is 1, describes the flaw A and hints at B. Bo's, which is 2, describes B.
+fn set_up_hint() -> (TestClient, TestClient, Int, Int) {
+  (ann, bo) = (add_account("ann", :reporter), add_account("bo", :reporter))
+  (anns, bos, a, b) = (submit(ann), submit(bo), add_finding(), add_finding())
+  expect link(a, anns, `{"label":"Whistle"}`).status() == 200
+  expect link(b, anns, `{"label":"Lid","question":"Which lid?"}`).status() == 200
+  expect link(b, bos).status() == 200
+  (ann, bo, a, b)
+}
+
+fn expect_hint_to_wait(ann: TestClient, bo: TestClient, a: Int, b: Int) {
+  expect credits(a) == "ann first" and credits(b) == "bo first, ann needs_info"
+  expect finding(b).json_at("credits.1.counts_at") == "null"
+
+  (anns, bos) = (ann.get("/reports/1"), bo.get("/reports/2"))
+  expect column(anns, "findings", "credit") == ["first", "needs_info"]
+  expect anns.json_at("findings.0.links") == `[{"label":"Whistle","question":null,"counts_from":0}]`
+  expect anns.json_at("findings.1.links")
+    == `[{"label":"Lid","question":"Which lid?","counts_from":null}]`
+  expect column(bos, "findings", "credit") == ["first"]
+  expect bos.json_at("findings.0.links") == "[{plain_link}]"
+  expect finding(b).json_at("credits.0.counts_at") == bos.json_at("completed_at")
+}
+
+test "a hint that's waiting on a question doesn't beat a full account, or cost the other flaw" {
+  with_server(() => {
+    (ann, bo, a, b) = set_up_hint()
+    expect_hint_to_wait(ann, bo, a, b)
+    expect is_refused("update finding set first_report_id = 1 where id = 2")
+    expect is_refused("update link set question = null, counts_from = 0")
+    expect is_refused("update link set question = 'q' where report_id = 2")
+    expect is_refused("update link set question = null")
+  })
+}
+
+test "on a merged whole, a report counts if any of its links does" {
+  with_server(() => {
+    (ann, bo, a, b) = set_up_hint()
+    _ = merge(b, a)
+    expect credits(a) == "ann first, bo duplicate"
+    shown = ann.get("/reports/1")
+    expect column(shown, "findings", "credit") == ["first"]
+    expect column(shown, "findings.0.links", "label") == ["Lid", "Whistle"]
+
+    _ = separate(b)
+    expect_hint_to_wait(ann, bo, a, b)
+  })
+}
+
+test "a link that was saved before there were questions counts from the report" {
+  old_rows: Sql = """
+    insert into account (name, role) values ('ann', 'reporter');
+    insert into report (reporter_id, title, product, description, impact, completed_at)
+    values (2, 't', 'p', 'd', 'i', now());
+    with linked as (insert into link values (1, 1))
+    insert into finding (id, head_id, summary, first_report_id) values (1, 1, 's', 1)
+    """
+  test_db.run(main, database.Migrations.steps[..22], inserts: [add_triager, old_rows], () => {
+    expect credits(1) == "ann first"
+    expect finding(1).json_at("credits.0.links")
+      == `[{"finding_id":1,"label":null,"question":null,"counts_from":0}]`
   })
 }
 
@@ -918,7 +1006,14 @@ test "a report that describes two flaws has a standing with each" {
   })
 }
 
-const differing_links: List<Text> = ["", `{"label":"Lid"}`, `{"label":"Whistle"}`]
+const differing_links: List<Text> = [
+  "",
+  `{"label":"Lid"}`,
+  `{"label":"Whistle"}`,
+  which_lid,
+  `{"question":"Why?"}`,
+  `{"label":"Lid","question":"Why?"}`,
+]
 
 test "no order tells a reporter which finding is older" {
   with_server(() => {
@@ -1256,6 +1351,8 @@ fn set_up_world() -> List<TestClient> {
 fn body_for(terms: model.Terms) -> Text {
   var body = json.object()
   if terms.label is some(label) { body = body.put("label", label.map(n => "label {n}")) }
+  if terms.question is some(n) { body = body.put("question", "question {n}") }
+  if terms.counts_from is some(number) { body = body.put("counts_from", number) }
   body.finish()
 }
 
@@ -1284,6 +1381,7 @@ fn send(reporters: [TestClient], action: Action) -> Reply {
 
 fn answer_in(reply: Reply) -> Answer {
   if reply.status() == 200 { return :done }
+  if reply.status() == 400 { return :invalid }
   if reply.status() == 404 { return :not_found }
   expect reply.status() == 409
   code = reply.text_at("code")
@@ -1401,6 +1499,10 @@ fn records_of_parts(except: Int?) -> List<List<Text?>> {
   records.filter(record => record[0] != except.map(id => "{id}"))
 }
 
+fn may_be_invalid(action: Action) -> Bool {
+  action is :link_with(_, _, terms) and terms.counts_from is not none
+}
+
 // This draws from every action, valid or not, and doesn't ask the model what any should do.
 test "a part's links, products and fixes change only by a request that names it" (seed: WalkSeed) {
   set_time_limit(5m)
@@ -1411,7 +1513,8 @@ test "a part's links, products and fixes change only by a request that names it"
     for _ in 0..300 {
       action = draw(edit rng, actions)
       before = records_of_parts(except: part_in_path(action))
-      expect send(reporters, action).status() is 200 | 404 | 409
+      status = send(reporters, action).status()
+      expect status is 200 | 404 | 409 or (status == 400 and may_be_invalid(action))
       expect records_of_parts(except: part_in_path(action)) == before
     }
   })

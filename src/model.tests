@@ -17,11 +17,15 @@ pub fn description_of(version: Int) -> Text {
 }
 
 // What's sent for a link. A field that's none is left out, and `some(none)` is a null.
-pub data Terms { label: Version?? = none }
+pub data Terms { label: Version?? = none, question: Version? = none, counts_from: Index? = none }
 
 fn every_terms() -> List<Terms> {
   labels: List<Version??> = [none, some(none), some(0), some(1)]
-  labels.map(label => Terms { label })
+  labels.flat_map(label => {
+    asking = List.filled_by(2, question => Terms { label, question })
+    counting = List.filled_by(3, counts_from => Terms { label, counts_from })
+    asking + counting + [Terms { label }, Terms { label, question: 0, counts_from: 0 }]
+  })
 }
 
 pub type Action =
@@ -57,6 +61,8 @@ pub fn every_action() -> List<Action> {
   actions
 }
 
+type Basis = waits_on(question: Int) | counts_from(number: Int)
+
 pub type Model {
   completed: List<Int> = [],  // in the order that they were
   descriptions: List<Int> = [0, 0, 0, 0],
@@ -68,6 +74,7 @@ pub type Model {
   // Each pair begins with a finding.
   links: List<(Int, Int)> = [],
   labels: Map<(Int, Int), Int> = Map(),
+  bases: Map<(Int, Int), Basis> = Map(),
   affected: List<(Int, Int)> = [],
   fixes: Map<(Int, Int), Int> = Map(),
 }
@@ -81,7 +88,7 @@ fn Model.is_within(self, part: Int, whole: Int) -> Bool {
 }
 
 // The ids in `other_part` are the server's, which count from 1.
-pub type Answer = done | not_found | conflict(code: Text) | other_part(ids: List<Int>)
+pub type Answer = done | invalid | not_found | conflict(code: Text) | other_part(ids: List<Int>)
 
 // Returns the refusal for a finding that hasn't this report or product in `pairs` itself.
 fn Model.lacking(self, pairs: [(Int, Int)], finding: Int, other: Int) -> Answer? {
@@ -96,14 +103,26 @@ fn Model.closed_to_edits(self, report: Int) -> Answer? {
   none
 }
 
+fn Terms.is_valid(self) -> Bool {
+  @counts_from is none or (@question is none and @counts_from == 0)
+}
+
+fn Model.set_terms(edit self, pair: (Int, Int), terms: Terms) {
+  if terms.label is some(some(label)) { @labels[pair] = label }
+  if terms.question is some(question) { @bases[pair] = :waits_on(question) }
+  if terms.counts_from is some(number) { @bases[pair] = :counts_from(number) }
+}
+
 fn Model.link(edit self, finding: Int, report: Int, terms: Terms) -> Answer {
   pair = (finding, report)
+  if not terms.is_valid() { return :invalid }
   if @links.has(pair) {
     return if terms == Terms {} { :done } else { :conflict("link_exists") }
   }
 
   @links.push(pair)
-  if terms.label is some(some(label)) { @labels[pair] = label }
+  @bases[pair] = :counts_from(0)
+  @set_terms(pair, terms)
   :done
 }
 
@@ -142,7 +161,7 @@ pub fn Model.apply(edit self, action: Action) -> Answer {
     :unlink(finding, report) => {
       if @lacking(@links, finding, report) is some(refusal) { return refusal }
       @links.retain(pair => pair != (finding, report))
-      _ = @labels.swap_remove((finding, report))
+      _ = (@labels.swap_remove((finding, report)), @bases.swap_remove((finding, report)))
     }
     :affect(finding, product) => @affected.push_unique((finding, product))
     :unaffect(finding, product) => {
@@ -198,7 +217,7 @@ pub Head is Json
 pub data Part { id: Int, summary: Text, merged_into: Int? }
 pub data Product { id: Int, name: Text, listed_by: List<Int>, fixes: List<Text> }
 
-pub data Link { finding_id: Int?, label: Text? }
+pub data Link { finding_id: Int?, label: Text?, question: Text?, counts_from: Int? }
 
 pub data Credit {
   report_id: Int,
@@ -236,10 +255,22 @@ fn Model.linked_to(self, finding: Int, report: Int) -> List<Int> {
   @parts(finding).filter(part => @links.has((part, report)))
 }
 
-// The complete ones come first.
+fn Model.basis(self, part: Int, report: Int) -> Basis {
+  @bases.get((part, report)) else panic("each link has one")
+}
+
+// The reports that have a time on this finding, earliest first.
+fn Model.in_line(self, finding: Int) -> List<Int> {
+  @completed.filter(report => {
+    @linked_to(finding, report).any(part => @basis(part, report) == :counts_from(0))
+  })
+}
+
 fn Model.reports(self, finding: Int) -> List<Int> {
-  in_line = @completed + numbers.filter(report => not @completed.has(report))
-  in_line.filter(report => not @linked_to(finding, report).is_empty())
+  in_line = @in_line(finding)
+  in_line + numbers.filter(
+    report => not in_line.has(report) and not @linked_to(finding, report).is_empty()
+  )
 }
 
 fn Model.status(self, report: Int) -> Text {
@@ -253,12 +284,13 @@ fn Model.status(self, report: Int) -> Text {
 }
 
 fn Model.qualifying(self, finding: Int) -> List<Int> {
-  @reports(finding).filter(report => @completed.has(report) and @status(report) == "open")
+  @in_line(finding).filter(report => @status(report) == "open")
 }
 
 fn Model.credit(self, finding: Int, report: Int) -> Text {
   qualifying = @qualifying(finding)
-  if not qualifying.has(report) { return "not_qualified" }
+  if not @completed.has(report) or @status(report) != "open" { return "not_qualified" }
+  if not qualifying.has(report) { return "needs_info" }
   if qualifying[0] == report { "first" } else { "duplicate" }
 }
 
@@ -296,13 +328,21 @@ fn Model.shown_links(self, finding: Int, report: Int, is_for_staff: Bool) -> Lis
   links = @linked_to(finding, report).map(part => Link {
     finding_id: if is_for_staff { part + 1 } else { none },
     label: @labels.get((part, report)).map(label => "label {label}"),
+    question: if @basis(part, report) is :waits_on(question) {
+      "question {question}"
+    } else {
+      none
+    },
+    counts_from: if @basis(part, report) is :counts_from(number) { number } else { none },
   })
 
   if is_for_staff { links } else { links.sorted_by(link => link.sort_key()) }
 }
 
 // What's missing comes last.
-fn Link.sort_key(self) -> Text { @label else "~" }
+fn Link.sort_key(self) -> (Text, Text, Int) {
+  (@label else "~", @question else "~", @counts_from else 99)
+}
 
 fn Model.shown_contents(self, finding: Int) -> Contents {
   parts = @parts(finding).map(part => Part {
@@ -333,7 +373,12 @@ fn Model.shown_report(self, report: Int, is_for_staff: Bool) -> Report {
 
   if not is_for_staff {
     findings.sort_by(
-      each => (each.credit != "first", each.is_fixed, each.links.map(link => link.sort_key()))
+      each => (
+        each.credit != "first",
+        each.credit != "duplicate",
+        each.is_fixed,
+        each.links.map(link => link.sort_key()),
+      )
     )
   }
 

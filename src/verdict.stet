@@ -27,92 +27,143 @@ pub data Entry {
 
 pub Entry is Row { report_id as "id" }
 
-// Reports are ranked by this. Ids count up, so they order two submissions in one microsecond.
-type Place = (Moment, Moment, Int)
+// One of a report's links. It has no `counts_from` while it's waiting on a question.
+pub data Link is Row { entry: Entry, counts_from: Int? }
 
-// Returns none if the report doesn't qualify.
-fn Entry.place(self) -> Place? {
-  if @status is not :open { return none }
-  (try @completed_at, @submitted_at, @report_id)
+// Returns when the words that it counts from were saved.
+fn Link.time(self) -> Moment? {
+  _ = try @counts_from
+  @entry.completed_at
 }
 
-spec fn qualifies(entry: Entry) -> Bool { entry.status is :open and entry.completed_at is not none }
+// Links are ranked by this. Ids count up, so they order two submissions in one microsecond.
+type Place = (Moment, Moment, Int)
 
-spec fn is_ahead(one: Entry, other: Entry) -> Bool {
-  mine = one.completed_at else return false
-  theirs = other.completed_at else return true
+fn Entry.would_qualify(self) -> Bool { @status is :open and @completed_at is not none }
+
+// Returns none if its report doesn't qualify by this link.
+fn Link.place(self) -> Place? {
+  if not @entry.would_qualify() { return none }
+  (try @time(), @entry.submitted_at, @entry.report_id)
+}
+
+spec fn saved_at(link: Link) -> Moment? {
+  if link.counts_from is none { none } else { link.entry.completed_at }
+}
+
+spec fn is_eligible(entry: Entry) -> Bool {
+  entry.status is :open and entry.completed_at is not none
+}
+
+spec fn qualifies(link: Link) -> Bool { is_eligible(link.entry) and saved_at(link) is not none }
+
+spec fn is_ahead(one: Link, other: Link) -> Bool {
+  mine = saved_at(one) else return false
+  theirs = saved_at(other) else return true
   if mine != theirs { return mine < theirs }
-  if one.submitted_at != other.submitted_at { return one.submitted_at < other.submitted_at }
-  one.report_id < other.report_id
+  if one.entry.submitted_at != other.entry.submitted_at {
+    return one.entry.submitted_at < other.entry.submitted_at
+  }
+
+  one.entry.report_id < other.entry.report_id
 }
 
 // Returns the id of the report whose reporter has the first credit.
-pub fn first_report(entries: [Entry]) -> Int? {
-  claim (result is not none) == any entry in entries { qualifies(entry) }
+pub fn first_report(links: [Link]) -> Int? {
+  claim (result is not none) == any link in links { qualifies(link) }
 
   claim if result is some(id) {
-    any first in entries {
-      first.report_id == id and qualifies(first) and every other in entries {
+    any first in links {
+      first.entry.report_id == id and qualifies(first) and every other in links {
         if qualifies(other) { not is_ahead(other, first) }
       }
     }
   }
 
-  (_, _, id) = try entries.filter_map(entry => entry.place()).min()
+  (_, _, id) = try links.filter_map(link => link.place()).min()
   id
 }
 
-pub type Credit = first | duplicate | not_qualified
+// Returns a report's time on a finding, given its links to any of the parts.
+pub fn counts_at(links: [Link]) -> Moment? {
+  claim every link in links {
+    if saved_at(link) is some(saved) { result is some(time) and time <= saved }
+  }
+
+  claim if result is some(time) {
+    any link in links { saved_at(link) == time }
+  }
+
+  links.filter_map(link => link.time()).min()
+}
+
+pub type Credit = first | duplicate | needs_info | not_qualified
 pub Credit is Json
 
-pub fn Entry.credit(self, first_report_id: Int?) -> Credit {
-  claim (result is :not_qualified) == not qualifies(self)
-  claim (result is :first) == (qualifies(self) and first_report_id == @report_id)
+// `time` is this report's `counts_at` on the finding.
+pub fn Entry.credit(self, time: Moment?, first_report_id: Int?) -> Credit {
+  claim (result is :not_qualified) == not is_eligible(self)
+  claim (result is :needs_info) == (is_eligible(self) and time is none)
+  claim (result is :first)
+    == (is_eligible(self) and time is not none and first_report_id == @report_id)
 
-  if @place() is none { return :not_qualified }
+  if not @would_qualify() { return :not_qualified }
+  if time is none { return :needs_info }
   if first_report_id == @report_id { :first } else { :duplicate }
 }
 
-pub proof fn exactly_one_is_first(entries: [Entry], qualifying: Entry) {
-  require entries.has(qualifying) and qualifies(qualifying)
+spec fn links_of(entry: Entry, links: [Link]) -> [Link] {
+  links.filter(link => link.entry == entry)
+}
 
-  claim any entry in entries { entry.credit(first_report(entries)) is :first }
+pub proof fn exactly_one_is_first(links: [Link], qualifying: Link) {
+  require links.has(qualifying) and qualifies(qualifying)
 
-  claim every one in entries {
-    every other in entries {
-      if one.credit(first_report(entries)) is :first
-          and other.credit(first_report(entries)) is :first {
-        one.report_id == other.report_id
+  claim any link in links {
+    link.entry.credit(counts_at(links_of(link.entry, links)), first_report(links)) is :first
+  }
+
+  claim every one in links {
+    every other in links {
+      if one.entry.credit(counts_at(links_of(one.entry, links)), first_report(links)) is :first
+          and other.entry.credit(counts_at(links_of(other.entry, links)), first_report(links))
+            is :first {
+        one.entry.report_id == other.entry.report_id
       }
     }
   }
 }
 
-// A reporter is told that theirs is a duplicate only if another really was ahead of it, and is told
-// so whenever one was.
-pub proof fn duplicate_means_another_was_ahead(entries: [Entry], mine: Entry) {
-  require entries.has(mine) and qualifies(mine)
+// A reporter is told that theirs is a duplicate only if another really was ahead of each of its
+// links, and is told so whenever one was.
+pub proof fn duplicate_means_another_was_ahead(links: [Link], mine: Link) {
+  require links.has(mine) and qualifies(mine)
 
-  // A report that's linked to several merged findings is listed once for each.
-  require every other in entries {
-    if other.report_id == mine.report_id { other == mine }
+  // A report that's linked to several merged findings is the same report in each link.
+  require every other in links {
+    if other.entry.report_id == mine.entry.report_id { other.entry == mine.entry }
   }
 
-  claim (mine.credit(first_report(entries)) is :duplicate)
-    == any other in entries { qualifies(other) and is_ahead(other, mine) }
+  claim (mine.entry.credit(counts_at(links_of(mine.entry, links)), first_report(links))
+      is :duplicate)
+    == any other in links {
+      qualifies(other) and every own in links {
+        if own.entry == mine.entry { is_ahead(other, own) }
+      }
+    }
 }
 
 // The order in which triagers link and merge makes no difference, and nor does linking a report
 // twice.
-pub proof fn order_of_triage_is_ignored(one: [Entry], other: [Entry]) {
-  require every entry in one { other.has(entry) }
-  require every entry in other { one.has(entry) }
+pub proof fn order_of_triage_is_ignored(one: [Link], other: [Link]) {
+  require every link in one { other.has(link) }
+  require every link in other { one.has(link) }
 
   claim first_report(one) == first_report(other)
 }
 
 // Nobody who was a duplicate on their own finding becomes first by a merge.
-pub proof fn merge_promotes_no_duplicate(one: [Entry], other: [Entry], merged: [Entry]) {
+pub proof fn merge_promotes_no_duplicate(one: [Link], other: [Link], merged: [Link]) {
   require is_permutation(merged, one + other)
 
   claim first_report(merged) == first_report(one) or first_report(merged) == first_report(other)
@@ -120,7 +171,7 @@ pub proof fn merge_promotes_no_duplicate(one: [Entry], other: [Entry], merged: [
 
 // ## Disclosure
 
-// A promise counts whether or not its report qualifies.
+// A promise counts whether or not its report qualifies, or its link is waiting.
 pub fn earliest_promise(entries: [Entry]) -> Date? {
   // No promise is broken.
   claim every entry in entries {

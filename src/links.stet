@@ -15,6 +15,7 @@ pub fn add_routes(edit router: http.Router<Login>) {
   // The longest question fits, even if JSON escapes every character.
   router.with(http.Options { max_body: 131_072 }, group => {
     group.change("PUT /findings/:id/reports/:report_id", link)
+    group.change("PATCH /findings/:id/reports/:report_id", change_link)
   })
 }
 
@@ -66,9 +67,7 @@ fn link(
   groups.recalculate(triager, edit tx, id)
 }
 
-fn unlink(triager: Triager, edit tx: Tx, id: Id<Findings>, report_id: Id<Reports>) -> Head {
-  claim before Triager.links(_, part) { part == id }
-
+fn refuse_if_elsewhere(triager: Triager, edit tx: Tx, id: Id<Findings>, report_id: Id<Reports>) {
   links = access.links(triager.staff)
   groups.refuse_if_elsewhere(
     triager.staff,
@@ -76,6 +75,41 @@ fn unlink(triager: Triager, edit tx: Tx, id: Id<Findings>, report_id: Id<Reports
     id,
     "select finding_id from {links} where report_id = {report_id}",
   )
+}
+
+fn change_link(
+  triager: Triager,
+  edit tx: Tx,
+  id: Id<Findings>,
+  report_id: Id<Reports>,
+  body: http.Body,
+  sent: http.Later<Terms>,
+) -> Head {
+  claim before Triager.links(_, part) { part == id }
+
+  refuse_if_elsewhere(triager, edit tx, id, report_id)
+  if not has_link(triager, edit tx, id, report_id) { fail error.not_found() }
+
+  terms = read_terms(body, sent)
+  if terms.label is some(label) {
+    tx.must_change("update {triager.links(id)} set label = {label} where report_id = {report_id}")
+  }
+
+  // Setting either of these clears the other.
+  if terms.question is not none or terms.counts_from is not none {
+    tx.must_change("""
+      update {triager.links(id)} set question = {terms.question}, counts_from = {terms.counts_from}
+      where report_id = {report_id}
+      """)
+  }
+
+  groups.recalculate(triager, edit tx, id)
+}
+
+fn unlink(triager: Triager, edit tx: Tx, id: Id<Findings>, report_id: Id<Reports>) -> Head {
+  claim before Triager.links(_, part) { part == id }
+
+  refuse_if_elsewhere(triager, edit tx, id, report_id)
   tx.must_change("delete from {triager.links(id)} where report_id = {report_id}")
   groups.recalculate(triager, edit tx, id)
 }

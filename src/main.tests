@@ -426,6 +426,10 @@ fn link(id: Int, report: Int, body: Str = "") -> Reply {
   triager().put("/findings/{id}/reports/{report}", body)
 }
 
+fn change_link(id: Int, report: Int, body: Str) -> Reply {
+  triager().patch("/findings/{id}/reports/{report}", body)
+}
+
 fn unlink(id: Int, report: Int) -> Reply { triager().delete("/findings/{id}/reports/{report}") }
 
 // Describes a finding's credits, as in "ann first, bo duplicate".
@@ -659,12 +663,24 @@ test "a refusal names each part that has the record, in rising order, and no oth
     // Finding 11 isn't one of the parts, so none of them has a fix yet.
     before = stored_work()
     for id in [3, 4] {
-      replies = [unlink(id, report), unaffect(id, kettle), fix(id, kettle), unfix(id, kettle)]
+      replies = [
+        change_link(id, report, which_lid),
+        unlink(id, report),
+        unaffect(id, kettle),
+        fix(id, kettle),
+        unfix(id, kettle),
+      ]
       for reply in replies { expect parts_named(reply) == [2, 9, 10] }
     }
 
     for id in [1, 99] {
-      replies = [unlink(id, report), unaffect(id, kettle), fix(id, kettle), unfix(id, kettle)]
+      replies = [
+        change_link(id, report, which_lid),
+        unlink(id, report),
+        unaffect(id, kettle),
+        fix(id, kettle),
+        unfix(id, kettle),
+      ]
       for reply in replies { expect reply.status() == 404 }
     }
 
@@ -899,7 +915,7 @@ fn bad_link_bodies() -> List<Text> {
   ]
 }
 
-test "a link with a bad field isn't made" {
+test "a link with a bad field isn't made or changed" {
   with_server(() => {
     (id, a) = (submit(add_account("ann", :reporter)), add_finding())
     for body in bad_link_bodies() {
@@ -911,6 +927,11 @@ test "a link with a bad field isn't made" {
     wide = `\ud83d\udc1b`
     longest = `{"label":"` + wide.repeat(200) + `","question":"` + wide.repeat(10_000) + `"}`
     expect link(a, id, longest).status() == 200
+
+    before = stored_work()
+    for body in bad_link_bodies() { expect change_link(a, id, body).status() == 400 }
+    for body in ["", `{}`, longest] { expect change_link(a, id, body).status() == 200 }
+    expect stored_work() == before
   })
 }
 
@@ -949,6 +970,29 @@ test "a hint that's waiting on a question doesn't beat a full account, or cost t
   })
 }
 
+test "a triager can accept the report's own words after all, and left-out fields stay" {
+  with_server(() => {
+    (ann, _, _, b) = set_up_hint()
+    expect change_link(b, 1, from_report).int_at("first_report_id") == 1
+    expect credits(b) == "ann first, bo duplicate"
+    expect ann.get("/reports/1").json_at("findings.0.links")
+      == `[{"label":"Lid","question":null,"counts_from":0}]`
+
+    expect change_link(b, 1, `{"label":null}`).status() == 200
+    expect ann.get("/reports/1").json_at("findings.1.links") == "[{plain_link}]"
+
+    expect change_link(b, 1, which_lid).int_at("first_report_id") == 2
+    expect change_link(b, 1, `{"label":"Top"}`).status() == 200
+    expect ann.get("/reports/1").json_at("findings.1.links")
+      == `[{"label":"Top","question":"Which lid?","counts_from":null}]`
+
+    _ = unlink(b, 1)
+    expect change_link(b, 1, from_report).status() == 404
+    _ = link(b, 1)
+    expect ann.get("/reports/1").json_at("findings.1.links") == "[{plain_link}]"
+  })
+}
+
 test "on a merged whole, a report counts if any of its links does" {
   with_server(() => {
     (ann, bo, a, b) = set_up_hint()
@@ -957,6 +1001,7 @@ test "on a merged whole, a report counts if any of its links does" {
     shown = ann.get("/reports/1")
     expect column(shown, "findings", "credit") == ["first"]
     expect column(shown, "findings.0.links", "label") == ["Lid", "Whistle"]
+    expect parts_named(change_link(a, 2, which_lid)) == [b]
 
     _ = separate(b)
     expect_hint_to_wait(ann, bo, a, b)
@@ -1171,6 +1216,7 @@ fn duties() -> List<Duty> {
     Duty { roles: triage, method: "POST", path: "/findings", body: `{"summary":"S"}`, status: 201 },
     Duty { roles: triage, method: "PATCH", path: "/findings/1", body: `{"summary":"S"}` },
     Duty { roles: triage, method: "PUT", path: "/findings/1/reports/1" },
+    Duty { roles: triage, method: "PATCH", path: "/findings/1/reports/1", body: which_lid },
     Duty { roles: triage, method: "DELETE", path: "/findings/1/reports/1" },
     Duty { roles: triage, method: "POST", path: "/findings/2/merge", body: `{"into":1}` },
     Duty { roles: triage, method: "POST", path: "/findings/2/separate" },
@@ -1295,6 +1341,8 @@ fn set_up_reporter(name: Str) -> Customer {
   (product, another) = (add_product("{name} product"), add_product("another {name} product"))
   _ = (link(a, report), link(b, linked), promise(report, "2027-06-01"))
   _ = (affect(a, product), fix(a, product), affect(b, another))
+  _ = change_link(a, report, from_report)
+  _ = change_link(a, report, json.object().put("label", name).put("question", name).finish())
 
   // The test takes a merge that's sent twice for one that only works once, and then does less.
   _ = (merge(a, b), separate(a), merge(b, a))
@@ -1369,6 +1417,7 @@ fn send(reporters: [TestClient], action: Action) -> Reply {
     :promise(report, day) => promise(report + 1, date_of(day))
     :link(id, report) => link(id + 1, report + 1)
     :link_with(id, report, terms) => link(id + 1, report + 1, body_for(terms))
+    :change_link(id, report, terms) => change_link(id + 1, report + 1, body_for(terms))
     :unlink(id, report) => unlink(id + 1, report + 1)
     :affect(id, product) => affect(id + 1, product + 1)
     :unaffect(id, product) => unaffect(id + 1, product + 1)
@@ -1485,7 +1534,8 @@ test "over a long triage the server agrees with the model, and separating undoes
 fn part_in_path(action: Action) -> Int? {
   match action {
     :link(id, _) | :unlink(id, _) | :affect(id, _) | :unaffect(id, _) => id + 1
-    :link_with(id, _, _) | :fix(id, _, _) | :unfix(id, _) => id + 1
+    :link_with(id, _, _) | :change_link(id, _, _) => id + 1
+    :fix(id, _, _) | :unfix(id, _) => id + 1
     else => none
   }
 }
@@ -1500,7 +1550,7 @@ fn records_of_parts(except: Int?) -> List<List<Text?>> {
 }
 
 fn may_be_invalid(action: Action) -> Bool {
-  action is :link_with(_, _, terms) and terms.counts_from is not none
+  action is :link_with(_, _, terms) | :change_link(_, _, terms) and terms.counts_from is not none
 }
 
 // This draws from every action, valid or not, and doesn't ask the model what any should do.
@@ -1567,6 +1617,8 @@ const rivals: List<(Action, Action)> = [
   (:unfix(0, 0), :unfix(1, 0)),
   (:link(3, 3), :reword(3, 1)),
   (:unlink(1, 1), :reword(1, 1)),
+  (:change_link(1, 1, model.Terms { question: 0 }), :complete(1)),
+  (:change_link(2, 2, model.Terms { question: 0 }), :merge(2, 0)),
 ]
 
 // A simulation only reaches a few orders of such long runs. So this slows each call to the database

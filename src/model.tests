@@ -37,6 +37,7 @@ pub type Action =
   | promise(report: Index, day: Index)
   | link(finding: Index, report: Index)
   | link_with(finding: Index, report: Index, terms: Terms)
+  | change_link(finding: Index, report: Index, terms: Terms)
   | unlink(finding: Index, report: Index)
   | affect(finding: Index, product: Index)
   | unaffect(finding: Index, product: Index)
@@ -54,7 +55,9 @@ pub fn every_action() -> List<Action> {
       actions += [:promise(n, other), :link(n, other), :unlink(n, other), :merge(n, other)]
       actions += [:affect(n, other), :unaffect(n, other), :unfix(n, other)]
       for version in 0..3 { actions.push(:fix(n, other, version)) }
-      for terms in every_terms() { actions.push(:link_with(n, other, terms)) }
+      for terms in every_terms() {
+        actions += [:link_with(n, other, terms), :change_link(n, other, terms)]
+      }
     }
   }
 
@@ -109,6 +112,7 @@ fn Terms.is_valid(self) -> Bool {
 
 fn Model.set_terms(edit self, pair: (Int, Int), terms: Terms) {
   if terms.label is some(some(label)) { @labels[pair] = label }
+  if terms.label is some(none) { _ = @labels.swap_remove(pair) }
   if terms.question is some(question) { @bases[pair] = :waits_on(question) }
   if terms.counts_from is some(number) { @bases[pair] = :counts_from(number) }
 }
@@ -158,6 +162,11 @@ pub fn Model.apply(edit self, action: Action) -> Answer {
     }
     :link(finding, report) => return @link(finding, report, Terms {})
     :link_with(finding, report, terms) => return @link(finding, report, terms)
+    :change_link(finding, report, terms) => {
+      if @lacking(@links, finding, report) is some(refusal) { return refusal }
+      if not terms.is_valid() { return :invalid }
+      @set_terms((finding, report), terms)
+    }
     :unlink(finding, report) => {
       if @lacking(@links, finding, report) is some(refusal) { return refusal }
       @links.retain(pair => pair != (finding, report))

@@ -206,6 +206,29 @@ pub fn visible_reports(user: Reader) -> sql.Rows<Reports> {
   Reports.readable(user.caller.owner())
 }
 
+// ## Supplements
+
+pub type Supplements {}
+
+Supplements is tables.OfParent {
+  Parent = Reports
+  name = "supplement"
+  parent_column = "report_id"
+}
+
+pub fn Reporter.supplements(self) -> sql.Writable<Supplements, sql.Children> {
+  Supplements.under(@reports().as_parents()).writable()
+}
+
+pub fn supplements(staff: Staff) -> sql.Rows<Supplements> {
+  Supplements.whole(Reports.whole()).for_staff(staff.caller).read_only()
+}
+
+pub fn visible_supplements(user: Reader) -> sql.Rows<Supplements> {
+  if user.staff is some(staff) { return supplements(staff) }
+  Supplements.under(Reports.as_parents(user.caller.owner())).readable()
+}
+
 // ## Products
 
 pub type Products {}
@@ -271,6 +294,8 @@ pub fn links(staff: Staff) -> sql.Rows<Links> {
 pub fn Triager.links(self, part: Id<Findings>) -> sql.Writable<Links, sql.Everyone> {
   Links.whole(Reports.whole()).for_staff(@staff.caller).restrict_to("finding_id = {part}")
 }
+
+pub fn Reporter.links(self) -> sql.Rows<Links> { Links.under(@reports().as_parents()).readable() }
 
 pub fn visible_links(user: Reader) -> sql.Rows<Links> {
   if user.staff is some(staff) { return links(staff) }

@@ -226,5 +226,19 @@ pub Migrations is db.Schema {
         """,
     ),
     db_rules.drop("first_complete_report_has_credit"),
+    db.step(
+      "create_supplement",
+      """
+        create table supplement (
+          report_id bigint not null references report,
+          number bigint not null check (number >= 1),
+          text text not null,
+          added_at timestamptz not null default now(),
+          primary key (report_id, number))
+        """,
+    ),
+    db_rules.on_insert("new_supplement_is_dated_now", "supplement", "new.added_at = now()"),
+    db_rules.on_update("supplement_is_never_changed", "supplement", "false"),
+    db_rules.on_delete("supplement_is_never_removed", "supplement", "false"),
   ]
 }

@@ -19,6 +19,7 @@ import ./fixes
 import ./links
 import ./products
 import ./reports
+import ./supplements
 
 // The library gives a caller only their own rows, unless they're staff. These are the ways around
 // that, and none of the functions that take them returns anything that someone wrote.
@@ -34,6 +35,7 @@ claim never uses tables.Shared.rows except [
 fn add_routes(edit router: http.Router<Login>) {
   accounts.add_routes(edit router)
   reports.add_routes(edit router)
+  supplements.add_routes(edit router)
   products.add_routes(edit router)
   findings.add_routes(edit router)
   fixes.add_routes(edit router)

@@ -956,6 +956,7 @@ fn expect_hint_to_wait(ann: TestClient, bo: TestClient, a: Int, b: Int) {
     == `[{"label":"Lid","question":"Which lid?","counts_from":null}]`
   expect column(bos, "findings", "credit") == ["first"]
   expect bos.json_at("findings.0.links") == "[{plain_link}]"
+  expect bos.json_at("supplements") == "[]"
   expect finding(b).json_at("credits.0.counts_at") == bos.json_at("completed_at")
 }
 
@@ -977,6 +978,7 @@ test "a triager can accept the report's own words after all, and left-out fields
     expect credits(b) == "ann first, bo duplicate"
     expect ann.get("/reports/1").json_at("findings.0.links")
       == `[{"label":"Lid","question":null,"counts_from":0}]`
+    expect is_conflict(supplement(ann, 1), "no_question")
 
     expect change_link(b, 1, `{"label":null}`).status() == 200
     expect ann.get("/reports/1").json_at("findings.1.links") == "[{plain_link}]"
@@ -1020,6 +1022,95 @@ test "a link that was saved before there were questions counts from the report" 
     expect credits(1) == "ann first"
     expect finding(1).json_at("credits.0.links")
       == `[{"finding_id":1,"label":null,"question":null,"counts_from":0}]`
+  })
+}
+
+// ## Supplements
+
+fn supplement(reporter: TestClient, report: Int, text: Str = "The glass lid") -> Reply {
+  reporter.post("/reports/{report}/supplements", text_body("text", text))
+}
+
+test "a reporter can add twenty supplements, which outlast the link" {
+  with_server(() => {
+    (ann, bo) = (add_account("ann", :reporter), add_account("bo", :reporter))
+    (id, b) = (submit(ann), add_finding())
+    _ = link(b, id, which_lid)
+    expect supplement(bo, id).status() == 404 and supplement(triager(), id).status() == 403
+    for text in [" ", "x".repeat(10_001), "a\0b"] {
+      expect supplement(ann, id, text).status() == 400
+    }
+
+    added = List.filled_by(20, at => {
+      text = "{at % 10}".repeat(10_000)
+      reply = supplement(ann, id, text)
+      expect reply.status() == 201
+      expect reply.body
+        == json.object()
+          .put("number", at + 1)
+          .put("text", text)
+          .put("added_at", reply.text_at("added_at"))
+          .finish()
+      copy reply.body
+    })
+
+    expect is_conflict(supplement(ann, id), "too_many_supplements")
+    expect credits(b) == "ann needs_info"
+
+    _ = unlink(b, id)
+    for reader in [ann, add_account("sam", :staff)] {
+      expect reader.get("/reports/{id}").json_at("supplements") == "[{added.join(",")}]"
+    }
+
+    expect is_conflict(supplement(ann, id), "no_question")
+  })
+}
+
+test "a supplement's refusals come in order, and a question about another report doesn't count" {
+  with_server(() => {
+    ann = add_account("ann", :reporter)
+    (id, b) = (submit_incomplete(ann), add_finding())
+    _ = (link(b, submit(ann), which_lid), act_on(triager(), id, "reject"))
+    expect is_conflict(supplement(ann, id), "not_open")
+    _ = act_on(triager(), id, "reinstate")
+    expect is_conflict(supplement(ann, id), "not_complete")
+    _ = ann.patch("/reports/{id}", last_part)
+    expect is_conflict(supplement(ann, id), "no_question")
+  })
+}
+
+test "a supplement is dated when it's saved, and the database keeps it as it was" {
+  with_server(() => {
+    (ann, _, _, _) = set_up_hint()
+    move_clock(2h)
+    expect supplement(ann.with_slow_body(20s), 1).text_at("added_at") >= "2027-03-01T11:00:19"
+    expect is_refused("update supplement set text = 'x'") and is_refused("delete from supplement")
+    expect is_refused("update supplement set added_at = added_at - interval '1 s'")
+    expect is_refused("insert into supplement values (1, 2, 'x', now() - interval '1 s')")
+    expect not is_refused("insert into supplement values (1, 2, 'x', now())")
+  })
+}
+
+test "a retry doesn't add a supplement twice, even if a reply is lost" {
+  with_server(() => {
+    ann = set_up_hint().0.with_header("idempotency-key", "k")
+    _ = simulate(only: [:lost_reply], () => supplement(ann, 1))
+    expect supplement(ann, 1).int_at("number") == 1
+    expect ann.get("/reports/1").int_at("supplements.size") == 1
+  })
+}
+
+test "supplements that are sent at once each get a number, up to the limit" (delays: [Delay; 3]) {
+  with_server(() => {
+    (ann, _, _, _) = set_up_hint()
+    expect not is_refused("insert into supplement select 1, generate_series(1, 18), 'old'")
+    replies = simulate(only: [], () => {
+      tasks.map_index(3, at => reply_after(1ms * delays[at], () => supplement(ann, 1)))
+    })
+
+    refused = replies.filter(reply => reply.status() != 201)
+    expect refused.size == 1 and is_conflict(refused[0], "too_many_supplements")
+    expect column(ann.get("/reports/1"), "supplements", "number")[18..] == ["19", "20"]
   })
 }
 
@@ -1095,6 +1186,7 @@ test "a reporter can't tell what another wrote about the same defect" {
     // The triager copies her words into the finding.
     id = add_finding(triager().get("/reports/{anns}").text_at("description"))
     _ = (link(id, anns), link(id, submit(bo)), submit_incomplete(bo))
+    expect supplement(bo, anns, "heron").status() == 404
     worlds.also_get(["/reports?is_linked=true", "/reports?limit=1"])
   })
 }
@@ -1109,6 +1201,8 @@ fn pry(bo: TestClient, anns: Int, bos: Int, id: Int) {
   expect bo.patch("/reports/{anns}", `{"title":"heron"}`).status() == 404
   expect bo.patch("/reports/{bos}", `{"title":"heron"}`).status() == 409
   expect act_on(bo, anns, "withdraw").status() == 404
+  expect supplement(bo, anns, "heron").status() == 404
+  expect is_conflict(supplement(bo, bos, "heron"), "no_question")
 }
 
 // Ann sends her words with a new report, in an edit that may or may not complete one, or to fill in
@@ -1201,7 +1295,13 @@ test "a reporter can't tell who else is on their finding, or what they were prom
 // A valid request, the roles that README.md lets send it, and the status that they get.
 data Duty { roles: List<Role>, method: Text, path: Text, body: Text = "", status: Int = 200 }
 
-// These are valid in this order, given an incomplete report, a product and two findings.
+// Adds an incomplete report, one that's waiting on a question, a product and two findings.
+fn set_up_duties(reporter: TestClient) {
+  _ = (submit_incomplete(reporter), add_product("Kettle"), add_finding())
+  _ = link(add_finding(), submit(reporter), which_lid)
+}
+
+// These are valid in this order, after that set-up.
 fn duties() -> List<Duty> {
   anyone: List<Role> = [:reporter, :staff, :triager, :admin]
   staff: List<Role> = [:staff, :triager, :admin]
@@ -1245,6 +1345,13 @@ fn duties() -> List<Duty> {
       status: 201,
     },
     Duty { roles: [:reporter], method: "PATCH", path: "/reports/1", body: last_part },
+    Duty {
+      roles: [:reporter],
+      method: "POST",
+      path: "/reports/2/supplements",
+      body: `{"text":"T"}`,
+      status: 201,
+    },
     Duty { roles: [:reporter], method: "POST", path: "/reports/1/withdraw" },
     Duty { roles: [:admin], method: "GET", path: "/accounts" },
     Duty {
@@ -1262,6 +1369,7 @@ fn duties() -> List<Duty> {
 fn stored_work() -> List<List<List<Text?>>> {
   [
     test_db.rows("select * from report order by id"),
+    test_db.rows("select * from supplement order by report_id, number"),
     test_db.rows("select * from product order by id"),
     test_db.rows("select * from finding order by id"),
     test_db.rows("select * from link order by finding_id, report_id"),
@@ -1273,7 +1381,7 @@ test "each role's valid requests are accepted, and the same ones from others cha
   role = each(Role.all)
   with_server(() => {
     ann = add_account("ann", :reporter)
-    _ = (submit_incomplete(ann), add_product("Kettle"), add_finding(), add_finding())
+    set_up_duties(ann)
     caller = if role is :reporter { copy ann } else { add_account("cy", role) }
     for duty in duties() {
       before = stored_work()
@@ -1308,8 +1416,7 @@ test "no request is served once its token is replaced, even if it was begun befo
   with_server(() => {
     ann = add_account("ann", :reporter)
     var cy = add_account("cy", role)
-    _ = submit_incomplete(if role is :reporter { copy cy } else { ann })
-    _ = (add_product("Kettle"), add_finding(), add_finding())
+    set_up_duties(if role is :reporter { copy cy } else { ann })
     for duty in duties().filter(duty => duty.roles.has(role)) {
       before = (stored_work(), other_accounts())
       (status, renewed) = shut_out_during(duty, cy)
@@ -1343,6 +1450,8 @@ fn set_up_reporter(name: Str) -> Customer {
   _ = (affect(a, product), fix(a, product), affect(b, another))
   _ = change_link(a, report, from_report)
   _ = change_link(a, report, json.object().put("label", name).put("question", name).finish())
+  _ = supplement(reporter, report, name)
+  _ = (link(b, report, which_lid), unlink(b, report))
 
   // The test takes a merge that's sent twice for one that only works once, and then does less.
   _ = (merge(a, b), separate(a), merge(b, a))
@@ -1363,6 +1472,7 @@ fn set_up_reporter(name: Str) -> Customer {
       ([reporter], "select id, summary, merged_into, disclose_on, is_fixed from finding"),
       ([reporter], "select * from link"),
       ([triager()], "select id, title, product, description, impact, completed_at from report"),
+      ([triager()], "select * from supplement"),
     ],
   }
 }
@@ -1411,6 +1521,8 @@ fn send(reporters: [TestClient], action: Action) -> Reply {
       body = json.object().put("description", description_of(version)).finish()
       reporters[reporter_of(report)].patch("/reports/{report + 1}", body)
     }
+    :supplement(report) =>
+      supplement(reporters[reporter_of(report)], report + 1, "More on {report}")
     :withdraw(report) => act_on(reporters[reporter_of(report)], report + 1, "withdraw")
     :reject(report) => act_on(triager(), report + 1, "reject")
     :reinstate(report) => act_on(triager(), report + 1, "reinstate")
@@ -1429,7 +1541,10 @@ fn send(reporters: [TestClient], action: Action) -> Reply {
 }
 
 fn answer_in(reply: Reply) -> Answer {
-  if reply.status() == 200 { return :done }
+  if reply.status() == 200 or (reply.status() == 201 and reply.contains("added_at")) {
+    return :done
+  }
+
   if reply.status() == 400 { return :invalid }
   if reply.status() == 404 { return :not_found }
   expect reply.status() == 409
@@ -1469,6 +1584,8 @@ const opening: List<Action> = [
   :link(1, 1),
   :link(2, 2),
   :link(1, 0),
+  :link_with(3, 2, model.Terms { label: some(0), question: 0 }),
+  :supplement(2),
   :promise(1, 2),
   :affect(0, 0),
   :affect(1, 0),
@@ -1564,7 +1681,8 @@ test "a part's links, products and fixes change only by a request that names it"
       action = draw(edit rng, actions)
       before = records_of_parts(except: part_in_path(action))
       status = send(reporters, action).status()
-      expect status is 200 | 404 | 409 or (status == 400 and may_be_invalid(action))
+      done = if action is :supplement(_) { 201 } else { 200 }
+      expect status == done or status is 404 | 409 or (status == 400 and may_be_invalid(action))
       expect records_of_parts(except: part_in_path(action)) == before
     }
   })
@@ -1619,6 +1737,9 @@ const rivals: List<(Action, Action)> = [
   (:unlink(1, 1), :reword(1, 1)),
   (:change_link(1, 1, model.Terms { question: 0 }), :complete(1)),
   (:change_link(2, 2, model.Terms { question: 0 }), :merge(2, 0)),
+  (:supplement(2), :supplement(2)),
+  (:supplement(2), :unlink(3, 2)),
+  (:supplement(2), :reject(2)),
 ]
 
 // A simulation only reaches a few orders of such long runs. So this slows each call to the database

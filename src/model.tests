@@ -32,6 +32,7 @@ pub type Action =
   | complete(Index)
   | reword(report: Index, version: Version)
   | withdraw(Index)
+  | supplement(Index)
   | reject(Index)
   | reinstate(Index)
   | promise(report: Index, day: Index)
@@ -49,7 +50,7 @@ pub type Action =
 pub fn every_action() -> List<Action> {
   var actions = List<Action>()
   for n in 0..4 {
-    actions += [:complete(n), :withdraw(n), :reject(n), :reinstate(n), :separate(n)]
+    actions += [:complete(n), :supplement(n), :withdraw(n), :reject(n), :reinstate(n), :separate(n)]
     for version in 0..3 { actions.push(:reword(n, version)) }
     for other in 0..4 {
       actions += [:promise(n, other), :link(n, other), :unlink(n, other), :merge(n, other)]
@@ -69,6 +70,7 @@ type Basis = waits_on(question: Int) | counts_from(number: Int)
 pub type Model {
   completed: List<Int> = [],  // in the order that they were
   descriptions: List<Int> = [0, 0, 0, 0],
+  supplements: List<Int> = [0, 0, 0, 0],  // how many each report has
   withdrawn: Set<Int> = Set(),
   rejected: Set<Int> = Set(),
   promises: Map<Int, Int> = Map(),
@@ -143,6 +145,16 @@ pub fn Model.apply(edit self, action: Action) -> Answer {
       }
 
       @descriptions[report] = version
+    }
+    :supplement(report) => {
+      if @status(report) != "open" { return :conflict("not_open") }
+      if not @completed.has(report) { return :conflict("not_complete") }
+      if not @bases.any((pair, basis) => pair.1 == report and basis is :waits_on(_)) {
+        return :conflict("no_question")
+      }
+
+      if @supplements[report] == 20 { return :conflict("too_many_supplements") }
+      @supplements[report] += 1
     }
     :withdraw(report) => @withdrawn.add(report)
     :reject(report) => {
@@ -241,7 +253,16 @@ pub data Contents { parts: List<Part>, products: List<Product>, credits: List<Cr
 pub Contents is Json
 
 pub data Standing { id: Int?, credit: Text, is_fixed: Bool, links: List<Link> }
-pub data Report { description: Text, status: Text, promised_on: Text?, findings: List<Standing> }
+pub data Supplement { number: Int, text: Text }
+
+pub data Report {
+  description: Text,
+  status: Text,
+  promised_on: Text?,
+  supplements: List<Supplement>,
+  findings: List<Standing>,
+}
+
 pub Report is Json
 
 // All that callers can read.
@@ -393,7 +414,12 @@ fn Model.shown_report(self, report: Int, is_for_staff: Bool) -> Report {
 
   promised_on = @promises.get(report).map(day => date_of(day))
   description = description_of(@descriptions[report])
-  Report { description, status: @status(report), promised_on, findings }
+  supplements = List.filled_by(@supplements[report], at => Supplement {
+    number: at + 1,
+    text: "More on {report}",
+  })
+
+  Report { description, status: @status(report), promised_on, supplements, findings }
 }
 
 pub fn Model.shown(self) -> Shown {

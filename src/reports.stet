@@ -14,6 +14,7 @@ import ./access { Login, Reader, Reporter, Reports, Triager }
 import ./fields { Line, Paging, Passage }
 import ./groups
 import ./standing { Standing }
+import ./supplements { Supplement }
 import ./verdict { Status }
 
 pub fn add_routes(edit router: http.Router<Login>) {
@@ -94,6 +95,7 @@ data ReportView {
   product: Text?,
   description: Text?,
   impact: Text?,
+  supplements: List<Supplement>,
   findings: List<Standing>,
 }
 
@@ -108,6 +110,7 @@ fn show_report(user: Reader, edit tx: Tx, id: Id<Reports>) -> ReportView {
     product: draft.product,
     description: draft.description,
     impact: draft.impact,
+    supplements: supplements.of_report(user, edit tx, id),
     findings: groups.standings(user, edit tx, id),
   }
 }

@@ -7,7 +7,7 @@ limits src/main.stet
 
   // One file says which rows a statement can reach. Plain SQL can reach any.
   only src/access may use server/tables
-  only src/groups may use src/access.all_findings, src/access.all_affected
+  only src/groups may use src/access.all_findings, src/access.all_affected, src/access.all_supplements
   only src/groups may use src/access.all_links, src/access.all_entries, src/access.save_verdict
   only src/access may use owned.Whole.any_owner_read, owned.Whole.shared
 

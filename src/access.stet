@@ -343,6 +343,12 @@ pub fn all_links() -> sql.Rows<BareLink> {
   without_text(Links.whole(Reports.whole()).any_owner_read<BareLink>("true"))
 }
 
+pub data BareSupplement is Row { report_id: Int, number: Int, added_at: Moment }
+
+pub fn all_supplements() -> sql.Rows<BareSupplement> {
+  without_text(Supplements.whole(Reports.whole()).any_owner_read<BareSupplement>("true"))
+}
+
 pub fn save_verdict(edit tx: Tx, before: Verdict, after: Verdict) {
   tx.save(Findings.rows(), before, after)
 }

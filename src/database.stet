@@ -211,21 +211,6 @@ pub Migrations is db.Schema {
           add constraint link_waits_or_counts check (num_nulls(question, counts_from) = 1)
         """,
     ).block_rollback(),
-    db_rules.always(
-      "first_accepted_words_have_credit",
-      "finding",
-      """
-        coalesce(first_report_id, 0) = coalesce((
-          select report.id
-          from finding part
-            join link on link.finding_id = part.id
-            join report on report.id = link.report_id
-          where part.head_id = finding.id and report.status = 'open' and report.completed_at is not null
-            and link.question is null
-          order by report.completed_at, report.submitted_at, report.id limit 1), 0)
-        """,
-    ),
-    db_rules.drop("first_complete_report_has_credit"),
     db.step(
       "create_supplement",
       """
@@ -240,5 +225,31 @@ pub Migrations is db.Schema {
     db_rules.on_insert("new_supplement_is_dated_now", "supplement", "new.added_at = now()"),
     db_rules.on_update("supplement_is_never_changed", "supplement", "false"),
     db_rules.on_delete("supplement_is_never_removed", "supplement", "false"),
+    db_rules.always(
+      "link_counts_from_saved_words",
+      "link",
+      """
+        coalesce(counts_from, 0) = 0 or exists (select 1 from supplement
+          where supplement.report_id = link.report_id and supplement.number = link.counts_from)
+        """,
+    ),
+    db_rules.always(
+      "first_accepted_words_have_credit",
+      "finding",
+      """
+        coalesce(first_report_id, 0) = coalesce((
+          select report.id
+          from finding part
+            join link on link.finding_id = part.id
+            join report on report.id = link.report_id
+            left join supplement
+              on supplement.report_id = link.report_id and supplement.number = link.counts_from
+          where part.head_id = finding.id and report.status = 'open' and report.completed_at is not null
+            and link.question is null
+          order by coalesce(supplement.added_at, report.completed_at), report.submitted_at, report.id
+          limit 1), 0)
+        """,
+    ),
+    db_rules.drop("first_complete_report_has_credit"),
   ]
 }

@@ -90,11 +90,13 @@ fn products_of(staff: Staff, edit tx: Tx, head: Head) -> List<AffectedProduct> {
 fn credits_of(staff: Staff, edit tx: Tx, head: Head) -> List<ReportCredit> {
   rows = tx.all<Linked>("""
     select report.id, status, submitted_at, completed_at, promised_on, reporter_id,
-      reporter.name as reporter_name, link.*
+      reporter.name as reporter_name, link.*, supplement.added_at
     from {access.findings(staff)}
       join {access.links(staff)} on link.finding_id = finding.id
       join {access.reports(staff)} on report.id = link.report_id
       join {access.account_names(staff)} reporter on reporter.id = report.reporter_id
+      left join {access.supplements(staff)}
+        on supplement.report_id = link.report_id and supplement.number = link.counts_from
     where finding.head_id = {head.id}
     order by submitted_at, report.id, finding.id
     """)

@@ -93,9 +93,11 @@ fn work_out(edit tx: Tx, head_id: Int) -> Verdict {
     """)
 
   links = tx.all<Link>("""
-    select entry.*, link.counts_from from {findings} finding
+    select entry.*, link.counts_from, added.added_at from {findings} finding
       join {access.all_links()} link on link.finding_id = finding.id
       join {access.all_entries()} entry on entry.id = link.report_id
+      left join {access.all_supplements()} added
+        on added.report_id = link.report_id and added.number = link.counts_from
     where finding.head_id = {head_id}
     """)
 
@@ -141,9 +143,11 @@ data LinkInGroup is Row { head_id: Int, link: LabeledLink }
 // Returns each group that this report is linked to, with those links.
 fn findings_of(user: Reader, edit tx: Tx, report_id: Id<Reports>) -> List<Finding> {
   rows = tx.all<LinkInGroup>("""
-    select part.head_id, entry.*, link.* from {access.visible_links(user)}
+    select part.head_id, entry.*, link.*, added.added_at from {access.visible_links(user)}
       join {access.all_entries()} entry on entry.id = link.report_id
       join {access.all_findings()} part on part.id = link.finding_id
+      left join {access.all_supplements()} added
+        on added.report_id = link.report_id and added.number = link.counts_from
     where link.report_id = {report_id} order by part.id
     """)
 

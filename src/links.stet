@@ -8,6 +8,7 @@ import server/verbs { Verbs }
 import ./access { Findings, Login, Reports, Triager }
 import ./fields { Line, Passage }
 import ./groups { Head }
+import ./supplements
 
 pub fn add_routes(edit router: http.Router<Login>) {
   router.change("DELETE /findings/:id/reports/:report_id", unlink)
@@ -23,7 +24,7 @@ pub fn add_routes(edit router: http.Router<Login>) {
 data Terms { label: Line?? = none, question: Passage? = none, counts_from: Int? = none }
 Terms is Json { null_is_none = false }
 
-fn read_terms(body: http.Body, sent: http.Later<Terms>) -> Terms {
+fn read_terms(body: http.Body, sent: http.Later<Terms>, last_supplement: Int) -> Terms {
   if body.bytes.is_empty() { return Terms {} }
   terms = sent.read()
   number = terms.counts_from else return terms
@@ -31,7 +32,12 @@ fn read_terms(body: http.Body, sent: http.Later<Terms>) -> Terms {
     fail error.bad_request("send either question or counts_from, and not both")
   }
 
-  if number != 0 { fail error.bad_request("counts_from must be 0") }
+  if number < 0 or number > last_supplement {
+    fail error.bad_request(
+      "counts_from must be 0, or the number of one of this report's supplements"
+    )
+  }
+
   terms
 }
 
@@ -53,13 +59,26 @@ fn link(
 
   head = groups.head_of(triager.staff, edit tx, id)
   _ = error.found(tx.one<Int>("select id from {triager.reports()} where id = {report_id}"))
-  terms = read_terms(body, sent)
+  last_supplement = supplements.count(edit tx, access.supplements(triager.staff), report_id)
+  terms = read_terms(body, sent, last_supplement)
   if has_link(triager, edit tx, id, report_id) {
     if terms == Terms {} { return head }
     fail error.conflict("this finding already has that link", code: "link_exists")
   }
 
-  counts_from: Int? = if terms.question is none { 0 } else { none }
+  var counts_from = terms.counts_from
+  if counts_from is none and terms.question is none {
+    // The flaw may only be described in a supplement, which mustn't get the report's place in line.
+    if last_supplement > 0 {
+      fail error.conflict(
+        "this report has supplements, so send counts_from or a question",
+        code: "choose_text",
+      )
+    }
+
+    counts_from = 0
+  }
+
   tx.execute("""
     insert into {triager.links(id)} (finding_id, report_id, label, question, counts_from)
     values ({id}, {report_id}, {terms.label else none}, {terms.question}, {counts_from})
@@ -90,7 +109,8 @@ fn change_link(
   refuse_if_elsewhere(triager, edit tx, id, report_id)
   if not has_link(triager, edit tx, id, report_id) { fail error.not_found() }
 
-  terms = read_terms(body, sent)
+  last_supplement = supplements.count(edit tx, access.supplements(triager.staff), report_id)
+  terms = read_terms(body, sent, last_supplement)
   if terms.label is some(label) {
     tx.must_change("update {triager.links(id)} set label = {label} where report_id = {report_id}")
   }

@@ -24,7 +24,12 @@ import ./supplements
 // The library gives a caller only their own rows, unless they're staff. These are the ways around
 // that, and none of the functions that take them returns anything that someone wrote.
 claim never uses owned.Whole.shared except [access.add_reporter]
-claim never uses owned.Whole.any_owner_read except [access.all_entries, access.all_links]
+
+claim never uses owned.Whole.any_owner_read except [
+  access.all_entries,
+  access.all_links,
+  access.all_supplements,
+]
 
 claim never uses tables.Shared.rows except [
   access.all_findings,

@@ -864,6 +864,7 @@ const plain_link: Str = `{"label":null,"question":null,"counts_from":0}`
 
 const which_lid: Str = `{"question":"Which lid?"}`
 const from_report: Str = `{"counts_from":0}`
+const from_supplement: Str = `{"counts_from":1}`
 
 fn text_body(field: Str, text: Str) -> Text { json.object().put(field, text).finish() }
 
@@ -1066,6 +1067,46 @@ test "a reporter can add twenty supplements, which outlast the link" {
   })
 }
 
+test "a flaw's place in line is when its accepted words were saved, however late they're accepted" {
+  with_server(() => {
+    (ann, bo, a, b) = set_up_hint()
+    added = supplement(ann, 1)
+    expect added.status() == 201 and added.int_at("number") == 1
+    expect credits(a) == "ann first" and credits(b) == "bo first, ann needs_info"
+
+    _ = link(b, submit(add_account("cy", :reporter)))
+    move_clock(24h)
+    expect change_link(b, 1, from_supplement).status() == 200
+    expect credits(a) == "ann first" and credits(b) == "bo first, ann duplicate, cy duplicate"
+    expect finding(b).text_at("credits.1.counts_at") == added.text_at("added_at")
+    expect is_refused("update finding set first_report_id = 1 where id = 2")
+    expect is_refused("update link set counts_from = 0")
+    expect is_refused("update link set counts_from = 1 where report_id = 3")
+
+    _ = act_on(bo, 2, "withdraw")
+    expect credits(a) == "ann first" and credits(b) == "bo not_qualified, ann first, cy duplicate"
+  })
+}
+
+test "a report that has a supplement is only linked once a triager chooses its text" {
+  with_server(() => {
+    (ann, _, _, _) = set_up_hint()
+    (c, _) = (add_finding(), supplement(ann, 1))
+    for body in ["", `{"label":"Cord"}`] { expect is_conflict(link(c, 1, body), "choose_text") }
+    for body in [`{"counts_from":2}`, `{"counts_from":1,"question":"Why?"}`] {
+      expect link(c, 1, body).status() == 400 and change_link(c, 1, body).status() == 404
+    }
+
+    // Bo's report has no supplement of its own.
+    expect link(c, 2, from_supplement).status() == 400
+
+    expect link(c, 1, from_supplement).status() == 200
+    expect is_conflict(link(c, 1, from_report), "link_exists")
+    expect link(c, 1).status() == 200
+    expect finding(c).int_at("credits.0.links.0.counts_from") == 1
+  })
+}
+
 test "a supplement's refusals come in order, and a question about another report doesn't count" {
   with_server(() => {
     ann = add_account("ann", :reporter)
@@ -1143,13 +1184,20 @@ test "a report that describes two flaws has a standing with each" {
 }
 
 const differing_links: List<Text> = [
-  "",
-  `{"label":"Lid"}`,
-  `{"label":"Whistle"}`,
+  from_report,
+  from_supplement,
   which_lid,
   `{"question":"Why?"}`,
+  `{"label":"Lid","counts_from":0}`,
+  `{"label":"Whistle","counts_from":0}`,
   `{"label":"Lid","question":"Why?"}`,
 ]
+
+fn submit_with_supplement(reporter: TestClient) -> Int {
+  (id, asking) = (submit(reporter), add_finding())
+  _ = (link(asking, id, which_lid), supplement(reporter, id), unlink(asking, id))
+  id
+}
 
 test "no order tells a reporter which finding is older" {
   with_server(() => {
@@ -1157,8 +1205,8 @@ test "no order tells a reporter which finding is older" {
     for one in differing_links {
       for other in differing_links.filter(body => body < one) {
         shown = [(one, other), (other, one)].map(((older, newer)) => {
-          (id, a, b) = (submit(ann), add_finding(), add_finding())
-          _ = (link(a, id, older), link(b, id, newer))
+          (id, a, b) = (submit_with_supplement(ann), add_finding(), add_finding())
+          expect link(a, id, older).status() == 200 and link(b, id, newer).status() == 200
           apart = ann.get("/reports/{id}").json_at("findings")
           _ = merge(b, a)
           (apart, ann.get("/reports/{id}").json_at("findings"))
@@ -1451,7 +1499,7 @@ fn set_up_reporter(name: Str) -> Customer {
   _ = change_link(a, report, from_report)
   _ = change_link(a, report, json.object().put("label", name).put("question", name).finish())
   _ = supplement(reporter, report, name)
-  _ = (link(b, report, which_lid), unlink(b, report))
+  _ = (link(b, report, which_lid), unlink(b, report), link(b, report, from_supplement))
 
   // The test takes a merge that's sent twice for one that only works once, and then does less.
   _ = (merge(a, b), separate(a), merge(b, a))
@@ -1557,15 +1605,28 @@ fn send_to_both(reporters: [TestClient], edit plain: Model, action: Action) {
 }
 
 fn shown_by_server(reporters: [TestClient]) -> model.Shown {
+  for_staff = List.filled_by(4, n => triager().get("/reports/{n + 1}"))
   model.Shown {
     listed: json.decode<List<model.Head>>(triager().get("/findings").json_at("items")),
     findings: List.filled_by(4, n => {
       body = finding(n + 1).body
-      (json.decode<model.Head>(body), json.decode<model.Contents>(body))
+      var contents = json.decode<model.Contents>(body)
+      for edit credit in contents.credits {
+        credit.counts_at =
+          credit.counts_at.map(time => name_of(time, for_staff[credit.report_id - 1]))
+      }
+
+      (json.decode<model.Head>(body), contents)
     }),
     reports_for_reporters: List.filled_by(4, n => shown_report(reporters[reporter_of(n)], n)),
-    reports_for_staff: List.filled_by(4, n => shown_report(triager(), n)),
+    reports_for_staff: for_staff.map(reply => json.decode<model.Report>(reply.body)),
   }
+}
+
+// Says which of a report's words were saved at this time, as the model does.
+fn name_of(time: Text, report: Reply) -> Text {
+  times = [report.text_at("completed_at")] + column(report, "supplements", "added_at")
+  "text {times.find(time) else return time}"
 }
 
 fn shown_report(reader: TestClient, n: Int) -> model.Report {
@@ -1585,6 +1646,7 @@ const opening: List<Action> = [
   :link(2, 2),
   :link(1, 0),
   :link_with(3, 2, model.Terms { label: some(0), question: 0 }),
+  :link_with(2, 0, model.Terms { question: 1 }),
   :supplement(2),
   :promise(1, 2),
   :affect(0, 0),
@@ -1740,6 +1802,9 @@ const rivals: List<(Action, Action)> = [
   (:supplement(2), :supplement(2)),
   (:supplement(2), :unlink(3, 2)),
   (:supplement(2), :reject(2)),
+  (:supplement(2), :link_with(0, 2, model.Terms { counts_from: 2 })),
+  (:supplement(2), :change_link(3, 2, model.Terms { counts_from: 1 })),
+  (:supplement(0), :link(3, 0)),
 ]
 
 // A simulation only reaches a few orders of such long runs. So this slows each call to the database

@@ -68,9 +68,9 @@ pub fn every_action() -> List<Action> {
 type Basis = waits_on(question: Int) | counts_from(number: Int)
 
 pub type Model {
-  completed: List<Int> = [],  // in the order that they were
+  // A report and a number: 0 when it became complete, or a supplement's. They're in order of time.
+  saved: List<(Int, Int)> = [],
   descriptions: List<Int> = [0, 0, 0, 0],
-  supplements: List<Int> = [0, 0, 0, 0],  // how many each report has
   withdrawn: Set<Int> = Set(),
   rejected: Set<Int> = Set(),
   promises: Map<Int, Int> = Map(),
@@ -102,14 +102,21 @@ fn Model.lacking(self, pairs: [(Int, Int)], finding: Int, other: Int) -> Answer?
   if having.is_empty() { :not_found } else { :other_part(having.map(part => part + 1)) }
 }
 
+fn Model.is_complete(self, report: Int) -> Bool { @saved.has((report, 0)) }
+
+fn Model.supplements(self, report: Int) -> Int {
+  @saved.count(words => words.0 == report and words.1 > 0)
+}
+
 fn Model.closed_to_edits(self, report: Int) -> Answer? {
   if @status(report) != "open" { return :conflict("not_open") }
-  if @completed.has(report) { return :conflict("already_complete") }
+  if @is_complete(report) { return :conflict("already_complete") }
   none
 }
 
-fn Terms.is_valid(self) -> Bool {
-  @counts_from is none or (@question is none and @counts_from == 0)
+fn Model.can_take(self, report: Int, terms: Terms) -> Bool {
+  number = terms.counts_from else return true
+  terms.question is none and (number == 0 or @saved.has((report, number)))
 }
 
 fn Model.set_terms(edit self, pair: (Int, Int), terms: Terms) {
@@ -121,9 +128,13 @@ fn Model.set_terms(edit self, pair: (Int, Int), terms: Terms) {
 
 fn Model.link(edit self, finding: Int, report: Int, terms: Terms) -> Answer {
   pair = (finding, report)
-  if not terms.is_valid() { return :invalid }
+  if not @can_take(report, terms) { return :invalid }
   if @links.has(pair) {
     return if terms == Terms {} { :done } else { :conflict("link_exists") }
+  }
+
+  if terms.question is none and terms.counts_from is none and @supplements(report) > 0 {
+    return :conflict("choose_text")
   }
 
   @links.push(pair)
@@ -136,7 +147,7 @@ pub fn Model.apply(edit self, action: Action) -> Answer {
   match action {
     :complete(report) => {
       if @closed_to_edits(report) is some(refusal) { return refusal }
-      @completed.push(report)
+      @saved.push((report, 0))
     }
     :reword(report, version) => {
       if @closed_to_edits(report) is some(refusal) { return refusal }
@@ -148,13 +159,13 @@ pub fn Model.apply(edit self, action: Action) -> Answer {
     }
     :supplement(report) => {
       if @status(report) != "open" { return :conflict("not_open") }
-      if not @completed.has(report) { return :conflict("not_complete") }
+      if not @is_complete(report) { return :conflict("not_complete") }
       if not @bases.any((pair, basis) => pair.1 == report and basis is :waits_on(_)) {
         return :conflict("no_question")
       }
 
-      if @supplements[report] == 20 { return :conflict("too_many_supplements") }
-      @supplements[report] += 1
+      if @supplements(report) == 20 { return :conflict("too_many_supplements") }
+      @saved.push((report, @supplements(report) + 1))
     }
     :withdraw(report) => @withdrawn.add(report)
     :reject(report) => {
@@ -176,7 +187,7 @@ pub fn Model.apply(edit self, action: Action) -> Answer {
     :link_with(finding, report, terms) => return @link(finding, report, terms)
     :change_link(finding, report, terms) => {
       if @lacking(@links, finding, report) is some(refusal) { return refusal }
-      if not terms.is_valid() { return :invalid }
+      if not @can_take(report, terms) { return :invalid }
       @set_terms((finding, report), terms)
     }
     :unlink(finding, report) => {
@@ -240,12 +251,14 @@ pub data Product { id: Int, name: Text, listed_by: List<Int>, fixes: List<Text> 
 
 pub data Link { finding_id: Int?, label: Text?, question: Text?, counts_from: Int? }
 
+// The model has no clock, so `counts_at` names the words whose time it is, as in "text 0".
 pub data Credit {
   report_id: Int,
   reporter_id: Int,
   reporter_name: Text,
   linked_to: List<Int>,
   credit: Text,
+  counts_at: Text?,
   links: List<Link>,
 }
 
@@ -289,11 +302,18 @@ fn Model.basis(self, part: Int, report: Int) -> Basis {
   @bases.get((part, report)) else panic("each link has one")
 }
 
+// The words that a triager has accepted for this finding, earliest first.
+fn Model.accepted(self, finding: Int) -> List<(Int, Int)> {
+  @saved.filter(((report, number)) => {
+    @linked_to(finding, report).any(part => @basis(part, report) == :counts_from(number))
+  })
+}
+
 // The reports that have a time on this finding, earliest first.
 fn Model.in_line(self, finding: Int) -> List<Int> {
-  @completed.filter(report => {
-    @linked_to(finding, report).any(part => @basis(part, report) == :counts_from(0))
-  })
+  var reports = List<Int>()
+  for (report, _) in @accepted(finding) { reports.push_unique(report) }
+  reports
 }
 
 fn Model.reports(self, finding: Int) -> List<Int> {
@@ -319,7 +339,7 @@ fn Model.qualifying(self, finding: Int) -> List<Int> {
 
 fn Model.credit(self, finding: Int, report: Int) -> Text {
   qualifying = @qualifying(finding)
-  if not @completed.has(report) or @status(report) != "open" { return "not_qualified" }
+  if not @is_complete(report) or @status(report) != "open" { return "not_qualified" }
   if not qualifying.has(report) { return "needs_info" }
   if qualifying[0] == report { "first" } else { "duplicate" }
 }
@@ -387,6 +407,9 @@ fn Model.shown_contents(self, finding: Int) -> Contents {
     reporter_name: "reporter {reporter_of(report)}",
     linked_to: @linked_to(finding, report).map(part => part + 1),
     credit: @credit(finding, report),
+    counts_at: @accepted(finding)
+      .first_where(words => words.0 == report)
+      .map(words => "text {words.1}"),
     links: @shown_links(finding, report, is_for_staff: true),
   })
 
@@ -414,7 +437,7 @@ fn Model.shown_report(self, report: Int, is_for_staff: Bool) -> Report {
 
   promised_on = @promises.get(report).map(day => date_of(day))
   description = description_of(@descriptions[report])
-  supplements = List.filled_by(@supplements[report], at => Supplement {
+  supplements = List.filled_by(@supplements(report), at => Supplement {
     number: at + 1,
     text: "More on {report}",
   })

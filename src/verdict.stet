@@ -27,13 +27,14 @@ pub data Entry {
 
 pub Entry is Row { report_id as "id" }
 
-// One of a report's links. It has no `counts_from` while it's waiting on a question.
-pub data Link is Row { entry: Entry, counts_from: Int? }
+// One of a report's links. It has no `counts_from` while it's waiting on a question. If that's a
+// supplement's number, `added_at` is that supplement's.
+pub data Link is Row { entry: Entry, counts_from: Int?, added_at: Moment? }
 
 // Returns when the words that it counts from were saved.
 fn Link.time(self) -> Moment? {
-  _ = try @counts_from
-  @entry.completed_at
+  number = try @counts_from
+  if number == 0 { @entry.completed_at } else { @added_at }
 }
 
 // Links are ranked by this. Ids count up, so they order two submissions in one microsecond.
@@ -48,7 +49,11 @@ fn Link.place(self) -> Place? {
 }
 
 spec fn saved_at(link: Link) -> Moment? {
-  if link.counts_from is none { none } else { link.entry.completed_at }
+  match link.counts_from {
+    none => none
+    some(0) => link.entry.completed_at
+    some(_) => link.added_at
+  }
 }
 
 spec fn is_eligible(entry: Entry) -> Bool {
@@ -160,6 +165,37 @@ pub proof fn order_of_triage_is_ignored(one: [Link], other: [Link]) {
   require every link in other { one.has(link) }
 
   claim first_report(one) == first_report(other)
+}
+
+// Someone who hinted at a flaw early, and described it late, never beats one who described it in
+// between. It doesn't matter when either was submitted or complete, or who else is linked.
+pub proof fn hint_holds_no_place(links: [Link], hinter: Int, full: Link, described_at: Moment) {
+  require links.has(full) and full.entry.status is :open
+  require full.counts_from == 0 and full.entry.completed_at == described_at
+  require every link in links {
+    if link.entry.report_id == hinter {
+      link.counts_from is none
+        or (link.counts_from != 0
+          and link.added_at is some(answered_at)
+          and answered_at > described_at)
+    }
+  }
+
+  claim first_report(links) != hinter
+}
+
+// And someone whose answer is accepted never loses to those who only wrote anything after it.
+pub proof fn answer_keeps_its_place(links: [Link], mine: Link, answered_at: Moment) {
+  require links.has(mine) and is_eligible(mine.entry)
+  require mine.counts_from is some(number) and number > 0 and mine.added_at == answered_at
+  require every link in links {
+    if link.entry.report_id != mine.entry.report_id {
+      (if link.entry.completed_at is some(time) { time > answered_at })
+        and (if link.added_at is some(time) { time > answered_at })
+    }
+  }
+
+  claim first_report(links) == mine.entry.report_id
 }
 
 // Nobody who was a duplicate on their own finding becomes first by a merge.

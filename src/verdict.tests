@@ -7,10 +7,14 @@ fn link(report_id: Int, submitted: u8, completed: u8?, status: Status = :open) -
     promised_on: none,
   }
 
-  Link { entry, counts_from: 0 }
+  Link { entry, counts_from: 0, added_at: none }
 }
 
-fn Link.waiting(self) -> Link { Link { entry: @entry, counts_from: none } }
+fn Link.waiting(self) -> Link { Link { ..self, counts_from: none } }
+
+fn Link.answered(self, at: u8) -> Link {
+  Link { ..self, counts_from: 1, added_at: Moment.from_seconds(at) }
+}
 
 test "the first to be complete wins, and not the first to be submitted" {
   expect first_report([link(1, 0, 9), link(2, 5, 5)]) == 2
@@ -33,4 +37,11 @@ test "a waiting link is passed over, but another link to the same report still c
   expect first_report([anns.waiting(), bos, anns]) == 1
   expect counts_at([anns.waiting()]) is none
   expect counts_at([anns.waiting(), anns]) == anns.entry.completed_at
+}
+
+test "a link that counts from a supplement has its time, and a tie goes to the earlier submission" {
+  (anns, bos) = (link(2, 0, 0), link(1, 5, 5))
+  expect [4, 5, 6].map(at => first_report([bos, anns.answered(u8(at))])) == [2, 2, 1]
+  expect first_report([bos.answered(7), anns.answered(7)]) == 2
+  expect counts_at([anns.answered(9), anns.waiting(), anns.answered(3)]) == Moment.from_seconds(3)
 }

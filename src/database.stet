@@ -203,12 +203,16 @@ pub Migrations is db.Schema {
         """,
     ),
     db.step("add_link_label", "alter table link add column label text"),
+    // `answer_number` is the first text to follow a question: 0 for the report's completion, or a
+    // supplement's number. Times could tie, or be out of order between overlapping requests.
     // An older build takes every link to count from the report itself, so it mustn't start.
     db.step(
       "add_link_question",
       """
         alter table link add column question text, add column counts_from bigint default 0,
-          add constraint link_waits_or_counts check (num_nulls(question, counts_from) = 1)
+          add column answer_number bigint,
+          add constraint link_waits_or_counts check (num_nulls(question, counts_from) = 1),
+          add constraint question_has_answer_number check ((question is null) = (answer_number is null))
         """,
     ).block_rollback(),
     db.step(

@@ -9,6 +9,7 @@ import ./access { Findings, Login, Reports, Triager }
 import ./fields { Line, Passage }
 import ./groups { Head }
 import ./supplements
+import ./verdict { Entry }
 
 pub fn add_routes(edit router: http.Router<Login>) {
   router.change("DELETE /findings/:id/reports/:report_id", unlink)
@@ -24,7 +25,14 @@ pub fn add_routes(edit router: http.Router<Login>) {
 data Terms { label: Line?? = none, question: Passage? = none, counts_from: Int? = none }
 Terms is Json { null_is_none = false }
 
-fn read_terms(body: http.Body, sent: http.Later<Terms>, last_supplement: Int) -> Terms {
+// Returns the number that a report's next text will have, where its completion is 0.
+fn next_text(triager: Triager, edit tx: Tx, report_id: Id<Reports>) -> Int {
+  report = error.found(tx.find<Entry>(triager.reports(), report_id))
+  if report.completed_at is none { return 0 }
+  supplements.count(edit tx, access.supplements(triager.staff), report_id) + 1
+}
+
+fn read_terms(body: http.Body, sent: http.Later<Terms>, next: Int) -> Terms {
   if body.bytes.is_empty() { return Terms {} }
   terms = sent.read()
   number = terms.counts_from else return terms
@@ -32,7 +40,7 @@ fn read_terms(body: http.Body, sent: http.Later<Terms>, last_supplement: Int) ->
     fail error.bad_request("send either question or counts_from, and not both")
   }
 
-  if number < 0 or number > last_supplement {
+  if number != 0 and not (1 <= number < next) {
     fail error.bad_request(
       "counts_from must be 0, or the number of one of this report's supplements"
     )
@@ -58,9 +66,8 @@ fn link(
   claim before Triager.links(_, part) { part == id }
 
   head = groups.head_of(triager.staff, edit tx, id)
-  _ = error.found(tx.one<Int>("select id from {triager.reports()} where id = {report_id}"))
-  last_supplement = supplements.count(edit tx, access.supplements(triager.staff), report_id)
-  terms = read_terms(body, sent, last_supplement)
+  next = next_text(triager, edit tx, report_id)
+  terms = read_terms(body, sent, next)
   if has_link(triager, edit tx, id, report_id) {
     if terms == Terms {} { return head }
     fail error.conflict("this finding already has that link", code: "link_exists")
@@ -69,7 +76,7 @@ fn link(
   var counts_from = terms.counts_from
   if counts_from is none and terms.question is none {
     // The flaw may only be described in a supplement, which mustn't get the report's place in line.
-    if last_supplement > 0 {
+    if next > 1 {
       fail error.conflict(
         "this report has supplements, so send counts_from or a question",
         code: "choose_text",
@@ -80,8 +87,9 @@ fn link(
   }
 
   tx.execute("""
-    insert into {triager.links(id)} (finding_id, report_id, label, question, counts_from)
-    values ({id}, {report_id}, {terms.label else none}, {terms.question}, {counts_from})
+    insert into {triager.links(id)} (finding_id, report_id, label, question, answer_number, counts_from)
+    values ({id}, {report_id}, {terms.label else none}, {terms.question},
+      {terms.question.map(_ => next)}, {counts_from})
     """)
   groups.recalculate(triager, edit tx, id)
 }
@@ -109,16 +117,17 @@ fn change_link(
   refuse_if_elsewhere(triager, edit tx, id, report_id)
   if not has_link(triager, edit tx, id, report_id) { fail error.not_found() }
 
-  last_supplement = supplements.count(edit tx, access.supplements(triager.staff), report_id)
-  terms = read_terms(body, sent, last_supplement)
+  next = next_text(triager, edit tx, report_id)
+  terms = read_terms(body, sent, next)
   if terms.label is some(label) {
     tx.must_change("update {triager.links(id)} set label = {label} where report_id = {report_id}")
   }
 
-  // Setting either of these clears the other.
+  // Setting either of these clears the other, and even the same question is asked afresh.
   if terms.question is not none or terms.counts_from is not none {
     tx.must_change("""
-      update {triager.links(id)} set question = {terms.question}, counts_from = {terms.counts_from}
+      update {triager.links(id)} set question = {terms.question},
+        answer_number = {terms.question.map(_ => next)}, counts_from = {terms.counts_from}
       where report_id = {report_id}
       """)
   }

@@ -1004,6 +1004,7 @@ test "on a merged whole, a report counts if any of its links does" {
     shown = ann.get("/reports/1")
     expect column(shown, "findings", "credit") == ["first"]
     expect column(shown, "findings.0.links", "label") == ["Lid", "Whistle"]
+    expect awaited(ann, 1) == ["reporter"]
     expect parts_named(change_link(a, 2, which_lid)) == [b]
 
     _ = separate(b)
@@ -1152,6 +1153,80 @@ test "supplements that are sent at once each get a number, up to the limit" (del
     refused = replies.filter(reply => reply.status() != 201)
     expect refused.size == 1 and is_conflict(refused[0], "too_many_supplements")
     expect column(ann.get("/reports/1"), "supplements", "number")[18..] == ["19", "20"]
+  })
+}
+
+// ## Whose turn it is
+
+fn listed(reader: TestClient, query: Str) -> List<Int> {
+  reply = reader.get("/reports?{query}")
+  List.filled_by(reply.int_at("items.size"), at => reply.int_at("items.{at}.id"))
+}
+
+// Returns whom this report is listed as awaiting, which its reporter and staff have to agree on.
+fn awaited(reporter: TestClient, report: Int) -> List<Text> {
+  parties: List<Text> = ["reporter", "triager"]
+  parties.filter(party => {
+    is_listed = listed(reporter, "awaits={party}").has(report)
+    expect listed(triager(), "awaits={party}").has(report) == is_listed
+    is_listed
+  })
+}
+
+test "a waiting report keeps its promised date, and awaits whoever has yet to reply" {
+  with_server(() => {
+    (ann, bo) = (add_account("ann", :reporter), add_account("bo", :reporter))
+    (id, b) = (submit(ann), add_finding())
+    _ = (link(b, id, which_lid), promise(id, "2099-03-01"))
+    expect finding(b).json_at("first_report_id") == "null"
+    expect finding(b).text_at("disclose_on") == "2099-03-01"
+    expect awaited(ann, id) == ["reporter"] and listed(bo, "awaits=reporter").is_empty()
+
+    _ = supplement(ann, id)
+    expect awaited(ann, id) == ["triager"] and listed(bo, "awaits=triager").is_empty()
+    _ = (change_link(b, id, `{"label":"Lid"}`), link(b, id))
+    expect awaited(ann, id) == ["triager"]
+    _ = change_link(b, id, which_lid)
+    expect awaited(ann, id) == ["reporter"]
+
+    _ = act_on(triager(), id, "reject")
+    expect awaited(ann, id).is_empty() and credits(b) == "ann not_qualified"
+    expect is_conflict(supplement(ann, id), "not_open")
+  })
+}
+
+test "completing a report answers a question, and it can then count from its completion" {
+  with_server(() => {
+    ann = add_account("ann", :reporter)
+    (id, b) = (submit_incomplete(ann), add_finding())
+    _ = link(b, id, which_lid)
+    expect credits(b) == "ann not_qualified" and awaited(ann, id) == ["reporter"]
+    expect is_conflict(supplement(ann, id), "not_complete")
+    expect is_conflict(ann.patch("/reports/{id}", `{"description":"x"}`), "already_linked")
+
+    completed_at = ann.patch("/reports/{id}", last_part).text_at("completed_at")
+    expect credits(b) == "ann needs_info" and awaited(ann, id) == ["triager"]
+    _ = change_link(b, id, from_report)
+    expect credits(b) == "ann first" and awaited(ann, id).is_empty()
+    expect finding(b).text_at("credits.0.counts_at") == completed_at
+  })
+}
+
+test "a report can await both, and the other filters still apply" {
+  with_server(() => {
+    (ann, _, a, b) = set_up_hint()
+    _ = (supplement(ann, 1), change_link(a, 1, which_lid))
+    expect awaited(ann, 1) == ["reporter", "triager"]
+
+    _ = (link(b, submit(ann), which_lid), submit(ann))
+    for reader in [ann, triager()] {
+      expect listed(reader, "awaits=reporter&is_linked=true") == [1, 3]
+      expect listed(reader, "awaits=reporter&is_linked=false").is_empty()
+      expect listed(reader, "awaits=reporter&limit=1") == [1]
+      next = reader.get("/reports?awaits=reporter&limit=1").text_at("next")
+      expect listed(reader, "awaits=reporter&limit=1&after={next}") == [3]
+      expect reader.get("/reports?awaits=admin").status() == 400
+    }
   })
 }
 
@@ -1620,6 +1695,8 @@ fn shown_by_server(reporters: [TestClient]) -> model.Shown {
     }),
     reports_for_reporters: List.filled_by(4, n => shown_report(reporters[reporter_of(n)], n)),
     reports_for_staff: for_staff.map(reply => json.decode<model.Report>(reply.body)),
+    awaiting_triager: listed(triager(), "awaits=triager"),
+    awaiting_reporter: listed(triager(), "awaits=reporter"),
   }
 }
 
@@ -1805,6 +1882,7 @@ const rivals: List<(Action, Action)> = [
   (:supplement(2), :link_with(0, 2, model.Terms { counts_from: 2 })),
   (:supplement(2), :change_link(3, 2, model.Terms { counts_from: 1 })),
   (:supplement(0), :link(3, 0)),
+  (:supplement(2), :change_link(3, 2, model.Terms { question: 0 })),
 ]
 
 // A simulation only reaches a few orders of such long runs. So this slows each call to the database

@@ -80,6 +80,7 @@ pub type Model {
   links: List<(Int, Int)> = [],
   labels: Map<(Int, Int), Int> = Map(),
   bases: Map<(Int, Int), Basis> = Map(),
+  answered: Set<(Int, Int)> = Set(),  // the links whose report has said more since their question
   affected: List<(Int, Int)> = [],
   fixes: Map<(Int, Int), Int> = Map(),
 }
@@ -108,6 +109,11 @@ fn Model.supplements(self, report: Int) -> Int {
   @saved.count(words => words.0 == report and words.1 > 0)
 }
 
+fn Model.save(edit self, report: Int, number: Int) {
+  @saved.push((report, number))
+  @answered.extend(@links.filter(pair => pair.1 == report))
+}
+
 fn Model.closed_to_edits(self, report: Int) -> Answer? {
   if @status(report) != "open" { return :conflict("not_open") }
   if @is_complete(report) { return :conflict("already_complete") }
@@ -122,7 +128,11 @@ fn Model.can_take(self, report: Int, terms: Terms) -> Bool {
 fn Model.set_terms(edit self, pair: (Int, Int), terms: Terms) {
   if terms.label is some(some(label)) { @labels[pair] = label }
   if terms.label is some(none) { _ = @labels.swap_remove(pair) }
-  if terms.question is some(question) { @bases[pair] = :waits_on(question) }
+  if terms.question is some(question) {
+    @bases[pair] = :waits_on(question)
+    @answered.retain(each => each != pair)
+  }
+
   if terms.counts_from is some(number) { @bases[pair] = :counts_from(number) }
 }
 
@@ -147,7 +157,7 @@ pub fn Model.apply(edit self, action: Action) -> Answer {
   match action {
     :complete(report) => {
       if @closed_to_edits(report) is some(refusal) { return refusal }
-      @saved.push((report, 0))
+      @save(report, 0)
     }
     :reword(report, version) => {
       if @closed_to_edits(report) is some(refusal) { return refusal }
@@ -165,7 +175,7 @@ pub fn Model.apply(edit self, action: Action) -> Answer {
       }
 
       if @supplements(report) == 20 { return :conflict("too_many_supplements") }
-      @saved.push((report, @supplements(report) + 1))
+      @save(report, @supplements(report) + 1)
     }
     :withdraw(report) => @withdrawn.add(report)
     :reject(report) => {
@@ -284,6 +294,8 @@ pub data Shown {
   findings: List<(Head, Contents)>,
   reports_for_reporters: List<Report>,
   reports_for_staff: List<Report>,
+  awaiting_triager: List<Int>,
+  awaiting_reporter: List<Int>,
 }
 
 const numbers: List<Int> = [0, 1, 2, 3]
@@ -445,11 +457,23 @@ fn Model.shown_report(self, report: Int, is_for_staff: Bool) -> Report {
   Report { description, status: @status(report), promised_on, supplements, findings }
 }
 
+fn Model.awaiting(self, is_answered: Bool) -> List<Int> {
+  reports = numbers.filter(report => {
+    @status(report) == "open" and @bases.any((pair, basis) => {
+      pair.1 == report and basis is :waits_on(_) and @answered.has(pair) == is_answered
+    })
+  })
+
+  reports.map(report => report + 1)
+}
+
 pub fn Model.shown(self) -> Shown {
   Shown {
     listed: @heads().map(head => @shown_head(head)),
     findings: numbers.map(finding => (@shown_head(finding), @shown_contents(finding))),
     reports_for_reporters: numbers.map(report => @shown_report(report, is_for_staff: false)),
     reports_for_staff: numbers.map(report => @shown_report(report, is_for_staff: true)),
+    awaiting_triager: @awaiting(is_answered: true),
+    awaiting_reporter: @awaiting(is_answered: false),
   }
 }

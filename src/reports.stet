@@ -77,7 +77,10 @@ Report is Row
 
 // ## Reading
 
-data Filter is http.Query { is_linked: Bool? = none }
+type Party = triager | reporter
+Party is Json
+
+data Filter is http.Query { is_linked: Bool? = none, awaits: Party? = none }
 
 fn list_reports(user: Reader, edit tx: Tx, filter: Filter, paging: Paging) -> Page<Report> {
   var rows = access.visible_reports(user)
@@ -85,6 +88,18 @@ fn list_reports(user: Reader, edit tx: Tx, filter: Filter, paging: Paging) -> Pa
     links = access.links_to(rows)
     rows =
       rows.where("{is_linked} = exists (select 1 from {links} l where l.report_id = report.id)")
+  }
+
+  if filter.awaits is some(party) {
+    rows = rows.where("""
+      report.status = 'open' and exists (
+        select 1 from {access.visible_links(user)} l
+        where l.report_id = report.id and l.question is not null
+          and {party is :triager} = (
+            (l.answer_number = 0 and report.completed_at is not null) or exists (
+              select 1 from {access.visible_supplements(user)} s
+              where s.report_id = l.report_id and s.number = l.answer_number)))
+      """)
   }
 
   tx.page<Report>(rows, "id", paging.page())

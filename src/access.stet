@@ -8,6 +8,7 @@ import sql { Row }
 import server/auth
 import server/db { Tx }
 import server/http { SignedIn }
+import server/owned
 import server/row
 import server/row_ids { Id }
 import server/tables
@@ -225,6 +226,9 @@ pub fn supplements(staff: Staff) -> sql.Rows<Supplements> {
 }
 
 pub fn visible_supplements(user: Reader) -> sql.Rows<Supplements> {
+  claim before tables.OfMember.as_parents<Reports>(owner, _) { owner == user.caller.owner() }
+  claim if user.staff is none { owned.Whole.for_staff never called }
+
   if user.staff is some(staff) { return supplements(staff) }
   Supplements.under(Reports.as_parents(user.caller.owner())).readable()
 }
@@ -298,6 +302,9 @@ pub fn Triager.links(self, part: Id<Findings>) -> sql.Writable<Links, sql.Everyo
 pub fn Reporter.links(self) -> sql.Rows<Links> { Links.under(@reports().as_parents()).readable() }
 
 pub fn visible_links(user: Reader) -> sql.Rows<Links> {
+  claim before tables.OfMember.as_parents<Reports>(owner, _) { owner == user.caller.owner() }
+  claim if user.staff is none { owned.Whole.for_staff never called }
+
   if user.staff is some(staff) { return links(staff) }
   Links.under(Reports.as_parents(user.caller.owner())).readable()
 }

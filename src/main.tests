@@ -1394,6 +1394,38 @@ fn send_words(reporter: TestClient, sending: Sending, begun: Int, words: Str) ->
   }
 }
 
+type PrivateText = label | question | supplement
+
+test "a reporter can't tell what another was asked about the same defect, or what they answered" {
+  set_time_limit(5m)
+  secret = each(PrivateText.all)
+  two_worlds.run(with_server, worlds => {
+    (ann, bo, a, b) = set_up_hint()
+    _ = (change_link(b, 2, which_lid), link(a, 2, which_lid))
+    _ = worlds.secretly_either(
+      owner: ann,
+      outsiders: [bo, anonymous()],
+      () => write_privately(secret, ann, b, "heron"),
+      () => write_privately(secret, ann, b, "a much longer plover"),
+    )
+
+    // Both have a supplement with the same number, which counts on the same parts.
+    _ = supplement(ann, 1)
+    expect supplement(bo, 1, "heron").status() == 404
+    expect bo.patch("/reports/1", `{"title":"heron"}`).status() == 404
+    expect supplement(bo, 2, "heron").int_at("number") == 1
+    _ = (change_link(a, 1, from_supplement), change_link(a, 2, from_supplement))
+    expect column(bo.get("/reports/2"), "findings", "credit") == ["duplicate", "needs_info"]
+    expect merge(b, a).status() == 200
+    worlds.also_get(["/reports?awaits=reporter", "/reports?awaits=triager"])
+  })
+}
+
+fn write_privately(secret: PrivateText, ann: TestClient, id: Int, words: Str) -> Reply {
+  if secret is :supplement { return supplement(ann, 1, words) }
+  change_link(id, 1, text_body(secret.name, words))
+}
+
 test "a reporter can't tell who else is on their finding, or what they were promised" {
   set_time_limit(5m)
   is_about_the_date = each(false, true)

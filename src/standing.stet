@@ -39,12 +39,16 @@ pub fn for_staff(entry: Entry, findings: [Finding]) -> List<Standing> {
       and result[at].links == finding.links.map(link => link.for_staff())
   }
 
-  findings.map(finding => Standing {
+  findings.map(finding => standing_with(entry, finding))
+}
+
+fn standing_with(entry: Entry, finding: Finding) -> Standing {
+  Standing {
     id: finding.verdict.id,
     credit: entry.credit(finding.counts_at(), finding.verdict.first_report_id),
     is_fixed: finding.verdict.is_fixed,
     links: finding.links.map(link => link.for_staff()),
-  })
+  }
 }
 
 // A reporter's lists are sorted by these keys, since the findings' own order would say which is
@@ -63,25 +67,89 @@ fn Standing.key(self) -> (Int, Bool, List<LinkKey>) {
   (Int(@credit), @is_fixed, @links.map(link => link.key()))
 }
 
+fn ShownLink.without_id(self) -> ShownLink { ShownLink { ..self, finding_id: none } }
+
 fn Standing.without_ids(self) -> Standing {
-  links = @links.map(link => ShownLink { ..link, finding_id: none }).sorted_by(link => link.key())
+  claim result.id is none and every link in result.links { link.finding_id is none }
+  claim result.credit == @credit and result.is_fixed == @is_fixed
+  claim is_permutation(result.links, @links.map(link => link.without_id()))
+  claim result.links.sorted((one, other) => one.key() < other.key())
+
+  links = @links.map(link => link.without_id()).sorted_by(link => link.key())
   Standing { id: none, credit: @credit, is_fixed: @is_fixed, links }
+}
+
+fn in_order(standings: [Standing]) -> List<Standing> {
+  claim is_permutation(result, standings)
+  claim result.sorted((one, other) => one.key() < other.key())
+
+  standings.sorted_by(shown => shown.key())
 }
 
 pub fn for_reporter(entry: Entry, findings: [Finding]) -> List<Standing> {
   // A reporter is told just what staff are, but for the ids.
   claim is_permutation(result, for_staff(entry, findings).map(shown => shown.without_ids()))
 
-  claim every at in 1..result.size {
-    (one, next) = (result[at - 1], result[at])
-    if one.credit == next.credit {
-      next.is_fixed or not one.is_fixed
-    } else {
-      Int(one.credit) < Int(next.credit)
+  in_order(for_staff(entry, findings).map(shown => shown.without_ids()))
+}
+
+// No order tells a reporter which of a finding's parts is older.
+pub proof fn order_of_links_is_hidden(one: Standing, other: Standing) {
+  require one.credit == other.credit and one.is_fixed == other.is_fixed
+  require is_permutation(
+    one.links.map(link => link.without_id()),
+    other.links.map(link => link.without_id()),
+  )
+
+  claim one.without_ids() == other.without_ids()
+
+  (mine, theirs) = (one.without_ids().links, other.without_ids().links)
+  prove is_permutation(mine, theirs)
+  prove every at in 1..theirs.size {
+    theirs[at - 1].key() < theirs[at].key() or identical(theirs[at - 1], theirs[at])
+  }
+
+  permutation_sorted(mine, theirs, (a, b) => a.key() < b.key())
+}
+
+spec fn has_no_ids(shown: Standing) -> Bool {
+  shown.id is none and every link in shown.links { link.finding_id is none }
+}
+
+proof fn key_has_all_that_is_shown(one: Standing, other: Standing) {
+  require has_no_ids(one) and has_no_ids(other) and one.key() == other.key()
+  claim identical(one, other)
+}
+
+proof fn one_order(one: [Standing], other: [Standing]) {
+  require is_permutation(one, other) and every shown in other { has_no_ids(shown) }
+  claim in_order(one) == in_order(other)
+
+  sorted = in_order(other)
+  prove every shown in sorted { has_no_ids(shown) }
+  prove every at in 1..sorted.size {
+    sorted[at - 1].key() < sorted[at].key() or identical(sorted[at - 1], sorted[at])
+  } by {
+    if sorted[at - 1].key() == sorted[at].key() {
+      key_has_all_that_is_shown(sorted[at - 1], sorted[at])
     }
   }
 
-  for_staff(entry, findings).map(shown => shown.without_ids()).sorted_by(shown => shown.key())
+  permutation_sorted(in_order(one), sorted, (a, b) => a.key() < b.key())
+}
+
+// Nor which finding is.
+pub proof fn order_of_findings_is_hidden(entry: Entry, one: [Finding], other: [Finding]) {
+  require is_permutation(one, other)
+
+  claim for_reporter(entry, one) == for_reporter(entry, other)
+
+  permutation_map(one, other, finding => standing_with(entry, finding))
+  permutation_map(for_staff(entry, one), for_staff(entry, other), shown => shown.without_ids())
+  one_order(
+    for_staff(entry, one).map(shown => shown.without_ids()),
+    for_staff(entry, other).map(shown => shown.without_ids()),
+  )
 }
 
 // It makes no difference to a reporter which findings they are, who else is first, or what was
@@ -97,4 +165,20 @@ pub proof fn reporter_learns_nothing_else(entry: Entry, one: [Finding], other: [
   }
 
   claim for_reporter(entry, one) == for_reporter(entry, other)
+
+  (mine, theirs) = (for_staff(entry, one), for_staff(entry, other))
+  prove every at in 0..one.size { mine[at].without_ids() == theirs[at].without_ids() } by {
+    prove one[at].links.size == other[at].links.size
+    prove every n in 0..one[at].links.size {
+      LabeledLink { ..one[at].links[n], finding_id: 0 }
+        == LabeledLink { ..other[at].links[n], finding_id: 0 }
+    }
+
+    prove one[at].links.map(link => link.bare) == other[at].links.map(link => link.bare)
+    prove mine[at].links.map(link => link.without_id())
+      == theirs[at].links.map(link => link.without_id())
+    order_of_links_is_hidden(mine[at], theirs[at])
+  }
+
+  prove mine.map(shown => shown.without_ids()) == theirs.map(shown => shown.without_ids())
 }

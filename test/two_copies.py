@@ -67,6 +67,38 @@ def largest_report():
     assert call(token, "PATCH", f"/reports/{id}", report)["completed_at"]
 
 
+def largest_exchange():
+    """A report has all its supplements, and the longest question on each of 100 merged parts."""
+    token = add_reporter("questioned")
+    wide = "\U0001F41B"
+    id = call(token, "POST", "/reports", {"title": "t", "product": "p", "description": "d", "impact": "i"})["id"]
+    terms = {"label": wide * 200, "question": wide * 10_000}
+    head, *parts = [add_finding() for _ in range(100)]
+    for part in [head, *parts]:
+        call(ADMIN, "PUT", f"/findings/{part}/reports/{id}", terms)
+    assert len(call(token, "GET", f"/reports/{id}")["findings"]) == 100
+    for part in parts:
+        call(ADMIN, "POST", f"/findings/{part}/merge", {"into": head})
+
+    def answer(_):
+        return call(token, "POST", f"/reports/{id}/supplements", {"text": wide * 10_000}, expected=[201, 409])
+
+    with ThreadPoolExecutor(25) as pool:
+        replies = list(pool.map(answer, range(25)))
+    added = sorted((each for each in replies if "number" in each), key=lambda each: each["number"])
+    assert [each["number"] for each in added] == list(range(1, 21))
+
+    shown = call(token, "GET", f"/reports/{id}")
+    assert shown["supplements"] == added
+    assert shown["findings"][0]["links"] == [{**terms, "counts_from": None}] * 100
+    assert [each["id"] for each in call(token, "GET", "/reports?awaits=triager")["items"]] == [id]
+
+    call(ADMIN, "PATCH", f"/findings/{head}/reports/{id}", terms)
+    call(ADMIN, "PATCH", f"/findings/{parts[0]}/reports/{id}", {"counts_from": 20})
+    [credit] = call(ADMIN, "GET", f"/findings/{head}")["credits"]
+    assert (credit["credit"], credit["counts_at"]) == ("first", added[-1]["added_at"])
+
+
 def many_parts():
     """A refusal names every part, however long that makes its message."""
     product = call(ADMIN, "POST", "/products", {"name": "Kettle"})["id"]
@@ -126,6 +158,7 @@ try:
         wait_until_serving(port)
     busy_day()  # This comes first, since it checks every finding that there is.
     largest_report()
+    largest_exchange()
     many_parts()
 finally:
     for server in servers:

@@ -309,13 +309,6 @@ pub fn visible_links(user: Reader) -> sql.Rows<Links> {
   Links.under(Reports.as_parents(user.caller.owner())).readable()
 }
 
-pub data LinkedReport is Row { report_id: Int }
-
-// Has a row for each link to one of these reports.
-pub fn links_to(rows: sql.Rows<Reports>) -> sql.Rows<LinkedReport> {
-  "select report_id from {all_links()} link join {rows} on report.id = link.report_id"
-}
-
 // ## Every caller's rows
 // A reporter who completes or withdraws a report can move the credit, so recalculating has to reach
 // rows that its caller can't see. package.stet lets no module but groups.stet call these.

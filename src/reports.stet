@@ -85,7 +85,7 @@ data Filter is http.Query { is_linked: Bool? = none, awaits: Party? = none }
 fn list_reports(user: Reader, edit tx: Tx, filter: Filter, paging: Paging) -> Page<Report> {
   var rows = access.visible_reports(user)
   if filter.is_linked is some(is_linked) {
-    links = access.links_to(rows)
+    links = access.visible_links(user)
     rows =
       rows.where("{is_linked} = exists (select 1 from {links} l where l.report_id = report.id)")
   }
@@ -145,9 +145,8 @@ fn submit(reporter: Reporter, edit tx: Tx, draft: Draft) -> Created<Report> {
     """)))
 }
 
-fn is_linked(edit tx: Tx, rows: sql.Rows<Reports>, id: Id<Reports>) -> Bool {
-  tx.one<Int>("select report_id from {access.links_to(rows)} l where report_id = {id} limit 1")
-    is not none
+fn is_linked(reporter: Reporter, edit tx: Tx, id: Id<Reports>) -> Bool {
+  tx.one<Int>("select report_id from {reporter.links()} where report_id = {id} limit 1") is not none
 }
 
 fn amend(
@@ -172,7 +171,7 @@ fn amend(
   before = find_draft(edit tx, rows.read_only(), id)
   is_rewrite =
     body.read().at("title").value() is :null or not patch.applied_to(before).only_adds_to(before)
-  if is_rewrite and is_linked(edit tx, rows.read_only(), id) {
+  if is_rewrite and is_linked(reporter, edit tx, id) {
     fail error.conflict("a linked report can only be filled in", code: "already_linked")
   }
 

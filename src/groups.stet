@@ -142,6 +142,12 @@ data LinkInGroup is Row { head_id: Int, link: LabeledLink }
 
 // Returns each group that this report is linked to, with those links.
 fn findings_of(user: Reader, edit tx: Tx, report_id: Id<Reports>) -> List<Finding> {
+  claim if succeeds {
+    any verdicts_for_report(_, asked) returned verdicts {
+      asked == report_id and result.map(finding => finding.verdict) == verdicts
+    }
+  }
+
   rows = tx.all<LinkInGroup>("""
     select part.head_id, entry.*, link.*, added.added_at from {access.visible_links(user)}
       join {access.all_entries()} entry on entry.id = link.report_id

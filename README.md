@@ -2,7 +2,7 @@
 
 An HTTP service on Postgres that groups outside security reports under the defects they describe, and recalculates who gets credit whenever the grouping changes.
 
-A report is *complete* once it has a product, a description and an impact. Triagers link it to a *finding* for each flaw that it describes. Of a finding's reports that are complete and neither withdrawn nor rejected, the one that was complete first has the first credit, and a tie goes to the earlier submission. Merged findings share one first credit, the earliest disclosure date that was promised, and one list of products to fix. NOTES.md has the finer rules.
+A report is *complete* once it has a product, a description and an impact. Triagers link it to a *finding* for each flaw that it describes. If a report only hints at a flaw, they can ask a *question* on that link, and its reporter answers with a *supplement*. Of a finding's reports that are complete and neither withdrawn nor rejected, the first credit goes to the one whose accepted words were saved first, and a tie goes to the earlier submission. Merged findings share one first credit, the earliest disclosure date that was promised, and one list of products to fix. NOTES.md has the finer rules.
 
 ## Running it
 Build it with `stet release`, and give it an empty database on Postgres 14 or later. It creates its own tables, and any number of copies can share them.
@@ -19,12 +19,14 @@ It listens on `HOST` (127.0.0.1) and `PORT` (8080). If it's reached by a domain 
     api $ADMIN_TOKEN PUT /findings/1/reports/1
     api $ANN GET /reports/1
 
-The last reply ends with `"findings":[{"credit":"first","is_fixed":false}]}`.
+The last reply ends with `"findings":[{"credit":"first","is_fixed":false,"links":[{"label":null,"question":null,"counts_from":0}]}]}`.
+
+When you upgrade from a build that has no questions, stop its copies first. One that's still serving takes every link to count from the report itself, and it won't start again once the database is migrated.
 
 ### In public, you need a proxy that limits each caller's rate
 Anyone may sign up, and the service limits no caller's rate but that of signing up. So without such a proxy:
 - **A stranger can fill the database.** One account can store 1,000 reports, which can be 80 MB, in seconds, and they're never deleted. Idempotency keys are kept for a day, and there's no limit on how many.
-- **A rival can take someone's first credit.** A report is dated when it's saved, and a change that conflicts with others counts from its last try. So a rival who floods a finding with edits to their own reports can hold up another's, and get in ahead of it.
+- **A rival can take someone's first credit.** A report or a supplement is dated when it's saved, and a change that conflicts with others counts from its last try. So a rival who floods a finding with edits to their own reports can hold up another's, and get in ahead of it.
 
 Behind the proxy, set `STET_BEHIND_PROXY=https`, or all callers share one address's limit on signing up.
 
@@ -37,15 +39,17 @@ Callers send a bearer token. A triager can do all that staff can, and an admin a
 | Anyone | `GET /healthz` | Says whether it's serving |
 | Reporter | `POST /reports` `{title, product?, description?, impact?}` | Submits a report |
 | Reporter | `PATCH /reports/:id` | Changes those fields, until it's complete. While it's linked, it can only fill in missing ones |
+| Reporter | `POST /reports/:id/supplements` `{text}` | Answers a question, and returns `number`, `text` and `added_at` |
 | Reporter | `POST /reports/:id/withdraw` | Gives up its credit |
-| Reporter, staff | `GET /reports?is_linked=` | Lists a reporter's own reports, or everyone's for staff |
-| Reporter, staff | `GET /reports/:id` | Shows its text and, for each finding, `is_fixed` and a `credit` of `first`, `duplicate` or `not_qualified` |
+| Reporter, staff | `GET /reports?is_linked=&awaits=` | Lists a reporter's own reports, or everyone's for staff |
+| Reporter, staff | `GET /reports/:id` | Shows its text, its `supplements` and, for each finding, `is_fixed`, its `links` and a `credit` of `first`, `duplicate`, `needs_info` or `not_qualified` |
 | Staff | `GET /findings?is_fixed=&disclose_by=` | Lists findings, with merged ones as one |
 | Staff | `GET /findings/:id` | Shows the merged whole, with its parts, products, fixes and credits |
 | Staff | `GET /products` | Lists the products |
 | Triager | `POST /products` `{name}` | Adds a product |
 | Triager | `POST /findings`, `PATCH /findings/:id` `{summary}` | Adds or rewords a finding. Keep attack details out of it |
-| Triager | `PUT`, `DELETE /findings/:id/reports/:report_id` | Links or unlinks a report |
+| Triager | `PUT`, `PATCH /findings/:id/reports/:report_id` `{label?, question?, counts_from?}` | Links a report, or changes that link |
+| Triager | `DELETE /findings/:id/reports/:report_id` | Unlinks it, which drops those fields but no supplement |
 | Triager | `POST /findings/:id/merge` `{into}` | Merges it into another |
 | Triager | `POST /findings/:id/separate` | Undoes its merge. What was merged into it leaves with it |
 | Triager | `PUT`, `DELETE /findings/:id/products/:product_id` | Says whether it affects a product |
@@ -55,51 +59,68 @@ Callers send a bearer token. A triager can do all that staff can, and an admin a
 | Admin | `GET /accounts`, `POST /accounts` `{name, role}` | Lists or adds accounts. A role is `reporter`, `staff`, `triager` or `admin` |
 | Admin | `POST /accounts/:id/token` | Replaces a token, which is also how to shut someone out |
 
-Each *part* of a merged finding keeps its own links, products and fixes, and a request changes only those of the part whose id is in its path. If that part doesn't have the link or list the product but other parts do, unlinking, removing the product, and recording or taking back its fix get 409 `other_part`. So does taking back a fix that only other parts have. The message gives those parts' ids, in rising order. If no part has the link or lists the product, it's 404. Where several parts have the same one, the others keep theirs, which still count for the whole.
+Each *part* of a merged finding keeps its own links, products and fixes, and a request changes only those of the part whose id is in its path. If that part doesn't have the link or list the product but other parts do, changing the link, unlinking, removing the product, and recording or taking back its fix get 409 `other_part`. So does taking back a fix that only other parts have. The message gives those parts' ids, in rising order. If no part has the link or lists the product, it's 404. Where several parts have the same one, the others keep theirs, which still count for the whole.
 
 While an incomplete report is linked to any finding, an edit that would change or clear a field that has text gets 409 `already_linked`, and none of it is applied. Sending the same text again isn't a change, and the refusals `not_open` and `already_complete` come first.
 
-A description or an impact has up to 10,000 characters, and any other text 200. A list returns up to 100 `items`, or `limit`, and a `next` to pass as `after`. A write that's sent again with the same `Idempotency-Key` header isn't done twice, except for replacing a token.
+A description, an impact, a question or a supplement has up to 10,000 characters, and any other text 200. A list returns up to 100 `items`, or `limit`, and a `next` to pass as `after`. A write that's sent again with the same `Idempotency-Key` header isn't done twice, except for replacing a token.
+
+### Asking for more
+A link either waits on a `question`, or has a `counts_from`, which is 0 for the report itself or a supplement's number. Setting one clears the other. Its `label` tells the reporter which flaw is meant. Each standing and each credit has that report's `links` to the merged whole, and only staff are shown their `finding_id`.
+- **Linking** with neither field counts from 0, or gets 409 `choose_text` if the report has supplements. If that part has the link already, any field gets 409 `link_exists`.
+- **Changing a link** keeps the fields that are left out, and a null label clears it. Here and in linking, it's 400 to send both `question` and `counts_from`, a null for either, or a number that the report doesn't have.
+- **A supplement** is numbered from 1, and is never changed or removed. Its 409 refusals, in order, are `not_open`, `not_complete`, `no_question` if none of the report's links is waiting, and `too_many_supplements` if it has 20.
+- **A link's time** is the report's `completed_at` for 0, or else that supplement's `added_at`. A credit's `counts_at` is the earliest of its links' times, or null. Credits are listed by it, nulls last, and then by submission.
+- **A report whose links to a finding are all waiting** doesn't qualify there, and has `needs_info` if it otherwise would. Its promised date still counts.
+- **`awaits=triager`** lists open reports with a waiting link whose question was followed by a supplement, or by the report's completion. `awaits=reporter` lists those with one that wasn't. Sending a question again asks it afresh.
+
+A report or a finding is shown with all its links at once. That works with 1,000 of the longest questions, which make a reply of 40 MB, but with 3,000 it passes the server's limits on one request and gets 500.
 
 ## What's proved, checked and tested
-**Proved,** in src/verdict.stet, for any list of a finding's reports and products:
-- If any report qualifies, exactly one has the first credit, and otherwise none has. No qualifying report was complete before it, or was complete at the same time and submitted earlier.
+**Proved,** in src/verdict.stet, for any list of a finding's links and products:
+- If any report qualifies, exactly one has the first credit, and otherwise none has. No qualifying report has a link with an earlier time, or has one with the same time and was submitted earlier.
+- A report's time on a finding is the earliest of its links' times, and a waiting link has none.
+- A report whose links are waiting, or count from later supplements, never beats an open one that counts from its own earlier completion. An open report whose supplement is accepted beats all those that were completed and supplemented after it.
 - The order of linking and merging doesn't change which that is, and a merge gives it to one of the two findings' first reports.
 - The disclosure date is the earliest that was promised on any report that's linked now.
 - A finding is fixed exactly when it affects at least one product and each has a fix. If merged findings share a product, one fix for it is enough.
 
-The times here are when each change was saved, which can be a little after it arrived. Reading those lists from the database and saving the answers aren't proved, but the database checks the outcome (below).
+The times here are when each change was saved, which can be a little after it arrived. Reading those lists from the database and saving the answers aren't proved, but the database checks the outcome (below). The order of a finding's credits, and that each is worked out from its own report's links, are only tested.
 
-**Proved,** of the credit that a report's reader is shown, given its findings' stored answers (src/standing.stet, src/groups.stet):
-- A reporter is shown the same credit and fixed state for each finding as staff are, with no id, and in an order that doesn't tell which finding is older.
+**Proved,** of the credit that a report's reader is shown, given its links and its findings' stored answers (src/standing.stet, src/groups.stet):
+- A reporter is shown the same credit, fixed state and links for each finding as staff are, with no ids, and in an order that doesn't tell which finding or part is older.
 - It makes no difference to that list which findings they are, who else is first, or what was promised to anyone else.
-- If the stored first report is the right one, a qualifying report is called a duplicate exactly when another was ahead of it.
+- If the stored first report is the right one, a qualifying report is called a duplicate exactly when another was ahead of each of its links. An open, complete report has `needs_info` exactly when none of its links has a time.
 
-The query that finds a report's findings isn't proved. Recalculating uses the same one, so the database refuses a change that misses a finding whose answers it should have moved. It's only tested that it finds no others, and that the report which is read is the one that was asked for.
+The query that finds a report's findings isn't proved. Recalculating uses the same one, so the database refuses a change that misses a finding whose answers it should have moved. It's only tested that it finds no others, that each is given the right links, and that the report which is read is the one that was asked for.
 
 **Proved, or checked by the compiler,** of the rows that code can reach (src/access.stet, src/main.stet):
-- A reporter's request is given only that reporter's own reports.
-- Any other reports, findings, links or fixes need a staff caller. The exception is the code that works out credit, which reads them without their text, and saves a finding's answers.
+- A reporter's request is given only that reporter's own reports. The links and supplements that they're shown are looked up under their own id, and never as staff.
+- Any other reports, supplements, findings, links or fixes need a staff caller. The exception is the code that works out credit, which reads them without their text, and saves a finding's answers.
 - Merging and separating never take write access to links, affected products, fixes or reports.
-- The six routes for links, affected products and fixes each ask to write those rows only for the part in their path. That they're given no others is only tested.
+- Adding a supplement never saves a finding's answers.
+- The seven routes for links, affected products and fixes each ask to write those rows only for the part in their path. That they're given no others is only tested.
 
-This trusts sign-in and the server library, and a proof can't see inside a SQL statement. So the rule that reporters never see each other's text is only tested as a whole.
+This trusts sign-in and the server library, and a proof can't see inside a SQL statement. So the rule that reporters never see each other's text, labels or questions is only tested as a whole.
 
 **Checked by the database at every commit,** whichever route or program made it:
 - Each finding's stored first report, disclosure date and fixed state agree with its rows.
 - A report is dated by the change that submits it, and by the one that completes it. Those times and its reporter never change.
 - A report's text can't change once it's complete, or while it's rejected or withdrawn.
 - While a report is linked, a field that has text can't be changed or cleared.
+- A link either has a question or counts from a text, which is its report or one of that report's supplements.
+- A supplement is dated by the change that adds it, and is never changed or removed.
 - A withdrawal is final, and a promise is never put back.
 
 **Only tested:**
-- No reply to a reporter depends on what another wrote, on who else is behind them on a finding, or on another's promised date. Scenes with edits, merges, separations and refusals are played with and without each secret, and compared. Timing isn't compared.
+- No reply to a reporter depends on what another wrote or answered, on their labels and questions, on who else is behind them on a finding, or on another's promised date. Scenes with edits, merges, separations and refusals are played with and without each secret, and compared. Timing isn't compared.
 - Each role's valid requests are accepted, and refused from every other role. Generated requests also try every route for leaks, wrong roles and crashes.
 - A token that's been replaced does nothing more, on any route, even in a request that was still being sent.
 - Separating undoes a merge, and leaves every row as it was. No request changes the links, products or fixes of a part that it doesn't name.
-- Long random sequences of triage are compared with a plain model, on each refusal, and on each finding's parts, products, fix versions and credits.
+- Long random sequences of triage are compared with a plain model, on each refusal, on each finding's parts, products, fix versions, credits and links, and on whom each report awaits.
 - A linked report can still be filled in, and a rewrite gets 409. That's tried with every mix of fields, and while the report is being linked.
-- Callers who act at once leave the right credit, and none is turned away for it. That's tried on 19 pairs of requests that start up to twelve database calls apart, on six requests in many orders, and with 32 callers on two copies of the server.
+- Callers who act at once leave the right credit, and none is turned away for it. That's tried on 28 pairs of requests that start up to twelve database calls apart, on six requests in many orders, and with 32 callers on two copies of the server.
+- Supplements that are sent at once each get their own number, and stop at 20.
 - A merge or a separation is whole or not made, under each single fault that the simulator offers, such as a crash or a lost reply.
 
 `stet prove --thorough` and `stet test --thorough --scripts` run all of that, with 16 seeds of the generated requests. slow/whole_search.sh runs all 128, in about ten minutes.

@@ -123,4 +123,4 @@ This trusts sign-in and the server library, and a proof can't see inside a SQL s
 - Supplements that are sent at once each get their own number, and stop at 20.
 - A merge or a separation is whole or not made, under each single fault that the simulator offers, such as a crash or a lost reply.
 
-`stet prove --thorough` and `stet test --thorough --scripts` run all of that, with 16 seeds of the generated requests. slow/whole_search.sh runs all 128, in about ten minutes.
+`stet prove --thorough` and `stet test --thorough --scripts` run all of that, with 16 seeds of the generated requests. slow/whole_search.sh runs all 128, in about a quarter of an hour.

@@ -1,6 +1,6 @@
 #!/bin/sh
-# Runs the request search with all 128 seeds, where the gate has time for 16. It takes about ten
-# minutes. A test can't read a setting, so this widens the seed's type in a copy of the project.
+# Runs the request search with all 128 seeds, where the gate has time for 16. It takes a quarter
+# of an hour. A test can't read a setting, so this widens the seed's type in a copy of the project.
 set -eu
 cd "$(dirname "$0")/.."
 copy=$(mktemp -d)

@@ -1606,7 +1606,7 @@ fn set_up_reporter(name: Str) -> Customer {
   _ = change_link(a, report, from_report)
   _ = change_link(a, report, json.object().put("label", name).put("question", name).finish())
   _ = supplement(reporter, report, name)
-  _ = (link(b, report, which_lid), unlink(b, report), link(b, report, from_supplement))
+  _ = (link(b, report, from_supplement), unlink(b, report), link(b, report, from_supplement))
 
   // The test takes a merge that's sent twice for one that only works once, and then does less.
   _ = (merge(a, b), separate(a), merge(b, a))
@@ -1958,15 +1958,18 @@ fn is_explained(before: Model, calls: [(Action, Answer)], shown: model.Shown) ->
 }
 
 // One simulation only has time for about 40 faults, so they're shared out.
-type FaultShare = on_requests | on_replies | all_others
+type FaultShare = on_requests | on_replies | delays | all_others
 
 fn send_with_faults(share: FaultShare, reporters: [TestClient], action: Action) -> Reply {
   on_requests: List<sim.FaultKind> = [:lost_request, :outage]
   on_replies: List<sim.FaultKind> = [:lost_reply, :cut_short]
+  delays: List<sim.FaultKind> = [:slow]
   match share {
     :on_requests => simulate(only: on_requests, () => send(reporters, action))
     :on_replies => simulate(only: on_replies, () => send(reporters, action))
-    :all_others => simulate(except: on_requests + on_replies, () => send(reporters, action))
+    :delays => simulate(only: delays, () => send(reporters, action))
+    :all_others =>
+      simulate(except: on_requests + on_replies + delays, () => send(reporters, action))
   }
 }
 

@@ -52,6 +52,7 @@ Callers send a bearer token. A triager can do all that staff can, and an admin a
 | Triager | `DELETE /findings/:id/reports/:report_id` | Unlinks it, which drops those fields but no supplement |
 | Triager | `POST /findings/:id/merge` `{into}` | Merges it into another |
 | Triager | `POST /findings/:id/separate` | Undoes its merge. What was merged into it leaves with it |
+| Triager | `POST /findings/:id/split` `{summary, report_ids}` | Moves 1 to 100 of its reports to a new finding, and returns that |
 | Triager | `PUT`, `DELETE /findings/:id/products/:product_id` | Says whether it affects a product |
 | Triager | `PUT` `{version}`, `DELETE /findings/:id/products/:product_id/fix` | Records or takes back a fix |
 | Triager | `PUT /reports/:id/promise` `{disclose_on}` | Promises its reporter a date, such as `2027-06-30` |

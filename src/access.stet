@@ -299,6 +299,17 @@ pub fn Triager.links(self, part: Id<Findings>) -> sql.Writable<Links, sql.Everyo
   Links.whole(Reports.whole()).for_staff(@staff.caller).restrict_to("finding_id = {part}")
 }
 
+// One part's links, which a write has to hand to that other finding.
+pub fn Triager.moving_links(
+  self,
+  part: Id<Findings>,
+  to: Id<Findings>,
+) -> sql.Writable<Links, sql.Everyone> {
+  Links.whole(Reports.whole())
+    .for_staff(@staff.caller)
+    .restrict_to("finding_id = {part}", after_write: "finding_id = {to}")
+}
+
 pub fn Reporter.links(self) -> sql.Rows<Links> { Links.under(@reports().as_parents()).readable() }
 
 pub fn visible_links(user: Reader) -> sql.Rows<Links> {

@@ -1,4 +1,4 @@
-// Triagers create, merge and separate findings. Staff read them.
+// Triagers create, merge, separate and split findings. Staff read them.
 import error
 import format { Flat }
 import json { Json }
@@ -9,7 +9,7 @@ import server/http { Created }
 import server/row
 import server/row_ids { Id }
 import server/verbs { Verbs }
-import ./access { Findings, Login, Staff, Triager }
+import ./access { Findings, Login, Reports, Staff, Triager }
 import ./fields { Line, Paging }
 import ./groups { Head }
 import ./standing { LabeledLink, ShownLink }
@@ -22,6 +22,7 @@ pub fn add_routes(edit router: http.Router<Login>) {
   router.change("PATCH /findings/:id", reword)
   router.change("POST /findings/:id/merge", merge)
   router.change("POST /findings/:id/separate", separate)
+  router.change("POST /findings/:id/split", split)
 }
 
 // ## Reading
@@ -130,12 +131,16 @@ fn credit_of(head: Head, own: [Linked]) -> ReportCredit {
 data Wording is Json { summary: Line }
 
 fn add_finding(triager: Triager, edit tx: Tx, new: Wording) -> Created<Head> {
+  Created(insert_finding(triager, edit tx, new.summary))
+}
+
+fn insert_finding(triager: Triager, edit tx: Tx, summary: Line) -> Head {
   // A new finding is its own head, so its id is needed first.
   id = row.required(tx.execute_one<Int>("select nextval('finding_id_seq')"))
-  Created(row.required(tx.execute_one<Head>("""
-    insert into {triager.findings()} (id, head_id, summary) values ({id}, {id}, {new.summary})
+  row.required(tx.execute_one<Head>("""
+    insert into {triager.findings()} (id, head_id, summary) values ({id}, {id}, {summary})
     returning *
-    """)))
+    """))
 }
 
 fn reword(triager: Triager, edit tx: Tx, id: Id<Findings>, new: Wording) -> Head {
@@ -193,4 +198,36 @@ fn separate(triager: Triager, edit tx: Tx, id: Id<Findings>) -> Head {
     """)
   _ = groups.recalculate(triager, edit tx, old_head.id)
   groups.recalculate(triager, edit tx, id)
+}
+
+type ReportIds = List<Id<Reports>>
+  where 1 <= it.size <= 100 and Set.of(it).size == it.size, "must have 1 to 100 different ids"
+
+data Split is Json { summary: Line, report_ids: ReportIds }
+
+// Moves some of this part's links to a new finding.
+fn split(triager: Triager, edit tx: Tx, id: Id<Findings>, wanted: Split) -> Created<Head> {
+  old_head = groups.head_of(triager.staff, edit tx, id)
+  found = tx.all<Id<Reports>>("""
+    select report_id from {access.links(triager.staff)}
+    where finding_id = {id} and report_id = any({wanted.report_ids})
+    """)
+  if found.size < wanted.report_ids.size { fail error.not_found() }
+
+  new = insert_finding(triager, edit tx, wanted.summary)
+  tx.execute("""
+    insert into {triager.affected(new.id)} (finding_id, product_id)
+    select distinct {new.id}, affected.product_id
+    from {access.findings(triager.staff)}
+      join {access.affected(triager.staff)} on affected.finding_id = finding.id
+    where finding.head_id = {old_head.id}
+    """)
+
+  // The rows themselves move, so each keeps its terms, and whether its question was answered.
+  tx.execute("""
+    update {triager.moving_links(id, new.id)} set finding_id = {new.id}
+    where report_id = any({wanted.report_ids})
+    """)
+  _ = groups.recalculate(triager, edit tx, id)
+  Created(groups.recalculate(triager, edit tx, new.id))
 }

@@ -1230,6 +1230,166 @@ test "a report can await both, and the other filters still apply" {
   })
 }
 
+// ## Splitting
+
+fn split_body(reports: [Int], summary: Str = "Lid") -> Text {
+  json.object().put("summary", summary).put("report_ids", reports).finish()
+}
+
+fn split(id: Int, reports: [Int]) -> Reply {
+  triager().post("/findings/{id}/split", split_body(reports))
+}
+
+// Returns the new finding's id.
+fn split_off(id: Int, reports: [Int]) -> Int {
+  reply = split(id, reports)
+  expect reply.status() == 201
+  reply.int_at("id")
+}
+
+// Ann's, Bo's and Cy's reports, which are 1, 2 and 3, are linked to the finding that's returned. It
+// affects Kettle and Toaster, which are 1 and 2.
+fn set_up_two_flaws() -> (TestClient, TestClient, TestClient, Int) {
+  ann = add_account("ann", :reporter)
+  (bo, cy, a) = (add_account("bo", :reporter), add_account("cy", :reporter), add_finding())
+  for reporter in [ann, bo, cy] { _ = link(a, submit(reporter)) }
+  for name in ["Kettle", "Toaster"] { _ = affect(a, add_product(name)) }
+  _ = (promise(1, "2099-03-01"), promise(3, "2099-06-01"))
+  (ann, bo, cy, a)
+}
+
+test "after a split, each finding has the credits and the date of its own reports" {
+  with_server(() => {
+    (_, bo, _, a) = set_up_two_flaws()
+    reply = split(a, [2, 3])
+    expect reply.status() == 201
+    expect reply.body
+      == `{"id":2,"summary":"Lid","first_report_id":2,"disclose_on":"2099-06-01","is_fixed":false}`
+    expect credits(2) == "bo first, cy duplicate" and credits(a) == "ann first"
+    expect finding(a).text_at("disclose_on") == "2099-03-01"
+    expect finding(a).text_at("summary") == "A made-up defect"
+    expect column(bo.get("/reports/2"), "findings", "credit") == ["first"]
+  })
+}
+
+test "a finding that's split off has the old one's products, and none of its fixes" {
+  with_server(() => {
+    (ann, _, _, a) = set_up_two_flaws()
+    _ = (fix(a, 1, "1.1"), fix(a, 2, "1.2"))
+    (versions, n) = (finding(a).json_at("products"), split_off(a, [1]))
+    expect is_fixed(finding(a)) and credits(a) == "bo first, cy duplicate"
+    expect finding(a).text_at("disclose_on") == "2099-06-01"
+    expect finding(n).json_at("products")
+      == `[{"id":1,"name":"Kettle","listed_by":[2],"fixes":[]},`
+        + `{"id":2,"name":"Toaster","listed_by":[2],"fixes":[]}]`
+    expect finding(n).text_at("disclose_on") == "2099-03-01"
+    expect ann.get("/reports/1").json_at("findings")
+      == `[{"credit":"first","is_fixed":false,"links":[` + plain_link + `]}]`
+
+    expect not is_fixed(fix(n, 1)) and is_fixed(fix(n, 2))
+    expect finding(a).json_at("products") == versions
+  })
+}
+
+test "a link that's split off keeps its label and its question, answered or not" {
+  with_server(() => {
+    (ann, _, cy, a) = set_up_two_flaws()
+    _ = (change_link(a, 1, `{"label":"Lid","question":"Which lid?"}`), supplement(ann, 1))
+    _ = change_link(a, 3, `{"question":"Which model?"}`)
+    before = (ann.get("/reports/1").body, cy.get("/reports/3").body)
+
+    n = split_off(a, [1, 3])
+    expect finding(n).json_at("first_report_id") == "null"
+    expect credits(n) == "ann needs_info, cy needs_info"
+    expect (ann.get("/reports/1").body, cy.get("/reports/3").body) == before
+    expect awaited(ann, 1) == ["triager"] and awaited(cy, 3) == ["reporter"]
+  })
+}
+
+test "a link that's split off keeps its time, and its report keeps its other links" {
+  with_server(() => {
+    (ann, _, _, a) = set_up_two_flaws()
+    (_, added, b) = (change_link(a, 1, which_lid), supplement(ann, 1), add_finding())
+    _ = (change_link(a, 1, from_supplement), link(b, 1, from_report))
+
+    n = split_off(a, [1, 3])
+    expect credits(n) == "cy first, ann duplicate" and credits(b) == "ann first"
+    expect finding(n).text_at("credits.1.counts_at") == added.text_at("added_at")
+  })
+}
+
+test "all of a finding's reports can be split off, even those that don't qualify" {
+  with_server(() => {
+    (ann, _, cy, a) = set_up_two_flaws()
+    _ = act_on(ann, 1, "withdraw")
+    n = split_off(a, [1, 2, 3])
+    emptied = finding(a)
+    expect credits(a) == "" and column(emptied, "products", "name") == ["Kettle", "Toaster"]
+    expect emptied.json_at("first_report_id") == "null" and emptied.json_at("disclose_on") == "null"
+    expect credits(n) == "ann not_qualified, bo first, cy duplicate"
+    expect finding(n).text_at("disclose_on") == "2099-03-01"
+
+    // The new finding can be split and merged in its turn.
+    _ = (act_on(triager(), 2, "reject"), link(n, submit_incomplete(cy)))
+    next = split_off(n, [4, 2])
+    expect credits(next) == "bo not_qualified, cy not_qualified"
+    expect merge(n, a).int_at("first_report_id") == 3
+  })
+}
+
+test "a split that's refused changes nothing" {
+  with_server(() => {
+    (ann, _, _, a) = set_up_two_flaws()
+    (sam, dis) = (add_account("sam", :staff), submit(add_account("di", :reporter)))
+    _ = link(add_finding(), dis)
+    before = stored_work()
+    expect split(a, [2, dis]).status() == 404 and split(99, [2]).status() == 404
+    for unknown in [99, 0, -1, Int.max_value()] { expect split(a, [2, unknown]).status() == 404 }
+    expect split(a, List.filled_by(100, at => at + 1)).status() == 404
+
+    bad_bodies: List<Text> = [
+      split_body([]),
+      split_body([2, 2]),
+      split_body([2, 3, 2]),
+      split_body(List.filled_by(101, at => at + 1)),
+      split_body([2], " "),
+      split_body([2], "é".repeat(201)),
+      split_body([2], "a\0b"),
+      `{"summary":"Lid"}`,
+      `{"report_ids":[2]}`,
+      `{"summary":"Lid","report_ids":null}`,
+      `{"summary":"Lid","report_ids":2}`,
+      `{"summary":"Lid","report_ids":[null]}`,
+      `{"summary":"Lid","report_ids":["2"]}`,
+      `{"summary":"Lid","report_ids":[2.5]}`,
+      `{"summary":"Lid","report_ids":[2],"colour":"red"}`,
+      "",
+    ]
+    for body in bad_bodies {
+      expect triager().post("/findings/{a}/split", body).status() == 400
+    }
+
+    expect split(99, []).status() == 400
+    for other in [ann, sam] {
+      expect other.post("/findings/{a}/split", split_body([1])).status() == 403
+    }
+
+    expect stored_work() == before
+  })
+}
+
+test "a retry doesn't split twice, even if a reply is lost" {
+  with_server(() => {
+    (_, _, _, a) = set_up_two_flaws()
+    (keyed, path) = (triager().with_header("idempotency-key", "k"), "/findings/{a}/split")
+    _ = simulate(only: [:lost_reply], () => keyed.post(path, split_body([2])))
+    (one, other) = (keyed.post(path, split_body([2])), keyed.post(path, split_body([2])))
+    expect one.status() == 201 and other.status() == 201 and one.body == other.body
+    expect column(triager().get("/findings"), "items", "id") == ["1", one.text_at("id")]
+    expect split(a, [2]).status() == 404
+  })
+}
+
 // ## What a reporter sees
 
 test "a report that describes two flaws has a standing with each" {
@@ -1475,6 +1635,13 @@ fn duties() -> List<Duty> {
     Duty { roles: triage, method: "DELETE", path: "/findings/1/reports/1" },
     Duty { roles: triage, method: "POST", path: "/findings/2/merge", body: `{"into":1}` },
     Duty { roles: triage, method: "POST", path: "/findings/2/separate" },
+    Duty {
+      roles: triage,
+      method: "POST",
+      path: "/findings/2/split",
+      body: split_body([2]),
+      status: 201,
+    },
     Duty { roles: triage, method: "PUT", path: "/findings/1/products/1" },
     Duty {
       roles: triage,
@@ -1607,6 +1774,8 @@ fn set_up_reporter(name: Str) -> Customer {
   _ = change_link(a, report, json.object().put("label", name).put("question", name).finish())
   _ = supplement(reporter, report, name)
   _ = (link(b, report, from_supplement), unlink(b, report), link(b, report, from_supplement))
+  _ = triager().post("/findings/{b}/split", split_body([linked, report], name))
+  _ = (link(b, linked), link(b, report, from_supplement))
 
   // The test takes a merge that's sent twice for one that only works once, and then does less.
   _ = (merge(a, b), separate(a), merge(b, a))

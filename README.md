@@ -77,6 +77,11 @@ A link either waits on a `question`, or has a `counts_from`, which is 0 for the 
 
 A report or a finding is shown with all its links at once. That works with 1,000 of the longest questions, which make a reply of 40 MB, but with 3,000 it passes the server's limits on one request and gets 500.
 
+### Splitting a finding
+A split moves each link as it is, with its label and its question or `counts_from`, and an answered question stays answered. Any linked report can move, and so can all of them. The new finding affects the same products as the old one, and has no fixes. The `report_ids` have to differ, and one that isn't linked to the finding gets 404.
+
+On a merged finding, a split moves only the links of the part in its path, and gets 409 `other_part` if only other parts have one of the reports. The new finding gets the products of the merged whole.
+
 ## What's proved, checked and tested
 **Proved,** in src/verdict.stet, for any list of a finding's links and products:
 - If any report qualifies, exactly one has the first credit, and otherwise none has. No qualifying report has a link with an earlier time, or has one with the same time and was submitted earlier.

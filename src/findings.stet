@@ -208,11 +208,7 @@ data Split is Json { summary: Line, report_ids: ReportIds }
 // Moves some of this part's links to a new finding.
 fn split(triager: Triager, edit tx: Tx, id: Id<Findings>, wanted: Split) -> Created<Head> {
   old_head = groups.head_of(triager.staff, edit tx, id)
-  found = tx.all<Id<Reports>>("""
-    select report_id from {access.links(triager.staff)}
-    where finding_id = {id} and report_id = any({wanted.report_ids})
-    """)
-  if found.size < wanted.report_ids.size { fail error.not_found() }
+  refuse_unless_linked(triager, edit tx, id, old_head, wanted.report_ids)
 
   new = insert_finding(triager, edit tx, wanted.summary)
   tx.execute("""
@@ -230,4 +226,36 @@ fn split(triager: Triager, edit tx: Tx, id: Id<Findings>, wanted: Split) -> Crea
     """)
   _ = groups.recalculate(triager, edit tx, id)
   Created(groups.recalculate(triager, edit tx, new.id))
+}
+
+// Fails unless this part of that group has a link to each of these reports.
+fn refuse_unless_linked(
+  triager: Triager,
+  edit tx: Tx,
+  id: Id<Findings>,
+  head: Head,
+  report_ids: ReportIds,
+) {
+  links = access.links(triager.staff)
+  own = tx.all<Id<Reports>>("""
+    select report_id from {links} where finding_id = {id} and report_id = any({report_ids})
+    """)
+  missing = report_ids.filter(report_id => not own.has(report_id))
+  if missing.is_empty() { return }
+
+  elsewhere = row.required(tx.one<Int>("""
+    select count(distinct link.report_id)
+    from {access.findings(triager.staff)} join {links} on link.finding_id = finding.id
+    where finding.head_id = {head.id} and link.report_id = any({missing})
+    """))
+  if elsewhere == missing.size {
+    groups.refuse_if_elsewhere(
+      triager.staff,
+      edit tx,
+      id,
+      "select distinct finding_id from {links} where report_id = any({missing})",
+    )
+  }
+
+  fail error.not_found()
 }

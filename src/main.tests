@@ -1390,6 +1390,45 @@ test "a retry doesn't split twice, even if a reply is lost" {
   })
 }
 
+test "a split is refused if only other parts of a merged finding have one of its reports" {
+  with_server(() => {
+    (_, _, cy, a) = set_up_two_flaws()
+    (b, c, apart) = (add_finding(), add_finding(), add_finding())
+    (on_both, on_c, on_neither) = (submit(cy), submit(cy), submit(cy))
+    _ = (link(c, on_both), link(c, on_c), link(b, on_both), link(b, 1))
+    _ = (link(apart, on_c), link(apart, on_neither), merge(c, b), merge(b, a))
+
+    before = stored_work()
+    expect parts_named(split(a, [1, on_c])) == [c]
+    expect parts_named(split(a, [on_c, on_both])) == [b, c]
+    expect parts_named(split(c, [on_c, 1])) == [a, b]
+    expect split(a, [on_both, on_neither]).status() == 404
+    expect stored_work() == before
+  })
+}
+
+test "a split of one part leaves the others' links, and gives all of the whole's products" {
+  is_by_head = each(false, true)
+  with_server(() => {
+    (_, _, _, a) = set_up_two_flaws()
+    (b, lamp) = (add_finding(), add_product("Lamp"))
+    _ = (link(b, 1, `{"label":"Cord"}`), affect(b, 1), fix(b, 1), affect(b, lamp))
+    before = finding(b).body
+
+    (part, whole) = if is_by_head { (b, a) } else { (a, b) }
+    _ = merge(part, whole)
+    n = split_off(a, [1, 3])
+    expect credits(n) == "ann first, cy duplicate" and credits(whole) == "ann first, bo duplicate"
+    expect column(finding(n), "parts", "id") == ["{n}"]
+    expect finding(n).json_at("credits.0.links.0.label") == "null"
+    expect column(finding(n), "products", "name") == ["Kettle", "Toaster", "Lamp"]
+    expect not is_fixed(fix(n, lamp)) and not is_fixed(fix(n, 2)) and is_fixed(fix(n, 1))
+
+    _ = separate(part)
+    expect finding(b).body == before and credits(a) == "bo first"
+  })
+}
+
 // ## What a reporter sees
 
 test "a report that describes two flaws has a standing with each" {

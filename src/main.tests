@@ -1900,6 +1900,7 @@ fn send(reporters: [TestClient], action: Action) -> Reply {
     :unfix(id, product) => unfix(id + 1, product + 1)
     :merge(id, into) => merge(id + 1, into + 1)
     :separate(id) => separate(id + 1)
+    :split(id, reports) => split(id + 1, reports.map(report => report + 1))
   }
 }
 
@@ -1908,6 +1909,7 @@ fn answer_in(reply: Reply) -> Answer {
     return :done
   }
 
+  if reply.status() == 201 { return :added(reply.int_at("id")) }
   if reply.status() == 400 { return :invalid }
   if reply.status() == 404 { return :not_found }
   expect reply.status() == 409
@@ -1919,12 +1921,16 @@ fn send_to_both(reporters: [TestClient], edit plain: Model, action: Action) {
   expect answer_in(send(reporters, action)) == plain.apply(action)
 }
 
+fn finding_ids() -> List<Int> {
+  test_db.rows("select id from finding order by id").filter_map(row => (try row[0]).to_int())
+}
+
 fn shown_by_server(reporters: [TestClient]) -> model.Shown {
   for_staff = List.filled_by(4, n => triager().get("/reports/{n + 1}"))
   model.Shown {
     listed: json.decode<List<model.Head>>(triager().get("/findings").json_at("items")),
-    findings: List.filled_by(4, n => {
-      body = finding(n + 1).body
+    findings: finding_ids().map(id => {
+      body = finding(id).body
       var contents = json.decode<model.Contents>(body)
       for edit credit in contents.credits {
         credit.counts_at =
@@ -1990,9 +1996,9 @@ test "the server agrees with a plain model" (actions: Actions) {
 
 // This doesn't use the model, whose idea of a merge may have the same mistake as the server's.
 fn expect_each_merge_to_be_undone() {
-  before = stored_work()
-  for id in 1..=4 {
-    for into in 1..=4 {
+  (before, ids) = (stored_work(), finding_ids())
+  for id in ids.first_items(5) {
+    for into in ids.first_items(5) {
       if merge(id, into).status() == 409 { continue }
       expect separate(id).status() == 200 and stored_work() == before
     }
@@ -2026,26 +2032,27 @@ test "over a long triage the server agrees with the model, and separating undoes
   })
 }
 
-// Returns the id in the path of a request for a link, a product or a fix.
+// Returns the id in the path of a request for a link, a product, a fix or a split.
 fn part_in_path(action: Action) -> Int? {
   match action {
     :link(id, _) | :unlink(id, _) | :affect(id, _) | :unaffect(id, _) => id + 1
     :link_with(id, _, _) | :change_link(id, _, _) => id + 1
-    :fix(id, _, _) | :unfix(id, _) => id + 1
+    :fix(id, _, _) | :unfix(id, _) | :split(id, _) => id + 1
     else => none
   }
 }
 
-fn records_of_parts(except: Int?) -> List<List<Text?>> {
+fn records_of_parts(ids: [Int]) -> List<List<Text?>> {
   records = test_db.rows("""
     select finding_id, 'link', report_id, link::text from link
     union all select finding_id, 'product', product_id, fix_version from affected
     order by 1, 2, 3
     """)
-  records.filter(record => record[0] != except.map(id => "{id}"))
+  records.filter(record => ids.any(id => record[0] == "{id}"))
 }
 
 fn may_be_invalid(action: Action) -> Bool {
+  if action is :split(_, [one, other]) { return one == other }
   action is :link_with(_, _, terms) | :change_link(_, _, terms) and terms.counts_from is not none
 }
 
@@ -2058,11 +2065,12 @@ test "a part's links, products and fixes change only by a request that names it"
     for action in opening { _ = send(reporters, action) }
     for _ in 0..300 {
       action = draw(edit rng, actions)
-      before = records_of_parts(except: part_in_path(action))
+      others = finding_ids().filter(id => part_in_path(action) != id)
+      before = records_of_parts(others)
       status = send(reporters, action).status()
-      done = if action is :supplement(_) { 201 } else { 200 }
+      done = if action is :supplement(_) | :split(_, _) { 201 } else { 200 }
       expect status == done or status is 404 | 409 or (status == 400 and may_be_invalid(action))
-      expect records_of_parts(except: part_in_path(action)) == before
+      expect records_of_parts(others) == before
     }
   })
 }

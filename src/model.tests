@@ -4,12 +4,20 @@
 import json { Json }
 
 pub type Index = Int where 0 <= it < 4
+pub type Indexes = List<Index> where it.size <= 3
+
+// There are four findings at first, so the last of these is unknown until a split makes it.
+pub type FindingIndex = Int where 0 <= it < 5
 pub type Version = Int where 0 <= it < 3
 
 // There are two reporters, who have two reports each.
 pub fn reporter_of(report: Int) -> Int { report % 2 }
 
 pub fn date_of(day: Int) -> Text { "2027-06-1{day}" }
+
+fn summary_of(finding: Int) -> Text {
+  if finding < 4 { "finding {finding}" } else { "Lid" }
+}
 
 // Each report begins with version 0.
 pub fn description_of(version: Int) -> Text {
@@ -36,26 +44,34 @@ pub type Action =
   | reject(Index)
   | reinstate(Index)
   | promise(report: Index, day: Index)
-  | link(finding: Index, report: Index)
-  | link_with(finding: Index, report: Index, terms: Terms)
-  | change_link(finding: Index, report: Index, terms: Terms)
-  | unlink(finding: Index, report: Index)
-  | affect(finding: Index, product: Index)
-  | unaffect(finding: Index, product: Index)
-  | fix(finding: Index, product: Index, version: Version)
-  | unfix(finding: Index, product: Index)
-  | merge(finding: Index, into: Index)
-  | separate(Index)
+  | link(finding: FindingIndex, report: Index)
+  | link_with(finding: FindingIndex, report: Index, terms: Terms)
+  | change_link(finding: FindingIndex, report: Index, terms: Terms)
+  | unlink(finding: FindingIndex, report: Index)
+  | affect(finding: FindingIndex, product: Index)
+  | unaffect(finding: FindingIndex, product: Index)
+  | fix(finding: FindingIndex, product: Index, version: Version)
+  | unfix(finding: FindingIndex, product: Index)
+  | merge(finding: FindingIndex, into: FindingIndex)
+  | separate(FindingIndex)
+  | split(finding: FindingIndex, reports: Indexes)
 
 pub fn every_action() -> List<Action> {
   var actions = List<Action>()
   for n in 0..4 {
-    actions += [:complete(n), :supplement(n), :withdraw(n), :reject(n), :reinstate(n), :separate(n)]
+    actions += [:complete(n), :supplement(n), :withdraw(n), :reject(n), :reinstate(n)]
     for version in 0..3 { actions.push(:reword(n, version)) }
+    for day in 0..4 { actions.push(:promise(n, day)) }
+  }
+
+  for n in 0..5 {
+    actions.push(:separate(n))
+    for into in 0..5 { actions.push(:merge(n, into)) }
     for other in 0..4 {
-      actions += [:promise(n, other), :link(n, other), :unlink(n, other), :merge(n, other)]
+      actions += [:link(n, other), :unlink(n, other), :split(n, [other])]
       actions += [:affect(n, other), :unaffect(n, other), :unfix(n, other)]
       for version in 0..3 { actions.push(:fix(n, other, version)) }
+      for report in other..4 { actions.push(:split(n, [report, other])) }
       for terms in every_terms() {
         actions += [:link_with(n, other, terms), :change_link(n, other, terms)]
       }
@@ -74,6 +90,8 @@ pub type Model {
   withdrawn: Set<Int> = Set(),
   rejected: Set<Int> = Set(),
   promises: Map<Int, Int> = Map(),
+  findings: List<Int> = [0, 1, 2, 3],
+  next_finding: Int = 4,
   merged_into: Map<Int, Int> = Map(),
 
   // Each pair begins with a finding.
@@ -93,8 +111,16 @@ fn Model.is_within(self, part: Int, whole: Int) -> Bool {
   part == whole or (@merged_into.get(part) is some(parent) and @is_within(parent, whole))
 }
 
-// The ids in `other_part` are the server's, which count from 1.
-pub type Answer = done | invalid | not_found | conflict(code: Text) | other_part(ids: List<Int>)
+// These ids are the server's, which count from 1.
+pub type Answer =
+  | done
+  | added(id: Int)
+  | invalid
+  | not_found
+  | conflict(code: Text)
+  | other_part(ids: List<Int>)
+
+pub fn Answer.is_success(self) -> Bool { self is :done | :added(_) }
 
 // Returns the refusal for a finding that hasn't this report or product in `pairs` itself.
 fn Model.lacking(self, pairs: [(Int, Int)], finding: Int, other: Int) -> Answer? {
@@ -138,6 +164,7 @@ fn Model.set_terms(edit self, pair: (Int, Int), terms: Terms) {
 
 fn Model.link(edit self, finding: Int, report: Int, terms: Terms) -> Answer {
   pair = (finding, report)
+  if not @findings.has(finding) { return :not_found }
   if not @can_take(report, terms) { return :invalid }
   if @links.has(pair) {
     return if terms == Terms {} { :done } else { :conflict("link_exists") }
@@ -151,6 +178,29 @@ fn Model.link(edit self, finding: Int, report: Int, terms: Terms) -> Answer {
   @bases[pair] = :counts_from(0)
   @set_terms(pair, terms)
   :done
+}
+
+fn Model.split(edit self, finding: Int, reports: [Index]) -> Answer {
+  if reports.is_empty() or Set.of(reports).size < reports.size { return :invalid }
+  if reports.any(report => @linked_to(finding, report).is_empty()) { return :not_found }
+  lacked = reports.filter(report => not @links.has((finding, report)))
+  having = @parts(finding).filter(part => lacked.any(report => @links.has((part, report))))
+  if not having.is_empty() { return :other_part(having.map(part => part + 1)) }
+
+  new = @next_finding
+  @next_finding += 1
+  for product in @products(finding) { @affected.push((new, product.id - 1)) }
+  @findings = (@findings + [new]).sorted()
+  for report in reports {
+    from = (finding, Int(report))
+    to = (new, Int(report))
+    @links = @links.filter(pair => pair != from) + [to]
+    if @labels.swap_remove(from) is some(label) { @labels[to] = label }
+    if @bases.swap_remove(from) is some(basis) { @bases[to] = basis }
+    if @answered.has(from) { @answered.add(to) }
+  }
+
+  :added(new + 1)
 }
 
 pub fn Model.apply(edit self, action: Action) -> Answer {
@@ -205,7 +255,10 @@ pub fn Model.apply(edit self, action: Action) -> Answer {
       @links.retain(pair => pair != (finding, report))
       _ = (@labels.swap_remove((finding, report)), @bases.swap_remove((finding, report)))
     }
-    :affect(finding, product) => @affected.push_unique((finding, product))
+    :affect(finding, product) => {
+      if not @findings.has(finding) { return :not_found }
+      @affected.push_unique((finding, product))
+    }
     :unaffect(finding, product) => {
       if @lacking(@affected, finding, product) is some(refusal) { return refusal }
       @affected.retain(pair => pair != (finding, product))
@@ -225,12 +278,15 @@ pub fn Model.apply(edit self, action: Action) -> Answer {
     }
     :merge(finding, into) => {
       if @merged_into.has(finding) { return :conflict("already_merged") }
+      if not @findings.has(finding) or not @findings.has(into) { return :not_found }
       if @is_within(into, finding) { return :conflict("same_finding") }
       @merged_into[finding] = into
     }
     :separate(finding) => {
+      if not @findings.has(finding) { return :not_found }
       if @merged_into.swap_remove(finding) is none { return :conflict("not_merged") }
     }
+    :split(finding, reports) => return @split(finding, reports)
   }
 
   :done
@@ -239,14 +295,14 @@ pub fn Model.apply(edit self, action: Action) -> Answer {
 pub fn Model.actions_that_change_it(self) -> List<Action> {
   every_action().filter(action => {
     var after = copy self
-    after.apply(action) is :done and after != self
+    after.apply(action).is_success() and after != self
   })
 }
 
 pub fn Model.actions_that_it_refuses(self) -> List<Action> {
   every_action().filter(action => {
     var after = copy self
-    after.apply(action) is not :done
+    not after.apply(action).is_success()
   })
 }
 
@@ -300,10 +356,10 @@ pub data Shown {
 
 const numbers: List<Int> = [0, 1, 2, 3]
 
-fn Model.heads(self) -> List<Int> { numbers.filter(finding => @head(finding) == finding) }
+fn Model.heads(self) -> List<Int> { @findings.filter(finding => @head(finding) == finding) }
 
 fn Model.parts(self, finding: Int) -> List<Int> {
-  numbers.filter(part => @head(part) == @head(finding))
+  @findings.filter(part => @head(part) == @head(finding))
 }
 
 fn Model.linked_to(self, finding: Int, report: Int) -> List<Int> {
@@ -379,7 +435,7 @@ fn Model.shown_head(self, finding: Int) -> Head {
   days = @reports(finding).filter_map(report => @promises.get(report))
   Head {
     id: @head(finding) + 1,
-    summary: "finding {@head(finding)}",
+    summary: summary_of(@head(finding)),
     first_report_id: @qualifying(finding).first().map(report => report + 1),
     disclose_on: days.min().map(day => date_of(day)),
     is_fixed: @is_fixed(finding),
@@ -409,7 +465,7 @@ fn Link.sort_key(self) -> (Text, Text, Int) {
 fn Model.shown_contents(self, finding: Int) -> Contents {
   parts = @parts(finding).map(part => Part {
     id: part + 1,
-    summary: "finding {part}",
+    summary: summary_of(part),
     merged_into: @merged_into.get(part).map(into => into + 1),
   })
 
@@ -470,7 +526,7 @@ fn Model.awaiting(self, is_answered: Bool) -> List<Int> {
 pub fn Model.shown(self) -> Shown {
   Shown {
     listed: @heads().map(head => @shown_head(head)),
-    findings: numbers.map(finding => (@shown_head(finding), @shown_contents(finding))),
+    findings: @findings.map(finding => (@shown_head(finding), @shown_contents(finding))),
     reports_for_reporters: numbers.map(report => @shown_report(report, is_for_staff: false)),
     reports_for_staff: numbers.map(report => @shown_report(report, is_for_staff: true)),
     awaiting_triager: @awaiting(is_answered: true),

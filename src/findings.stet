@@ -208,7 +208,7 @@ data Split is Json { summary: Line, report_ids: ReportIds }
 // Moves some of this part's links to a new finding.
 fn split(triager: Triager, edit tx: Tx, id: Id<Findings>, wanted: Split) -> Created<Head> {
   old_head = groups.head_of(triager.staff, edit tx, id)
-  refuse_unless_linked(triager, edit tx, id, old_head, wanted.report_ids)
+  lock_links(triager, edit tx, id, old_head, wanted.report_ids)
 
   new = insert_finding(triager, edit tx, wanted.summary)
   tx.execute("""
@@ -228,21 +228,17 @@ fn split(triager: Triager, edit tx: Tx, id: Id<Findings>, wanted: Split) -> Crea
   Created(groups.recalculate(triager, edit tx, new.id))
 }
 
-// Fails unless this part of that group has a link to each of these reports.
-fn refuse_unless_linked(
-  triager: Triager,
-  edit tx: Tx,
-  id: Id<Findings>,
-  head: Head,
-  report_ids: ReportIds,
-) {
-  links = access.links(triager.staff)
+// Locks this part's links to these reports, or fails if it lacks one. The head comes later, as it
+// does when a link is changed, so taking `groups.lock` first would deadlock with that.
+fn lock_links(triager: Triager, edit tx: Tx, id: Id<Findings>, head: Head, report_ids: ReportIds) {
   own = tx.all<Id<Reports>>("""
-    select report_id from {links} where finding_id = {id} and report_id = any({report_ids})
+    select report_id from {triager.links(id)} where report_id = any({report_ids})
+    order by report_id for update
     """)
   missing = report_ids.filter(report_id => not own.has(report_id))
   if missing.is_empty() { return }
 
+  links = access.links(triager.staff)
   elsewhere = row.required(tx.one<Int>("""
     select count(distinct link.report_id)
     from {access.findings(triager.staff)} join {links} on link.finding_id = finding.id

@@ -2131,6 +2131,14 @@ const rivals: List<(Action, Action)> = [
   (:supplement(2), :change_link(3, 2, model.Terms { counts_from: 1 })),
   (:supplement(0), :link(3, 0)),
   (:supplement(2), :change_link(3, 2, model.Terms { question: 0 })),
+  (:split(2, [0, 2]), :split(2, [2, 0])),
+  (:split(2, [0]), :split(2, [2])),
+  (:split(2, [2]), :change_link(2, 2, model.Terms { question: 0 })),
+  (:split(2, [0, 2]), :unlink(2, 2)),
+  (:split(2, [0]), :supplement(0)),
+  (:split(1, [1]), :complete(1)),
+  (:split(1, [1]), :separate(1)),
+  (:split(2, [2]), :merge(2, 0)),
 ]
 
 // A simulation only reaches a few orders of such long runs. So this slows each call to the database
@@ -2167,6 +2175,8 @@ test "two requests that overlap have the effect of one after the other" {
 fn is_explained(before: Model, calls: [(Action, Answer)], shown: model.Shown) -> Bool {
   var plain = copy before
   for (action, answer) in calls {
+    // A try that's rolled back uses up an id.
+    if answer is :added(id) { plain.next_finding = id - 1 }
     if plain.apply(action) != answer { return false }
   }
 
@@ -2203,6 +2213,25 @@ test "a merge or a separation is whole or not made, whatever fails" {
     shown = shown_by_server(reporters)
     if reply.end is :status(200) or shown != plain.shown() {
       expect plain.apply(action) is :done and shown == plain.shown()
+    }
+  })
+}
+
+test "a split is whole or not made, whatever fails" {
+  set_time_limit(5m)
+  (action, share) = (Action.split(2, [0, 2]), each(FaultShare.all))
+  with_server(() => {
+    reporters = set_up_world()
+    var plain = Model.new()
+    for earlier in opening { send_to_both(reporters, edit plain, earlier) }
+
+    before = stored_work()
+    reply = send_with_faults(share, reporters, action)
+    kill()
+    start([])
+    if reply.end is :status(201) or stored_work() != before {
+      newest = finding_ids().max() else panic("the world has findings")
+      expect is_explained(plain, [(action, :added(newest))], shown_by_server(reporters))
     }
   })
 }

@@ -91,7 +91,7 @@ pub type Model {
   rejected: Set<Int> = Set(),
   promises: Map<Int, Int> = Map(),
   findings: List<Int> = [0, 1, 2, 3],
-  next_finding: Int = 4,
+  pub next_finding: Int = 4,
   merged_into: Map<Int, Int> = Map(),
 
   // Each pair begins with a finding.

@@ -99,6 +99,34 @@ def largest_exchange():
     assert (credit["credit"], credit["counts_at"]) == ("first", added[-1]["added_at"])
 
 
+def largest_split():
+    """Eight triagers split off the same 100 reports at once, and each has the longest question."""
+    token = add_reporter("prolific")
+    wide = "\U0001F41B"
+    terms = {"label": wide * 200, "question": wide * 10_000}
+    old = add_finding()
+    report = {"title": "t", "product": "p", "description": "d", "impact": "i"}
+    staying, *moving = [call(token, "POST", "/reports", report)["id"] for _ in range(101)]
+    for id in [staying, *moving]:
+        call(ADMIN, "PUT", f"/findings/{old}/reports/{id}", terms)
+    for n in range(100):
+        product = call(ADMIN, "POST", "/products", {"name": f"Model {n}"})["id"]
+        call(ADMIN, "PUT", f"/findings/{old}/products/{product}")
+    call(ADMIN, "POST", f"/findings/{old}/split", {"summary": "s", "report_ids": [staying, *moving]}, expected=[400])
+
+    def split(n):
+        body = {"summary": wide * 200, "report_ids": random.Random(n).sample(moving, 100)}
+        return call(ADMIN, "POST", f"/findings/{old}/split", body, expected=[201, 404])
+
+    with ThreadPoolExecutor(8) as pool:
+        [new] = [reply["id"] for reply in pool.map(split, range(8)) if "id" in reply]
+    left, moved = call(ADMIN, "GET", f"/findings/{old}"), call(ADMIN, "GET", f"/findings/{new}")
+    assert [each["report_id"] for each in left["credits"]] == [staying]
+    assert [each["report_id"] for each in moved["credits"]] == moving
+    assert all(each["links"] == [{"finding_id": new, **terms, "counts_from": None}] for each in moved["credits"])
+    assert moved["products"] == [{**each, "listed_by": [new]} for each in left["products"]]
+
+
 def many_parts():
     """A refusal names every part, however long that makes its message."""
     product = call(ADMIN, "POST", "/products", {"name": "Kettle"})["id"]
@@ -159,6 +187,7 @@ try:
     busy_day()  # This comes first, since it checks every finding that there is.
     largest_report()
     largest_exchange()
+    largest_split()
     many_parts()
 finally:
     for server in servers:

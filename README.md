@@ -106,6 +106,7 @@ The query that finds a report's findings isn't proved. Recalculating uses the sa
 - Merging and separating never take write access to links, affected products, fixes or reports.
 - Adding a supplement never saves a finding's answers.
 - The seven routes for links, affected products and fixes each ask to write those rows only for the part in their path. That they're given no others is only tested.
+- A split asks to move links only from the part in its path to the finding that it adds, and to write only that new finding's products and fixes. It never takes write access to reports, and no other route asks to move a link. That it's given no other rows is only tested.
 
 This trusts sign-in and the server library, and a proof can't see inside a SQL statement. So the rule that reporters never see each other's text, labels or questions is only tested as a whole.
 
@@ -123,10 +124,11 @@ This trusts sign-in and the server library, and a proof can't see inside a SQL s
 - Each role's valid requests are accepted, and refused from every other role. Generated requests also try every route for leaks, wrong roles and crashes.
 - A token that's been replaced does nothing more, on any route, even in a request that was still being sent.
 - Separating undoes a merge, and leaves every row as it was. No request changes the links, products or fixes of a part that it doesn't name.
-- Long random sequences of triage are compared with a plain model, on each refusal, on each finding's parts, products, fix versions, credits and links, and on whom each report awaits.
+- Long random sequences of triage, with splits, are compared with a plain model, on each refusal, on each finding's parts, products, fix versions, credits and links, and on whom each report awaits.
+- A split keeps each link's label, question, time and whom it awaits, and gives the new finding the old one's products with no fixes. One that's refused changes no row.
 - A linked report can still be filled in, and a rewrite gets 409. That's tried with every mix of fields, and while the report is being linked.
-- Callers who act at once leave the right credit, and none is turned away for it. That's tried on 28 pairs of requests that start up to twelve database calls apart, on six requests in many orders, and with 32 callers on two copies of the server.
+- Callers who act at once leave the right credit, and none is turned away for it. That's tried on 36 pairs of requests that start up to twelve database calls apart, on six requests in many orders, and with 32 callers on two copies of the server.
 - Supplements that are sent at once each get their own number, and stop at 20.
-- A merge or a separation is whole or not made, under each single fault that the simulator offers, such as a crash or a lost reply.
+- A merge, a separation or a split is whole or not made, under each single fault that the simulator offers, such as a crash or a lost reply.
 
 `stet prove --thorough` and `stet test --thorough --scripts` run all of that, with 16 seeds of the generated requests. slow/whole_search.sh runs all 128, in about a quarter of an hour.

@@ -207,6 +207,20 @@ data Split is Json { summary: Line, report_ids: ReportIds }
 
 // Moves some of this part's links to a new finding.
 fn split(triager: Triager, edit tx: Tx, id: Id<Findings>, wanted: Split) -> Created<Head> {
+  // Links only leave the part in the path, and only the new finding's products are written.
+  claim before Triager.links(_, part) { part == id }
+  claim before Triager.moving_links(_, part, to) {
+    part == id and any insert_finding(_, _, _) returned added { to == added.id }
+  }
+
+  claim before Triager.affected(_, part) {
+    any insert_finding(_, _, _) returned added { part == added.id }
+  }
+
+  // Nothing is added until the reports have been accepted, and none of them is written.
+  claim before insert_finding(_, _, _) { lock_links(_, _, id, _, wanted.report_ids) returned _ }
+  claim never uses Triager.reports
+
   old_head = groups.head_of(triager.staff, edit tx, id)
   lock_links(triager, edit tx, id, old_head, wanted.report_ids)
 

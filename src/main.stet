@@ -37,6 +37,9 @@ claim never uses tables.Shared.rows except [
   access.save_verdict,
 ]
 
+// Only a split takes a link from one finding to another.
+claim never uses access.Triager.moving_links except [findings.split]
+
 fn add_routes(edit router: http.Router<Login>) {
   accounts.add_routes(edit router)
   reports.add_routes(edit router)

@@ -83,32 +83,38 @@ A split moves each link as it is, with its label and its question or `counts_fro
 On a merged finding, a split moves only the links of the part in its path, and gets 409 `other_part` if only other parts have one of the reports. The new finding gets the products of the merged whole.
 
 ## What's proved, checked and tested
-**Proved,** in src/verdict.stet, for any list of a finding's links and products:
-- If any report qualifies, exactly one has the first credit, and otherwise none has. No qualifying report has a link with an earlier time, or has one with the same time and was submitted earlier.
-- A report's time on a finding is the earliest of its links' times, and a waiting link has none.
-- A report whose links are waiting, or count from later supplements, never beats an open one that counts from its own earlier completion. An open report whose supplement is accepted beats all those that were completed and supplemented after it.
-- The order of linking and merging doesn't change which that is, and a merge gives it to one of the two findings' first reports.
+**Proved, of a finding's answers,** for any list of its links and products (src/verdict.stet). A report *qualifies* if it's open and complete, and has a link that isn't waiting.
+- If any report qualifies, exactly one has the first credit. Otherwise none has.
+- A report's time on a finding is the earliest of its links' times. A waiting link has no time.
+- The first credit goes to the qualifying report with the earliest time, and a tie to the earlier submission.
+- A hint holds no place in line. A report whose links all wait, or count from supplements, never beats a qualifying one that counts from a completion before those supplements.
+- An accepted answer keeps its place. A qualifying report that counts from a supplement is first if the others were only completed and supplemented after that.
+- The order of linking and merging doesn't change who is first. After a merge, it's a report that was first on one of the two findings.
 - The disclosure date is the earliest that was promised on any report that's linked now.
 - A finding is fixed exactly when it affects at least one product and each has a fix. If merged findings share a product, one fix for it is enough.
 
-The times here are when each change was saved, which can be a little after it arrived. Reading those lists from the database and saving the answers aren't proved, but the database checks the outcome (below). The order of a finding's credits, and that each is worked out from its own report's links, are only tested.
+The times here are when each change was saved, which can be a little after it arrived. Reading those lists from the database and saving the answers aren't proved, but the database checks the outcome (below). It's only tested that a finding lists its credits in order, and works each out from that report's own links.
 
-**Proved,** of the credit that a report's reader is shown, given its links and its findings' stored answers (src/standing.stet, src/groups.stet):
-- A reporter is shown the same credit, fixed state and links for each finding as staff are, with no ids, and in an order that doesn't tell which finding or part is older.
-- It makes no difference to that list which findings they are, who else is first, or what was promised to anyone else.
-- If the stored first report is the right one, a qualifying report is called a duplicate exactly when another was ahead of each of its links. An open, complete report has `needs_info` exactly when none of its links has a time.
+**Proved, of what a report's reader is shown,** given its links and its findings' stored answers (src/standing.stet, src/groups.stet):
+- For each finding, a reporter is shown the same credit, fixed state and number of links as staff are.
+- A reporter isn't shown a finding's or a part's id, and can't tell from the order which is older.
+- What a reporter is shown doesn't depend on which findings they are, who else is first, or what was promised to anyone else.
+- A qualifying report is called a duplicate exactly when another qualifying one is ahead of it, provided that the stored first report is right.
+- An open, complete report has `needs_info` exactly when it has no time on that finding.
 
-The query that finds a report's findings isn't proved. Recalculating uses the same one, so the database refuses a change that misses a finding whose answers it should have moved. It's only tested that it finds no others, that each is given the right links, and that the report which is read is the one that was asked for.
+It's only tested that the right report is read, that its time on each finding is taken from the right links, and that each link is shown with the right label, question and `counts_from`. The query that finds a report's findings is only tested too. Recalculating uses the same query, so if it missed a finding whose answers should change, the database would refuse the change.
 
-**Proved, or checked by the compiler,** of the rows that code can reach (src/access.stet, src/main.stet):
+**Proved, or checked by the compiler, of the rows that a request can reach** (src/access.stet, src/main.stet and the routes' own claims):
 - A reporter's request is given only that reporter's own reports. The links and supplements that they're shown are looked up under their own id, and never as staff.
 - Any other reports, supplements, findings, links or fixes need a staff caller. The exception is the code that works out credit, which reads them without their text, and saves a finding's answers.
-- Merging and separating never take write access to links, affected products, fixes or reports.
 - Adding a supplement never saves a finding's answers.
-- The seven routes for links, affected products and fixes each ask to write those rows only for the part in their path. That they're given no others is only tested.
-- A split asks to move links only from the part in its path to the finding that it adds, and to write only that new finding's products and fixes. It never takes write access to reports, and no other route asks to move a link. That it's given no other rows is only tested.
+- Merging and separating never ask to write links, affected products, fixes or reports.
+- Linking, changing a link and unlinking ask to write no links but those of the part in their path. That they leave products and fixes alone is only tested.
+- The four routes for a finding's products and fixes ask to write none but those of the part in their path. That they leave links alone is only tested.
+- Only a split asks to move links, and only from the part in its path to the new finding. Which links it moves, and that they keep their times, is only tested.
+- A split asks to write no reports, and no products or fixes but the new finding's.
 
-This trusts sign-in and the server library, and a proof can't see inside a SQL statement. So the rule that reporters never see each other's text, labels or questions is only tested as a whole.
+These proofs trust sign-in and the server library, and can't see inside a SQL statement. So it's only tested that a route is given no more rows than it asks for. The rule that reporters never see each other's text, labels or questions is also only tested as a whole.
 
 **Checked by the database at every commit,** whichever route or program made it:
 - Each finding's stored first report, disclosure date and fixed state agree with its rows.

@@ -1429,6 +1429,53 @@ test "a split of one part leaves the others' links, and gives all of the whole's
   })
 }
 
+// Ann's report, which is 1, is on the parts A and B. Bo's, which is 2, is on A, and Cy's on C.
+fn set_up_report_on_two_parts() -> (TestClient, Int, Int, Int) {
+  ann = add_account("ann", :reporter)
+  _ = (submit(ann), submit(add_account("bo", :reporter)), submit(add_account("cy", :reporter)))
+  (a, b, c) = (add_finding(), add_finding(), add_finding())
+  _ = (link(a, 1), link(b, 1), link(a, 2), link(c, 3), merge(b, a), merge(c, a))
+  (ann, a, b, c)
+}
+
+test "a split is refused if another part has one of its reports too" {
+  with_server(() => {
+    (ann, a, b, c) = set_up_report_on_two_parts()
+    (unlinked, before) = (submit(ann), stored_work())
+    expect parts_named(split(a, [1])) == [b] and parts_named(split(b, [1])) == [a]
+    expect parts_named(split(a, [1, 2])) == [b] and parts_named(split(a, [1, 3])) == [b, c]
+    expect split(a, [1, unlinked]).status() == 404 and split(a, [1, 1]).status() == 400
+    expect stored_work() == before
+  })
+}
+
+test "another part's link stops a split, even if it's waiting or its report is closed" {
+  with_server(() => {
+    (ann, a, b, _) = set_up_report_on_two_parts()
+    expect change_link(b, 1, which_lid).status() == 200 and parts_named(split(a, [1])) == [b]
+    expect act_on(ann, 1, "withdraw").status() == 200 and parts_named(split(a, [1])) == [b]
+    expect credits(split_off(a, [2])) == "bo first" and credits(a) == "ann not_qualified, cy first"
+  })
+}
+
+test "a report can be split off once it's unlinked from the other part" {
+  with_server(() => {
+    (ann, a, b, _) = set_up_report_on_two_parts()
+    _ = unlink(b, 1)
+    expect credits(split_off(a, [1])) == "ann first" and credits(a) == "bo first, cy duplicate"
+    expect column(ann.get("/reports/1"), "findings", "credit") == ["first"]
+  })
+}
+
+test "a report can be split off once the other part is separated" {
+  with_server(() => {
+    (_, a, b, _) = set_up_report_on_two_parts()
+    _ = separate(b)
+    expect credits(split_off(a, [1])) == "ann first" and credits(b) == "ann first"
+    expect credits(a) == "bo first, cy duplicate"
+  })
+}
+
 // ## What a reporter sees
 
 test "a report that describes two flaws has a standing with each" {

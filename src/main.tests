@@ -1476,6 +1476,33 @@ test "a report can be split off once the other part is separated" {
   })
 }
 
+// This tries all 64 ways to link two reports to three parts, and splits them off each part.
+test "a split takes its reports off the whole finding, or changes nothing" {
+  set_time_limit(5m)
+  (named, terms) = (each(0..3), each(from_report, which_lid))
+  with_server(() => {
+    ann = add_account("ann", :reporter)
+    reports = [submit(ann), submit(ann)]
+    _ = act_on(ann, reports[1], "withdraw")
+    for n in 0..64 {
+      parts = List.filled_by(3, _ => add_finding())
+      _ = (merge(parts[2], parts[1]), merge(parts[1], parts[0]))
+      for bit in 0..6 {
+        if (n >> bit) % 2 == 1 { _ = link(parts[bit / 2], reports[bit % 2], terms) }
+      }
+
+      (before, reply) = (stored_work(), split(parts[named], reports))
+      if reply.status() == 201 {
+        expect credits(parts[named]) == ""
+        expect column(finding(reply.int_at("id")), "credits", "report_id") == ["1", "2"]
+      } else {
+        is_only_on_named_part = n == 3 << (2 * named)
+        expect not is_only_on_named_part and stored_work() == before
+      }
+    }
+  })
+}
+
 // ## What a reporter sees
 
 test "a report that describes two flaws has a standing with each" {
@@ -2186,6 +2213,10 @@ const rivals: List<(Action, Action)> = [
   (:split(1, [1]), :complete(1)),
   (:split(1, [1]), :separate(1)),
   (:split(2, [2]), :merge(2, 0)),
+  (:split(2, [0]), :merge(2, 0)),
+  (:split(1, [1]), :link(0, 1)),
+  (:split(0, [0]), :unlink(1, 0)),
+  (:split(0, [0]), :separate(1)),
 ]
 
 // A simulation only reaches a few orders of such long runs. So this slows each call to the database

@@ -183,8 +183,8 @@ fn Model.link(edit self, finding: Int, report: Int, terms: Terms) -> Answer {
 fn Model.split(edit self, finding: Int, reports: [Index]) -> Answer {
   if reports.is_empty() or Set.of(reports).size < reports.size { return :invalid }
   if reports.any(report => @linked_to(finding, report).is_empty()) { return :not_found }
-  lacked = reports.filter(report => not @links.has((finding, report)))
-  having = @parts(finding).filter(part => lacked.any(report => @links.has((part, report))))
+  others = @parts(finding).filter(part => part != finding)
+  having = others.filter(part => reports.any(report => @links.has((part, report))))
   if not having.is_empty() { return :other_part(having.map(part => part + 1)) }
 
   new = @next_finding

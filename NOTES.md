@@ -1,10 +1,7 @@
 # Notes
 
 ## Open questions
-The ticket for splitting doesn't mention merged findings. Each of these says what the service does until the owner decides otherwise.
-
-1. **Should a split move the links of a merged finding's other parts?** No, since rule 6 outranks that. It moves only the links of the part in its path, and gets 409 `other_part` if only other parts have one of the reports. A report that another part also has stays on the old finding by that link, with its place in line and its date. So reports on several parts take a split of each part, and then a merge of the new findings. The alternative is to give rule 6 an exception, and to say which terms are kept when one report has two links.
-2. **Which products does a finding get when it's split off a merged one?** All of the merged whole's, whichever part is named, since those are what the old finding is shown to affect. The alternative is only that part's, and then the new finding could count as fixed before one of the others has a fix.
+None.
 
 ## Rules that must always hold
 1. A finding that has a qualifying report credits exactly one first reporter, and any other finding credits none. A report doesn't qualify where all of its links are waiting.
@@ -19,6 +16,7 @@ The ticket for splitting doesn't mention merged findings. Each of these says wha
 10. A supplement is never changed or removed, and moves no credit until a triager sets a link to count from it.
 11. A split is made whole or not at all, and a refused one leaves no new finding.
 12. A split never changes the time that my link counts from, or whether I'm the one who's awaited.
+13. After a split succeeds, none of its reports is left on the old finding, by any part.
 
 ## Other rules
 - Anyone may sign up as a reporter, even a member of staff. Names aren't checked and needn't be unique, so it's the account's id that says who has the credit.
@@ -42,7 +40,7 @@ The ticket for splitting doesn't mention merged findings. Each of these says wha
 - Labels and questions are shown to their reporter as the triager wrote them. Nothing stops a triager from quoting another's report in one.
 - A reporter can have 1,000 reports. Limiting a caller's rate is left to a proxy.
 - A finding that's already merged has to be separated before it's merged into another.
-- A split gets 400 first, then 404 if the finding is unknown or none of its parts has one of the reports, and then `other_part`. That names each part which has a report that the named part lacks.
+- A split gets 400 first, then 404 if the finding is unknown or none of its parts has one of the reports, and then `other_part`.
 - A finding that's split off isn't merged into anything, and keeps no tie to the old one. Its products are copied once, and a reporter who was told that their flaw was fixed is no longer told so.
 - Two products' names have to differ by more than case, or spaces at either end.
 - A finding that names no product isn't fixed.

@@ -80,7 +80,7 @@ A report or a finding is shown with all its links at once. That works with 1,000
 ### Splitting a finding
 A split moves each link as it is, with its label and its question or `counts_from`, and an answered question stays answered. Any linked report can move, and so can all of them. The new finding affects the same products as the old one, and has no fixes. The `report_ids` have to differ, and one that isn't linked to the finding gets 404.
 
-On a merged finding, a split moves only the links of the part in its path, and gets 409 `other_part` if only other parts have one of the reports. The new finding gets the products of the merged whole.
+On a merged finding, a split moves only the links of the part in its path, and the new finding gets the products of the merged whole. If any other part has one of the reports, even by a waiting link or for a closed report, the split gets 409 `other_part`, which lists all such parts. Unlink the report from those, or separate them, and split again.
 
 ## What's proved, checked and tested
 **Proved, of a finding's answers,** for any list of its links and products (src/verdict.stet). A report *qualifies* if it's open and complete, and has a link that isn't waiting.
@@ -132,8 +132,9 @@ These proofs trust sign-in and the server library, and can't see inside a SQL st
 - Separating undoes a merge, and leaves every row as it was. No request changes the links, products or fixes of a part that it doesn't name.
 - Long random sequences of triage, with splits, are compared with a plain model, on each refusal, on each finding's parts, products, fix versions, credits and links, and on whom each report awaits.
 - A split keeps each link's label, question, time and whom it awaits, and gives the new finding the old one's products with no fixes. One that's refused changes no row.
+- A split leaves none of its reports on the old finding. That's tried with every way of linking two reports to three parts.
 - A linked report can still be filled in, and a rewrite gets 409. That's tried with every mix of fields, and while the report is being linked.
-- Callers who act at once leave the right credit, and none is turned away for it. That's tried on 36 pairs of requests that start up to twelve database calls apart, on six requests in many orders, and with 32 callers on two copies of the server.
+- Callers who act at once leave the right credit, and none is turned away for it. That's tried on 40 pairs of requests that start up to twelve database calls apart, on six requests in many orders, and with 32 callers on two copies of the server.
 - Supplements that are sent at once each get their own number, and stop at 20.
 - A merge, a separation or a split is whole or not made, under each single fault that the simulator offers, such as a crash or a lost reply.
 

@@ -242,30 +242,26 @@ fn split(triager: Triager, edit tx: Tx, id: Id<Findings>, wanted: Split) -> Crea
   Created(groups.recalculate(triager, edit tx, new.id))
 }
 
-// Locks this part's links to these reports, or fails if it lacks one. The head comes later, as it
-// does when a link is changed, so taking `groups.lock` first would deadlock with that.
+// Locks this part's links to these reports, and fails unless it's the only part that has each. The
+// head comes later, as it does when a link is changed, so taking `groups.lock` first would deadlock
+// with that.
 fn lock_links(triager: Triager, edit tx: Tx, id: Id<Findings>, head: Head, report_ids: ReportIds) {
-  own = tx.all<Id<Reports>>("""
+  _ = tx.all<Int>("""
     select report_id from {triager.links(id)} where report_id = any({report_ids})
     order by report_id for update
     """)
-  missing = report_ids.filter(report_id => not own.has(report_id))
-  if missing.is_empty() { return }
 
   links = access.links(triager.staff)
-  elsewhere = row.required(tx.one<Int>("""
+  linked = row.required(tx.one<Int>("""
     select count(distinct link.report_id)
     from {access.findings(triager.staff)} join {links} on link.finding_id = finding.id
-    where finding.head_id = {head.id} and link.report_id = any({missing})
+    where finding.head_id = {head.id} and link.report_id = any({report_ids})
     """))
-  if elsewhere == missing.size {
-    groups.refuse_if_elsewhere(
-      triager.staff,
-      edit tx,
-      id,
-      "select distinct finding_id from {links} where report_id = any({missing})",
-    )
-  }
+  if linked < report_ids.size { fail error.not_found() }
 
-  fail error.not_found()
+  // Another part's link can't move, and would keep its report on the old finding.
+  groups.refuse_if_elsewhere(triager.staff, edit tx, id, """
+    select distinct finding_id from {links}
+    where report_id = any({report_ids}) and finding_id <> {id}
+    """)
 }

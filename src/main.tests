@@ -1399,7 +1399,8 @@ test "a split is refused if only other parts of a merged finding have one of its
     _ = (link(apart, on_c), link(apart, on_neither), merge(c, b), merge(b, a))
 
     before = stored_work()
-    expect parts_named(split(a, [1, on_c])) == [c]
+    expect parts_named(split(a, [2, on_c])) == [c]
+    expect parts_named(split(a, [1, on_c])) == [b, c]
     expect parts_named(split(a, [on_c, on_both])) == [b, c]
     expect parts_named(split(c, [on_c, 1])) == [a, b]
     expect split(a, [on_both, on_neither]).status() == 404
@@ -1412,13 +1413,13 @@ test "a split of one part leaves the others' links, and gives all of the whole's
   with_server(() => {
     (_, _, _, a) = set_up_two_flaws()
     (b, lamp) = (add_finding(), add_product("Lamp"))
-    _ = (link(b, 1, `{"label":"Cord"}`), affect(b, 1), fix(b, 1), affect(b, lamp))
+    _ = (link(b, 2, `{"label":"Cord"}`), affect(b, 1), fix(b, 1), affect(b, lamp))
     before = finding(b).body
 
     (part, whole) = if is_by_head { (b, a) } else { (a, b) }
     _ = merge(part, whole)
     n = split_off(a, [1, 3])
-    expect credits(n) == "ann first, cy duplicate" and credits(whole) == "ann first, bo duplicate"
+    expect credits(n) == "ann first, cy duplicate" and credits(whole) == "bo first"
     expect column(finding(n), "parts", "id") == ["{n}"]
     expect finding(n).json_at("credits.0.links.0.label") == "null"
     expect column(finding(n), "products", "name") == ["Kettle", "Toaster", "Lamp"]

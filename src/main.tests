@@ -502,6 +502,26 @@ test "a reporter can't hold a place in line by sending a request slowly" {
   })
 }
 
+// Each call to the database takes one tick, so the withdrawal is under way when the admin begins.
+test "a report that's read as open after its token is replaced isn't then withdrawn" {
+  with_server(() => {
+    ann = add_account("ann", :reporter)
+    (id, tick) = (submit(ann), 100ms)
+    for _ in 0..20 { _ = link(add_finding(), id) }
+    set_peer("sql", :slow(tick))
+    (status, shown) = tasks.all(
+      () => act_on(ann, id, "withdraw").status(),
+      () => {
+        expect status_after(tick * 10, () => admin().post("/accounts/2/token", "")) == 201
+        admin().get("/reports/{id}").text_at("status")
+      },
+    )
+
+    expect status == if shown == "withdrawn" { 200 } else { 401 }
+    expect admin().get("/reports/{id}").text_at("status") == shown
+  })
+}
+
 // Neither request writes a row that the other does, and each alone would find nobody to credit.
 test "a report that's completed while it's being linked gets the credit" (delays: [Delay; 2]) {
   with_server(() => {

@@ -80,6 +80,15 @@ test "a new token ends the last one" {
   })
 }
 
+test "an admin can replace their own token" {
+  with_server(() => {
+    before = add_account("ada", :admin)
+    replaced = before.post("/accounts/2/token", "")
+    expect replaced.status() == 201 and before.get("/accounts").status() == 401
+    expect with_token("ada", replaced.text_at("token")).get("/accounts").status() == 200
+  })
+}
+
 test "an admin who is shut out can't get back in with a request that they had already begun" {
   with_server(() => {
     slow_ada = add_account("ada", :admin).with_slow_body(600ms)
@@ -327,6 +336,23 @@ test "of two admins who shut each other out at once, one is left" (delays: [Dela
     })
 
     expect statuses.sorted() == [201, 401]
+  })
+}
+
+// Each call to the database takes one tick, and the two start each number of ticks apart.
+test "admins who replace tokens at once don't deadlock" {
+  (is_own_token, lead) = (each(false, true), each(-6..=6))
+  with_server(() => {
+    (ada, al) = (add_account("ada", :admin), add_account("al", :admin))
+    (other, adas_target) = if is_own_token { (copy ada, 2) } else { (al, 3) }
+    (tick, since) = (100ms, checkpoint())
+    set_peer("sql", :slow(tick))
+    _ = tasks.map_index(2, _ => ada.get("/accounts"))
+    statuses = tasks.all(
+      () => status_after(tick * max(-lead, 0), () => ada.post("/accounts/{adas_target}/token", "")),
+      () => status_after(tick * max(lead, 0), () => other.post("/accounts/2/token", "")),
+    )
+    expect statuses is (201, 401) | (401, 201) and not since.was_logged("deadlock")
   })
 }
 
@@ -1881,6 +1907,61 @@ test "no request is served once its token is replaced, even if it was begun befo
       cy = renewed
       expect cy.call(duty.method, duty.path, duty.body).status() == duty.status
     }
+  })
+}
+
+// Each call to the database takes one tick. The token is replaced one tick later on each try, until
+// the change gets in first.
+test "nothing is saved after its token's replacement is answered, however far it had got" {
+  set_time_limit(5m)
+  role = each(Role.reporter, Role.triager, Role.admin)
+  with_server(() => {
+    ann = add_account("ann", :reporter)
+    var cy = add_account("cy", role)
+    set_up_duties(if role is :reporter { copy cy } else { ann })
+    tick = 100ms
+    set_peer("sql", :slow(tick))
+    for duty in duties().filter(duty => duty.roles.has(role) and duty.method != "GET") {
+      before = (stored_work(), other_accounts())
+      var lead = 0
+      loop {
+        (status, (token, when_answered)) = tasks.all(
+          () => cy.call(duty.method, duty.path, duty.body).status(),
+          () => {
+            replaced = reply_after(tick * lead, () => admin().post("/accounts/3/token", ""))
+            (replaced.text_at("token"), (stored_work(), other_accounts()))
+          },
+        )
+        expect (stored_work(), other_accounts()) == when_answered
+
+        cy = with_token("cy", token)
+        if status == duty.status { break }
+        expect status == 401 and when_answered == before and lead < 12
+        lead += 1
+      }
+    }
+  })
+}
+
+// Each change takes several ticks, and they start one tick apart, so some are always under way.
+test "a stream of changes doesn't hold off the replacement of their token" {
+  with_server(() => {
+    ann = add_account("ann", :reporter)
+    (ids, tick) = (List.filled_by(8, _ => submit_incomplete(ann)), 100ms)
+    set_peer("sql", :slow(tick))
+    _ = tasks.all(
+      () => tasks.map_index(ids.size, at => {
+        wait(tick * at)
+        var edits = 0
+        while ann.patch("/reports/{ids[at]}", text_body("title", "{edits}")).status() != 401 {
+          edits += 1
+          expect edits < 10
+        }
+      }),
+      () => {
+        expect status_after(tick * 20, () => admin().post("/accounts/2/token", "")) == 201
+      },
+    )
   })
 }
 

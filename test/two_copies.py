@@ -1,5 +1,5 @@
 #!/usr/bin/env python3
-"""Runs two copies of the built server on one database, with large inputs and a busy day."""
+"""Runs two copies of the built server on one database, with large inputs, a busy day and races."""
 import json
 import os
 import random
@@ -39,8 +39,12 @@ def wait_until_serving(port):
     raise TimeoutError(f"nothing is serving on port {port}")
 
 
+def add_account(name, role):
+    return call(ADMIN, "POST", "/accounts", {"name": name, "role": role})
+
+
 def add_reporter(name):
-    return call(ADMIN, "POST", "/accounts", {"name": name, "role": "reporter"})["token"]
+    return add_account(name, "reporter")["token"]
 
 
 def add_finding():
@@ -138,6 +142,81 @@ def many_parts():
     assert [int(id) for id in re.findall(r"\d+", refusal["error"])] == parts
 
 
+def replace_token(account, by=ADMIN, expected=(201,), port=None):
+    return call(by, "POST", f"/accounts/{account['id']}/token", expected=expected, port=port)
+
+
+def replaced_mid_change(role, action, status):
+    """A report on 20 findings is closed while the token that closes it is replaced, on either copy."""
+    findings = [add_finding() for _ in range(20)]
+    caller, bystander = add_account("racing", role), add_reporter("bystander")
+    id = None
+    for n in range(100):
+        if id is None:
+            report = {"title": "t", "product": "p", "description": "d", "impact": "i"}
+            id = call(caller["token"] if role == "reporter" else bystander, "POST", "/reports", report)["id"]
+            for finding in findings:
+                call(ADMIN, "PUT", f"/findings/{finding}/reports/{id}")
+
+        with ThreadPoolExecutor(1) as pool:
+            path = f"/reports/{id}/{action}"
+            closing = pool.submit(call, caller["token"], "POST", path, expected=[200, 401], port=PORTS[0])
+            time.sleep(n // 2 % 11 / 1000)
+            caller = replace_token(caller, port=PORTS[n % 2])
+            shown = call(ADMIN, "GET", f"/reports/{id}")["status"]
+        assert shown == (status if "id" in closing.result() else "open"), (shown, closing.result())
+        assert call(ADMIN, "GET", f"/reports/{id}")["status"] == shown
+        if shown == status:
+            id = None
+
+
+def replaced_under_flood(account, change, read):
+    """The old token keeps 16 connections busy with changes, until each gets 401."""
+    give_up_at = time.monotonic() + 15
+
+    def flood(n):
+        while time.monotonic() < give_up_at and "id" in change(n):
+            pass
+
+    with ThreadPoolExecutor(16) as pool:
+        floods = [pool.submit(flood, n) for n in range(16)]
+        time.sleep(0.5)
+        started = time.monotonic()
+        replace_token(account)
+        assert time.monotonic() - started < 10
+        at_once = read()
+    for each in floods:
+        each.result()
+    assert read() == at_once
+
+
+def flooding_reporter():
+    account = add_account("restless", "reporter")
+    token = account["token"]
+    paths = [f"/reports/{call(token, 'POST', '/reports', {'title': 't'})['id']}" for _ in range(16)]
+    replaced_under_flood(
+        account,
+        lambda n: call(token, "PATCH", paths[n], {"title": str(random.random())}, expected=[200, 401]),
+        lambda: [call(ADMIN, "GET", path) for path in paths],
+    )
+
+
+def flooding_admin():
+    """These changes write the same table as the replacement does."""
+    account = add_account("rogue", "admin")
+
+    def accounts():
+        pages = [call(ADMIN, "GET", "/accounts")]
+        while pages[-1].get("next"):
+            pages.append(call(ADMIN, "GET", f"/accounts?after={pages[-1]['next']}"))
+        return [each for page in pages for each in page["items"]]
+
+    spare = {"name": "spare", "role": "admin"}
+    replaced_under_flood(
+        account, lambda _: call(account["token"], "POST", "/accounts", spare, expected=[201, 401]), accounts
+    )
+
+
 def busy_day():
     findings = [add_finding() for _ in range(6)]
 
@@ -189,6 +268,10 @@ try:
     largest_exchange()
     largest_split()
     many_parts()
+    replaced_mid_change("reporter", "withdraw", "withdrawn")
+    replaced_mid_change("triager", "reject", "rejected")
+    flooding_reporter()
+    flooding_admin()
 finally:
     for server in servers:
         server.terminate()

@@ -11,7 +11,7 @@ None.
 5. A finding's disclosure date is never later than one that was promised to any of its reporters.
 6. A part's own links, products and fixes change only by a request that names that part. So separating gives it back as it went in, apart from such requests, with the credit and date that follow from its records.
 7. Nobody gets an earlier report's place in line for something that they wrote later.
-8. Someone whose token has been replaced can do nothing more with it, even in a request that they were still sending.
+8. Once my token's replacement has been answered, nothing more is saved by the old one, and it's refused even in a request that was still being sent. A read that was already running may finish.
 9. Nothing that a reporter has written in a report changes while that report is linked.
 10. A supplement is never changed or removed, and moves no credit until a triager sets a link to count from it.
 11. A split is made whole or not at all, and a refused one leaves no new finding.
@@ -22,6 +22,7 @@ None.
 - Anyone may sign up as a reporter, even a member of staff. Names aren't checked and needn't be unique, so it's the account's id that says who has the credit.
 - Admins are trusted. One who replaces a reporter's token gets the new one, and can act as that reporter.
 - One address may sign up 20 times an hour. Each copy of the server counts for itself, and starts again when it's restarted.
+- Replacing a token waits for the changes that it has under way, but not for any that come later.
 - The first admin's token is always ADMIN_TOKEN, so asking for a new one for account 1 gets 404.
 - A staff account can't submit reports, since it can read them all.
 - A report or a supplement is dated when it's saved, by the database's clock. So a request that's sent slowly counts from its end, and one that conflicts with another from its last try.

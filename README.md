@@ -21,7 +21,7 @@ It listens on `HOST` (127.0.0.1) and `PORT` (8080). If it's reached by a domain 
 
 The last reply ends with `"findings":[{"credit":"first","is_fixed":false,"links":[{"label":null,"question":null,"counts_from":0}]}]}`.
 
-When you upgrade from a build that has no questions, stop its copies first. One that's still serving takes every link to count from the report itself, and it won't start again once the database is migrated.
+When you upgrade from a build that has no questions, stop its copies first. One that's still serving takes every link to count from the report itself, and it won't start again once the database is migrated. And until every copy is upgraded, an older one can still save a change just after its token is replaced.
 
 ### In public, you need a proxy that limits each caller's rate
 Anyone may sign up, and the service limits no caller's rate but that of signing up. So without such a proxy:
@@ -58,7 +58,7 @@ Callers send a bearer token. A triager can do all that staff can, and an admin a
 | Triager | `PUT /reports/:id/promise` `{disclose_on}` | Promises its reporter a date, such as `2027-06-30` |
 | Triager | `POST /reports/:id/reject`, `POST /reports/:id/reinstate` | Disqualifies a report, or undoes that |
 | Admin | `GET /accounts`, `POST /accounts` `{name, role}` | Lists or adds accounts. A role is `reporter`, `staff`, `triager` or `admin` |
-| Admin | `POST /accounts/:id/token` | Replaces a token, which is also how to shut someone out |
+| Admin | `POST /accounts/:id/token` | Replaces a token, which is also how to shut someone out. A change that the old one sent is either saved before this is answered, or gets 401 |
 
 Each *part* of a merged finding keeps its own links, products and fixes, and a request changes only those of the part whose id is in its path. If that part doesn't have the link or list the product but other parts do, changing the link, unlinking, removing the product, and recording or taking back its fix get 409 `other_part`. So does taking back a fix that only other parts have. The message gives those parts' ids, in rising order. If no part has the link or lists the product, it's 404. Where several parts have the same one, the others keep theirs, which still count for the whole.
 
@@ -129,6 +129,8 @@ These proofs trust sign-in and the server library, and can't see inside a SQL st
 - No reply to a reporter depends on what another wrote or answered, on their labels and questions, on who else is behind them on a finding, or on another's promised date. Scenes with edits, merges, separations and refusals are played with and without each secret, and compared. Timing isn't compared.
 - Each role's valid requests are accepted, and refused from every other role. Generated requests also try every route for leaks, wrong roles and crashes.
 - A token that's been replaced does nothing more, on any route, even in a request that was still being sent.
+- Nothing is saved by a token once its replacement is answered. That's tried for each role's changes, with the replacement at each of their database calls, and for withdrawals and rejections on two copies of the server.
+- Changes on 16 connections don't hold off their token's replacement, and admins who replace their own or each other's don't deadlock.
 - Separating undoes a merge, and leaves every row as it was. No request changes the links, products or fixes of a part that it doesn't name.
 - Long random sequences of triage, with splits, are compared with a plain model, on each refusal, on each finding's parts, products, fix versions, credits and links, and on whom each report awaits.
 - A split keeps each link's label, question, time and whom it awaits, and gives the new finding the old one's products with no fixes. One that's refused changes no row.

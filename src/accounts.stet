@@ -8,7 +8,7 @@ import server/http { Anyone }
 import server/rate
 import server/row
 import server/verbs { Verbs }
-import ./access { Admin, Login, Role }
+import ./access { Admin, Login, ReplacingAdmin, Role }
 import ./fields { Line, Paging }
 
 pub fn add_routes(edit router: http.Router<Login>) {
@@ -42,7 +42,7 @@ fn add_account(admin: Admin, edit tx: Tx, new: NewAccount) -> http.Response {
 }
 
 // The account's last token stops working.
-fn replace_token(admin: Admin, edit tx: Tx, id: Int) -> http.Response {
+fn replace_token(admin: ReplacingAdmin, edit tx: Tx, id: Int) -> http.Response {
   token = auth.new_token()
   tx.must_change("update {admin.token_holders()} set token_hash = {token.hash} where id = {id}")
   created(id, token)

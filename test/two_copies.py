@@ -1,54 +1,11 @@
 #!/usr/bin/env python3
 """Runs two copies of the built server on one database, with large inputs, a busy day and races."""
-import json
-import os
 import random
 import re
-import subprocess
 import time
-import urllib.error
-import urllib.request
 from concurrent.futures import ThreadPoolExecutor
 
-ADMIN = "the-admin-token-for-this-script"
-PORTS = [int(os.environ["PORT"]), int(os.environ["PORT"]) + 1]
-
-
-def call(token, method, path, body=None, expected=(200, 201), port=None):
-    request = urllib.request.Request(
-        f"http://127.0.0.1:{port or random.choice(PORTS)}{path}",
-        method=method,
-        data=None if body is None else json.dumps(body).encode(),
-        headers={"Authorization": f"Bearer {token}", "Content-Type": "application/json"},
-    )
-    try:
-        reply = urllib.request.urlopen(request, timeout=60)
-    except urllib.error.HTTPError as refusal:
-        reply = refusal
-    text = reply.read()
-    assert reply.status in expected, (method, path, reply.status, text[:300])
-    return json.loads(text)
-
-
-def wait_until_serving(port):
-    for _ in range(600):
-        try:
-            return call(ADMIN, "GET", "/accounts", port=port)
-        except urllib.error.URLError:
-            time.sleep(0.1)
-    raise TimeoutError(f"nothing is serving on port {port}")
-
-
-def add_account(name, role):
-    return call(ADMIN, "POST", "/accounts", {"name": name, "role": role})
-
-
-def add_reporter(name):
-    return add_account(name, "reporter")["token"]
-
-
-def add_finding():
-    return call(ADMIN, "POST", "/findings", {"summary": "Made up"})["id"]
+from service import ADMIN, PORTS, add_account, add_finding, add_reporter, call, serving
 
 
 def largest_report():
@@ -256,13 +213,7 @@ def instant(text):
     return text.removesuffix("Z").ljust(26, "0")
 
 
-servers = [
-    subprocess.Popen([os.environ["PROGRAM"]], env={**os.environ, "PORT": str(port), "ADMIN_TOKEN": ADMIN})
-    for port in PORTS
-]
-try:
-    for port in PORTS:
-        wait_until_serving(port)
+with serving():
     busy_day()  # This comes first, since it checks every finding that there is.
     largest_report()
     largest_exchange()
@@ -272,8 +223,3 @@ try:
     replaced_mid_change("triager", "reject", "rejected")
     flooding_reporter()
     flooding_admin()
-finally:
-    for server in servers:
-        server.terminate()
-    for server in servers:
-        server.wait()

@@ -446,6 +446,36 @@ test "a fix keeps its version through a merge, unless a triager records another"
   })
 }
 
+test "a large merged finding can be given its last fix" {
+  set_time_limit(2m)
+  (products, splits) = each((500, 50), (100, 250), (1000, 40))
+  with_server(() => {
+    (ann, bo) = (add_account("ann", :reporter), add_account("bo", :reporter))
+    (a, last) = (add_finding(), splits + 1)
+    expect not is_refused("""
+      insert into product (name, name_key)
+      select n::text, n::text from generate_series(1, {products}::bigint) n
+      """)
+    expect not is_refused("""
+      insert into finding (summary, merged_into, head_id)
+      select 'Split off', {a}, {a} from generate_series(1, {splits}::bigint)
+      """)
+    expect not is_refused("""
+      insert into affected (finding_id, product_id, fix_version)
+      select finding.id, product.id, case when finding.id = {last} and product.id < {products} then '1' end
+      from finding, product order by finding.id, product.id
+      """)
+    _ = (link(2, submit(ann)), link(last, submit(bo)))
+    expect not is_fixed(finding(a))
+
+    fixed = fix(last, products)
+    expect fixed.status() == 200 and is_fixed(fixed)
+    expect act_on(ann, 1, "withdraw").status() == 200
+    expect bo.get("/reports/2").text_at("findings.0.credit") == "first"
+    expect unfix(last, 1).json_at("is_fixed") == "false"
+  })
+}
+
 // ## Credit
 
 fn link(id: Int, report: Int, body: Str = "") -> Reply {

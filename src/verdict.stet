@@ -1,7 +1,9 @@
 // What follows from a finding's reports and products. Each function is given the rows of all the
-// findings that are merged together, so a merge is just a longer list.
+// findings that are merged together, so a merge is just a longer list. Nothing limits its length,
+// and a request has little CPU time, so each claims that its work is in proportion to that.
 must not panic
 
+import cost
 import json { Json }
 import sql { Row }
 import time { Date }
@@ -85,6 +87,8 @@ pub fn first_report(links: [Link]) -> Int? {
     }
   }
 
+  claim cost.steps() <= 20 * (links.size + 1)
+
   (_, _, id) = try links.filter_map(link => link.place()).min()
   id
 }
@@ -98,6 +102,8 @@ pub fn counts_at(links: [Link]) -> Moment? {
   claim if result is some(time) {
     any link in links { saved_at(link) == time }
   }
+
+  claim cost.steps() <= 20 * (links.size + 1)
 
   links.filter_map(link => link.time()).min()
 }
@@ -219,6 +225,8 @@ pub fn earliest_promise(entries: [Entry]) -> Date? {
     any entry in entries { entry.promised_on == date }
   }
 
+  claim cost.steps() <= 20 * (entries.size + 1)
+
   entries.filter_map(entry => entry.promised_on).min()
 }
 
@@ -234,6 +242,8 @@ pub fn is_fixed(affected: [Affected]) -> Bool {
     == (affected.size > 0 and every needed in affected {
       any other in affected { other.product_id == needed.product_id and other.has_fix }
     })
+
+  claim cost.steps() <= 20 * (affected.size + 1)
 
   affected.size > 0 and affected.all(needed => has_fix(affected, needed.product_id))
 }

@@ -62,6 +62,8 @@ Callers send a bearer token. A triager can do all that staff can, and an admin a
 
 Each *part* of a merged finding keeps its own links, products and fixes, and a request changes only those of the part whose id is in its path. If that part doesn't have the link or list the product but other parts do, changing the link, unlinking, removing the product, and recording or taking back its fix get 409 `other_part`. So does taking back a fix that only other parts have. The message gives those parts' ids, in rising order. If no part has the link or lists the product, it's 404. Where several parts have the same one, the others keep theirs, which still count for the whole.
 
+Nothing limits a finding's products or parts. The largest that's been tried has 201 parts that each list the same 1,000 products. Each kind of request worked on it, before and after it was fixed, and took under half a second.
+
 While an incomplete report is linked to any finding, an edit that would change or clear a field that has text gets 409 `already_linked`, and none of it is applied. Sending the same text again isn't a change, and the refusals `not_open` and `already_complete` come first.
 
 A description, an impact, a question or a supplement has up to 10,000 characters, and any other text 200. A list returns up to 100 `items`, or `limit`, and a `next` to pass as `after`. A write that's sent again with the same `Idempotency-Key` header isn't done twice, except for replacing a token.
@@ -92,6 +94,7 @@ On a merged finding, a split moves only the links of the part in its path, and t
 - The order of linking and merging doesn't change who is first. After a merge, it's a report that was first on one of the two findings.
 - The disclosure date is the earliest that was promised on any report that's linked now.
 - A finding is fixed exactly when it affects at least one product and each has a fix. If merged findings share a product, one fix for it is enough.
+- Working out each of these answers takes work in proportion to the length of its list. That takes each lookup in a hash set to cost a fixed amount.
 
 The times here are when each change was saved, which can be a little after it arrived. Reading those lists from the database and saving the answers aren't proved, but the database checks the outcome (below). It's only tested that a finding lists its credits in order, and works each out from that report's own links.
 
@@ -137,7 +140,8 @@ These proofs trust sign-in and the server library, and can't see inside a SQL st
 - A split leaves none of its reports on the old finding. That's tried with every way of linking two reports to three parts.
 - A linked report can still be filled in, and a rewrite gets 409. That's tried with every mix of fields, and while the report is being linked.
 - Callers who act at once leave the right credit, and none is turned away for it. That's tried on 40 pairs of requests that start up to twelve database calls apart, on six requests in many orders, and with 32 callers on two copies of the server.
+- A large merged finding can be given each of its fixes, and takes every other kind of request before and after. That's tried with 500 products and 50 splits, and its last fix with 100 and 250, and with 1,000 and 40.
 - Supplements that are sent at once each get their own number, and stop at 20.
 - A merge, a separation or a split is whole or not made, under each single fault that the simulator offers, such as a crash or a lost reply.
 
-`stet prove --thorough` and `stet test --thorough --scripts` run all of that, with 16 seeds of the generated requests. slow/whole_search.sh runs all 128, in about a quarter of an hour.
+`stet prove --thorough` and `stet test --thorough --scripts` run all of that, with 16 seeds of the generated requests. slow/whole_search.sh runs all 128, in about a quarter of an hour. slow/large_findings.sh builds the large finding at each of those sizes and at the largest, in about six minutes.

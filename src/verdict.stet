@@ -245,11 +245,16 @@ pub fn is_fixed(affected: [Affected]) -> Bool {
 
   claim cost.steps() <= 20 * (affected.size + 1)
 
-  affected.size > 0 and affected.all(needed => has_fix(affected, needed.product_id))
-}
+  var fixed = Set<Int>()
+  for done, each in affected {
+    invariant every id: Int {
+      fixed.has(id) == any seen in affected[..done] { seen.product_id == id and seen.has_fix }
+    }
 
-fn has_fix(affected: [Affected], product_id: Int) -> Bool {
-  affected.any(each => each.product_id == product_id and each.has_fix)
+    if each.has_fix { fixed.add(each.product_id) }
+  }
+
+  affected.size > 0 and affected.all(needed => fixed.has(needed.product_id))
 }
 
 // Merging with a fixed finding never hides a product that nobody has fixed.

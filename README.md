@@ -66,6 +66,8 @@ Nothing limits a finding's products or parts. The largest that's been tried has 
 
 While an incomplete report is linked to any finding, an edit that would change or clear a field that has text gets 409 `already_linked`, and none of it is applied. Sending the same text again isn't a change, and the refusals `not_open` and `already_complete` come first.
 
+A rejected report can't be edited. So a reporter whose incomplete report was rejected can send a new one, and needn't wait to be reinstated. The new one has its own place in line.
+
 A description, an impact, a question or a supplement has up to 10,000 characters, and any other text 200. A list returns up to 100 `items`, or `limit`, and a `next` to pass as `after`. A write that's sent again with the same `Idempotency-Key` header isn't done twice, except for replacing a token.
 
 ### Asking for more

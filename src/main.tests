@@ -524,6 +524,17 @@ test "credit follows the reports as they're completed, rejected and withdrawn" {
   })
 }
 
+test "a reporter whose incomplete report was rejected can send a new one, and be first by it" {
+  with_server(() => {
+    (ann, bo, a) = (add_account("ann", :reporter), add_account("bo", :reporter), add_finding())
+    rejected = submit_incomplete(ann)
+    _ = (link(a, rejected), act_on(triager(), rejected, "reject"))
+    (anns, bos) = (submit(ann), submit(bo))
+    _ = (link(a, bos), link(a, anns))
+    expect finding(a).int_at("first_report_id") == anns
+  })
+}
+
 test "a merge moves the credit, and a separation gives it back" {
   with_server(() => {
     (ann, bo) = (add_account("ann", :reporter), add_account("bo", :reporter))

@@ -96,7 +96,6 @@ On a merged finding, a split moves only the links of the part in its path, and t
 - The order of linking and merging doesn't change who is first. After a merge, it's a report that was first on one of the two findings.
 - The disclosure date is the earliest that was promised on any report that's linked now.
 - A finding is fixed exactly when it affects at least one product and each has a fix. If merged findings share a product, one fix for it is enough.
-- Working out each of these answers takes work in proportion to the length of its list. That takes each lookup in a hash set to cost a fixed amount.
 
 The times here are when each change was saved, which can be a little after it arrived. Reading those lists from the database and saving the answers aren't proved, but the database checks the outcome (below). It's only tested that a finding lists its credits in order, and works each out from that report's own links.
 
@@ -142,6 +141,7 @@ These proofs trust sign-in and the server library, and can't see inside a SQL st
 - A split leaves none of its reports on the old finding. That's tried with every way of linking two reports to three parts.
 - A linked report can still be filled in, and a rewrite gets 409. That's tried with every mix of fields, and while the report is being linked.
 - Callers who act at once leave the right credit, and none is turned away for it. That's tried on 40 pairs of requests that start up to twelve database calls apart, on six requests in many orders, and with 32 callers on two copies of the server.
+- A finding's answers are worked out within a request's CPU time from 50,000 links and as many listed products, on anything from one part to 50,000.
 - A large merged finding can be given each of its fixes, and takes every other kind of request before and after. That's tried with 500 products and 50 splits, and its last fix with 100 and 250, and with 1,000 and 40.
 - Supplements that are sent at once each get their own number, and stop at 20.
 - A merge, a separation or a split is whole or not made, under each single fault that the simulator offers, such as a crash or a lost reply.

@@ -1,9 +1,8 @@
 // What follows from a finding's reports and products. Each function is given the rows of all the
 // findings that are merged together, so a merge is just a longer list. Nothing limits its length,
-// and a request has little CPU time, so each claims that its work is in proportion to that.
+// and a request has little CPU time, so none may search the list once for each row.
 must not panic
 
-import cost
 import json { Json }
 import sql { Row }
 import time { Date }
@@ -87,8 +86,6 @@ pub fn first_report(links: [Link]) -> Int? {
     }
   }
 
-  claim cost.steps() <= 20 * (links.size + 1)
-
   (_, _, id) = try links.filter_map(link => link.place()).min()
   id
 }
@@ -102,8 +99,6 @@ pub fn counts_at(links: [Link]) -> Moment? {
   claim if result is some(time) {
     any link in links { saved_at(link) == time }
   }
-
-  claim cost.steps() <= 20 * (links.size + 1)
 
   links.filter_map(link => link.time()).min()
 }
@@ -225,8 +220,6 @@ pub fn earliest_promise(entries: [Entry]) -> Date? {
     any entry in entries { entry.promised_on == date }
   }
 
-  claim cost.steps() <= 20 * (entries.size + 1)
-
   entries.filter_map(entry => entry.promised_on).min()
 }
 
@@ -243,17 +236,7 @@ pub fn is_fixed(affected: [Affected]) -> Bool {
       any other in affected { other.product_id == needed.product_id and other.has_fix }
     })
 
-  claim cost.steps() <= 20 * (affected.size + 1)
-
-  var fixed = Set<Int>()
-  for done, each in affected {
-    invariant every id: Int {
-      fixed.has(id) == any seen in affected[..done] { seen.product_id == id and seen.has_fix }
-    }
-
-    if each.has_fix { fixed.add(each.product_id) }
-  }
-
+  fixed = Set.of(affected.filter(each => each.has_fix).map(each => each.product_id))
   affected.size > 0 and affected.all(needed => fixed.has(needed.product_id))
 }
 

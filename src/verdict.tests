@@ -1,3 +1,5 @@
+import tasks
+
 fn link(report_id: Int, submitted: u8, completed: u8?, status: Status = :open) -> Link {
   entry = Entry {
     report_id,
@@ -44,4 +46,27 @@ test "a link that counts from a supplement has its time, and a tie goes to the e
   expect [4, 5, 6].map(at => first_report([bos, anns.answered(u8(at))])) == [2, 2, 1]
   expect first_report([bos.answered(7), anns.answered(7)]) == 2
   expect counts_at([anns.answered(9), anns.waiting(), anns.answered(3)]) == Moment.from_seconds(3)
+}
+
+// Each part has the same products and reports. Only one part has fixes and links that count, and it
+// comes first or last.
+test "a finding's answers fit in a request's CPU time, whatever its shape" {
+  rows = 50_000
+  parts = each(1, 50, 1000, rows)
+  (per_part, counting_part) = (rows / parts, each(0, parts - 1))
+  affected = List.filled_by(rows, at => {
+    Affected { product_id: at % per_part, has_fix: at / per_part == counting_part }
+  })
+
+  links = List.filled_by(rows, at => {
+    made = link(per_part - at % per_part, 0, 0)
+    if at / per_part == counting_part { made } else { made.waiting() }
+  })
+
+  answers = tasks.isolated(limits: tasks.Limits { cpu: :total(250ms) }, () => {
+    entries = links.map(each => each.entry)
+    (is_fixed(affected), first_report(links), counts_at(links), earliest_promise(entries))
+  })
+
+  expect answers == (true, 1, Moment.from_seconds(0), none)
 }

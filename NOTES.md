@@ -5,51 +5,49 @@ None.
 
 ## Rules that must always hold
 1. A finding that has a qualifying report credits exactly one first reporter, and any other finding credits none. A report doesn't qualify where all of its links are waiting.
-2. On each finding, my place in line is when I saved the words that a triager accepted for it, however late they accept them. Nobody with a later place is credited ahead of me, and in a tie the earlier submission wins.
+2. On each finding, my place in line is when I saved the words that a triager accepted for it, however late they accept them. So nothing that I write later gets an earlier report's place, and a supplement moves no credit until a link counts from it. Nobody with a later place is credited ahead of me, and in a tie the earlier submission wins.
 3. No other reporter ever sees what I wrote, including my supplements, or the labels and questions that were written for me.
 4. A finding never counts as fixed while a product that it affects has no fix.
 5. A finding's disclosure date is never later than one that was promised to any of its reporters.
 6. A part's own links, products and fixes change only by a request that names that part. So separating gives it back as it went in, apart from such requests, with the credit and date that follow from its records.
-7. Nobody gets an earlier report's place in line for something that they wrote later.
-8. Once my token's replacement has been answered, nothing more is saved by the old one, and it's refused even in a request that was still being sent. A read that was already running may finish.
-9. Nothing that a reporter has written in a report changes while that report is linked.
-10. A supplement is never changed or removed, and moves no credit until a triager sets a link to count from it.
-11. A split is made whole or not at all, and a refused one leaves no new finding.
-12. A split never changes the time that my link counts from, or whether I'm the one who's awaited.
-13. After a split succeeds, none of its reports is left on the old finding, by any part.
+7. Once my token's replacement has been answered, nothing more is saved by the old one, and it's refused even in a request that was still being sent. A read that was already running may finish.
+8. Nothing that a reporter has written in a report changes while that report is linked, and a supplement is never changed or removed.
+9. A split is made whole or not at all, so a refused one leaves no new finding. One that succeeds leaves none of its reports on the old finding, by any part, and never changes the time that a link counts from or whom it awaits.
 
 ## Other rules
-- Anyone may sign up as a reporter, even a member of staff. Names aren't checked and needn't be unique, so it's the account's id that says who has the credit.
+### Accounts
+- Anyone may sign up as a reporter, even a member of staff, though a staff account can't submit reports. Names aren't checked and needn't be unique, so it's the account's id that says who has the credit.
 - Admins are trusted. One who replaces a reporter's token gets the new one, and can act as that reporter.
 - One address may sign up 20 times an hour. Each copy of the server counts for itself, and starts again when it's restarted.
 - Replacing a token waits for the changes that it has under way, but not for any that come later.
 - The first admin's token is always ADMIN_TOKEN, so asking for a new one for account 1 gets 404.
-- A staff account can't submit reports, since it can read them all.
-- A report or a supplement is dated when it's saved, by the database's clock. So a request that's sent slowly counts from its end, and one that conflicts with another from its last try.
-- Nothing judges a report's words. A placeholder, visible or not, is for a triager to reject.
-- Reports can't be imported with times of their own, unless a migration drops the rule `new_report_is_dated_now`.
-- An idempotency key lasts a day. A token is shown only once, so repeating a sign-up or a new account under its key gets 409.
+- A token is shown only once, so repeating a sign-up or a new account under its idempotency key gets 409.
+
+### Reports
+- A report or a supplement is dated by the database's clock, so one that's sent slowly counts from the end of its request. Reports can't be imported with times of their own, unless a migration drops the rule `new_report_is_dated_now`.
 - A change that conflicts with others is tried up to 200 times, within its request's 30 s, before it's given up.
-- A complete report's text can't be changed. Anything more goes in a new report, or in a supplement while one of its links is waiting.
+- Nothing judges a report's words. A placeholder, visible or not, is for a triager to reject.
 - A null title gets 409 `already_linked` on a linked report, since it would clear it, and 400 on any other. Blank or overlong text gets 400 either way.
+- A rejected report that's reinstated keeps its times. One that's rejected or withdrawn keeps its `counts_at`, and so its place in a finding's list of credits.
+- Credit is shown for each report, so a reporter who reports one defect twice has a duplicate of their own.
+- Of each finding that their report is linked to, a reporter learns only their own credit, their own links and whether it's fixed. Their standings and links are sorted by what they show, and staff's by the findings' ids.
+- Reports' ids count up, so a reporter can tell how many reports came before theirs.
+
+### Links, questions and supplements
 - A link holds a report's words as they are when the link is saved, which may not be as a triager read them a moment before.
 - Linking or changing a link gets 404 and `other_part` first, then 400, and then `link_exists` or `choose_text`. A null label counts as a field that was sent. No body is the same as `{}`, and an unknown field gets 400.
+- A question can be asked of any report, even one that's closed or has 20 supplements, and so can't answer. Its reporter is shown it and the label as written, even if they quote another's report.
 - A supplement belongs to its report, and not to one question. So it counts as an answer to every question that came before it, and a link can count from one that was written for another.
 - A link goes on waiting after it's answered, until a triager sets its `counts_from`. A link that has counted can be made to wait again, which takes its place in line away until then.
-- A question can be asked of any report, even one that's closed or has 20 supplements, and so can't answer.
-- A report that's rejected or withdrawn keeps its `counts_at`, and so its place in a finding's list of credits.
-- Labels and questions are shown to their reporter as the triager wrote them. Nothing stops a triager from quoting another's report in one.
-- A reporter can have 1,000 reports. Limiting a caller's rate is left to a proxy.
+
+### Merging and splitting
 - A finding that's already merged has to be separated before it's merged into another.
 - A split gets 400 first, then 404 if the finding is unknown or none of its parts has one of the reports, and then `other_part`.
 - A finding that's split off isn't merged into anything, and keeps no tie to the old one. Its products are copied once, and a reporter who was told that their flaw was fixed is no longer told so.
+
+### Products, fixes and dates
 - Two products' names have to differ by more than case, or spaces at either end.
-- A finding that names no product isn't fixed.
-- One part's fix for a product is enough for the merged whole, and the reporters of every part are told that it's fixed once the whole is. The fix stays with the part that it was recorded on.
+- A fix stays with the part that it was recorded on, but the reporters of every part are told that it's fixed once the whole is.
 - Taking back a fix by the id of a part that doesn't list the product names just the parts that have a fix for it. If none has, it names those that list it.
-- A withdrawal is final. A rejected report can't be edited, but a triager can reinstate it, and it keeps its times.
-- Credit is shown for each report, so a reporter who reports one defect twice has a duplicate of their own.
-- A date is promised on a report, and can't be before today in UTC. It can be brought forward, but never put back.
-- A finding has the dates of the reports that are linked to it now, even if they're withdrawn or rejected. Unlinking takes a date off the finding with no warning, and its reporter is still shown the promise.
-- Of each finding that their report is linked to, a reporter learns only their own credit, their own links and whether it's fixed. They don't see its id, its summary, its other reporters or a date that was promised to someone else. Their standings and links are sorted by what they show, and staff's by the findings' ids.
-- Reports' ids count up, so a reporter can tell how many reports came before theirs.
+- A promised date can't be before today in UTC, and can be brought forward.
+- A finding has the dates of its linked reports even if they're withdrawn or rejected. Unlinking takes a date off the finding with no warning, and its reporter is still shown the promise.

@@ -32,6 +32,8 @@ fn with_server(scene: fn()) {
   test_db.run(main, database.Migrations.steps, inserts: [add_triager], scene)
 }
 
+fn text_body(field: Str, text: Str) -> Text { json.object().put(field, text).finish() }
+
 // ## Accounts
 
 fn with_token(name: Str, token: Str) -> TestClient {
@@ -260,7 +262,7 @@ test "the database keeps a withdrawal final, and a closed report's text as it wa
 // ## Findings
 
 fn add_finding(summary: Str = "A made-up defect") -> Int {
-  triager().post("/findings", json.object().put("summary", summary).finish()).int_at("id")
+  triager().post("/findings", text_body("summary", summary)).int_at("id")
 }
 
 fn merge(id: Int, into: Int) -> Reply {
@@ -371,7 +373,7 @@ test "two findings that are merged into each other at once don't make a loop" (d
 // ## Products and fixes
 
 fn add_product(name: Str) -> Int {
-  triager().post("/products", json.object().put("name", name).finish()).int_at("id")
+  triager().post("/products", text_body("name", name)).int_at("id")
 }
 
 test "a product is listed once, however it's spelled" {
@@ -385,8 +387,7 @@ test "a product is listed once, however it's spelled" {
 fn affect(id: Int, product: Int) -> Reply { triager().put("/findings/{id}/products/{product}", "") }
 
 fn fix(id: Int, product: Int, version: Str = "2.1") -> Reply {
-  body = json.object().put("version", version).finish()
-  triager().put("/findings/{id}/products/{product}/fix", body)
+  triager().put("/findings/{id}/products/{product}/fix", text_body("version", version))
 }
 
 fn unaffect(id: Int, product: Int) -> Reply {
@@ -627,7 +628,7 @@ test "of two reports that were complete at once, the earlier submission is first
 // ## Disclosure
 
 fn promise(report: Int, date: Str) -> Reply {
-  triager().put("/reports/{report}/promise", json.object().put("disclose_on", date).finish())
+  triager().put("/reports/{report}/promise", text_body("disclose_on", date))
 }
 
 test "a merged finding has the earliest date that was promised" {
@@ -952,8 +953,6 @@ const plain_link: Str = `{"label":null,"question":null,"counts_from":0}`
 const which_lid: Str = `{"question":"Which lid?"}`
 const from_report: Str = `{"counts_from":0}`
 const from_supplement: Str = `{"counts_from":1}`
-
-fn text_body(field: Str, text: Str) -> Text { json.object().put(field, text).finish() }
 
 test "a label tells a reporter which flaw is meant, and only staff are told which finding" {
   with_server(() => {
@@ -1721,7 +1720,7 @@ test "a reporter can't tell what another wrote, whatever is done with it afterwa
     // The triager copies her words into each text that staff write.
     words = triager().get("/reports/{anns}").text_at("description")
     product = add_product(words)
-    _ = triager().patch("/findings/{a}", json.object().put("summary", words).finish())
+    _ = triager().patch("/findings/{a}", text_body("summary", words))
     _ = (link(a, anns), affect(a, product), fix(a, product, words))
 
     expect merge(b, a).status() == 200
@@ -2015,7 +2014,7 @@ fn set_up_reporter(name: Str) -> Customer {
 
   // The test needs an edit that it can repeat, so `unfinished` isn't linked, and no one field may
   // complete it. The complete one comes last, so that it's the one that the test copies.
-  title = json.object().put("title", name).finish()
+  title = text_body("title", name)
   linked = reporter.post("/reports", title).int_at("id")
   unfinished = reporter.post("/reports", title).int_at("id")
   _ = reporter.patch("/reports/{unfinished}", title)
@@ -2074,18 +2073,6 @@ test "no request gets a 500 or breaks one of the database's rules" (seed: Search
 
 // ## Against a model
 
-// Two reporters, and four each of incomplete reports, findings and products. The model's n has the
-// id n + 1.
-fn set_up_world() -> List<TestClient> {
-  reporters = List.filled_by(2, n => add_account("reporter {n}", :reporter))
-  for n in 0..4 {
-    _ = submit_incomplete(reporters[reporter_of(n)])
-    _ = (add_finding("finding {n}"), add_product("product {n}"))
-  }
-
-  reporters
-}
-
 fn body_for(terms: model.Terms) -> Text {
   var body = json.object()
   if terms.label is some(label) { body = body.put("label", label.map(n => "label {n}")) }
@@ -2098,7 +2085,7 @@ fn send(reporters: [TestClient], action: Action) -> Reply {
   match action {
     :complete(report) => reporters[reporter_of(report)].patch("/reports/{report + 1}", last_part)
     :reword(report, version) => {
-      body = json.object().put("description", description_of(version)).finish()
+      body = text_body("description", description_of(version))
       reporters[reporter_of(report)].patch("/reports/{report + 1}", body)
     }
     :supplement(report) =>
@@ -2196,14 +2183,27 @@ const opening: List<Action> = [
   :merge(1, 0),
 ]
 
+// Runs a scene with two reporters, and four each of reports, findings and products. The server and
+// the model have both been given the opening, and the model's n has the id n + 1.
+fn with_world(scene: fn([TestClient], edit Model)) {
+  with_server(() => {
+    reporters = List.filled_by(2, n => add_account("reporter {n}", :reporter))
+    for n in 0..4 {
+      _ = submit_incomplete(reporters[reporter_of(n)])
+      _ = (add_finding("finding {n}"), add_product("product {n}"))
+    }
+
+    var plain = Model.new()
+    for action in opening { send_to_both(reporters, edit plain, action) }
+    scene(reporters, edit plain)
+  })
+}
+
 type Actions = List<Action> where it.size <= 12
 
 test "the server agrees with a plain model" (actions: Actions) {
   set_time_limit(5m)
-  with_server(() => {
-    reporters = set_up_world()
-    var plain = Model.new()
-    for action in opening { send_to_both(reporters, edit plain, action) }
+  with_world((reporters, plain) => {
     for action in actions {
       send_to_both(reporters, edit plain, action)
       expect_agreement(reporters, plain)
@@ -2236,10 +2236,8 @@ test "over a long triage the server agrees with the model, and separating undoes
   seed: WalkSeed,
 ) {
   set_time_limit(5m)
-  with_server(() => {
-    reporters = set_up_world()
-    var plain = Model.new(), rng = random.new(seed)
-    for action in opening { send_to_both(reporters, edit plain, action) }
+  with_world((reporters, plain) => {
+    var rng = random.new(seed)
     for step in 1..=75 {
       send_to_both(reporters, edit plain, draw(edit rng, plain.actions_that_change_it()))
       send_to_both(reporters, edit plain, draw(edit rng, plain.actions_that_it_refuses()))
@@ -2276,10 +2274,9 @@ fn may_be_invalid(action: Action) -> Bool {
 // This draws from every action, valid or not, and doesn't ask the model what any should do.
 test "a part's links, products and fixes change only by a request that names it" (seed: WalkSeed) {
   set_time_limit(5m)
-  with_server(() => {
-    (reporters, actions) = (set_up_world(), model.every_action())
+  with_world((reporters, _) => {
+    actions = model.every_action()
     var rng = random.new(seed)
-    for action in opening { _ = send(reporters, action) }
     for _ in 0..300 {
       action = draw(edit rng, actions)
       others = finding_ids().filter(id => part_in_path(action) != id)
@@ -2294,11 +2291,7 @@ test "a part's links, products and fixes change only by a request that names it"
 
 test "reporters and triagers who act at once leave the right credit" (delays: [Delay; 6]) {
   set_time_limit(5m)
-  with_server(() => {
-    reporters = set_up_world()
-    var plain = Model.new()
-    for action in opening { send_to_both(reporters, edit plain, action) }
-
+  with_world((reporters, plain) => {
     // These have the same outcome in any order.
     actions: List<Action> = [
       :merge(2, 0),
@@ -2367,11 +2360,7 @@ const rivals: List<(Action, Action)> = [
 test "two requests that overlap have the effect of one after the other" {
   set_time_limit(5m)
   ((one, other), lead) = (each(rivals), each(-12..=12))
-  with_server(() => {
-    reporters = set_up_world()
-    var plain = Model.new()
-    for action in opening { send_to_both(reporters, edit plain, action) }
-
+  with_world((reporters, plain) => {
     (tick, since) = (100ms, checkpoint())
     set_peer("sql", :slow(tick))
 
@@ -2420,39 +2409,23 @@ fn send_with_faults(share: FaultShare, reporters: [TestClient], action: Action) 
   }
 }
 
-test "a merge or a separation is whole or not made, whatever fails" {
+test "a merge, a separation or a split is whole or not made, whatever fails" {
   set_time_limit(5m)
-  (action, share) = (each(Action.merge(2, 1), Action.separate(1)), each(FaultShare.all))
-  with_server(() => {
-    reporters = set_up_world()
-    var plain = Model.new()
-    for earlier in opening { send_to_both(reporters, edit plain, earlier) }
-
-    reply = send_with_faults(share, reporters, action)
-    kill()
-    start([])
-    shown = shown_by_server(reporters)
-    if reply.end is :status(200) or shown != plain.shown() {
-      expect plain.apply(action) is :done and shown == plain.shown()
-    }
-  })
-}
-
-test "a split is whole or not made, whatever fails" {
-  set_time_limit(5m)
-  (action, share) = (Action.split(2, [0, 2]), each(FaultShare.all))
-  with_server(() => {
-    reporters = set_up_world()
-    var plain = Model.new()
-    for earlier in opening { send_to_both(reporters, edit plain, earlier) }
-
+  action = each(Action.merge(2, 1), Action.separate(1), Action.split(2, [0, 2]))
+  share = each(FaultShare.all)
+  with_world((reporters, plain) => {
     before = stored_work()
     reply = send_with_faults(share, reporters, action)
     kill()
     start([])
-    if reply.end is :status(201) or stored_work() != before {
+
+    shown = shown_by_server(reporters)
+    if reply.end is :status(200 | 201) or stored_work() != before {
       newest = finding_ids().max() else panic("the world has findings")
-      expect is_explained(plain, [(action, :added(newest))], shown_by_server(reporters))
+      made = if action is :split(_, _) { Answer.added(newest) } else { Answer.done }
+      expect is_explained(plain, [(action, made)], shown)
+    } else {
+      expect shown == plain.shown()
     }
   })
 }

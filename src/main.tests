@@ -48,6 +48,8 @@ fn add_account(name: Str, role: Role) -> TestClient {
   with_token(name, admin().post("/accounts", body).text_at("token"))
 }
 
+fn replace_token(by: TestClient, account: Int) -> Reply { by.post("/accounts/{account}/token", "") }
+
 test "only an admin adds accounts" {
   with_server(() => {
     body = `{"name":"eve","role":"admin"}`
@@ -76,16 +78,16 @@ test "anyone can sign up, but only as a reporter and only so often" {
 test "a new token ends the last one" {
   with_server(() => {
     before = add_account("ada", :admin)
-    after = with_token("ada", admin().post("/accounts/2/token", "").text_at("token"))
-    expect before.get("/accounts").status() == 401 and after.get("/accounts").status() == 200
-    expect after.post("/accounts/1/token", "").status() == 404
+    renewed = with_token("ada", replace_token(admin(), 2).text_at("token"))
+    expect before.get("/accounts").status() == 401 and renewed.get("/accounts").status() == 200
+    expect replace_token(renewed, 1).status() == 404
   })
 }
 
 test "an admin can replace their own token" {
   with_server(() => {
     before = add_account("ada", :admin)
-    replaced = before.post("/accounts/2/token", "")
+    replaced = replace_token(before, 2)
     expect replaced.status() == 201 and before.get("/accounts").status() == 401
     expect with_token("ada", replaced.text_at("token")).get("/accounts").status() == 200
   })
@@ -96,10 +98,7 @@ test "an admin who is shut out can't get back in with a request that they had al
     slow_ada = add_account("ada", :admin).with_slow_body(600ms)
     (hers, replaced) = tasks.all(
       () => slow_ada.post("/accounts/2/token", "\{}"),
-      () => {
-        wait(200ms)
-        admin().post("/accounts/2/token", "")
-      },
+      () => after(200ms, () => replace_token(admin(), 2)),
     )
     expect hers.status() == 401
     expect with_token("ada", replaced.text_at("token")).get("/accounts").status() == 200
@@ -318,54 +317,73 @@ test "a merge that makes no sense is refused" {
 // In milliseconds. Generated delays lead to more orders than a simulation has time for by itself.
 type Delay = u8 where it < 16
 
-fn reply_after(delay: Duration, request: fn() -> Reply) -> Reply {
+// Starts each request after its delay, and tries them in many orders.
+fn race(delays: [Delay], request: concurrent fn(Int) -> Reply) -> List<Reply> {
+  simulate(only: [], () => {
+    tasks.map_index(delays.size, at => after(1ms * delays[at], () => request(at)))
+  })
+}
+
+fn statuses_of(replies: [Reply]) -> List<Int> { replies.map(reply => reply.status()) }
+
+fn after<T: Owned>(delay: Duration, request: fn() -> T) -> T {
   wait(delay)
   request()
 }
 
-fn status_after(delay: Duration, request: fn() -> Reply) -> Int {
-  reply_after(delay, request).status()
+// A simulation only reaches a few orders of long requests. So some tests slow each call to the
+// database down to one tick, and start their requests each number of ticks apart.
+const tick = 100ms
+
+fn slow_database() { set_peer("sql", :slow(tick)) }
+
+// Starts `one` this many ticks before `other`, or after it if `lead` is negative.
+fn overlap<A: Owned, B: Owned>(
+  lead: Int,
+  one: concurrent fn() -> A,
+  other: concurrent fn() -> B,
+) -> (A, B) {
+  since = checkpoint()
+  slow_database()
+
+  // Otherwise the second request would always fall behind, while it connects.
+  _ = tasks.map_index(2, _ => finding(1))
+  results =
+    tasks.all(() => after(tick * max(-lead, 0), one), () => after(tick * max(lead, 0), other))
+  set_peer("sql", :ok)
+
+  // A deadlock holds its rows for a second, and on a busy day others then use up their retries.
+  expect not since.was_logged("deadlock")
+  results
 }
 
 test "of two admins who shut each other out at once, one is left" (delays: [Delay; 2]) {
   with_server(() => {
     admins = [add_account("ada", :admin), add_account("al", :admin)]
-    statuses = simulate(only: [], () => {
-      tasks.map_index(
-        2,
-        i => status_after(1ms * delays[i], () => admins[i].post("/accounts/{3 - i}/token", "")),
-      )
-    })
-
-    expect statuses.sorted() == [201, 401]
+    replies = race(delays, at => replace_token(admins[at], 3 - at))
+    expect statuses_of(replies).sorted() == [201, 401]
   })
 }
 
-// Each call to the database takes one tick, and the two start each number of ticks apart.
 test "admins who replace tokens at once don't deadlock" {
   (is_own_token, lead) = (each(false, true), each(-6..=6))
   with_server(() => {
     (ada, al) = (add_account("ada", :admin), add_account("al", :admin))
     (other, adas_target) = if is_own_token { (copy ada, 2) } else { (al, 3) }
-    (tick, since) = (100ms, checkpoint())
-    set_peer("sql", :slow(tick))
-    _ = tasks.map_index(2, _ => ada.get("/accounts"))
-    statuses = tasks.all(
-      () => status_after(tick * max(-lead, 0), () => ada.post("/accounts/{adas_target}/token", "")),
-      () => status_after(tick * max(lead, 0), () => other.post("/accounts/2/token", "")),
+    statuses = overlap(
+      lead,
+      () => replace_token(ada, adas_target).status(),
+      () => replace_token(other, 2).status(),
     )
-    expect statuses is (201, 401) | (401, 201) and not since.was_logged("deadlock")
+    expect statuses is (201, 401) | (401, 201)
   })
 }
 
 test "two findings that are merged into each other at once don't make a loop" (delays: [Delay; 2]) {
   with_server(() => {
     ids = [add_finding(), add_finding()]
-    statuses = simulate(only: [], () => {
-      tasks.map_index(2, i => status_after(1ms * delays[i], () => merge(ids[i], ids[1 - i])))
-    })
-
-    expect statuses.sorted() == [200, 409]
+    replies = race(delays, at => merge(ids[at], ids[1 - at]))
+    expect statuses_of(replies).sorted() == [200, 409]
     expect triager().get("/findings").int_at("items.size") == 1
   })
 }
@@ -560,27 +578,24 @@ test "a reporter can't hold a place in line by sending a request slowly" {
     (_, her_second, bos) = tasks.all(
       () => slow_ann.patch("/reports/{anns}", last_part),
       () => submit(slow_ann),
-      () => {
-        wait(10s)
-        submit(bo)
-      },
+      () => after(10s, () => submit(bo)),
     )
     _ = (link(id, anns), link(id, her_second), link(id, bos))
     expect credits(id) == "bo first, ann duplicate, ann duplicate"
   })
 }
 
-// Each call to the database takes one tick, so the withdrawal is under way when the admin begins.
+// The withdrawal takes many ticks, so it's under way when the admin begins.
 test "a report that's read as open after its token is replaced isn't then withdrawn" {
   with_server(() => {
     ann = add_account("ann", :reporter)
-    (id, tick) = (submit(ann), 100ms)
+    id = submit(ann)
     for _ in 0..20 { _ = link(add_finding(), id) }
-    set_peer("sql", :slow(tick))
+    slow_database()
     (status, shown) = tasks.all(
       () => act_on(ann, id, "withdraw").status(),
       () => {
-        expect status_after(tick * 10, () => admin().post("/accounts/2/token", "")) == 201
+        expect after(tick * 10, () => replace_token(admin(), 2)).status() == 201
         admin().get("/reports/{id}").text_at("status")
       },
     )
@@ -595,14 +610,11 @@ test "a report that's completed while it's being linked gets the credit" (delays
   with_server(() => {
     ann = add_account("ann", :reporter)
     (id, report) = (add_finding(), submit_incomplete(ann))
-    statuses = simulate(
-      only: [],
-      () => tasks.all(
-        () => status_after(1ms * delays[0], () => link(id, report)),
-        () => status_after(1ms * delays[1], () => ann.patch("/reports/{report}", last_part)),
-      ),
-    )
-    expect statuses == (200, 200) and credits(id) == "ann first"
+    replies = race(delays, at => {
+      if at == 0 { link(id, report) } else { ann.patch("/reports/{report}", last_part) }
+    })
+
+    expect statuses_of(replies) == [200, 200] and credits(id) == "ann first"
   })
 }
 
@@ -840,20 +852,18 @@ test "being linked comes after the other refusals, and doesn't make bad input go
   })
 }
 
-// Each call to the database takes one tick, and the edit starts each number of ticks from the link.
 test "what a triager reads after linking a report stays, even if an edit was under way" {
   lead = each(-12..=12)
   with_server(() => {
     ann = add_account("ann", :reporter)
-    (a, id, tick) = (add_finding(), submit_incomplete(ann), 100ms)
-    set_peer("sql", :slow(tick))
-    _ = tasks.map_index(2, _ => finding(a))
-    (title_read, edited) = tasks.all(
+    (a, id) = (add_finding(), submit_incomplete(ann))
+    (title_read, edited) = overlap(
+      lead,
       () => {
-        expect status_after(tick * max(-lead, 0), () => link(a, id)) == 200
+        expect link(a, id).status() == 200
         test_db.rows("select title from report")[0][0]
       },
-      () => reply_after(tick * max(lead, 0), () => ann.patch("/reports/{id}", `{"title":"x"}`)),
+      () => ann.patch("/reports/{id}", `{"title":"x"}`),
     )
 
     title = ann.get("/reports/{id}").text_at("title")
@@ -1232,11 +1242,7 @@ test "supplements that are sent at once each get a number, up to the limit" (del
   with_server(() => {
     (ann, _, _, _) = set_up_hint()
     expect not is_refused("insert into supplement select 1, generate_series(1, 18), 'old'")
-    replies = simulate(only: [], () => {
-      tasks.map_index(3, at => reply_after(1ms * delays[at], () => supplement(ann, 1)))
-    })
-
-    refused = replies.filter(reply => reply.status() != 201)
+    refused = race(delays, _ => supplement(ann, 1)).filter(reply => reply.status() != 201)
     expect refused.size == 1 and is_conflict(refused[0], "too_many_supplements")
     expect column(ann.get("/reports/1"), "supplements", "number")[18..] == ["19", "20"]
   })
@@ -1925,10 +1931,7 @@ fn shut_out_during(duty: Duty, caller: TestClient) -> (Int, TestClient) {
   body = if duty.body.is_empty() { "\{}" } else { copy duty.body }
   (reply, replaced) = tasks.all(
     () => caller.with_slow_body(600ms).call(duty.method, duty.path, body),
-    () => {
-      wait(200ms)
-      admin().post("/accounts/3/token", "")
-    },
+    () => after(200ms, () => replace_token(admin(), 3)),
   )
   (reply.status(), with_token("cy", replaced.text_at("token")))
 }
@@ -1950,8 +1953,7 @@ test "no request is served once its token is replaced, even if it was begun befo
   })
 }
 
-// Each call to the database takes one tick. The token is replaced one tick later on each try, until
-// the change gets in first.
+// The token is replaced one tick later on each try, until the change gets in first.
 test "nothing is saved after its token's replacement is answered, however far it had got" {
   set_time_limit(5m)
   role = each(Role.reporter, Role.triager, Role.admin)
@@ -1959,8 +1961,7 @@ test "nothing is saved after its token's replacement is answered, however far it
     ann = add_account("ann", :reporter)
     var cy = add_account("cy", role)
     set_up_duties(if role is :reporter { copy cy } else { ann })
-    tick = 100ms
-    set_peer("sql", :slow(tick))
+    slow_database()
     for duty in duties().filter(duty => duty.roles.has(role) and duty.method != "GET") {
       before = (stored_work(), other_accounts())
       var lead = 0
@@ -1968,7 +1969,7 @@ test "nothing is saved after its token's replacement is answered, however far it
         (status, (token, when_answered)) = tasks.all(
           () => cy.call(duty.method, duty.path, duty.body).status(),
           () => {
-            replaced = reply_after(tick * lead, () => admin().post("/accounts/3/token", ""))
+            replaced = after(tick * lead, () => replace_token(admin(), 3))
             (replaced.text_at("token"), (stored_work(), other_accounts()))
           },
         )
@@ -1987,8 +1988,8 @@ test "nothing is saved after its token's replacement is answered, however far it
 test "a stream of changes doesn't hold off the replacement of their token" {
   with_server(() => {
     ann = add_account("ann", :reporter)
-    (ids, tick) = (List.filled_by(8, _ => submit_incomplete(ann)), 100ms)
-    set_peer("sql", :slow(tick))
+    ids = List.filled_by(8, _ => submit_incomplete(ann))
+    slow_database()
     _ = tasks.all(
       () => tasks.map_index(ids.size, at => {
         wait(tick * at)
@@ -1999,7 +2000,7 @@ test "a stream of changes doesn't hold off the replacement of their token" {
         }
       }),
       () => {
-        expect status_after(tick * 20, () => admin().post("/accounts/2/token", "")) == 201
+        expect after(tick * 20, () => replace_token(admin(), 2)).status() == 201
       },
     )
   })
@@ -2301,11 +2302,8 @@ test "reporters and triagers who act at once leave the right credit" (delays: [D
       :promise(2, 1),
       :unlink(1, 0),
     ]
-    statuses = simulate(only: [], () => {
-      tasks.map_index(6, at => status_after(1ms * delays[at], () => send(reporters, actions[at])))
-    })
-
-    expect statuses.all(status => status == 200)
+    replies = race(delays, at => send(reporters, actions[at]))
+    expect replies.all(reply => reply.status() == 200)
     for action in actions { expect plain.apply(action) is :done }
     expect_agreement(reporters, plain)
   })
@@ -2355,26 +2353,13 @@ const rivals: List<(Action, Action)> = [
   (:split(0, [0]), :separate(1)),
 ]
 
-// A simulation only reaches a few orders of such long runs. So this slows each call to the database
-// down to one tick, and starts the requests each number of ticks apart. Most take 7 to 15 ticks.
+// Most of these requests take 7 to 15 ticks.
 test "two requests that overlap have the effect of one after the other" {
   set_time_limit(5m)
   ((one, other), lead) = (each(rivals), each(-12..=12))
   with_world((reporters, plain) => {
-    (tick, since) = (100ms, checkpoint())
-    set_peer("sql", :slow(tick))
-
-    // Otherwise the second request would always fall behind, while it connects.
-    _ = tasks.map_index(2, _ => finding(1))
-    (ones, others) = tasks.all(
-      () => answer_in(reply_after(tick * max(-lead, 0), () => send(reporters, one))),
-      () => answer_in(reply_after(tick * max(lead, 0), () => send(reporters, other))),
-    )
-    set_peer("sql", :ok)
-
-    // A deadlock holds its rows for a second, and on a busy day others then use up their retries.
-    expect not since.was_logged("deadlock")
-
+    (ones, others) =
+      overlap(lead, () => answer_in(send(reporters, one)), () => answer_in(send(reporters, other)))
     shown = shown_by_server(reporters)
     expect is_explained(plain, [(one, ones), (other, others)], shown)
       or is_explained(plain, [(other, others), (one, ones)], shown)

@@ -1,54 +1,29 @@
 // These tests run the real server beside an empty database, on a simulated network and clock.
 import json
-import keys { FakeKeys }
 import random
 import sim
 import sql
 import tasks
 import server/access_test { Customer }
-import server/db { Schema }
 import server/request_search
-import server/scenarios {
-  Reply, TestClient, anonymous, as_user, checkpoint, kill, move_clock, set_peer, start, wait,
-}
+import server/scenarios { Reply, TestClient, anonymous, kill, move_clock, start, wait }
 import server/test_db
 import server/two_worlds
 import ./model { Action, Answer, Model, date_of, description_of, reporter_of }
+import ./scenes/api {
+  act_on, add_account, add_finding, add_product, affect, awaited, change_link, column, credits,
+  draft, finding, fix, from_report, from_supplement, is_conflict, is_fixed, last_part, link, listed,
+  merge, parts_named, plain_link, promise, replace_token, separate, set_up_hint, split, split_body,
+  statuses_of, submit, submit_incomplete, supplement, text_body, unaffect, unfix, unlink, which_lid,
+}
+import ./scenes/harness {
+  admin, is_refused, stored_work, triager, with_old_database, with_server, with_token,
+}
+import ./scenes/timing { Delay, after, overlap, race, slow_database, tick }
 
 with scenarios
 
-const admin_token: Str = "the admin's token for tests"
-
-// The test database accepts any client, so its password is empty.
-with Keys, KeyChecks =
-  FakeKeys.with_keys([("DATABASE_URL", "".bytes), ("ADMIN_TOKEN", admin_token.bytes)])
-
-// Every scene starts with this triager. Her id leaves the low ones for the scene's own accounts.
-const add_triager: Sql = """
-  insert into account (id, name, role, token_hash) values (100, 'tess', 'triager', sha256('for-tess'))
-  """
-
-fn with_server(scene: fn()) {
-  test_db.run(main, database.Migrations.steps, inserts: [add_triager], scene)
-}
-
-fn text_body(field: Str, text: Str) -> Text { json.object().put(field, text).finish() }
-
 // ## Accounts
-
-fn with_token(name: Str, token: Str) -> TestClient {
-  as_user(name).with_header("authorization", "Bearer {token}")
-}
-
-fn admin() -> TestClient { with_token("admin", admin_token) }
-fn triager() -> TestClient { with_token("tess", "for-tess") }
-
-fn add_account(name: Str, role: Role) -> TestClient {
-  body = json.object().put("name", name).put("role", role).finish()
-  with_token(name, admin().post("/accounts", body).text_at("token"))
-}
-
-fn replace_token(by: TestClient, account: Int) -> Reply { by.post("/accounts/{account}/token", "") }
 
 test "only an admin adds accounts" {
   with_server(() => {
@@ -106,29 +81,6 @@ test "an admin who is shut out can't get back in with a request that they had al
 }
 
 // ## Reports
-
-const last_part: Str = `{"impact":"A made-up impact"}`
-
-fn draft(title: Str) -> json.Writer {
-  json.object().put("title", title).put("product", "Kettle").put("description", "About {title}")
-}
-
-fn submit_incomplete(reporter: TestClient, title: Str = "a flaw") -> Int {
-  reporter.post("/reports", draft(title).finish()).int_at("id")
-}
-
-fn submit(reporter: TestClient, title: Str = "a flaw") -> Int {
-  reporter.post("/reports", draft(title).put("impact", "Harm by {title}").finish()).int_at("id")
-}
-
-// Sends a statement that no route would, and says whether the database refused it.
-fn is_refused(statement: Sql) -> Bool {
-  with db.Pool = db.new_pool(), db.Db = test_db.of_scene() {
-    db.transaction(tx => tx.execute(db.unchecked(statement))) catch _ { return true }
-  }
-
-  false
-}
 
 test "a report is complete from when its last part arrives" {
   with_server(() => {
@@ -219,10 +171,6 @@ test "a reporter can have 1,000 reports" {
   })
 }
 
-fn act_on(client: TestClient, report: Int, action: Str) -> Reply {
-  client.post("/reports/{report}/{action}", "")
-}
-
 test "a rejection can be undone, and a withdrawal can't" {
   with_server(() => {
     (ann, bo) = (add_account("ann", :reporter), add_account("bo", :reporter))
@@ -259,23 +207,6 @@ test "the database keeps a withdrawal final, and a closed report's text as it wa
 }
 
 // ## Findings
-
-fn add_finding(summary: Str = "A made-up defect") -> Int {
-  triager().post("/findings", text_body("summary", summary)).int_at("id")
-}
-
-fn merge(id: Int, into: Int) -> Reply {
-  triager().post("/findings/{id}/merge", json.object().put("into", into).finish())
-}
-
-fn separate(id: Int) -> Reply { triager().post("/findings/{id}/separate", "") }
-
-fn finding(id: Int) -> Reply { triager().get("/findings/{id}") }
-
-// One field of each item in a list.
-fn column(reply: Reply, list: Str, field: Str) -> List<Text> {
-  List.filled_by(reply.int_at("{list}.size"), at => reply.text_at("{list}.{at}.{field}"))
-}
 
 test "triagers write findings, staff read them, and reporters do neither" {
   with_server(() => {
@@ -314,49 +245,6 @@ test "a merge that makes no sense is refused" {
   })
 }
 
-// In milliseconds. Generated delays lead to more orders than a simulation has time for by itself.
-type Delay = u8 where it < 16
-
-// Starts each request after its delay, and tries them in many orders.
-fn race(delays: [Delay], request: concurrent fn(Int) -> Reply) -> List<Reply> {
-  simulate(only: [], () => {
-    tasks.map_index(delays.size, at => after(1ms * delays[at], () => request(at)))
-  })
-}
-
-fn statuses_of(replies: [Reply]) -> List<Int> { replies.map(reply => reply.status()) }
-
-fn after<T: Owned>(delay: Duration, request: fn() -> T) -> T {
-  wait(delay)
-  request()
-}
-
-// A simulation only reaches a few orders of long requests. So some tests slow each call to the
-// database down to one tick, and start their requests each number of ticks apart.
-const tick = 100ms
-
-fn slow_database() { set_peer("sql", :slow(tick)) }
-
-// Starts `one` this many ticks before `other`, or after it if `lead` is negative.
-fn overlap<A: Owned, B: Owned>(
-  lead: Int,
-  one: concurrent fn() -> A,
-  other: concurrent fn() -> B,
-) -> (A, B) {
-  since = checkpoint()
-  slow_database()
-
-  // Otherwise the second request would always fall behind, while it connects.
-  _ = tasks.map_index(2, _ => finding(1))
-  results =
-    tasks.all(() => after(tick * max(-lead, 0), one), () => after(tick * max(lead, 0), other))
-  set_peer("sql", :ok)
-
-  // A deadlock holds its rows for a second, and on a busy day others then use up their retries.
-  expect not since.was_logged("deadlock")
-  results
-}
-
 test "of two admins who shut each other out at once, one is left" (delays: [Delay; 2]) {
   with_server(() => {
     admins = [add_account("ada", :admin), add_account("al", :admin)]
@@ -390,10 +278,6 @@ test "two findings that are merged into each other at once don't make a loop" (d
 
 // ## Products and fixes
 
-fn add_product(name: Str) -> Int {
-  triager().post("/products", text_body("name", name)).int_at("id")
-}
-
 test "a product is listed once, however it's spelled" {
   with_server(() => {
     _ = add_product("Kettle")
@@ -401,22 +285,6 @@ test "a product is listed once, however it's spelled" {
     expect column(add_account("sam", :staff).get("/products"), "items", "name") == ["Kettle"]
   })
 }
-
-fn affect(id: Int, product: Int) -> Reply { triager().put("/findings/{id}/products/{product}", "") }
-
-fn fix(id: Int, product: Int, version: Str = "2.1") -> Reply {
-  triager().put("/findings/{id}/products/{product}/fix", text_body("version", version))
-}
-
-fn unaffect(id: Int, product: Int) -> Reply {
-  triager().delete("/findings/{id}/products/{product}")
-}
-
-fn unfix(id: Int, product: Int) -> Reply {
-  triager().delete("/findings/{id}/products/{product}/fix")
-}
-
-fn is_fixed(reply: Reply) -> Bool { reply.json_at("is_fixed") == "true" }
 
 test "a merged finding is fixed only when every product is" {
   with_server(() => {
@@ -496,23 +364,6 @@ test "a large merged finding can be given its last fix" {
 }
 
 // ## Credit
-
-fn link(id: Int, report: Int, body: Str = "") -> Reply {
-  triager().put("/findings/{id}/reports/{report}", body)
-}
-
-fn change_link(id: Int, report: Int, body: Str) -> Reply {
-  triager().patch("/findings/{id}/reports/{report}", body)
-}
-
-fn unlink(id: Int, report: Int) -> Reply { triager().delete("/findings/{id}/reports/{report}") }
-
-// Describes a finding's credits, as in "ann first, bo duplicate".
-fn credits(id: Int) -> Text {
-  shown = finding(id)
-  (names, kinds) = (column(shown, "credits", "reporter_name"), column(shown, "credits", "credit"))
-  List.filled_by(names.size, at => "{names[at]} {kinds[at]}").join(", ")
-}
 
 test "credit follows the reports as they're completed, rejected and withdrawn" {
   with_server(() => {
@@ -619,18 +470,15 @@ test "a report that's completed while it's being linked gets the credit" (delays
 }
 
 test "of two reports that were complete at once, the earlier submission is first" {
-  inserts: [Sql] = [
-    add_triager,
+  old_rows: Sql = """
+    insert into account (name, role) values ('ann', 'reporter'), ('bo', 'reporter');
+    insert into report (reporter_id, title, product, description, impact, submitted_at, completed_at)
+    values (2, 't', 'p', 'd', 'i', '2027-01-01 00:00:00.000002Z', '2027-01-02Z'),
+      (3, 't', 'p', 'd', 'i', '2027-01-01 00:00:00.000001Z', '2027-01-02Z')
     """
-      insert into account (name, role) values ('ann', 'reporter'), ('bo', 'reporter');
-      insert into report (reporter_id, title, product, description, impact, submitted_at, completed_at)
-      values (2, 't', 'p', 'd', 'i', '2027-01-01 00:00:00.000002Z', '2027-01-02Z'),
-        (3, 't', 'p', 'd', 'i', '2027-01-01 00:00:00.000001Z', '2027-01-02Z')
-      """,
-  ]
 
   // Reports can't be given their times any more, so these are from before that rule.
-  test_db.run(main, database.Migrations.steps[..16], inserts: inserts, () => {
+  with_old_database(16, [old_rows], () => {
     id = add_finding()
     _ = (link(id, 1), link(id, 2))
     expect credits(id) == "bo first, ann duplicate"
@@ -638,10 +486,6 @@ test "of two reports that were complete at once, the earlier submission is first
 }
 
 // ## Disclosure
-
-fn promise(report: Int, date: Str) -> Reply {
-  triager().put("/reports/{report}/promise", text_body("disclose_on", date))
-}
 
 test "a merged finding has the earliest date that was promised" {
   with_server(() => {
@@ -678,17 +522,6 @@ test "a promise can be brought forward as far as today, and never put back" {
 }
 
 // ## A merged finding's parts
-
-fn is_conflict(reply: Reply, code: Str) -> Bool {
-  reply.status() == 409 and reply.text_at("code") == code
-}
-
-// Returns the ids in the message of an `other_part` refusal.
-fn parts_named(reply: Reply) -> List<Int> {
-  expect is_conflict(reply, "other_part")
-  message = reply.text_at("error")
-  message.words().filter_map(word => word.trim_suffix(",").to_int())
-}
 
 test "a report can't be unlinked by the id of a part that doesn't have it" {
   with_server(() => {
@@ -957,13 +790,6 @@ test "an edit of a linked report is applied just if it keeps all that was writte
 
 // ## Labels and questions
 
-// What a reporter is shown of a link that was made with no body.
-const plain_link: Str = `{"label":null,"question":null,"counts_from":0}`
-
-const which_lid: Str = `{"question":"Which lid?"}`
-const from_report: Str = `{"counts_from":0}`
-const from_supplement: Str = `{"counts_from":1}`
-
 test "a label tells a reporter which flaw is meant, and only staff are told which finding" {
   with_server(() => {
     ann = add_account("ann", :reporter)
@@ -1030,16 +856,6 @@ test "a link with a bad field isn't made or changed" {
     for body in ["", `{}`, longest] { expect change_link(a, id, body).status() == 200 }
     expect stored_work() == before
   })
-}
-
-// Ann's report, which is 1, describes the flaw A and hints at B. Bo's, which is 2, describes B.
-fn set_up_hint() -> (TestClient, TestClient, Int, Int) {
-  (ann, bo) = (add_account("ann", :reporter), add_account("bo", :reporter))
-  (anns, bos, a, b) = (submit(ann), submit(bo), add_finding(), add_finding())
-  expect link(a, anns, `{"label":"Whistle"}`).status() == 200
-  expect link(b, anns, `{"label":"Lid","question":"Which lid?"}`).status() == 200
-  expect link(b, bos).status() == 200
-  (ann, bo, a, b)
 }
 
 fn expect_hint_to_wait(ann: TestClient, bo: TestClient, a: Int, b: Int) {
@@ -1116,7 +932,7 @@ test "a link that was saved before there were questions counts from the report" 
     with linked as (insert into link values (1, 1))
     insert into finding (id, head_id, summary, first_report_id) values (1, 1, 's', 1)
     """
-  test_db.run(main, database.Migrations.steps[..22], inserts: [add_triager, old_rows], () => {
+  with_old_database(22, [old_rows], () => {
     expect credits(1) == "ann first"
     expect finding(1).json_at("credits.0.links")
       == `[{"finding_id":1,"label":null,"question":null,"counts_from":0}]`
@@ -1124,10 +940,6 @@ test "a link that was saved before there were questions counts from the report" 
 }
 
 // ## Supplements
-
-fn supplement(reporter: TestClient, report: Int, text: Str = "The glass lid") -> Reply {
-  reporter.post("/reports/{report}/supplements", text_body("text", text))
-}
 
 test "a reporter can add twenty supplements, which outlast the link" {
   with_server(() => {
@@ -1250,21 +1062,6 @@ test "supplements that are sent at once each get a number, up to the limit" (del
 
 // ## Whose turn it is
 
-fn listed(reader: TestClient, query: Str) -> List<Int> {
-  reply = reader.get("/reports?{query}")
-  List.filled_by(reply.int_at("items.size"), at => reply.int_at("items.{at}.id"))
-}
-
-// Returns whom this report is listed as awaiting, which its reporter and staff have to agree on.
-fn awaited(reporter: TestClient, report: Int) -> List<Text> {
-  parties: List<Text> = ["reporter", "triager"]
-  parties.filter(party => {
-    is_listed = listed(reporter, "awaits={party}").has(report)
-    expect listed(triager(), "awaits={party}").has(report) == is_listed
-    is_listed
-  })
-}
-
 test "a waiting report keeps its promised date, and awaits whoever has yet to reply" {
   with_server(() => {
     (ann, bo) = (add_account("ann", :reporter), add_account("bo", :reporter))
@@ -1323,14 +1120,6 @@ test "a report can await both, and the other filters still apply" {
 }
 
 // ## Splitting
-
-fn split_body(reports: [Int], summary: Str = "Lid") -> Text {
-  json.object().put("summary", summary).put("report_ids", reports).finish()
-}
-
-fn split(id: Int, reports: [Int]) -> Reply {
-  triager().post("/findings/{id}/split", split_body(reports))
-}
 
 // Returns the new finding's id.
 fn split_off(id: Int, reports: [Int]) -> Int {
@@ -1890,18 +1679,6 @@ fn duties() -> List<Duty> {
       status: 201,
     },
     Duty { roles: [:admin], method: "POST", path: "/accounts/2/token", status: 201 },
-  ]
-}
-
-// Every row that triage or a reporter can change.
-fn stored_work() -> List<List<List<Text?>>> {
-  [
-    test_db.rows("select * from report order by id"),
-    test_db.rows("select * from supplement order by report_id, number"),
-    test_db.rows("select * from product order by id"),
-    test_db.rows("select * from finding order by id"),
-    test_db.rows("select * from link order by finding_id, report_id"),
-    test_db.rows("select * from affected order by finding_id, product_id"),
   ]
 }
 

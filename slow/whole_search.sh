@@ -7,8 +7,9 @@ copy=$(mktemp -d)
 trap 'rm -rf "$copy"' EXIT
 cp -R package.stet saved src "$copy"
 
+tests=src/scenes/every_route.tests
 all_seeds='type SearchSeed = request_search.Seed'
-sed "s/^type SearchSeed = .*/$all_seeds/" src/main.tests > "$copy/src/main.tests"
+sed "s/^type SearchSeed = .*/$all_seeds/" "$tests" > "$copy/$tests"
 cd "$copy"
-grep -qx "$all_seeds" src/main.tests || { echo "src/main.tests has no SearchSeed to widen" >&2; exit 1; }
+grep -qx "$all_seeds" "$tests" || { echo "$tests has no SearchSeed to widen" >&2; exit 1; }
 stet test --thorough --only "no request gets a 500"

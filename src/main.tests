@@ -4,81 +4,20 @@ import random
 import sim
 import sql
 import tasks
-import server/access_test { Customer }
-import server/request_search
-import server/scenarios { Reply, TestClient, anonymous, kill, move_clock, start, wait }
+import server/scenarios { Reply, TestClient, anonymous, kill, move_clock, start }
 import server/test_db
 import server/two_worlds
 import ./model { Action, Answer, Model, date_of, description_of, reporter_of }
 import ./scenes/api {
   act_on, add_account, add_finding, add_product, affect, awaited, change_link, column, credits,
   draft, finding, fix, from_report, from_supplement, is_conflict, is_fixed, last_part, link, listed,
-  merge, parts_named, plain_link, promise, replace_token, separate, set_up_hint, split, split_body,
-  statuses_of, submit, submit_incomplete, supplement, text_body, unaffect, unfix, unlink, which_lid,
+  merge, parts_named, plain_link, promise, separate, set_up_hint, split, split_body, statuses_of,
+  submit, submit_incomplete, supplement, text_body, unaffect, unfix, unlink, which_lid,
 }
-import ./scenes/harness {
-  admin, is_refused, stored_work, triager, with_old_database, with_server, with_token,
-}
-import ./scenes/timing { Delay, after, overlap, race, slow_database, tick }
+import ./scenes/harness { is_refused, stored_work, triager, with_old_database, with_server }
+import ./scenes/timing { Delay, after, overlap, race }
 
 with scenarios
-
-// ## Accounts
-
-test "only an admin adds accounts" {
-  with_server(() => {
-    body = `{"name":"eve","role":"admin"}`
-    expect anonymous().post("/accounts", body).status() == 401
-    for role in Role.all {
-      status = add_account("ann", role).post("/accounts", body).status()
-      expect status == if role is :admin { 201 } else { 403 }
-    }
-
-    expect admin().post("/accounts", `{"name":" ","role":"staff"}`).status() == 400
-  })
-}
-
-test "anyone can sign up, but only as a reporter and only so often" {
-  with_server(() => {
-    expect anonymous().post("/reporters", `{"name":"eve","role":"admin"}`).status() == 400
-    signed_up = anonymous().post("/reporters", `{"name":"ann"}`)
-    expect with_token("ann", signed_up.text_at("token")).get("/accounts").status() == 403
-    expect admin().get("/accounts").json_at("items.1") == `{"id":2,"name":"ann","role":"reporter"}`
-
-    for _ in 0..20 { _ = anonymous().post("/reporters", `{"name":"eve"}`) }
-    expect anonymous().post("/reporters", `{"name":"eve"}`).status() == 429
-  })
-}
-
-test "a new token ends the last one" {
-  with_server(() => {
-    before = add_account("ada", :admin)
-    renewed = with_token("ada", replace_token(admin(), 2).text_at("token"))
-    expect before.get("/accounts").status() == 401 and renewed.get("/accounts").status() == 200
-    expect replace_token(renewed, 1).status() == 404
-  })
-}
-
-test "an admin can replace their own token" {
-  with_server(() => {
-    before = add_account("ada", :admin)
-    replaced = replace_token(before, 2)
-    expect replaced.status() == 201 and before.get("/accounts").status() == 401
-    expect with_token("ada", replaced.text_at("token")).get("/accounts").status() == 200
-  })
-}
-
-test "an admin who is shut out can't get back in with a request that they had already begun" {
-  with_server(() => {
-    slow_ada = add_account("ada", :admin).with_slow_body(600ms)
-    (hers, replaced) = tasks.all(
-      () => slow_ada.post("/accounts/2/token", "\{}"),
-      () => after(200ms, () => replace_token(admin(), 2)),
-    )
-    expect hers.status() == 401
-    expect with_token("ada", replaced.text_at("token")).get("/accounts").status() == 200
-  })
-}
 
 // ## Reports
 
@@ -242,28 +181,6 @@ test "a merge that makes no sense is refused" {
     expect merge(a, a).status() == 409 and merge(a, b).status() == 409
     expect merge(b, c).status() == 409 and separate(a).status() == 409
     expect merge(c, 99).status() == 404 and merge(99, c).status() == 404
-  })
-}
-
-test "of two admins who shut each other out at once, one is left" (delays: [Delay; 2]) {
-  with_server(() => {
-    admins = [add_account("ada", :admin), add_account("al", :admin)]
-    replies = race(delays, at => replace_token(admins[at], 3 - at))
-    expect statuses_of(replies).sorted() == [201, 401]
-  })
-}
-
-test "admins who replace tokens at once don't deadlock" {
-  (is_own_token, lead) = (each(false, true), each(-6..=6))
-  with_server(() => {
-    (ada, al) = (add_account("ada", :admin), add_account("al", :admin))
-    (other, adas_target) = if is_own_token { (copy ada, 2) } else { (al, 3) }
-    statuses = overlap(
-      lead,
-      () => replace_token(ada, adas_target).status(),
-      () => replace_token(other, 2).status(),
-    )
-    expect statuses is (201, 401) | (401, 201)
   })
 }
 
@@ -433,26 +350,6 @@ test "a reporter can't hold a place in line by sending a request slowly" {
     )
     _ = (link(id, anns), link(id, her_second), link(id, bos))
     expect credits(id) == "bo first, ann duplicate, ann duplicate"
-  })
-}
-
-// The withdrawal takes many ticks, so it's under way when the admin begins.
-test "a report that's read as open after its token is replaced isn't then withdrawn" {
-  with_server(() => {
-    ann = add_account("ann", :reporter)
-    id = submit(ann)
-    for _ in 0..20 { _ = link(add_finding(), id) }
-    slow_database()
-    (status, shown) = tasks.all(
-      () => act_on(ann, id, "withdraw").status(),
-      () => {
-        expect after(tick * 10, () => replace_token(admin(), 2)).status() == 201
-        admin().get("/reports/{id}").text_at("status")
-      },
-    )
-
-    expect status == if shown == "withdrawn" { 200 } else { 401 }
-    expect admin().get("/reports/{id}").text_at("status") == shown
   })
 }
 
@@ -1598,255 +1495,6 @@ test "a reporter can't tell who else is on their finding, or what they were prom
     expect merge(a, b).status() == 200
     pry(bo, anns, bos, a)
   })
-}
-
-// ## Every route
-
-// A valid request, the roles that README.md lets send it, and the status that they get.
-data Duty { roles: List<Role>, method: Text, path: Text, body: Text = "", status: Int = 200 }
-
-// Adds an incomplete report, one that's waiting on a question, a product and two findings.
-fn set_up_duties(reporter: TestClient) {
-  _ = (submit_incomplete(reporter), add_product("Kettle"), add_finding())
-  _ = link(add_finding(), submit(reporter), which_lid)
-}
-
-// These are valid in this order, after that set-up.
-fn duties() -> List<Duty> {
-  anyone: List<Role> = [:reporter, :staff, :triager, :admin]
-  staff: List<Role> = [:staff, :triager, :admin]
-  triage: List<Role> = [:triager, :admin]
-  [
-    Duty { roles: anyone, method: "GET", path: "/reports" },
-    Duty { roles: anyone, method: "GET", path: "/reports/1" },
-    Duty { roles: staff, method: "GET", path: "/findings" },
-    Duty { roles: staff, method: "GET", path: "/findings/1" },
-    Duty { roles: staff, method: "GET", path: "/products" },
-    Duty { roles: triage, method: "POST", path: "/products", body: `{"name":"P"}`, status: 201 },
-    Duty { roles: triage, method: "POST", path: "/findings", body: `{"summary":"S"}`, status: 201 },
-    Duty { roles: triage, method: "PATCH", path: "/findings/1", body: `{"summary":"S"}` },
-    Duty { roles: triage, method: "PUT", path: "/findings/1/reports/1" },
-    Duty { roles: triage, method: "PATCH", path: "/findings/1/reports/1", body: which_lid },
-    Duty { roles: triage, method: "DELETE", path: "/findings/1/reports/1" },
-    Duty { roles: triage, method: "POST", path: "/findings/2/merge", body: `{"into":1}` },
-    Duty { roles: triage, method: "POST", path: "/findings/2/separate" },
-    Duty {
-      roles: triage,
-      method: "POST",
-      path: "/findings/2/split",
-      body: split_body([2]),
-      status: 201,
-    },
-    Duty { roles: triage, method: "PUT", path: "/findings/1/products/1" },
-    Duty {
-      roles: triage,
-      method: "PUT",
-      path: "/findings/1/products/1/fix",
-      body: `{"version":"2"}`,
-    },
-    Duty { roles: triage, method: "DELETE", path: "/findings/1/products/1/fix" },
-    Duty { roles: triage, method: "DELETE", path: "/findings/1/products/1" },
-    Duty {
-      roles: triage,
-      method: "PUT",
-      path: "/reports/1/promise",
-      body: `{"disclose_on":"2027-06-01"}`,
-    },
-    Duty { roles: triage, method: "POST", path: "/reports/1/reject" },
-    Duty { roles: triage, method: "POST", path: "/reports/1/reinstate" },
-    Duty {
-      roles: [:reporter],
-      method: "POST",
-      path: "/reports",
-      body: `{"title":"T"}`,
-      status: 201,
-    },
-    Duty { roles: [:reporter], method: "PATCH", path: "/reports/1", body: last_part },
-    Duty {
-      roles: [:reporter],
-      method: "POST",
-      path: "/reports/2/supplements",
-      body: `{"text":"T"}`,
-      status: 201,
-    },
-    Duty { roles: [:reporter], method: "POST", path: "/reports/1/withdraw" },
-    Duty { roles: [:admin], method: "GET", path: "/accounts" },
-    Duty {
-      roles: [:admin],
-      method: "POST",
-      path: "/accounts",
-      body: `{"name":"N","role":"staff"}`,
-      status: 201,
-    },
-    Duty { roles: [:admin], method: "POST", path: "/accounts/2/token", status: 201 },
-  ]
-}
-
-test "each role's valid requests are accepted, and the same ones from others change nothing" {
-  role = each(Role.all)
-  with_server(() => {
-    ann = add_account("ann", :reporter)
-    set_up_duties(ann)
-    caller = if role is :reporter { copy ann } else { add_account("cy", role) }
-    for duty in duties() {
-      before = stored_work()
-      expect anonymous().call(duty.method, duty.path, duty.body).status() == 401
-      status = caller.call(duty.method, duty.path, duty.body).status()
-      if duty.roles.has(role) {
-        expect status == duty.status
-      } else {
-        expect status == 403 and stored_work() == before
-      }
-    }
-  })
-}
-
-// Replaces the token of account 3 while its request is on the way. Returns that request's status,
-// and a client who has the new token.
-fn shut_out_during(duty: Duty, caller: TestClient) -> (Int, TestClient) {
-  // Any request can have a body, which its sender can hold back.
-  body = if duty.body.is_empty() { "\{}" } else { copy duty.body }
-  (reply, replaced) = tasks.all(
-    () => caller.with_slow_body(600ms).call(duty.method, duty.path, body),
-    () => after(200ms, () => replace_token(admin(), 3)),
-  )
-  (reply.status(), with_token("cy", replaced.text_at("token")))
-}
-
-test "no request is served once its token is replaced, even if it was begun before" {
-  role = each(Role.all)
-  with_server(() => {
-    ann = add_account("ann", :reporter)
-    var cy = add_account("cy", role)
-    set_up_duties(if role is :reporter { copy cy } else { ann })
-    for duty in duties().filter(duty => duty.roles.has(role)) {
-      before = (stored_work(), other_accounts())
-      (status, renewed) = shut_out_during(duty, cy)
-      expect status == 401 and (stored_work(), other_accounts()) == before
-
-      cy = renewed
-      expect cy.call(duty.method, duty.path, duty.body).status() == duty.status
-    }
-  })
-}
-
-// The token is replaced one tick later on each try, until the change gets in first.
-test "nothing is saved after its token's replacement is answered, however far it had got" {
-  set_time_limit(5m)
-  role = each(Role.reporter, Role.triager, Role.admin)
-  with_server(() => {
-    ann = add_account("ann", :reporter)
-    var cy = add_account("cy", role)
-    set_up_duties(if role is :reporter { copy cy } else { ann })
-    slow_database()
-    for duty in duties().filter(duty => duty.roles.has(role) and duty.method != "GET") {
-      before = (stored_work(), other_accounts())
-      var lead = 0
-      loop {
-        (status, (token, when_answered)) = tasks.all(
-          () => cy.call(duty.method, duty.path, duty.body).status(),
-          () => {
-            replaced = after(tick * lead, () => replace_token(admin(), 3))
-            (replaced.text_at("token"), (stored_work(), other_accounts()))
-          },
-        )
-        expect (stored_work(), other_accounts()) == when_answered
-
-        cy = with_token("cy", token)
-        if status == duty.status { break }
-        expect status == 401 and when_answered == before and lead < 12
-        lead += 1
-      }
-    }
-  })
-}
-
-// Each change takes several ticks, and they start one tick apart, so some are always under way.
-test "a stream of changes doesn't hold off the replacement of their token" {
-  with_server(() => {
-    ann = add_account("ann", :reporter)
-    ids = List.filled_by(8, _ => submit_incomplete(ann))
-    slow_database()
-    _ = tasks.all(
-      () => tasks.map_index(ids.size, at => {
-        wait(tick * at)
-        var edits = 0
-        while ann.patch("/reports/{ids[at]}", text_body("title", "{edits}")).status() != 401 {
-          edits += 1
-          expect edits < 10
-        }
-      }),
-      () => {
-        expect after(tick * 20, () => replace_token(admin(), 2)).status() == 201
-      },
-    )
-  })
-}
-
-fn other_accounts() -> List<List<Text?>> {
-  test_db.rows("select id, role, token_hash::text from account where id <> 3 order by id")
-}
-
-fn set_up_reporter(name: Str) -> Customer {
-  (reporter, reader) = (add_account(name, :reporter), add_account("reader", :staff))
-
-  // The test needs an edit that it can repeat, so `unfinished` isn't linked, and no one field may
-  // complete it. The complete one comes last, so that it's the one that the test copies.
-  title = text_body("title", name)
-  linked = reporter.post("/reports", title).int_at("id")
-  unfinished = reporter.post("/reports", title).int_at("id")
-  _ = reporter.patch("/reports/{unfinished}", title)
-  report = submit(reporter, name)
-  _ = reporter.get("/reports?after={reporter.get("/reports?limit=1").text_at("next")}")
-
-  (a, b) = (add_finding(name), add_finding(name))
-  (product, another) = (add_product("{name} product"), add_product("another {name} product"))
-  _ = (link(a, report), link(b, linked), promise(report, "2027-06-01"))
-  _ = (affect(a, product), fix(a, product), affect(b, another))
-  _ = change_link(a, report, from_report)
-  _ = change_link(a, report, json.object().put("label", name).put("question", name).finish())
-  _ = supplement(reporter, report, name)
-  _ = (link(b, report, from_supplement), unlink(b, report), link(b, report, from_supplement))
-  _ = triager().post("/findings/{b}/split", split_body([linked, report], name))
-  _ = (link(b, linked), link(b, report, from_supplement))
-
-  // The test takes a merge that's sent twice for one that only works once, and then does less.
-  _ = (merge(a, b), separate(a), merge(b, a))
-
-  Customer {
-    people: [reporter],
-    staff: [admin(), triager(), reader],
-    staff_only: [
-      "/accounts/*",
-      "/findings/*",
-      "/products",
-      "/reports/:id/promise",
-      "/reports/:id/reinstate",
-      "/reports/:id/reject",
-    ],
-    refused: [(triager(), "/accounts/*"), (reader, "POST PUT PATCH DELETE /* except /reporters")],
-    never_changes: [
-      ([reporter], "select id, summary, merged_into, disclose_on, is_fixed from finding"),
-      ([reporter], "select * from link"),
-      ([triager()], "select id, title, product, description, impact, completed_at from report"),
-      ([triager()], "select * from supplement"),
-    ],
-  }
-}
-
-// This finds each route by itself, including any that's added later.
-test "each route keeps reporters apart, and each role to its own work" {
-  set_time_limit(5m)
-  access_test.run(with_server, set_up_reporter, read_rows: test_db.rows)
-}
-
-// Each search takes over ten seconds, so the library's other 112 seeds are left to
-// slow/whole_search.sh.
-type SearchSeed = u8 where it < 16
-
-test "no request gets a 500 or breaks one of the database's rules" (seed: SearchSeed) {
-  set_time_limit(5m)
-  request_search.run(with_server, seed, set_up_reporter, requests: 300)
 }
 
 // ## Against a model

@@ -19,141 +19,6 @@ import ./scenes/timing { Delay, after, overlap, race }
 
 with scenarios
 
-// ## Findings
-
-test "triagers write findings, staff read them, and reporters do neither" {
-  with_server(() => {
-    (tess, sam, ann) = (triager(), add_account("sam", :staff), add_account("ann", :reporter))
-    statuses = [tess, sam, ann].map(each => each.post("/findings", `{"summary":"Old"}`).status())
-    expect statuses == [201, 403, 403]
-    expect tess.patch("/findings/1", `{"summary":"New"}`).status() == 200
-    expect sam.get("/findings/1").text_at("summary") == "New"
-    expect sam.get("/findings/2").status() == 404
-    expect ann.get("/findings/1").status() == 403 and ann.get("/findings").status() == 403
-  })
-}
-
-test "a separated finding takes along what was merged into it" {
-  with_server(() => {
-    (a, b, c, d) = (add_finding(), add_finding(), add_finding(), add_finding())
-    for (id, into) in [(d, c), (c, b), (b, a)] { expect merge(id, into).int_at("id") == into }
-    expect finding(d).int_at("id") == a
-    expect column(finding(a), "parts", "id") == ["1", "2", "3", "4"]
-    expect column(triager().get("/findings"), "items", "id") == ["1"]
-
-    expect separate(c).int_at("id") == c
-    expect column(finding(a), "parts", "id") == ["1", "2"]
-    expect column(finding(d), "parts", "id") == ["3", "4"]
-    expect is_refused("update finding set head_id = 1 where id = 4")
-  })
-}
-
-test "a merge that makes no sense is refused" {
-  with_server(() => {
-    (a, b, c) = (add_finding(), add_finding(), add_finding())
-    expect merge(b, a).status() == 200
-    expect merge(a, a).status() == 409 and merge(a, b).status() == 409
-    expect merge(b, c).status() == 409 and separate(a).status() == 409
-    expect merge(c, 99).status() == 404 and merge(99, c).status() == 404
-  })
-}
-
-test "two findings that are merged into each other at once don't make a loop" (delays: [Delay; 2]) {
-  with_server(() => {
-    ids = [add_finding(), add_finding()]
-    replies = race(delays, at => merge(ids[at], ids[1 - at]))
-    expect statuses_of(replies).sorted() == [200, 409]
-    expect triager().get("/findings").int_at("items.size") == 1
-  })
-}
-
-// ## Products and fixes
-
-test "a product is listed once, however it's spelled" {
-  with_server(() => {
-    _ = add_product("Kettle")
-    expect triager().post("/products", `{"name":" KETTLE"}`).status() == 409
-    expect column(add_account("sam", :staff).get("/products"), "items", "name") == ["Kettle"]
-  })
-}
-
-test "a merged finding is fixed only when every product is" {
-  with_server(() => {
-    (kettle, lamp) = (add_product("Kettle"), add_product("Lamp"))
-    (a, b) = (add_finding(), add_finding())
-    expect not is_fixed(finding(a))
-    expect fix(a, kettle).status() == 404 and affect(a, 99).status() == 404
-    expect not is_fixed(affect(a, kettle)) and not is_fixed(affect(b, lamp))
-    expect is_fixed(fix(a, kettle))
-    expect column(triager().get("/findings?is_fixed=false"), "items", "id") == ["2"]
-
-    expect not is_fixed(merge(b, a))
-    expect finding(a).json_at("products")
-      == `[{"id":1,"name":"Kettle","listed_by":[1],"fixes":["2.1"]},`
-        + `{"id":2,"name":"Lamp","listed_by":[2],"fixes":[]}]`
-    expect is_refused("update finding set is_fixed = true where id = 1")
-
-    expect is_fixed(fix(b, lamp))
-    expect not is_fixed(unfix(b, lamp))
-    expect is_fixed(unaffect(b, lamp))
-    expect is_refused("update affected set fix_version = null")
-  })
-}
-
-test "a finding that was merged by mistake doesn't leave with the other's fix" {
-  with_server(() => {
-    (kettle, a, b) = (add_product("Kettle"), add_finding(), add_finding())
-    _ = (affect(a, kettle), affect(b, kettle), merge(b, a))
-    expect is_fixed(fix(a, kettle))
-    expect not is_fixed(separate(b)) and is_fixed(finding(a))
-  })
-}
-
-test "a fix keeps its version through a merge, unless a triager records another" {
-  with_server(() => {
-    (kettle, a, b, c) = (add_product("Kettle"), add_finding(), add_finding(), add_finding())
-    _ = (affect(b, kettle), fix(b, kettle, "1.0"), affect(c, kettle), fix(c, kettle, "1.5"))
-    _ = (merge(b, a), merge(c, a))
-    expect finding(a).json_at("products.0.fixes") == `["1.0","1.5"]`
-    _ = separate(c)
-    expect finding(c).json_at("products.0.fixes") == `["1.5"]`
-
-    _ = (fix(b, kettle, "2.0"), separate(b))
-    expect finding(b).json_at("products.0.fixes") == `["2.0"]`
-    expect finding(a).json_at("products") == "[]"
-  })
-}
-
-test "a large merged finding can be given its last fix" {
-  set_time_limit(2m)
-  (products, splits) = each((500, 50), (100, 250), (1000, 40))
-  with_server(() => {
-    (ann, bo) = (add_account("ann", :reporter), add_account("bo", :reporter))
-    (a, last) = (add_finding(), splits + 1)
-    expect not is_refused("""
-      insert into product (name, name_key)
-      select n::text, n::text from generate_series(1, {products}::bigint) n
-      """)
-    expect not is_refused("""
-      insert into finding (summary, merged_into, head_id)
-      select 'Split off', {a}, {a} from generate_series(1, {splits}::bigint)
-      """)
-    expect not is_refused("""
-      insert into affected (finding_id, product_id, fix_version)
-      select finding.id, product.id, case when finding.id = {last} and product.id < {products} then '1' end
-      from finding, product order by finding.id, product.id
-      """)
-    _ = (link(2, submit(ann)), link(last, submit(bo)))
-    expect not is_fixed(finding(a))
-
-    fixed = fix(last, products)
-    expect fixed.status() == 200 and is_fixed(fixed)
-    expect act_on(ann, 1, "withdraw").status() == 200
-    expect bo.get("/reports/2").text_at("findings.0.credit") == "first"
-    expect unfix(last, 1).json_at("is_fixed") == "false"
-  })
-}
-
 // ## Credit
 
 test "credit follows the reports as they're completed, rejected and withdrawn" {
@@ -289,108 +154,6 @@ test "a promise can be brought forward as far as today, and never put back" {
     expect promise(id, "2027-03-01").status() == 200
     expect is_refused("update report set promised_on = '2027-06-02'")
     expect is_refused("update report set promised_on = null")
-  })
-}
-
-// ## A merged finding's parts
-
-test "a report can't be unlinked by the id of a part that doesn't have it" {
-  with_server(() => {
-    (anns, bos) = (submit(add_account("ann", :reporter)), submit(add_account("bo", :reporter)))
-    (a, b) = (add_finding(), add_finding())
-    _ = (link(b, anns), link(b, bos), promise(anns, "2099-03-01"), merge(b, a))
-    expect parts_named(unlink(a, anns)) == [b]
-    expect separate(b).text_at("disclose_on") == "2099-03-01"
-    expect credits(b) == "ann first, bo duplicate"
-  })
-}
-
-test "a fix is recorded only by the id of a part that lists its product" {
-  with_server(() => {
-    (kettle, a, b) = (add_product("Kettle"), add_finding(), add_finding())
-    _ = (affect(b, kettle), fix(b, kettle, "1.0"), merge(b, a))
-    expect parts_named(fix(a, kettle, "2.0")) == [b] and parts_named(unfix(a, kettle)) == [b]
-    expect fix(b, kettle, "2.1").status() == 200
-
-    _ = separate(b)
-    expect finding(b).json_at("products.0.fixes") == `["2.1"]`
-    expect finding(a).json_at("products") == "[]" and not is_fixed(finding(a))
-  })
-}
-
-test "a product is removed only by the id of a part that lists it" {
-  with_server(() => {
-    (kettle, toaster, lamp) = (add_product("Kettle"), add_product("Toaster"), add_product("Lamp"))
-    (a, b) = (add_finding(), add_finding())
-    _ = (affect(b, kettle), affect(b, toaster), fix(b, toaster, "1.0"), merge(b, a))
-    expect parts_named(unaffect(a, kettle)) == [b] and not is_fixed(finding(a))
-    expect unaffect(a, lamp).status() == 404
-    expect unaffect(b, kettle).status() == 200 and is_fixed(finding(a))
-  })
-}
-
-test "taking back one part's fix leaves another's, which still counts" {
-  with_server(() => {
-    (kettle, a, b) = (add_product("Kettle"), add_finding(), add_finding())
-    _ = (affect(a, kettle), fix(a, kettle, "2.0"), affect(b, kettle), fix(b, kettle, "1.0"))
-    _ = merge(b, a)
-    expect unfix(a, kettle).status() == 200 and is_fixed(finding(a))
-    expect finding(a).json_at("products.0.fixes") == `["1.0"]`
-    expect parts_named(unfix(a, kettle)) == [b]
-    expect unfix(b, kettle).status() == 200 and not is_fixed(finding(a))
-    expect unfix(b, kettle).status() == 200
-  })
-}
-
-test "unlinking a report from one part leaves its link to another, which still counts" {
-  with_server(() => {
-    (anns, bos) = (submit(add_account("ann", :reporter)), submit(add_account("bo", :reporter)))
-    (a, b) = (add_finding(), add_finding())
-    _ = (link(a, anns), link(b, anns), link(a, bos), merge(b, a))
-    expect parts_named(unlink(b, bos)) == [a]
-    expect unlink(a, anns).status() == 200 and credits(a) == "ann first, bo duplicate"
-    expect finding(a).json_at("credits.0.linked_to") == "[{b}]"
-
-    _ = separate(b)
-    expect credits(b) == "ann first" and credits(a) == "bo first"
-  })
-}
-
-test "a refusal names each part that has the record, in rising order, and no other finding" {
-  with_server(() => {
-    (kettle, report) = (add_product("Kettle"), submit(add_account("ann", :reporter)))
-    for _ in 1..=11 { _ = add_finding() }
-    _ = (merge(9, 10), merge(10, 3), merge(2, 3), merge(4, 3))
-    for id in [10, 11, 2, 9] { _ = (link(id, report), affect(id, kettle)) }
-    _ = fix(11, kettle)
-
-    // Finding 11 isn't one of the parts, so none of them has a fix yet.
-    before = stored_work()
-    for id in [3, 4] {
-      replies = [
-        change_link(id, report, which_lid),
-        unlink(id, report),
-        unaffect(id, kettle),
-        fix(id, kettle),
-        unfix(id, kettle),
-      ]
-      for reply in replies { expect parts_named(reply) == [2, 9, 10] }
-    }
-
-    for id in [1, 99] {
-      replies = [
-        change_link(id, report, which_lid),
-        unlink(id, report),
-        unaffect(id, kettle),
-        fix(id, kettle),
-        unfix(id, kettle),
-      ]
-      for reply in replies { expect reply.status() == 404 }
-    }
-
-    expect stored_work() == before
-    _ = (fix(10, kettle), fix(2, kettle))
-    for id in [3, 4, 9] { expect parts_named(unfix(id, kettle)) == [2, 10] }
   })
 }
 

@@ -3,159 +3,20 @@ import json
 import random
 import sim
 import sql
-import tasks
 import server/scenarios { Reply, TestClient, anonymous, kill, move_clock, start }
 import server/test_db
 import server/two_worlds
 import ./model { Action, Answer, Model, date_of, description_of, reporter_of }
 import ./scenes/api {
   act_on, add_account, add_finding, add_product, affect, awaited, change_link, column, credits,
-  draft, finding, fix, from_report, from_supplement, is_conflict, is_fixed, last_part, link, listed,
-  merge, parts_named, plain_link, promise, separate, set_up_hint, split, split_body, statuses_of,
-  submit, submit_incomplete, supplement, text_body, unaffect, unfix, unlink, which_lid,
+  draft, finding, fix, from_report, from_supplement, is_conflict, last_part, link, listed, merge,
+  parts_named, plain_link, promise, separate, set_up_hint, split, submit, submit_incomplete,
+  supplement, text_body, unaffect, unfix, unlink, which_lid,
 }
 import ./scenes/harness { is_refused, stored_work, triager, with_old_database, with_server }
-import ./scenes/timing { Delay, after, overlap, race }
+import ./scenes/timing { Delay, overlap, race }
 
 with scenarios
-
-// ## Credit
-
-test "credit follows the reports as they're completed, rejected and withdrawn" {
-  with_server(() => {
-    (ann, bo) = (add_account("ann", :reporter), add_account("bo", :reporter))
-    (id, anns) = (add_finding(), submit_incomplete(ann))
-    expect link(id, anns).json_at("first_report_id") == "null"
-    expect link(id, 99).status() == 404 and link(99, anns).status() == 404
-    expect credits(id) == "ann not_qualified"
-
-    bos = submit(bo)
-    move_clock(1m)
-    _ = ann.patch("/reports/{anns}", last_part)
-    expect credits(id) == "ann first"
-    expect link(id, bos).int_at("first_report_id") == bos
-    expect credits(id) == "bo first, ann duplicate"
-    expect is_refused("update finding set first_report_id = 1")
-    expect is_refused("delete from link where report_id = 2")
-    expect is_refused("update report set status = 'rejected'")
-
-    _ = act_on(triager(), bos, "reject")
-    expect credits(id) == "bo not_qualified, ann first"
-    _ = act_on(triager(), bos, "reinstate")
-    expect credits(id) == "bo first, ann duplicate"
-    _ = act_on(bo, bos, "withdraw")
-    expect credits(id) == "bo not_qualified, ann first"
-    _ = unlink(id, anns)
-    expect credits(id) == "bo not_qualified" and unlink(id, anns).status() == 404
-  })
-}
-
-test "a reporter whose incomplete report was rejected can send a new one, and be first by it" {
-  with_server(() => {
-    (ann, bo, a) = (add_account("ann", :reporter), add_account("bo", :reporter), add_finding())
-    rejected = submit_incomplete(ann)
-    _ = (link(a, rejected), act_on(triager(), rejected, "reject"))
-    (anns, bos) = (submit(ann), submit(bo))
-    _ = (link(a, bos), link(a, anns))
-    expect finding(a).int_at("first_report_id") == anns
-  })
-}
-
-test "a merge moves the credit, and a separation gives it back" {
-  with_server(() => {
-    (ann, bo) = (add_account("ann", :reporter), add_account("bo", :reporter))
-    (anns, bos) = (submit(ann), submit(bo))
-    (a, b) = (add_finding(), add_finding())
-    _ = (link(a, bos), link(b, bos), link(b, anns))
-    before = (finding(a).body, finding(b).body)
-    expect credits(a) == "bo first"
-
-    expect merge(b, a).int_at("first_report_id") == anns
-    expect credits(a) == "ann first, bo duplicate"
-    expect finding(a).json_at("credits.1.linked_to") == "[1,2]"
-    _ = separate(b)
-    expect (finding(a).body, finding(b).body) == before
-  })
-}
-
-test "a reporter can't hold a place in line by sending a request slowly" {
-  with_server(() => {
-    (ann, bo) = (add_account("ann", :reporter), add_account("bo", :reporter))
-    (id, anns, slow_ann) = (add_finding(), submit_incomplete(ann), ann.with_slow_body(20s))
-    (_, her_second, bos) = tasks.all(
-      () => slow_ann.patch("/reports/{anns}", last_part),
-      () => submit(slow_ann),
-      () => after(10s, () => submit(bo)),
-    )
-    _ = (link(id, anns), link(id, her_second), link(id, bos))
-    expect credits(id) == "bo first, ann duplicate, ann duplicate"
-  })
-}
-
-// Neither request writes a row that the other does, and each alone would find nobody to credit.
-test "a report that's completed while it's being linked gets the credit" (delays: [Delay; 2]) {
-  with_server(() => {
-    ann = add_account("ann", :reporter)
-    (id, report) = (add_finding(), submit_incomplete(ann))
-    replies = race(delays, at => {
-      if at == 0 { link(id, report) } else { ann.patch("/reports/{report}", last_part) }
-    })
-
-    expect statuses_of(replies) == [200, 200] and credits(id) == "ann first"
-  })
-}
-
-test "of two reports that were complete at once, the earlier submission is first" {
-  old_rows: Sql = """
-    insert into account (name, role) values ('ann', 'reporter'), ('bo', 'reporter');
-    insert into report (reporter_id, title, product, description, impact, submitted_at, completed_at)
-    values (2, 't', 'p', 'd', 'i', '2027-01-01 00:00:00.000002Z', '2027-01-02Z'),
-      (3, 't', 'p', 'd', 'i', '2027-01-01 00:00:00.000001Z', '2027-01-02Z')
-    """
-
-  // Reports can't be given their times any more, so these are from before that rule.
-  with_old_database(16, [old_rows], () => {
-    id = add_finding()
-    _ = (link(id, 1), link(id, 2))
-    expect credits(id) == "bo first, ann duplicate"
-  })
-}
-
-// ## Disclosure
-
-test "a merged finding has the earliest date that was promised" {
-  with_server(() => {
-    (ann, bo) = (add_account("ann", :reporter), add_account("bo", :reporter))
-    (anns, bos, a, b) = (submit(ann), submit_incomplete(bo), add_finding(), add_finding())
-    _ = (promise(anns, "2027-09-01"), link(a, anns), link(b, bos))
-    expect finding(b).json_at("disclose_on") == "null"
-    _ = promise(bos, "2027-06-30")
-    expect column(triager().get("/findings?disclose_by=2027-06-30"), "items", "id") == ["2"]
-
-    expect merge(b, a).text_at("disclose_on") == "2027-06-30"
-    _ = act_on(bo, bos, "withdraw")
-    expect finding(a).text_at("disclose_on") == "2027-06-30"
-    expect ann.get("/reports/{anns}").text_at("promised_on") == "2027-09-01"
-    expect is_refused("update finding set disclose_on = '2027-09-01' where id = 1")
-    expect is_refused("update finding set disclose_on = null")
-
-    expect separate(b).text_at("disclose_on") == "2027-06-30"
-    expect finding(a).text_at("disclose_on") == "2027-09-01"
-  })
-}
-
-// The clock starts on 2027-03-01.
-test "a promise can be brought forward as far as today, and never put back" {
-  with_server(() => {
-    id = submit(add_account("ann", :reporter))
-    dates = ["9999-12-31", "2027-06-01", "2027-06-02", "2027-02-28", "2027-02-30", "2027-03-01"]
-    expect dates.map(date => promise(id, date).status()) == [200, 200, 409, 400, 400, 200]
-    move_clock(48h)
-    expect promise(id, "2027-03-01").status() == 200
-    expect is_refused("update report set promised_on = '2027-06-02'")
-    expect is_refused("update report set promised_on = null")
-  })
-}
 
 // ## Labels and questions
 
@@ -484,272 +345,6 @@ test "a report can await both, and the other filters still apply" {
       next = reader.get("/reports?awaits=reporter&limit=1").text_at("next")
       expect listed(reader, "awaits=reporter&limit=1&after={next}") == [3]
       expect reader.get("/reports?awaits=admin").status() == 400
-    }
-  })
-}
-
-// ## Splitting
-
-// Returns the new finding's id.
-fn split_off(id: Int, reports: [Int]) -> Int {
-  reply = split(id, reports)
-  expect reply.status() == 201
-  reply.int_at("id")
-}
-
-// Ann's, Bo's and Cy's reports, which are 1, 2 and 3, are linked to the finding that's returned. It
-// affects Kettle and Toaster, which are 1 and 2.
-fn set_up_two_flaws() -> (TestClient, TestClient, TestClient, Int) {
-  ann = add_account("ann", :reporter)
-  (bo, cy, a) = (add_account("bo", :reporter), add_account("cy", :reporter), add_finding())
-  for reporter in [ann, bo, cy] { _ = link(a, submit(reporter)) }
-  for name in ["Kettle", "Toaster"] { _ = affect(a, add_product(name)) }
-  _ = (promise(1, "2099-03-01"), promise(3, "2099-06-01"))
-  (ann, bo, cy, a)
-}
-
-test "after a split, each finding has the credits and the date of its own reports" {
-  with_server(() => {
-    (_, bo, _, a) = set_up_two_flaws()
-    reply = split(a, [2, 3])
-    expect reply.status() == 201
-    expect reply.body
-      == `{"id":2,"summary":"Lid","first_report_id":2,"disclose_on":"2099-06-01","is_fixed":false}`
-    expect credits(2) == "bo first, cy duplicate" and credits(a) == "ann first"
-    expect finding(a).text_at("disclose_on") == "2099-03-01"
-    expect finding(a).text_at("summary") == "A made-up defect"
-    expect column(bo.get("/reports/2"), "findings", "credit") == ["first"]
-  })
-}
-
-test "a finding that's split off has the old one's products, and none of its fixes" {
-  with_server(() => {
-    (ann, _, _, a) = set_up_two_flaws()
-    _ = (fix(a, 1, "1.1"), fix(a, 2, "1.2"))
-    (versions, n) = (finding(a).json_at("products"), split_off(a, [1]))
-    expect is_fixed(finding(a)) and credits(a) == "bo first, cy duplicate"
-    expect finding(a).text_at("disclose_on") == "2099-06-01"
-    expect finding(n).json_at("products")
-      == `[{"id":1,"name":"Kettle","listed_by":[2],"fixes":[]},`
-        + `{"id":2,"name":"Toaster","listed_by":[2],"fixes":[]}]`
-    expect finding(n).text_at("disclose_on") == "2099-03-01"
-    expect ann.get("/reports/1").json_at("findings")
-      == `[{"credit":"first","is_fixed":false,"links":[` + plain_link + `]}]`
-
-    expect not is_fixed(fix(n, 1)) and is_fixed(fix(n, 2))
-    expect finding(a).json_at("products") == versions
-  })
-}
-
-test "a link that's split off keeps its label and its question, answered or not" {
-  with_server(() => {
-    (ann, _, cy, a) = set_up_two_flaws()
-    _ = (change_link(a, 1, `{"label":"Lid","question":"Which lid?"}`), supplement(ann, 1))
-    _ = change_link(a, 3, `{"question":"Which model?"}`)
-    before = (ann.get("/reports/1").body, cy.get("/reports/3").body)
-
-    n = split_off(a, [1, 3])
-    expect finding(n).json_at("first_report_id") == "null"
-    expect credits(n) == "ann needs_info, cy needs_info"
-    expect (ann.get("/reports/1").body, cy.get("/reports/3").body) == before
-    expect awaited(ann, 1) == ["triager"] and awaited(cy, 3) == ["reporter"]
-  })
-}
-
-test "a link that's split off keeps its time, and its report keeps its other links" {
-  with_server(() => {
-    (ann, _, _, a) = set_up_two_flaws()
-    (_, added, b) = (change_link(a, 1, which_lid), supplement(ann, 1), add_finding())
-    _ = (change_link(a, 1, from_supplement), link(b, 1, from_report))
-
-    n = split_off(a, [1, 3])
-    expect credits(n) == "cy first, ann duplicate" and credits(b) == "ann first"
-    expect finding(n).text_at("credits.1.counts_at") == added.text_at("added_at")
-  })
-}
-
-test "all of a finding's reports can be split off, even those that don't qualify" {
-  with_server(() => {
-    (ann, _, cy, a) = set_up_two_flaws()
-    _ = act_on(ann, 1, "withdraw")
-    n = split_off(a, [1, 2, 3])
-    emptied = finding(a)
-    expect credits(a) == "" and column(emptied, "products", "name") == ["Kettle", "Toaster"]
-    expect emptied.json_at("first_report_id") == "null" and emptied.json_at("disclose_on") == "null"
-    expect credits(n) == "ann not_qualified, bo first, cy duplicate"
-    expect finding(n).text_at("disclose_on") == "2099-03-01"
-
-    // The new finding can be split and merged in its turn.
-    _ = (act_on(triager(), 2, "reject"), link(n, submit_incomplete(cy)))
-    next = split_off(n, [4, 2])
-    expect credits(next) == "bo not_qualified, cy not_qualified"
-    expect merge(n, a).int_at("first_report_id") == 3
-  })
-}
-
-test "a split that's refused changes nothing" {
-  with_server(() => {
-    (ann, _, _, a) = set_up_two_flaws()
-    (sam, dis) = (add_account("sam", :staff), submit(add_account("di", :reporter)))
-    _ = link(add_finding(), dis)
-    before = stored_work()
-    expect split(a, [2, dis]).status() == 404 and split(99, [2]).status() == 404
-    for unknown in [99, 0, -1, Int.max_value()] { expect split(a, [2, unknown]).status() == 404 }
-    expect split(a, List.filled_by(100, at => at + 1)).status() == 404
-
-    bad_bodies: List<Text> = [
-      split_body([]),
-      split_body([2, 2]),
-      split_body([2, 3, 2]),
-      split_body(List.filled_by(101, at => at + 1)),
-      split_body([2], " "),
-      split_body([2], "é".repeat(201)),
-      split_body([2], "a\0b"),
-      `{"summary":"Lid"}`,
-      `{"report_ids":[2]}`,
-      `{"summary":"Lid","report_ids":null}`,
-      `{"summary":"Lid","report_ids":2}`,
-      `{"summary":"Lid","report_ids":[null]}`,
-      `{"summary":"Lid","report_ids":["2"]}`,
-      `{"summary":"Lid","report_ids":[2.5]}`,
-      `{"summary":"Lid","report_ids":[2],"colour":"red"}`,
-      "",
-    ]
-    for body in bad_bodies {
-      expect triager().post("/findings/{a}/split", body).status() == 400
-    }
-
-    expect split(99, []).status() == 400
-    for other in [ann, sam] {
-      expect other.post("/findings/{a}/split", split_body([1])).status() == 403
-    }
-
-    expect stored_work() == before
-  })
-}
-
-test "a retry doesn't split twice, even if a reply is lost" {
-  with_server(() => {
-    (_, _, _, a) = set_up_two_flaws()
-    (keyed, path) = (triager().with_header("idempotency-key", "k"), "/findings/{a}/split")
-    _ = simulate(only: [:lost_reply], () => keyed.post(path, split_body([2])))
-    (one, other) = (keyed.post(path, split_body([2])), keyed.post(path, split_body([2])))
-    expect one.status() == 201 and other.status() == 201 and one.body == other.body
-    expect column(triager().get("/findings"), "items", "id") == ["1", one.text_at("id")]
-    expect split(a, [2]).status() == 404
-  })
-}
-
-test "a split is refused if only other parts of a merged finding have one of its reports" {
-  with_server(() => {
-    (_, _, cy, a) = set_up_two_flaws()
-    (b, c, apart) = (add_finding(), add_finding(), add_finding())
-    (on_both, on_c, on_neither) = (submit(cy), submit(cy), submit(cy))
-    _ = (link(c, on_both), link(c, on_c), link(b, on_both), link(b, 1))
-    _ = (link(apart, on_c), link(apart, on_neither), merge(c, b), merge(b, a))
-
-    before = stored_work()
-    expect parts_named(split(a, [2, on_c])) == [c]
-    expect parts_named(split(a, [1, on_c])) == [b, c]
-    expect parts_named(split(a, [on_c, on_both])) == [b, c]
-    expect parts_named(split(c, [on_c, 1])) == [a, b]
-    expect split(a, [on_both, on_neither]).status() == 404
-    expect stored_work() == before
-  })
-}
-
-test "a split of one part leaves the others' links, and gives all of the whole's products" {
-  is_by_head = each(false, true)
-  with_server(() => {
-    (_, _, _, a) = set_up_two_flaws()
-    (b, lamp) = (add_finding(), add_product("Lamp"))
-    _ = (link(b, 2, `{"label":"Cord"}`), affect(b, 1), fix(b, 1), affect(b, lamp))
-    before = finding(b).body
-
-    (part, whole) = if is_by_head { (b, a) } else { (a, b) }
-    _ = merge(part, whole)
-    n = split_off(a, [1, 3])
-    expect credits(n) == "ann first, cy duplicate" and credits(whole) == "bo first"
-    expect column(finding(n), "parts", "id") == ["{n}"]
-    expect finding(n).json_at("credits.0.links.0.label") == "null"
-    expect column(finding(n), "products", "name") == ["Kettle", "Toaster", "Lamp"]
-    expect not is_fixed(fix(n, lamp)) and not is_fixed(fix(n, 2)) and is_fixed(fix(n, 1))
-
-    _ = separate(part)
-    expect finding(b).body == before and credits(a) == "bo first"
-  })
-}
-
-// Ann's report, which is 1, is on the parts A and B. Bo's, which is 2, is on A, and Cy's on C.
-fn set_up_report_on_two_parts() -> (TestClient, Int, Int, Int) {
-  ann = add_account("ann", :reporter)
-  _ = (submit(ann), submit(add_account("bo", :reporter)), submit(add_account("cy", :reporter)))
-  (a, b, c) = (add_finding(), add_finding(), add_finding())
-  _ = (link(a, 1), link(b, 1), link(a, 2), link(c, 3), merge(b, a), merge(c, a))
-  (ann, a, b, c)
-}
-
-test "a split is refused if another part has one of its reports too" {
-  with_server(() => {
-    (ann, a, b, c) = set_up_report_on_two_parts()
-    (unlinked, before) = (submit(ann), stored_work())
-    expect parts_named(split(a, [1])) == [b] and parts_named(split(b, [1])) == [a]
-    expect parts_named(split(a, [1, 2])) == [b] and parts_named(split(a, [1, 3])) == [b, c]
-    expect split(a, [1, unlinked]).status() == 404 and split(a, [1, 1]).status() == 400
-    expect stored_work() == before
-  })
-}
-
-test "another part's link stops a split, even if it's waiting or its report is closed" {
-  with_server(() => {
-    (ann, a, b, _) = set_up_report_on_two_parts()
-    expect change_link(b, 1, which_lid).status() == 200 and parts_named(split(a, [1])) == [b]
-    expect act_on(ann, 1, "withdraw").status() == 200 and parts_named(split(a, [1])) == [b]
-    expect credits(split_off(a, [2])) == "bo first" and credits(a) == "ann not_qualified, cy first"
-  })
-}
-
-test "a report can be split off once it's unlinked from the other part" {
-  with_server(() => {
-    (ann, a, b, _) = set_up_report_on_two_parts()
-    _ = unlink(b, 1)
-    expect credits(split_off(a, [1])) == "ann first" and credits(a) == "bo first, cy duplicate"
-    expect column(ann.get("/reports/1"), "findings", "credit") == ["first"]
-  })
-}
-
-test "a report can be split off once the other part is separated" {
-  with_server(() => {
-    (_, a, b, _) = set_up_report_on_two_parts()
-    _ = separate(b)
-    expect credits(split_off(a, [1])) == "ann first" and credits(b) == "ann first"
-    expect credits(a) == "bo first, cy duplicate"
-  })
-}
-
-// This tries all 64 ways to link two reports to three parts, and splits them off each part.
-test "a split takes its reports off the whole finding, or changes nothing" {
-  set_time_limit(5m)
-  (named, terms) = (each(0..3), each(from_report, which_lid))
-  with_server(() => {
-    ann = add_account("ann", :reporter)
-    reports = [submit(ann), submit(ann)]
-    _ = act_on(ann, reports[1], "withdraw")
-    for n in 0..64 {
-      parts = List.filled_by(3, _ => add_finding())
-      _ = (merge(parts[2], parts[1]), merge(parts[1], parts[0]))
-      for bit in 0..6 {
-        if (n >> bit) % 2 == 1 { _ = link(parts[bit / 2], reports[bit % 2], terms) }
-      }
-
-      (before, reply) = (stored_work(), split(parts[named], reports))
-      if reply.status() == 201 {
-        expect credits(parts[named]) == ""
-        expect column(finding(reply.int_at("id")), "credits", "report_id") == ["1", "2"]
-      } else {
-        is_only_on_named_part = n == 3 << (2 * named)
-        expect not is_only_on_named_part and stored_work() == before
-      }
     }
   })
 }

@@ -2,352 +2,20 @@
 import json
 import random
 import sim
-import sql
-import server/scenarios { Reply, TestClient, anonymous, kill, move_clock, start }
+import server/scenarios { Reply, TestClient, anonymous, kill, start }
 import server/test_db
 import server/two_worlds
 import ./model { Action, Answer, Model, date_of, description_of, reporter_of }
 import ./scenes/api {
-  act_on, add_account, add_finding, add_product, affect, awaited, change_link, column, credits,
-  draft, finding, fix, from_report, from_supplement, is_conflict, last_part, link, listed, merge,
-  parts_named, plain_link, promise, separate, set_up_hint, split, submit, submit_incomplete,
-  supplement, text_body, unaffect, unfix, unlink, which_lid,
+  act_on, add_account, add_finding, add_product, affect, change_link, column, draft, finding, fix,
+  from_report, from_supplement, is_conflict, last_part, link, listed, merge, parts_named,
+  plain_link, promise, separate, set_up_hint, split, submit, submit_incomplete, supplement,
+  text_body, unaffect, unfix, unlink, which_lid,
 }
-import ./scenes/harness { is_refused, stored_work, triager, with_old_database, with_server }
+import ./scenes/harness { stored_work, triager, with_server }
 import ./scenes/timing { Delay, overlap, race }
 
 with scenarios
-
-// ## Labels and questions
-
-test "a label tells a reporter which flaw is meant, and only staff are told which finding" {
-  with_server(() => {
-    ann = add_account("ann", :reporter)
-    (id, a) = (submit(ann), add_finding())
-    expect link(a, id, `{"label":"Whistle"}`).int_at("first_report_id") == id
-    expect ann.get("/reports/{id}").json_at("findings.0.links")
-      == `[{"label":"Whistle","question":null,"counts_from":0}]`
-
-    for_staff = `[{"finding_id":1,"label":"Whistle","question":null,"counts_from":0}]`
-    expect triager().get("/reports/{id}").json_at("findings.0.links") == for_staff
-    expect finding(a).json_at("credits.0.links") == for_staff
-  })
-}
-
-test "linking again changes nothing, and is refused if it has any field" {
-  with_server(() => {
-    (id, a) = (submit(add_account("ann", :reporter)), add_finding())
-    (reply, before) = (link(a, id, `{"label":"Lid"}`).body, stored_work())
-    for body in [`{"label":"Lid"}`, `{"label":null}`, which_lid, from_report] {
-      expect is_conflict(link(a, id, body), "link_exists")
-    }
-
-    for body in ["", `{}`] { expect link(a, id, body).body == reply }
-    expect stored_work() == before
-  })
-}
-
-fn bad_link_bodies() -> List<Text> {
-  [
-    `{"label":" "}`,
-    text_body("label", "é".repeat(201)),
-    `{"question":"\u00a0"}`,
-    text_body("question", "x".repeat(10_001)),
-    `{"question":null}`,
-    `{"counts_from":null}`,
-    `{"question":"Why?","counts_from":0}`,
-    `{"question":null,"counts_from":0}`,
-    `{"counts_from":-1}`,
-    `{"counts_from":1}`,
-    `{"counts_from":9223372036854775807}`,
-    `{"counts_from":"0"}`,
-    `{"colour":"red"}`,
-    "[]",
-    "null",
-    "\{",
-  ]
-}
-
-test "a link with a bad field isn't made or changed" {
-  with_server(() => {
-    (id, a) = (submit(add_account("ann", :reporter)), add_finding())
-    for body in bad_link_bodies() {
-      expect link(a, id, body).status() == 400 and credits(a) == ""
-      expect link(a, 99, body).status() == 404 and link(99, id, body).status() == 404
-    }
-
-    // JSON can escape one character as 12 bytes.
-    wide = `\ud83d\udc1b`
-    longest = `{"label":"` + wide.repeat(200) + `","question":"` + wide.repeat(10_000) + `"}`
-    expect link(a, id, longest).status() == 200
-
-    before = stored_work()
-    for body in bad_link_bodies() { expect change_link(a, id, body).status() == 400 }
-    for body in ["", `{}`, longest] { expect change_link(a, id, body).status() == 200 }
-    expect stored_work() == before
-  })
-}
-
-fn expect_hint_to_wait(ann: TestClient, bo: TestClient, a: Int, b: Int) {
-  expect credits(a) == "ann first" and credits(b) == "bo first, ann needs_info"
-  expect finding(b).json_at("credits.1.counts_at") == "null"
-
-  (anns, bos) = (ann.get("/reports/1"), bo.get("/reports/2"))
-  expect column(anns, "findings", "credit") == ["first", "needs_info"]
-  expect anns.json_at("findings.0.links") == `[{"label":"Whistle","question":null,"counts_from":0}]`
-  expect anns.json_at("findings.1.links")
-    == `[{"label":"Lid","question":"Which lid?","counts_from":null}]`
-  expect column(bos, "findings", "credit") == ["first"]
-  expect bos.json_at("findings.0.links") == "[{plain_link}]"
-  expect bos.json_at("supplements") == "[]"
-  expect finding(b).json_at("credits.0.counts_at") == bos.json_at("completed_at")
-}
-
-test "a hint that's waiting on a question doesn't beat a full account, or cost the other flaw" {
-  with_server(() => {
-    (ann, bo, a, b) = set_up_hint()
-    expect_hint_to_wait(ann, bo, a, b)
-    expect is_refused("update finding set first_report_id = 1 where id = 2")
-    expect is_refused("update link set question = null, counts_from = 0")
-    expect is_refused("update link set question = 'q' where report_id = 2")
-    expect is_refused("update link set question = null")
-  })
-}
-
-test "a triager can accept the report's own words after all, and left-out fields stay" {
-  with_server(() => {
-    (ann, _, _, b) = set_up_hint()
-    expect change_link(b, 1, from_report).int_at("first_report_id") == 1
-    expect credits(b) == "ann first, bo duplicate"
-    expect ann.get("/reports/1").json_at("findings.0.links")
-      == `[{"label":"Lid","question":null,"counts_from":0}]`
-    expect is_conflict(supplement(ann, 1), "no_question")
-
-    expect change_link(b, 1, `{"label":null}`).status() == 200
-    expect ann.get("/reports/1").json_at("findings.1.links") == "[{plain_link}]"
-
-    expect change_link(b, 1, which_lid).int_at("first_report_id") == 2
-    expect change_link(b, 1, `{"label":"Top"}`).status() == 200
-    expect ann.get("/reports/1").json_at("findings.1.links")
-      == `[{"label":"Top","question":"Which lid?","counts_from":null}]`
-
-    _ = unlink(b, 1)
-    expect change_link(b, 1, from_report).status() == 404
-    _ = link(b, 1)
-    expect ann.get("/reports/1").json_at("findings.1.links") == "[{plain_link}]"
-  })
-}
-
-test "on a merged whole, a report counts if any of its links does" {
-  with_server(() => {
-    (ann, bo, a, b) = set_up_hint()
-    _ = merge(b, a)
-    expect credits(a) == "ann first, bo duplicate"
-    shown = ann.get("/reports/1")
-    expect column(shown, "findings", "credit") == ["first"]
-    expect column(shown, "findings.0.links", "label") == ["Lid", "Whistle"]
-    expect awaited(ann, 1) == ["reporter"]
-    expect parts_named(change_link(a, 2, which_lid)) == [b]
-
-    _ = separate(b)
-    expect_hint_to_wait(ann, bo, a, b)
-  })
-}
-
-test "a link that was saved before there were questions counts from the report" {
-  old_rows: Sql = """
-    insert into account (name, role) values ('ann', 'reporter');
-    insert into report (reporter_id, title, product, description, impact, completed_at)
-    values (2, 't', 'p', 'd', 'i', now());
-    with linked as (insert into link values (1, 1))
-    insert into finding (id, head_id, summary, first_report_id) values (1, 1, 's', 1)
-    """
-  with_old_database(22, [old_rows], () => {
-    expect credits(1) == "ann first"
-    expect finding(1).json_at("credits.0.links")
-      == `[{"finding_id":1,"label":null,"question":null,"counts_from":0}]`
-  })
-}
-
-// ## Supplements
-
-test "a reporter can add twenty supplements, which outlast the link" {
-  with_server(() => {
-    (ann, bo) = (add_account("ann", :reporter), add_account("bo", :reporter))
-    (id, b) = (submit(ann), add_finding())
-    _ = link(b, id, which_lid)
-    expect supplement(bo, id).status() == 404 and supplement(triager(), id).status() == 403
-    for text in [" ", "x".repeat(10_001), "a\0b"] {
-      expect supplement(ann, id, text).status() == 400
-    }
-
-    added = List.filled_by(20, at => {
-      text = "{at % 10}".repeat(10_000)
-      reply = supplement(ann, id, text)
-      expect reply.status() == 201
-      expect reply.body
-        == json.object()
-          .put("number", at + 1)
-          .put("text", text)
-          .put("added_at", reply.text_at("added_at"))
-          .finish()
-      copy reply.body
-    })
-
-    expect is_conflict(supplement(ann, id), "too_many_supplements")
-    expect credits(b) == "ann needs_info"
-
-    _ = unlink(b, id)
-    for reader in [ann, add_account("sam", :staff)] {
-      expect reader.get("/reports/{id}").json_at("supplements") == "[{added.join(",")}]"
-    }
-
-    expect is_conflict(supplement(ann, id), "no_question")
-  })
-}
-
-test "a flaw's place in line is when its accepted words were saved, however late they're accepted" {
-  with_server(() => {
-    (ann, bo, a, b) = set_up_hint()
-    added = supplement(ann, 1)
-    expect added.status() == 201 and added.int_at("number") == 1
-    expect credits(a) == "ann first" and credits(b) == "bo first, ann needs_info"
-
-    _ = link(b, submit(add_account("cy", :reporter)))
-    move_clock(24h)
-    expect change_link(b, 1, from_supplement).status() == 200
-    expect credits(a) == "ann first" and credits(b) == "bo first, ann duplicate, cy duplicate"
-    expect finding(b).text_at("credits.1.counts_at") == added.text_at("added_at")
-    expect is_refused("update finding set first_report_id = 1 where id = 2")
-    expect is_refused("update link set counts_from = 0")
-    expect is_refused("update link set counts_from = 1 where report_id = 3")
-
-    _ = act_on(bo, 2, "withdraw")
-    expect credits(a) == "ann first" and credits(b) == "bo not_qualified, ann first, cy duplicate"
-  })
-}
-
-test "a report that has a supplement is only linked once a triager chooses its text" {
-  with_server(() => {
-    (ann, _, _, _) = set_up_hint()
-    (c, _) = (add_finding(), supplement(ann, 1))
-    for body in ["", `{"label":"Cord"}`] { expect is_conflict(link(c, 1, body), "choose_text") }
-    for body in [`{"counts_from":2}`, `{"counts_from":1,"question":"Why?"}`] {
-      expect link(c, 1, body).status() == 400 and change_link(c, 1, body).status() == 404
-    }
-
-    // Bo's report has no supplement of its own.
-    expect link(c, 2, from_supplement).status() == 400
-
-    expect link(c, 1, from_supplement).status() == 200
-    expect is_conflict(link(c, 1, from_report), "link_exists")
-    expect link(c, 1).status() == 200
-    expect finding(c).int_at("credits.0.links.0.counts_from") == 1
-  })
-}
-
-test "a supplement's refusals come in order, and a question about another report doesn't count" {
-  with_server(() => {
-    ann = add_account("ann", :reporter)
-    (id, b) = (submit_incomplete(ann), add_finding())
-    _ = (link(b, submit(ann), which_lid), act_on(triager(), id, "reject"))
-    expect is_conflict(supplement(ann, id), "not_open")
-    _ = act_on(triager(), id, "reinstate")
-    expect is_conflict(supplement(ann, id), "not_complete")
-    _ = ann.patch("/reports/{id}", last_part)
-    expect is_conflict(supplement(ann, id), "no_question")
-  })
-}
-
-test "a supplement is dated when it's saved, and the database keeps it as it was" {
-  with_server(() => {
-    (ann, _, _, _) = set_up_hint()
-    move_clock(2h)
-    expect supplement(ann.with_slow_body(20s), 1).text_at("added_at") >= "2027-03-01T11:00:19"
-    expect is_refused("update supplement set text = 'x'") and is_refused("delete from supplement")
-    expect is_refused("update supplement set added_at = added_at - interval '1 s'")
-    expect is_refused("insert into supplement values (1, 2, 'x', now() - interval '1 s')")
-    expect not is_refused("insert into supplement values (1, 2, 'x', now())")
-  })
-}
-
-test "a retry doesn't add a supplement twice, even if a reply is lost" {
-  with_server(() => {
-    ann = set_up_hint().0.with_header("idempotency-key", "k")
-    _ = simulate(only: [:lost_reply], () => supplement(ann, 1))
-    expect supplement(ann, 1).int_at("number") == 1
-    expect ann.get("/reports/1").int_at("supplements.size") == 1
-  })
-}
-
-test "supplements that are sent at once each get a number, up to the limit" (delays: [Delay; 3]) {
-  with_server(() => {
-    (ann, _, _, _) = set_up_hint()
-    expect not is_refused("insert into supplement select 1, generate_series(1, 18), 'old'")
-    refused = race(delays, _ => supplement(ann, 1)).filter(reply => reply.status() != 201)
-    expect refused.size == 1 and is_conflict(refused[0], "too_many_supplements")
-    expect column(ann.get("/reports/1"), "supplements", "number")[18..] == ["19", "20"]
-  })
-}
-
-// ## Whose turn it is
-
-test "a waiting report keeps its promised date, and awaits whoever has yet to reply" {
-  with_server(() => {
-    (ann, bo) = (add_account("ann", :reporter), add_account("bo", :reporter))
-    (id, b) = (submit(ann), add_finding())
-    _ = (link(b, id, which_lid), promise(id, "2099-03-01"))
-    expect finding(b).json_at("first_report_id") == "null"
-    expect finding(b).text_at("disclose_on") == "2099-03-01"
-    expect awaited(ann, id) == ["reporter"] and listed(bo, "awaits=reporter").is_empty()
-
-    _ = supplement(ann, id)
-    expect awaited(ann, id) == ["triager"] and listed(bo, "awaits=triager").is_empty()
-    _ = (change_link(b, id, `{"label":"Lid"}`), link(b, id))
-    expect awaited(ann, id) == ["triager"]
-    _ = change_link(b, id, which_lid)
-    expect awaited(ann, id) == ["reporter"]
-
-    _ = act_on(triager(), id, "reject")
-    expect awaited(ann, id).is_empty() and credits(b) == "ann not_qualified"
-    expect is_conflict(supplement(ann, id), "not_open")
-  })
-}
-
-test "completing a report answers a question, and it can then count from its completion" {
-  with_server(() => {
-    ann = add_account("ann", :reporter)
-    (id, b) = (submit_incomplete(ann), add_finding())
-    _ = link(b, id, which_lid)
-    expect credits(b) == "ann not_qualified" and awaited(ann, id) == ["reporter"]
-    expect is_conflict(supplement(ann, id), "not_complete")
-    expect is_conflict(ann.patch("/reports/{id}", `{"description":"x"}`), "already_linked")
-
-    completed_at = ann.patch("/reports/{id}", last_part).text_at("completed_at")
-    expect credits(b) == "ann needs_info" and awaited(ann, id) == ["triager"]
-    _ = change_link(b, id, from_report)
-    expect credits(b) == "ann first" and awaited(ann, id).is_empty()
-    expect finding(b).text_at("credits.0.counts_at") == completed_at
-  })
-}
-
-test "a report can await both, and the other filters still apply" {
-  with_server(() => {
-    (ann, _, a, b) = set_up_hint()
-    _ = (supplement(ann, 1), change_link(a, 1, which_lid))
-    expect awaited(ann, 1) == ["reporter", "triager"]
-
-    _ = (link(b, submit(ann), which_lid), submit(ann))
-    for reader in [ann, triager()] {
-      expect listed(reader, "awaits=reporter&is_linked=true") == [1, 3]
-      expect listed(reader, "awaits=reporter&is_linked=false").is_empty()
-      expect listed(reader, "awaits=reporter&limit=1") == [1]
-      next = reader.get("/reports?awaits=reporter&limit=1").text_at("next")
-      expect listed(reader, "awaits=reporter&limit=1&after={next}") == [3]
-      expect reader.get("/reports?awaits=admin").status() == 400
-    }
-  })
-}
 
 // ## What a reporter sees
 

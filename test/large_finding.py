@@ -5,17 +5,7 @@ Each argument is a size such as 500x50, which is 500 products and 50 splits.
 """
 import sys
 
-from service import ADMIN, add_finding, add_reporter, call, serving
-
-DRAFT = {"title": "t", "product": "p", "description": "d"}
-
-
-def submit(token):
-    return call(token, "POST", "/reports", {**DRAFT, "impact": "i"})["id"]
-
-
-def add_product(name):
-    return call(ADMIN, "POST", "/products", {"name": name})["id"]
+from service import ADMIN, INCOMPLETE, add_finding, add_product, add_reporter, call, serving, submit
 
 
 def split_and_merge_back(head, report):
@@ -46,7 +36,7 @@ def send_other_requests(head, part, is_fixed):
     triage("PATCH", f"/findings/{head}", {"summary": "Reworded"})
 
     token = add_reporter("latecomer")
-    report = call(token, "POST", "/reports", DRAFT)["id"]
+    report = submit(token, INCOMPLETE)
     link = f"/findings/{head}/reports/{report}"
     triage("PUT", link, {"question": "Which lid?"})
     call(token, "PATCH", f"/reports/{report}", {"impact": "i"})

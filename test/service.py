@@ -10,6 +10,8 @@ import urllib.request
 
 ADMIN = "the-admin-token-for-this-script"
 PORTS = [int(os.environ["PORT"]), int(os.environ["PORT"]) + 1]
+INCOMPLETE = {"title": "t", "product": "p", "description": "d"}
+COMPLETE = {**INCOMPLETE, "impact": "i"}
 
 
 def call(token, method, path, body=None, expected=(200, 201), port=None):
@@ -43,6 +45,14 @@ def add_account(name, role):
 
 def add_reporter(name):
     return add_account(name, "reporter")["token"]
+
+
+def submit(token, report=COMPLETE):
+    return call(token, "POST", "/reports", report)["id"]
+
+
+def add_product(name):
+    return call(ADMIN, "POST", "/products", {"name": name})["id"]
 
 
 def add_finding():

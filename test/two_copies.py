@@ -5,22 +5,24 @@ import re
 import time
 from concurrent.futures import ThreadPoolExecutor
 
-from service import ADMIN, PORTS, add_account, add_finding, add_reporter, call, serving
+from service import ADMIN, INCOMPLETE, PORTS, add_account, add_finding, add_product, add_reporter, call, serving, submit
+
+WIDE = "\U0001F41B"  # JSON escapes this as 12 bytes.
+LONGEST_TERMS = {"label": WIDE * 200, "question": WIDE * 10_000}
 
 
 def largest_report():
     token = add_reporter("wordy")
-    wide = "\U0001F41B"  # JSON escapes this as 12 bytes.
     sizes = {"title": 200, "product": 200, "description": 10_000, "impact": 10_000}
-    report = {part: wide * size for part, size in sizes.items()}
-    shown = call(token, "GET", f"/reports/{call(token, 'POST', '/reports', report)['id']}")
+    report = {part: WIDE * size for part, size in sizes.items()}
+    shown = call(token, "GET", f"/reports/{submit(token, report)}")
     assert all(shown[part] == report[part] for part in report)
     for part in report:
         call(token, "POST", "/reports", {**report, part: report[part] + "x"}, expected=[400])
     call(token, "POST", "/reports", {"title": "a\0b"}, expected=[400])
 
     # Linked with only a title, it can be filled in to the limit, but not changed by one character.
-    id = call(token, "POST", "/reports", {"title": report["title"]})["id"]
+    id = submit(token, {"title": report["title"]})
     call(ADMIN, "PUT", f"/findings/{add_finding()}/reports/{id}")
     call(token, "PATCH", f"/reports/{id}", {**report, "impact": None})
     rewrite = {**report, "description": report["description"][:-1] + "x"}
@@ -31,18 +33,16 @@ def largest_report():
 def largest_exchange():
     """A report has all its supplements, and the longest question on each of 100 merged parts."""
     token = add_reporter("questioned")
-    wide = "\U0001F41B"
-    id = call(token, "POST", "/reports", {"title": "t", "product": "p", "description": "d", "impact": "i"})["id"]
-    terms = {"label": wide * 200, "question": wide * 10_000}
+    id = submit(token)
     head, *parts = [add_finding() for _ in range(100)]
     for part in [head, *parts]:
-        call(ADMIN, "PUT", f"/findings/{part}/reports/{id}", terms)
+        call(ADMIN, "PUT", f"/findings/{part}/reports/{id}", LONGEST_TERMS)
     assert len(call(token, "GET", f"/reports/{id}")["findings"]) == 100
     for part in parts:
         call(ADMIN, "POST", f"/findings/{part}/merge", {"into": head})
 
     def answer(_):
-        return call(token, "POST", f"/reports/{id}/supplements", {"text": wide * 10_000}, expected=[201, 409])
+        return call(token, "POST", f"/reports/{id}/supplements", {"text": WIDE * 10_000}, expected=[201, 409])
 
     with ThreadPoolExecutor(25) as pool:
         replies = list(pool.map(answer, range(25)))
@@ -51,10 +51,10 @@ def largest_exchange():
 
     shown = call(token, "GET", f"/reports/{id}")
     assert shown["supplements"] == added
-    assert shown["findings"][0]["links"] == [{**terms, "counts_from": None}] * 100
+    assert shown["findings"][0]["links"] == [{**LONGEST_TERMS, "counts_from": None}] * 100
     assert [each["id"] for each in call(token, "GET", "/reports?awaits=triager")["items"]] == [id]
 
-    call(ADMIN, "PATCH", f"/findings/{head}/reports/{id}", terms)
+    call(ADMIN, "PATCH", f"/findings/{head}/reports/{id}", LONGEST_TERMS)
     call(ADMIN, "PATCH", f"/findings/{parts[0]}/reports/{id}", {"counts_from": 20})
     [credit] = call(ADMIN, "GET", f"/findings/{head}")["credits"]
     assert (credit["credit"], credit["counts_at"]) == ("first", added[-1]["added_at"])
@@ -63,20 +63,17 @@ def largest_exchange():
 def largest_split():
     """Eight triagers split off the same 100 reports at once, and each has the longest question."""
     token = add_reporter("prolific")
-    wide = "\U0001F41B"
-    terms = {"label": wide * 200, "question": wide * 10_000}
     old = add_finding()
-    report = {"title": "t", "product": "p", "description": "d", "impact": "i"}
-    staying, *moving = [call(token, "POST", "/reports", report)["id"] for _ in range(101)]
+    staying, *moving = [submit(token) for _ in range(101)]
     for id in [staying, *moving]:
-        call(ADMIN, "PUT", f"/findings/{old}/reports/{id}", terms)
+        call(ADMIN, "PUT", f"/findings/{old}/reports/{id}", LONGEST_TERMS)
     for n in range(100):
-        product = call(ADMIN, "POST", "/products", {"name": f"Model {n}"})["id"]
+        product = add_product(f"Model {n}")
         call(ADMIN, "PUT", f"/findings/{old}/products/{product}")
     call(ADMIN, "POST", f"/findings/{old}/split", {"summary": "s", "report_ids": [staying, *moving]}, expected=[400])
 
     def split(n):
-        body = {"summary": wide * 200, "report_ids": random.Random(n).sample(moving, 100)}
+        body = {"summary": WIDE * 200, "report_ids": random.Random(n).sample(moving, 100)}
         return call(ADMIN, "POST", f"/findings/{old}/split", body, expected=[201, 404])
 
     with ThreadPoolExecutor(8) as pool:
@@ -84,13 +81,14 @@ def largest_split():
     left, moved = call(ADMIN, "GET", f"/findings/{old}"), call(ADMIN, "GET", f"/findings/{new}")
     assert [each["report_id"] for each in left["credits"]] == [staying]
     assert [each["report_id"] for each in moved["credits"]] == moving
-    assert all(each["links"] == [{"finding_id": new, **terms, "counts_from": None}] for each in moved["credits"])
+    link = {"finding_id": new, **LONGEST_TERMS, "counts_from": None}
+    assert all(each["links"] == [link] for each in moved["credits"])
     assert moved["products"] == [{**each, "listed_by": [new]} for each in left["products"]]
 
 
 def many_parts():
     """A refusal names every part, however long that makes its message."""
-    product = call(ADMIN, "POST", "/products", {"name": "Kettle"})["id"]
+    product = add_product("Kettle")
     head, *parts = [add_finding() for _ in range(301)]
     for part in reversed(parts):
         call(ADMIN, "PUT", f"/findings/{part}/products/{product}")
@@ -110,8 +108,7 @@ def replaced_mid_change(role, action, status):
     id = None
     for n in range(100):
         if id is None:
-            report = {"title": "t", "product": "p", "description": "d", "impact": "i"}
-            id = call(caller["token"] if role == "reporter" else bystander, "POST", "/reports", report)["id"]
+            id = submit(caller["token"] if role == "reporter" else bystander)
             for finding in findings:
                 call(ADMIN, "PUT", f"/findings/{finding}/reports/{id}")
 
@@ -150,7 +147,7 @@ def replaced_under_flood(account, change, read):
 def flooding_reporter():
     account = add_account("restless", "reporter")
     token = account["token"]
-    paths = [f"/reports/{call(token, 'POST', '/reports', {'title': 't'})['id']}" for _ in range(16)]
+    paths = [f"/reports/{submit(token, {'title': 't'})}" for _ in range(16)]
     replaced_under_flood(
         account,
         lambda n: call(token, "PATCH", paths[n], {"title": str(random.random())}, expected=[200, 401]),
@@ -180,7 +177,7 @@ def busy_day():
     def report_and_triage(n):
         rng = random.Random(n)
         token = add_reporter(f"reporter {n}")
-        id = call(token, "POST", "/reports", {"title": "t", "product": "p", "description": "d"})["id"]
+        id = submit(token, INCOMPLETE)
         for finding in rng.sample(findings, 2):
             call(ADMIN, "PUT", f"/findings/{finding}/reports/{id}")
         call(ADMIN, "PUT", f"/reports/{id}/promise", {"disclose_on": f"{rng.randrange(2200, 2900)}-01-01"})

@@ -1,8 +1,8 @@
 // Signing up, and adding accounts.
 import server/scenarios { anonymous }
 import ../access { Role }
-import ./api { add_account }
-import ./harness { admin, with_server, with_token }
+import ./api { add_account, column, is_conflict }
+import ./harness { admin, with_key, with_server, with_token }
 
 with scenarios
 
@@ -28,5 +28,15 @@ test "anyone can sign up, but only as a reporter and only so often" {
 
     for _ in 0..20 { _ = anonymous().post("/reporters", `{"name":"eve"}`) }
     expect anonymous().post("/reporters", `{"name":"eve"}`).status() == 429
+  })
+}
+
+test "a retry doesn't add an account twice, and isn't shown its token" {
+  with_server(() => {
+    (keyed, body) = (with_key(admin()), `{"name":"sam","role":"staff"}`)
+    (added, again) = (keyed.post("/accounts", body), keyed.post("/accounts", body))
+    expect added.status() == 201 and is_conflict(again, "already_done")
+    expect not again.contains(added.text_at("token")) and not again.contains(`"token"`)
+    expect column(admin().get("/accounts"), "items", "name") == ["admin", "sam", "tess"]
   })
 }

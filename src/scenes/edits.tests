@@ -44,6 +44,10 @@ test "a complete report can't be rewritten" {
 
 // ## Once it's linked
 
+fn words_of_last_report() -> List<Text?> {
+  test_db.rows("select title, product, description, impact from report order by id desc limit 1")[0]
+}
+
 test "a linked report can be filled in, but not rewritten" {
   with_server(() => {
     (ann, a) = (add_account("ann", :reporter), add_finding())
@@ -101,6 +105,23 @@ test "being linked comes after the other refusals, and doesn't make bad input go
     expect is_conflict(ann.patch("/reports/{id}", `{"title":"x"}`), "not_open")
     _ = act_on(triager(), id, "reinstate")
     expect is_conflict(ann.patch("/reports/{id}", `{"title":"x"}`), "already_linked")
+  })
+}
+
+test "a null title on a linked report is refused before any other field is looked at" {
+  with_server(() => {
+    ann = add_account("ann", :reporter)
+    id = ann.post("/reports", `{"title":"Kettle sings"}`).int_at("id")
+    edits = [`{"title":null,"impact":" "}`, `{"title":null,"colour":"red"}`]
+    before = words_of_last_report()
+    for body in edits { expect ann.patch("/reports/{id}", body).status() == 400 }
+
+    _ = link(add_finding(), id)
+    for body in edits {
+      expect is_conflict(ann.patch("/reports/{id}", body), "already_linked")
+    }
+
+    expect words_of_last_report() == before
   })
 }
 
@@ -173,10 +194,6 @@ fn Sent.applied_to(self, text: Text?) -> Text? {
     :new_text => "new"
     :null => none
   }
-}
-
-fn words_of_last_report() -> List<Text?> {
-  test_db.rows("select title, product, description, impact from report order by id desc limit 1")[0]
 }
 
 // This tries all 256 edits on a report with each set of fields that leaves it incomplete.

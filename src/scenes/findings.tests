@@ -1,6 +1,9 @@
 // Adding, merging and separating findings.
 import server/scenarios
-import ./api { add_account, add_finding, column, finding, merge, separate, statuses_of }
+import ./api {
+  add_account, add_finding, add_product, affect, column, finding, fix, link, merge, promise,
+  separate, statuses_of, submit, text_body,
+}
 import ./harness { is_refused, triager, with_server }
 import ./timing { Delay, race }
 
@@ -49,5 +52,37 @@ test "two findings that are merged into each other at once don't make a loop" (d
     replies = race(delays, at => merge(ids[at], ids[1 - at]))
     expect statuses_of(replies).sorted() == [200, 409]
     expect triager().get("/findings").int_at("items.size") == 1
+  })
+}
+
+test "rewording a part changes its own summary, and is answered with the whole's" {
+  with_server(() => {
+    (a, b) = (add_finding("Whistle"), add_finding("Lid"))
+    _ = merge(b, a)
+    reply = triager().patch("/findings/{b}", text_body("summary", "Glass lid"))
+    expect reply.status() == 200
+    expect reply.int_at("id") == a and reply.text_at("summary") == "Whistle"
+    expect column(finding(a), "parts", "summary") == ["Whistle", "Glass lid"]
+    expect separate(b).text_at("summary") == "Glass lid"
+  })
+}
+
+test "findings can be listed by whether they're fixed, and by when they're due" {
+  with_server(() => {
+    (ann, kettle) = (add_account("ann", :reporter), add_product("Kettle"))
+    (a, b, c, _) = (add_finding("A"), add_finding("B"), add_finding("C"), add_finding("D"))
+    for (id, date) in [(a, "2099-03-01"), (b, "2099-03-01"), (c, "2099-03-02")] {
+      report = submit(ann)
+      _ = (link(id, report), promise(report, date))
+    }
+
+    _ = (affect(a, kettle), fix(a, kettle))
+    unfixed = triager().get("/findings?is_fixed=false&disclose_by=2099-03-01")
+    expect column(unfixed, "items", "summary") == ["B"]
+    dated = triager().get("/findings?disclose_by=9999-12-31")
+    expect column(dated, "items", "summary") == ["A", "B", "C"]
+    for query in ["is_fixed=maybe", "disclose_by=2099-02-30"] {
+      expect triager().get("/findings?{query}").status() == 400
+    }
   })
 }

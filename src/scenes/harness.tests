@@ -36,6 +36,9 @@ pub fn with_token(name: Str, token: Str) -> TestClient {
 pub fn admin() -> TestClient { with_token("admin", admin_token) }
 pub fn triager() -> TestClient { with_token("tess", "for-tess") }
 
+// Each of this client's requests has the same idempotency key.
+pub fn with_key(client: TestClient) -> TestClient { client.with_header("idempotency-key", "k") }
+
 // ## The database
 
 // Sends a statement that no route would, and says whether the database refused it.

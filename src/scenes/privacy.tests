@@ -7,7 +7,7 @@ import ./api {
   from_report, from_supplement, is_conflict, last_part, link, merge, plain_link, promise, separate,
   set_up_hint, submit, submit_incomplete, supplement, text_body, unlink, which_lid,
 }
-import ./harness { triager, with_server }
+import ./harness { triager, with_key, with_server }
 
 with scenarios
 
@@ -121,7 +121,7 @@ test "a reporter can't tell what another wrote, whatever is done with it afterwa
     _ = link(b, bos)
     if sending is :submitted | :filled_in { _ = link(a, begun) }
 
-    keyed_ann = ann.with_header("idempotency-key", "k")
+    keyed_ann = with_key(ann)
     anns = worlds
       .secretly_either(
         owner: ann,
@@ -132,7 +132,7 @@ test "a reporter can't tell what another wrote, whatever is done with it afterwa
       .int_at("id")
 
     // Bo guesses both her key and her words.
-    keyed_bo = bo.with_header("idempotency-key", "k")
+    keyed_bo = with_key(bo)
     guess = send_words(keyed_bo, sending, begun, "heron")
     expect guess.status() == if sending is :submitted { 201 } else { 404 }
 

@@ -1,8 +1,8 @@
 // Submitting and reading reports, and changing their status.
 import sql
 import server/scenarios { move_clock }
-import ./api { act_on, add_account, last_part, submit_incomplete }
-import ./harness { is_refused, triager, with_server }
+import ./api { act_on, add_account, column, is_conflict, last_part, submit_incomplete }
+import ./harness { is_refused, triager, with_key, with_server }
 
 with scenarios
 
@@ -47,10 +47,19 @@ test "a reporter sees only their own reports, and staff see all but submit none"
 
 test "a retry doesn't submit twice, even if a reply is lost" {
   with_server(() => {
-    ann = add_account("ann", :reporter).with_header("idempotency-key", "k")
+    ann = with_key(add_account("ann", :reporter))
     _ = simulate(only: [:lost_reply], () => ann.post("/reports", `{"title":"A flaw"}`))
     expect ann.post("/reports", `{"title":"A flaw"}`).status() == 201
     expect ann.get("/reports").int_at("items.size") == 1
+  })
+}
+
+test "a different report can't be sent with the same key" {
+  with_server(() => {
+    ann = with_key(add_account("ann", :reporter))
+    expect ann.post("/reports", `{"title":"A flaw"}`).status() == 201
+    expect is_conflict(ann.post("/reports", `{"title":"Another"}`), "key_reused")
+    expect column(ann.get("/reports"), "items", "title") == ["A flaw"]
   })
 }
 

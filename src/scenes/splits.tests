@@ -5,7 +5,7 @@ import ./api {
   finding, fix, from_report, from_supplement, is_fixed, link, merge, parts_named, plain_link,
   promise, separate, split, split_body, submit, submit_incomplete, supplement, unlink, which_lid,
 }
-import ./harness { stored_work, triager, with_server }
+import ./harness { stored_work, triager, with_key, with_server }
 
 with scenarios
 
@@ -150,7 +150,7 @@ test "a split that's refused changes nothing" {
 test "a retry doesn't split twice, even if a reply is lost" {
   with_server(() => {
     (_, _, _, a) = set_up_two_flaws()
-    (keyed, path) = (triager().with_header("idempotency-key", "k"), "/findings/{a}/split")
+    (keyed, path) = (with_key(triager()), "/findings/{a}/split")
     _ = simulate(only: [:lost_reply], () => keyed.post(path, split_body([2])))
     (one, other) = (keyed.post(path, split_body([2])), keyed.post(path, split_body([2])))
     expect one.status() == 201 and other.status() == 201 and one.body == other.body

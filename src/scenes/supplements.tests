@@ -6,7 +6,7 @@ import ./api {
   from_supplement, is_conflict, last_part, link, set_up_hint, submit, submit_incomplete, supplement,
   unlink, which_lid,
 }
-import ./harness { is_refused, triager, with_server }
+import ./harness { is_refused, triager, with_key, with_server }
 import ./timing { Delay, race }
 
 with scenarios
@@ -113,7 +113,7 @@ test "a supplement is dated when it's saved, and the database keeps it as it was
 
 test "a retry doesn't add a supplement twice, even if a reply is lost" {
   with_server(() => {
-    ann = set_up_hint().0.with_header("idempotency-key", "k")
+    ann = with_key(set_up_hint().0)
     _ = simulate(only: [:lost_reply], () => supplement(ann, 1))
     expect supplement(ann, 1).int_at("number") == 1
     expect ann.get("/reports/1").int_at("supplements.size") == 1

@@ -8,7 +8,7 @@ import ./api {
   text_body,
 }
 import ./duties { Duty, duties, set_up_duties }
-import ./harness { admin, stored_work, with_server, with_token }
+import ./harness { admin, stored_work, with_key, with_server, with_token }
 import ./timing { Delay, after, overlap, race, slow_database, tick }
 
 with scenarios
@@ -28,6 +28,17 @@ test "an admin can replace their own token" {
     replaced = replace_token(before, 2)
     expect replaced.status() == 201 and before.get("/accounts").status() == 401
     expect with_token("ada", replaced.text_at("token")).get("/accounts").status() == 200
+  })
+}
+
+test "a replacement is made again, even with the same idempotency key" {
+  with_server(() => {
+    _ = add_account("ann", :reporter)
+    replies = List.filled_by(2, _ => replace_token(with_key(admin()), 2))
+    expect statuses_of(replies) == [201, 201]
+    reads = replies.map(reply => with_token("ann", reply.text_at("token")).get("/reports"))
+    expect statuses_of(reads) == [401, 200]
+    expect replace_token(admin(), 99).status() == 404
   })
 }
 

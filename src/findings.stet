@@ -12,6 +12,7 @@ import server/verbs { Verbs }
 import ./access { Findings, Login, Reports, Staff, Triager }
 import ./fields { Line, Paging }
 import ./groups { Head }
+import ./other_part { Record, refuse_if_any_other_has }
 import ./standing { LabeledLink, ShownLink }
 import ./verdict { Credit }
 
@@ -218,11 +219,27 @@ fn split(triager: Triager, edit tx: Tx, id: Id<Findings>, wanted: Split) -> Crea
   }
 
   // Nothing is added until the reports have been accepted, and none of them is written.
-  claim before insert_finding(_, _, _) { lock_links(_, _, id, _, wanted.report_ids) returned _ }
+  claim before insert_finding(_, _, _) { lock_links(_, _, id, wanted.report_ids) returned _ }
+  claim before insert_finding(_, _, _) {
+    refuse_unless_linked(_, _, _, wanted.report_ids) returned _
+  }
+
+  claim before insert_finding(_, _, _) {
+    any links_to(_, asked) returned links {
+      any refuse_if_any_other_has(_, _, part, records) returned _ {
+        asked == wanted.report_ids and part == id and identical(records, links)
+      }
+    }
+  }
+
   claim never uses Triager.reports
 
   old_head = groups.head_of(triager.staff, edit tx, id)
-  lock_links(triager, edit tx, id, old_head, wanted.report_ids)
+  lock_links(triager, edit tx, id, wanted.report_ids)
+  refuse_unless_linked(triager.staff, edit tx, old_head, wanted.report_ids)
+
+  // Another part's link can't move, and would keep its report on the old finding.
+  refuse_if_any_other_has(triager.staff, edit tx, id, links_to(triager.staff, wanted.report_ids))
 
   new = insert_finding(triager, edit tx, wanted.summary)
   tx.execute("""
@@ -242,26 +259,25 @@ fn split(triager: Triager, edit tx: Tx, id: Id<Findings>, wanted: Split) -> Crea
   Created(groups.recalculate(triager, edit tx, new.id))
 }
 
-// Locks this part's links to these reports, and fails unless it's the only part that has each. The
-// head comes later, as it does when a link is changed, so taking `groups.lock` first would deadlock
-// with that.
-fn lock_links(triager: Triager, edit tx: Tx, id: Id<Findings>, head: Head, report_ids: ReportIds) {
+// The finding is locked later, as it is when a link is changed. Taking `groups.lock` first would
+// deadlock with that.
+fn lock_links(triager: Triager, edit tx: Tx, id: Id<Findings>, report_ids: ReportIds) {
   _ = tx.all<Int>("""
     select report_id from {triager.links(id)} where report_id = any({report_ids})
     order by report_id for update
     """)
+}
 
-  links = access.links(triager.staff)
+// Fails with 404 unless each of these reports is linked to some part of the merged whole.
+fn refuse_unless_linked(staff: Staff, edit tx: Tx, head: Head, report_ids: ReportIds) {
   linked = row.required(tx.one<Int>("""
     select count(distinct link.report_id)
-    from {access.findings(triager.staff)} join {links} on link.finding_id = finding.id
+    from {access.findings(staff)} join {access.links(staff)} on link.finding_id = finding.id
     where finding.head_id = {head.id} and link.report_id = any({report_ids})
     """))
   if linked < report_ids.size { fail error.not_found() }
+}
 
-  // Another part's link can't move, and would keep its report on the old finding.
-  groups.refuse_if_elsewhere(triager.staff, edit tx, id, """
-    select distinct finding_id from {links}
-    where report_id = any({report_ids}) and finding_id <> {id}
-    """)
+fn links_to(staff: Staff, report_ids: ReportIds) -> sql.Rows<Record> {
+  "select distinct finding_id from {access.links(staff)} where report_id = any({report_ids})"
 }

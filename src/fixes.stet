@@ -8,7 +8,8 @@ import server/row_ids { Id }
 import server/verbs { Verbs }
 import ./access { Findings, Login, Products, Triager }
 import ./fields { Line }
-import ./groups { Head, Record }
+import ./groups { Head }
+import ./other_part { Record, refuse_if_only_others_have }
 
 pub fn add_routes(edit router: http.Router<Login>) {
   router.change("PUT /findings/:id/products/:product_id", add_product)
@@ -48,7 +49,7 @@ fn remove_product(
 ) -> Head {
   claim before Triager.affected(_, part) { part == id }
 
-  groups.refuse_if_elsewhere(triager.staff, edit tx, id, listings_of(triager, product_id))
+  refuse_if_only_others_have(triager.staff, edit tx, id, listings_of(triager, product_id))
   tx.must_change("delete from {triager.affected(id)} where product_id = {product_id}")
   groups.recalculate(triager, edit tx, id)
 }
@@ -64,7 +65,7 @@ fn record_fix(
 ) -> Head {
   claim before Triager.affected(_, part) { part == id }
 
-  groups.refuse_if_elsewhere(triager.staff, edit tx, id, listings_of(triager, product_id))
+  refuse_if_only_others_have(triager.staff, edit tx, id, listings_of(triager, product_id))
   tx.must_change("""
     update {triager.affected(id)} set fix_version = {fix.version} where product_id = {product_id}
     """)
@@ -75,8 +76,8 @@ fn remove_fix(triager: Triager, edit tx: Tx, id: Id<Findings>, product_id: Id<Pr
   claim before Triager.affected(_, part) { part == id }
 
   // Fixes come first, so that a refusal names just the parts that have one, if any does.
-  groups.refuse_if_elsewhere(triager.staff, edit tx, id, fixes_for(triager, product_id))
-  groups.refuse_if_elsewhere(triager.staff, edit tx, id, listings_of(triager, product_id))
+  refuse_if_only_others_have(triager.staff, edit tx, id, fixes_for(triager, product_id))
+  refuse_if_only_others_have(triager.staff, edit tx, id, listings_of(triager, product_id))
   tx.must_change("""
     update {triager.affected(id)} set fix_version = null where product_id = {product_id}
     """)

@@ -41,40 +41,6 @@ pub fn with_merged(staff: Staff, edit tx: Tx, id: Id<Findings>) -> List<Id<Findi
     """)
 }
 
-// A link, a product or a fix, which belongs to one finding of a group.
-pub data Record is Row { finding_id: Int }
-
-// Fails with 409 if this finding has none of these records itself, but others in its group have.
-pub fn refuse_if_elsewhere(staff: Staff, edit tx: Tx, id: Id<Findings>, records: sql.Rows<Record>) {
-  findings = access.findings(staff)
-  parts = tx.all<Int>("""
-    select finding.id from {findings} join {records} record on record.finding_id = finding.id
-    where finding.head_id = (select named.head_id from {findings} named where named.id = {id})
-    order by finding.id
-    """)
-  if parts.is_empty() or parts.has(id.value) { return }
-  fail error.conflict(
-    "that belongs to other parts of this finding: {listed(parts)}",
-    code: "other_part",
-  )
-}
-
-// A Sentence is copied whenever it's added to, so a long list has to be built by halves.
-// allow(deep-input): each level halves the list.
-fn listed(ids: [Int]) -> error.Sentence {
-  require not ids.is_empty()
-  claim terminates
-
-  if ids is [id] { return "{id}" }
-  half = ids.size / 2
-  "{listed(ids[..half])}, {listed(ids[half..])}"
-}
-
-test "a refusal can list any number of parts in time" {
-  ids = List.filled_by(each(1, 2, 3, 200_000), at => at + 1)
-  expect error.conflict(listed(ids)).public_message() == ids.map(id => "{id}").join(", ")
-}
-
 // A change that writes several findings has to lock their heads first, and in the order of their
 // ids. Otherwise two such changes can deadlock, and those that wait behind them get 503.
 pub fn lock(triager: Triager, edit tx: Tx, heads: [Id<Findings>]) {

@@ -1,6 +1,7 @@
 // Triagers link a report to each finding that it describes.
 import error
 import json { Json }
+import sql
 import server/db { Tx }
 import server/http
 import server/row_ids { Id }
@@ -8,6 +9,7 @@ import server/verbs { Verbs }
 import ./access { Findings, Login, Reports, Triager }
 import ./fields { Line, Passage }
 import ./groups { Head }
+import ./other_part { Record, refuse_if_only_others_have }
 import ./supplements
 import ./verdict { Entry }
 
@@ -94,14 +96,8 @@ fn link(
   groups.recalculate(triager, edit tx, id)
 }
 
-fn refuse_if_elsewhere(triager: Triager, edit tx: Tx, id: Id<Findings>, report_id: Id<Reports>) {
-  links = access.links(triager.staff)
-  groups.refuse_if_elsewhere(
-    triager.staff,
-    edit tx,
-    id,
-    "select finding_id from {links} where report_id = {report_id}",
-  )
+fn links_to(triager: Triager, report_id: Id<Reports>) -> sql.Rows<Record> {
+  "select finding_id from {access.links(triager.staff)} where report_id = {report_id}"
 }
 
 fn change_link(
@@ -114,7 +110,7 @@ fn change_link(
 ) -> Head {
   claim before Triager.links(_, part) { part == id }
 
-  refuse_if_elsewhere(triager, edit tx, id, report_id)
+  refuse_if_only_others_have(triager.staff, edit tx, id, links_to(triager, report_id))
   if not has_link(triager, edit tx, id, report_id) { fail error.not_found() }
 
   next = next_text(triager, edit tx, report_id)
@@ -138,7 +134,7 @@ fn change_link(
 fn unlink(triager: Triager, edit tx: Tx, id: Id<Findings>, report_id: Id<Reports>) -> Head {
   claim before Triager.links(_, part) { part == id }
 
-  refuse_if_elsewhere(triager, edit tx, id, report_id)
+  refuse_if_only_others_have(triager.staff, edit tx, id, links_to(triager, report_id))
   tx.must_change("delete from {triager.links(id)} where report_id = {report_id}")
   groups.recalculate(triager, edit tx, id)
 }

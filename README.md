@@ -99,7 +99,7 @@ On a merged finding, a split moves only the links of the part in its path, and t
 
 The times here are when each change was saved, which can be a little after it arrived. Reading those lists from the database and saving the answers aren't proved, but the database checks the outcome (below). It's only tested that a finding lists its credits in order, and works each out from that report's own links.
 
-**Proved, of what a report's reader is shown,** given its links and its findings' stored answers (src/standing.stet, src/groups.stet):
+**Proved, of what a report's reader is shown,** given its links and its findings' stored answers (src/standing.stet, src/report_standings.stet):
 - For each finding, a reporter is shown the same credit, fixed state and number of links as staff are.
 - A reporter isn't shown a finding's or a part's id, and can't tell from the order which is older.
 - What a reporter is shown doesn't depend on which findings they are, who else is first, or what was promised to anyone else.

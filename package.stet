@@ -7,9 +7,13 @@ limits src/main.stet
 
   // One file says which rows a statement can reach. Plain SQL can reach any.
   only src/access may use server/tables
-  only src/groups may use src/access.all_findings, src/access.all_affected, src/access.all_supplements
-  only src/groups may use src/access.all_links, src/access.all_entries, src/access.save_verdict
   only src/access may use owned.Whole.any_owner_read, owned.Whole.shared
+
+  // Credit is worked out from every caller's rows.
+  only src/recalculation may use src/access.all_affected, src/access.all_links, src/access.save_verdict
+  only src/recalculation, src/report_standings may use src/access.all_findings, src/access.all_entries
+  only src/recalculation, src/report_standings may use src/access.all_supplements
+  only src/report_standings may use src/recalculation.verdicts_for_report
 
   // The library's own callers don't notice that a token was replaced after it signed in.
   nobody may use http.SignedIn.admit, http.Staff.admit, http.MaybeStaff.admit

@@ -363,7 +363,7 @@ pub fn visible_links(user: Reader) -> sql.Rows<Links> {
 
 // ## Every caller's rows
 // A reporter who completes or withdraws a report can move the credit, so recalculating has to reach
-// rows that its caller can't see. package.stet lets no module but groups.stet call these.
+// rows that its caller can't see. package.stet says which modules may call these.
 
 // A Plain record can't hold a Text, so nothing that anyone wrote is among these rows' columns.
 fn without_text<R: Plain>(take rows: sql.Rows<R>) -> sql.Rows<R> { rows }

@@ -13,6 +13,7 @@ import ./access { Findings, Login, Reports, Staff, Triager }
 import ./fields { Line, Paging }
 import ./groups { Head }
 import ./other_part { Record, refuse_if_any_other_has }
+import ./recalculation { recalculate }
 import ./standing { LabeledLink, ShownLink }
 import ./verdict { Credit }
 
@@ -176,7 +177,7 @@ fn merge(triager: Triager, edit tx: Tx, id: Id<Findings>, wanted: Merge) -> Head
     where id = {id}
     """)
   tx.execute("update {findings} set head_id = {head.id} where head_id = {id}")
-  groups.recalculate(triager, edit tx, head.id)
+  recalculate(triager, edit tx, head.id)
 }
 
 // Undoes this finding's merge. Whatever was merged into it leaves with it.
@@ -197,8 +198,8 @@ fn separate(triager: Triager, edit tx: Tx, id: Id<Findings>) -> Head {
     set head_id = {id}, merged_into = case when id <> {id} then merged_into end
     where id = any({leaving})
     """)
-  _ = groups.recalculate(triager, edit tx, old_head.id)
-  groups.recalculate(triager, edit tx, id)
+  _ = recalculate(triager, edit tx, old_head.id)
+  recalculate(triager, edit tx, id)
 }
 
 type ReportIds = List<Id<Reports>>
@@ -255,8 +256,8 @@ fn split(triager: Triager, edit tx: Tx, id: Id<Findings>, wanted: Split) -> Crea
     update {triager.moving_links(id, new.id)} set finding_id = {new.id}
     where report_id = any({wanted.report_ids})
     """)
-  _ = groups.recalculate(triager, edit tx, id)
-  Created(groups.recalculate(triager, edit tx, new.id))
+  _ = recalculate(triager, edit tx, id)
+  Created(recalculate(triager, edit tx, new.id))
 }
 
 // The finding is locked later, as it is when a link is changed. Taking `groups.lock` first would

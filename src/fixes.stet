@@ -10,6 +10,7 @@ import ./access { Findings, Login, Products, Triager }
 import ./fields { Line }
 import ./groups { Head }
 import ./other_part { Record, refuse_if_only_others_have }
+import ./recalculation { recalculate }
 
 pub fn add_routes(edit router: http.Router<Login>) {
   router.change("PUT /findings/:id/products/:product_id", add_product)
@@ -27,7 +28,7 @@ fn add_product(triager: Triager, edit tx: Tx, id: Id<Findings>, product_id: Id<P
     insert into {triager.affected(id)} (finding_id, product_id) values ({id}, {product_id})
     on conflict (finding_id, product_id) do nothing
     """)
-  groups.recalculate(triager, edit tx, id)
+  recalculate(triager, edit tx, id)
 }
 
 fn listings_of(triager: Triager, product_id: Id<Products>) -> sql.Rows<Record> {
@@ -51,7 +52,7 @@ fn remove_product(
 
   refuse_if_only_others_have(triager.staff, edit tx, id, listings_of(triager, product_id))
   tx.must_change("delete from {triager.affected(id)} where product_id = {product_id}")
-  groups.recalculate(triager, edit tx, id)
+  recalculate(triager, edit tx, id)
 }
 
 data Fix is Json { version: Line }
@@ -69,7 +70,7 @@ fn record_fix(
   tx.must_change("""
     update {triager.affected(id)} set fix_version = {fix.version} where product_id = {product_id}
     """)
-  groups.recalculate(triager, edit tx, id)
+  recalculate(triager, edit tx, id)
 }
 
 fn remove_fix(triager: Triager, edit tx: Tx, id: Id<Findings>, product_id: Id<Products>) -> Head {
@@ -81,5 +82,5 @@ fn remove_fix(triager: Triager, edit tx: Tx, id: Id<Findings>, product_id: Id<Pr
   tx.must_change("""
     update {triager.affected(id)} set fix_version = null where product_id = {product_id}
     """)
-  groups.recalculate(triager, edit tx, id)
+  recalculate(triager, edit tx, id)
 }

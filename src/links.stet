@@ -10,6 +10,7 @@ import ./access { Findings, Login, Reports, Triager }
 import ./fields { Line, Passage }
 import ./groups { Head }
 import ./other_part { Record, refuse_if_only_others_have }
+import ./recalculation { recalculate }
 import ./supplements
 import ./verdict { Entry }
 
@@ -93,7 +94,7 @@ fn link(
     values ({id}, {report_id}, {terms.label else none}, {terms.question},
       {terms.question.map(_ => next)}, {counts_from})
     """)
-  groups.recalculate(triager, edit tx, id)
+  recalculate(triager, edit tx, id)
 }
 
 fn links_to(triager: Triager, report_id: Id<Reports>) -> sql.Rows<Record> {
@@ -128,7 +129,7 @@ fn change_link(
       """)
   }
 
-  groups.recalculate(triager, edit tx, id)
+  recalculate(triager, edit tx, id)
 }
 
 fn unlink(triager: Triager, edit tx: Tx, id: Id<Findings>, report_id: Id<Reports>) -> Head {
@@ -136,5 +137,5 @@ fn unlink(triager: Triager, edit tx: Tx, id: Id<Findings>, report_id: Id<Reports
 
   refuse_if_only_others_have(triager.staff, edit tx, id, links_to(triager, report_id))
   tx.must_change("delete from {triager.links(id)} where report_id = {report_id}")
-  groups.recalculate(triager, edit tx, id)
+  recalculate(triager, edit tx, id)
 }

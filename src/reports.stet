@@ -12,7 +12,8 @@ import server/row_ids { Id }
 import server/verbs { Verbs }
 import ./access { Login, Reader, Reporter, Reports, Triager }
 import ./fields { Line, Paging, Passage }
-import ./groups
+import ./recalculation { recalculate_for_report }
+import ./report_standings
 import ./standing { Standing }
 import ./supplements { Supplement }
 import ./verdict { Status }
@@ -126,7 +127,7 @@ fn show_report(user: Reader, edit tx: Tx, id: Id<Reports>) -> ReportView {
     description: draft.description,
     impact: draft.impact,
     supplements: supplements.of_report(user, edit tx, id),
-    findings: groups.standings(user, edit tx, id),
+    findings: report_standings.of_report(user, edit tx, id),
   }
 }
 
@@ -182,7 +183,7 @@ fn amend(
       completed_at = case when {draft.is_complete()} then now() end
     where id = {id} returning *
     """))
-  groups.recalculate_for_report(edit tx, id)
+  recalculate_for_report(edit tx, id)
   amended
 }
 
@@ -213,7 +214,7 @@ fn set_status<W: sql.Ownership>(
 
   after = Report { ..copy before, status }
   tx.save(rows, before, after)
-  groups.recalculate_for_report(edit tx, id)
+  recalculate_for_report(edit tx, id)
   after
 }
 
@@ -236,6 +237,6 @@ fn promise(triager: Triager, edit tx: Tx, id: Id<Reports>, new: Promise) -> Repo
 
   after = Report { ..copy before, promised_on: new.disclose_on }
   tx.save(triager.reports(), before, after)
-  groups.recalculate_for_report(edit tx, id)
+  recalculate_for_report(edit tx, id)
   after
 }

@@ -1,0 +1,58 @@
+// Reads the rows from which standing.stet works out what a report's reader is told.
+import error
+import sql { Row }
+import server/db { Tx }
+import server/row_ids { Id }
+import ./access { Reader, Reports }
+import ./recalculation { verdicts_for_report }
+import ./standing { Finding, LabeledLink, Standing }
+import ./verdict { Entry }
+
+data LinkInGroup is Row { head_id: Int, link: LabeledLink }
+
+// Returns each group that this report is linked to, with those links.
+fn findings_of(user: Reader, edit tx: Tx, report_id: Id<Reports>) -> List<Finding> {
+  claim if succeeds {
+    any verdicts_for_report(_, asked) returned verdicts {
+      asked == report_id and result.map(finding => finding.verdict) == verdicts
+    }
+  }
+
+  rows = tx.all<LinkInGroup>("""
+    select part.head_id, entry.*, link.*, added.added_at from {access.visible_links(user)}
+      join {access.all_entries()} entry on entry.id = link.report_id
+      join {access.all_findings()} part on part.id = link.finding_id
+      left join {access.all_supplements()} added
+        on added.report_id = link.report_id and added.number = link.counts_from
+    where link.report_id = {report_id} order by part.id
+    """)
+
+  by_head = rows.group_by(row => row.head_id)
+  verdicts_for_report(edit tx, report_id).map(found => {
+    links = by_head.get(found.id) else panic("a group is only found by its links")
+    Finding { verdict: found, links: links.map(row => row.link) }
+  })
+}
+
+// Fails with 404 unless this caller can see the report.
+pub fn of_report(user: Reader, edit tx: Tx, report_id: Id<Reports>) -> List<Standing> {
+  // What's shown follows from that report's groups, and a reporter never gets the staff's version.
+  claim if succeeds {
+    any Tx.find<Entry>(_, _, _) returned some(entry) {
+      any findings_of(_, _, asked) returned findings {
+        asked == report_id
+          and result
+            == if user.staff is none {
+              standing.for_reporter(entry, findings)
+            } else {
+              standing.for_staff(entry, findings)
+            }
+      }
+    }
+  }
+
+  entry = error.found(tx.find<Entry>(access.visible_reports(user), report_id))
+  findings = findings_of(user, edit tx, report_id)
+  if user.staff is none { return standing.for_reporter(entry, findings) }
+  standing.for_staff(entry, findings)
+}

@@ -91,7 +91,7 @@ pub Migrations is db.Schema {
         alter table finding add column is_fixed boolean not null default false
         """,
     ),
-    // This and the later rules about a head's columns say in SQL what verdict.stet works out, so a
+    // This and the later rules about a whole's verdict say in SQL what verdict.stet works out, so a
     // change that forgets to recalculate is rolled back.
     db_rules.always(
       "fixed_when_every_product_is",

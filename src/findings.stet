@@ -11,7 +11,7 @@ import server/row_ids { Id }
 import server/verbs { Verbs }
 import ./access { Findings, Login, Reports, Staff, Triager }
 import ./fields { Line, Paging }
-import ./groups { Head }
+import ./wholes { Whole, whole_of }
 import ./other_part { Record, refuse_if_any_other_has }
 import ./recalculation { recalculate }
 import ./standing { LabeledLink, ShownLink }
@@ -31,11 +31,11 @@ pub fn add_routes(edit router: http.Router<Login>) {
 
 data Filter is http.Query { is_fixed: Bool? = none, disclose_by: Date? = none }
 
-fn list_findings(staff: Staff, edit tx: Tx, filter: Filter, paging: Paging) -> Page<Head> {
-  var heads = access.findings(staff).where("merged_into is null")
-  if filter.is_fixed is some(is_fixed) { heads = heads.where("is_fixed = {is_fixed}") }
-  if filter.disclose_by is some(date) { heads = heads.where("disclose_on <= {date}") }
-  tx.page<Head>(heads, "id", paging.page())
+fn list_findings(staff: Staff, edit tx: Tx, filter: Filter, paging: Paging) -> Page<Whole> {
+  var rows = access.findings(staff).where("merged_into is null")
+  if filter.is_fixed is some(is_fixed) { rows = rows.where("is_fixed = {is_fixed}") }
+  if filter.disclose_by is some(date) { rows = rows.where("disclose_on <= {date}") }
+  tx.page<Whole>(rows, "id", paging.page())
 }
 
 data Part { id: Int, summary: Text, merged_into: Int? }
@@ -61,36 +61,36 @@ data ReportCredit {
 ReportCredit is Json { writes_null = true }
 
 data FindingView is Json {
-  head: Flat<Head>,
+  whole: Flat<Whole>,
   parts: List<Part>,
   products: List<AffectedProduct>,
   credits: List<ReportCredit>,
 }
 
-// Any finding of a group shows the whole group.
+// The id of any part shows the merged whole.
 fn show_finding(staff: Staff, edit tx: Tx, id: Id<Findings>) -> FindingView {
-  head = groups.head_of(staff, edit tx, id)
+  whole = whole_of(staff, edit tx, id)
   parts =
-    tx.all<Part>("select * from {access.findings(staff)} where head_id = {head.id} order by id")
-  products = products_of(staff, edit tx, head)
-  credits = credits_of(staff, edit tx, head)
-  FindingView { head: Flat(head), parts, products, credits }
+    tx.all<Part>("select * from {access.findings(staff)} where head_id = {whole.id} order by id")
+  products = products_of(staff, edit tx, whole)
+  credits = credits_of(staff, edit tx, whole)
+  FindingView { whole: Flat(whole), parts, products, credits }
 }
 
-fn products_of(staff: Staff, edit tx: Tx, head: Head) -> List<AffectedProduct> {
+fn products_of(staff: Staff, edit tx: Tx, whole: Whole) -> List<AffectedProduct> {
   tx.all<AffectedProduct>("""
     select product.id, product.name, array_agg(finding.id order by finding.id) as listed_by,
       array_remove(array_agg(distinct fix_version), null) as fixes
     from {access.findings(staff)}
       join {access.affected(staff)} on affected.finding_id = finding.id
       join {access.products(staff)} on product.id = affected.product_id
-    where finding.head_id = {head.id}
+    where finding.head_id = {whole.id}
     group by product.id, product.name order by product.id
     """)
 }
 
 // Lists each report once, by its time on this finding, and then by its submission.
-fn credits_of(staff: Staff, edit tx: Tx, head: Head) -> List<ReportCredit> {
+fn credits_of(staff: Staff, edit tx: Tx, whole: Whole) -> List<ReportCredit> {
   rows = tx.all<Linked>("""
     select report.id, status, submitted_at, completed_at, promised_on, reporter_id,
       reporter.name as reporter_name, link.*, supplement.added_at
@@ -100,19 +100,19 @@ fn credits_of(staff: Staff, edit tx: Tx, head: Head) -> List<ReportCredit> {
       join {access.account_names(staff)} reporter on reporter.id = report.reporter_id
       left join {access.supplements(staff)}
         on supplement.report_id = link.report_id and supplement.number = link.counts_from
-    where finding.head_id = {head.id}
+    where finding.head_id = {whole.id}
     order by submitted_at, report.id, finding.id
     """)
 
   // The sort is stable, so ties stay in the order of submission.
   rows
     .chunks_by(each => each.link.bare.entry.report_id)
-    .map(own => credit_of(head, own))
+    .map(own => credit_of(whole, own))
     .sorted_by(each => (each.counts_at is none, each.counts_at else Moment.epoch()))
 }
 
-// `own` has one report's links to this group.
-fn credit_of(head: Head, own: [Linked]) -> ReportCredit {
+// `own` has one report's links to this merged whole.
+fn credit_of(whole: Whole, own: [Linked]) -> ReportCredit {
   require not own.is_empty()
 
   entry = own[0].link.bare.entry
@@ -122,7 +122,7 @@ fn credit_of(head: Head, own: [Linked]) -> ReportCredit {
     reporter_id: own[0].reporter_id,
     reporter_name: own[0].reporter_name,
     linked_to: own.map(each => each.link.finding_id),
-    credit: entry.credit(counts_at, head.first_report_id),
+    credit: entry.credit(counts_at, whole.first_report_id),
     counts_at,
     links: own.map(each => each.link.for_staff()),
   }
@@ -132,73 +132,73 @@ fn credit_of(head: Head, own: [Linked]) -> ReportCredit {
 
 data Wording is Json { summary: Line }
 
-fn add_finding(triager: Triager, edit tx: Tx, new: Wording) -> Created<Head> {
+fn add_finding(triager: Triager, edit tx: Tx, new: Wording) -> Created<Whole> {
   Created(insert_finding(triager, edit tx, new.summary))
 }
 
-fn insert_finding(triager: Triager, edit tx: Tx, summary: Line) -> Head {
-  // A new finding is its own head, so its id is needed first.
+fn insert_finding(triager: Triager, edit tx: Tx, summary: Line) -> Whole {
+  // A new finding is a whole by itself, so its id is needed first.
   id = row.required(tx.execute_one<Int>("select nextval('finding_id_seq')"))
-  row.required(tx.execute_one<Head>("""
+  row.required(tx.execute_one<Whole>("""
     insert into {triager.findings()} (id, head_id, summary) values ({id}, {id}, {summary})
     returning *
     """))
 }
 
-fn reword(triager: Triager, edit tx: Tx, id: Id<Findings>, new: Wording) -> Head {
+fn reword(triager: Triager, edit tx: Tx, id: Id<Findings>, new: Wording) -> Whole {
   tx.must_change("update {triager.findings()} set summary = {new.summary} where id = {id}")
-  groups.head_of(triager.staff, edit tx, id)
+  whole_of(triager.staff, edit tx, id)
 }
 
 data Merge is Json { into: Id<Findings> }
 
-fn merge(triager: Triager, edit tx: Tx, id: Id<Findings>, wanted: Merge) -> Head {
+fn merge(triager: Triager, edit tx: Tx, id: Id<Findings>, wanted: Merge) -> Whole {
   // A merge moves nothing, so there's nothing for a separation to put back.
   claim never uses Triager.links
   claim never uses Triager.affected
   claim never uses Triager.reports
 
-  if groups.head_of(triager.staff, edit tx, id).id != id {
+  if whole_of(triager.staff, edit tx, id).id != id {
     fail error.conflict("this finding is already merged into another", code: "already_merged")
   }
 
-  head = groups.head_of(triager.staff, edit tx, wanted.into)
-  if head.id == id {
+  whole = whole_of(triager.staff, edit tx, wanted.into)
+  if whole.id == id {
     fail error.conflict("those are already one finding", code: "same_finding")
   }
 
-  groups.lock(triager, edit tx, [id, head.id])
+  wholes.lock(triager, edit tx, [id, whole.id])
 
-  // Only a head's row describes its group.
+  // It's now only a part, and a verdict is only stored on the whole.
   findings = triager.findings()
   tx.execute("""
-    update {findings} set merged_into = {wanted.into}, head_id = {head.id},
+    update {findings} set merged_into = {wanted.into}, head_id = {whole.id},
       first_report_id = null, disclose_on = null, is_fixed = false
     where id = {id}
     """)
-  tx.execute("update {findings} set head_id = {head.id} where head_id = {id}")
-  recalculate(triager, edit tx, head.id)
+  tx.execute("update {findings} set head_id = {whole.id} where head_id = {id}")
+  recalculate(triager, edit tx, whole.id)
 }
 
 // Undoes this finding's merge. Whatever was merged into it leaves with it.
-fn separate(triager: Triager, edit tx: Tx, id: Id<Findings>) -> Head {
+fn separate(triager: Triager, edit tx: Tx, id: Id<Findings>) -> Whole {
   claim never uses Triager.links
   claim never uses Triager.affected
   claim never uses Triager.reports
 
-  old_head = groups.head_of(triager.staff, edit tx, id)
-  if old_head.id == id {
+  old_whole = whole_of(triager.staff, edit tx, id)
+  if old_whole.id == id {
     fail error.conflict("this finding isn't merged into another", code: "not_merged")
   }
 
-  groups.lock(triager, edit tx, [old_head.id])
-  leaving = groups.with_merged(triager.staff, edit tx, id)
+  wholes.lock(triager, edit tx, [old_whole.id])
+  leaving = wholes.with_merged(triager.staff, edit tx, id)
   tx.execute("""
     update {triager.findings()}
     set head_id = {id}, merged_into = case when id <> {id} then merged_into end
     where id = any({leaving})
     """)
-  _ = recalculate(triager, edit tx, old_head.id)
+  _ = recalculate(triager, edit tx, old_whole.id)
   recalculate(triager, edit tx, id)
 }
 
@@ -208,7 +208,7 @@ type ReportIds = List<Id<Reports>>
 data Split is Json { summary: Line, report_ids: ReportIds }
 
 // Moves some of this part's links to a new finding.
-fn split(triager: Triager, edit tx: Tx, id: Id<Findings>, wanted: Split) -> Created<Head> {
+fn split(triager: Triager, edit tx: Tx, id: Id<Findings>, wanted: Split) -> Created<Whole> {
   // Links only leave the part in the path, and only the new finding's products are written.
   claim before Triager.links(_, part) { part == id }
   claim before Triager.moving_links(_, part, to) {
@@ -235,9 +235,9 @@ fn split(triager: Triager, edit tx: Tx, id: Id<Findings>, wanted: Split) -> Crea
 
   claim never uses Triager.reports
 
-  old_head = groups.head_of(triager.staff, edit tx, id)
+  old_whole = whole_of(triager.staff, edit tx, id)
   lock_links(triager, edit tx, id, wanted.report_ids)
-  refuse_unless_linked(triager.staff, edit tx, old_head, wanted.report_ids)
+  refuse_unless_linked(triager.staff, edit tx, old_whole, wanted.report_ids)
 
   // Another part's link can't move, and would keep its report on the old finding.
   refuse_if_any_other_has(triager.staff, edit tx, id, links_to(triager.staff, wanted.report_ids))
@@ -248,7 +248,7 @@ fn split(triager: Triager, edit tx: Tx, id: Id<Findings>, wanted: Split) -> Crea
     select distinct {new.id}, affected.product_id
     from {access.findings(triager.staff)}
       join {access.affected(triager.staff)} on affected.finding_id = finding.id
-    where finding.head_id = {old_head.id}
+    where finding.head_id = {old_whole.id}
     """)
 
   // The rows themselves move, so each keeps its terms, and whether its question was answered.
@@ -260,7 +260,7 @@ fn split(triager: Triager, edit tx: Tx, id: Id<Findings>, wanted: Split) -> Crea
   Created(recalculate(triager, edit tx, new.id))
 }
 
-// The finding is locked later, as it is when a link is changed. Taking `groups.lock` first would
+// The finding is locked later, as it is when a link is changed. Taking `wholes.lock` first would
 // deadlock with that.
 fn lock_links(triager: Triager, edit tx: Tx, id: Id<Findings>, report_ids: ReportIds) {
   _ = tx.all<Int>("""
@@ -270,11 +270,11 @@ fn lock_links(triager: Triager, edit tx: Tx, id: Id<Findings>, report_ids: Repor
 }
 
 // Fails with 404 unless each of these reports is linked to some part of the merged whole.
-fn refuse_unless_linked(staff: Staff, edit tx: Tx, head: Head, report_ids: ReportIds) {
+fn refuse_unless_linked(staff: Staff, edit tx: Tx, whole: Whole, report_ids: ReportIds) {
   linked = row.required(tx.one<Int>("""
     select count(distinct link.report_id)
     from {access.findings(staff)} join {access.links(staff)} on link.finding_id = finding.id
-    where finding.head_id = {head.id} and link.report_id = any({report_ids})
+    where finding.head_id = {whole.id} and link.report_id = any({report_ids})
     """))
   if linked < report_ids.size { fail error.not_found() }
 }

@@ -8,7 +8,7 @@ import server/row_ids { Id }
 import server/verbs { Verbs }
 import ./access { Findings, Login, Products, Triager }
 import ./fields { Line }
-import ./groups { Head }
+import ./wholes { Whole, whole_of }
 import ./other_part { Record, refuse_if_only_others_have }
 import ./recalculation { recalculate }
 
@@ -19,10 +19,10 @@ pub fn add_routes(edit router: http.Router<Login>) {
   router.change("DELETE /findings/:id/products/:product_id/fix", remove_fix)
 }
 
-fn add_product(triager: Triager, edit tx: Tx, id: Id<Findings>, product_id: Id<Products>) -> Head {
+fn add_product(triager: Triager, edit tx: Tx, id: Id<Findings>, product_id: Id<Products>) -> Whole {
   claim before Triager.affected(_, part) { part == id }
 
-  _ = groups.head_of(triager.staff, edit tx, id)
+  _ = whole_of(triager.staff, edit tx, id)
   _ = error.found(tx.one<Int>("select id from {triager.products()} where id = {product_id}"))
   tx.execute("""
     insert into {triager.affected(id)} (finding_id, product_id) values ({id}, {product_id})
@@ -47,7 +47,7 @@ fn remove_product(
   edit tx: Tx,
   id: Id<Findings>,
   product_id: Id<Products>,
-) -> Head {
+) -> Whole {
   claim before Triager.affected(_, part) { part == id }
 
   refuse_if_only_others_have(triager.staff, edit tx, id, listings_of(triager, product_id))
@@ -63,7 +63,7 @@ fn record_fix(
   id: Id<Findings>,
   product_id: Id<Products>,
   fix: Fix,
-) -> Head {
+) -> Whole {
   claim before Triager.affected(_, part) { part == id }
 
   refuse_if_only_others_have(triager.staff, edit tx, id, listings_of(triager, product_id))
@@ -73,7 +73,7 @@ fn record_fix(
   recalculate(triager, edit tx, id)
 }
 
-fn remove_fix(triager: Triager, edit tx: Tx, id: Id<Findings>, product_id: Id<Products>) -> Head {
+fn remove_fix(triager: Triager, edit tx: Tx, id: Id<Findings>, product_id: Id<Products>) -> Whole {
   claim before Triager.affected(_, part) { part == id }
 
   // Fixes come first, so that a refusal names just the parts that have one, if any does.

@@ -8,7 +8,7 @@ import server/row_ids { Id }
 import server/verbs { Verbs }
 import ./access { Findings, Login, Reports, Triager }
 import ./fields { Line, Passage }
-import ./groups { Head }
+import ./wholes { Whole, whole_of }
 import ./other_part { Record, refuse_if_only_others_have }
 import ./recalculation { recalculate }
 import ./supplements
@@ -65,14 +65,14 @@ fn link(
   report_id: Id<Reports>,
   body: http.Body,
   sent: http.Later<Terms>,
-) -> Head {
+) -> Whole {
   claim before Triager.links(_, part) { part == id }
 
-  head = groups.head_of(triager.staff, edit tx, id)
+  whole = whole_of(triager.staff, edit tx, id)
   next = next_text(triager, edit tx, report_id)
   terms = read_terms(body, sent, next)
   if has_link(triager, edit tx, id, report_id) {
-    if terms == Terms {} { return head }
+    if terms == Terms {} { return whole }
     fail error.conflict("this finding already has that link", code: "link_exists")
   }
 
@@ -108,7 +108,7 @@ fn change_link(
   report_id: Id<Reports>,
   body: http.Body,
   sent: http.Later<Terms>,
-) -> Head {
+) -> Whole {
   claim before Triager.links(_, part) { part == id }
 
   refuse_if_only_others_have(triager.staff, edit tx, id, links_to(triager, report_id))
@@ -132,7 +132,7 @@ fn change_link(
   recalculate(triager, edit tx, id)
 }
 
-fn unlink(triager: Triager, edit tx: Tx, id: Id<Findings>, report_id: Id<Reports>) -> Head {
+fn unlink(triager: Triager, edit tx: Tx, id: Id<Findings>, report_id: Id<Reports>) -> Whole {
   claim before Triager.links(_, part) { part == id }
 
   refuse_if_only_others_have(triager.staff, edit tx, id, links_to(triager, report_id))

@@ -3,16 +3,16 @@
 import server/db { Tx }
 import server/row_ids { Id }
 import ./access { Findings, Reports, Triager }
-import ./groups { Head }
+import ./wholes { Whole, whole_of }
 import ./verdict { Affected, Link, Verdict }
 
-// Returns the answers that follow from a group's rows as they are now.
-fn work_out(edit tx: Tx, head_id: Int) -> Verdict {
+// Returns the answers that follow from a merged whole's rows as they are now.
+fn work_out(edit tx: Tx, whole_id: Int) -> Verdict {
   findings = access.all_findings()
   affected = tx.all<Affected>("""
     select affected.* from {findings} finding
       join {access.all_affected()} affected on affected.finding_id = finding.id
-    where finding.head_id = {head_id}
+    where finding.head_id = {whole_id}
     """)
 
   links = tx.all<Link>("""
@@ -21,32 +21,32 @@ fn work_out(edit tx: Tx, head_id: Int) -> Verdict {
       join {access.all_entries()} entry on entry.id = link.report_id
       left join {access.all_supplements()} added
         on added.report_id = link.report_id and added.number = link.counts_from
-    where finding.head_id = {head_id}
+    where finding.head_id = {whole_id}
     """)
 
   Verdict {
-    id: head_id,
+    id: whole_id,
     first_report_id: verdict.first_report(links),
     disclose_on: verdict.earliest_promise(links.map(link => link.entry)),
     is_fixed: verdict.is_fixed(affected),
   }
 }
 
-// Brings this finding's group up to date with its rows. Call it after changing any of them.
-pub fn recalculate(triager: Triager, edit tx: Tx, id: Id<Findings>) -> Head {
-  before = groups.head_of(triager.staff, edit tx, id)
+// Brings this finding's merged whole up to date with its rows. Call it after changing any of them.
+pub fn recalculate(triager: Triager, edit tx: Tx, id: Id<Findings>) -> Whole {
+  before = whole_of(triager.staff, edit tx, id)
   Verdict { first_report_id, disclose_on, is_fixed, .. } = work_out(edit tx, before.id.value)
-  after = Head { ..copy before, first_report_id, disclose_on, is_fixed }
+  after = Whole { ..copy before, first_report_id, disclose_on, is_fixed }
   tx.save(triager.findings(), before, after)
   after
 }
 
-// Returns the answers of each group that this report is linked to. What its reporter is shown comes
-// from the same query as what's recalculated, so the database's rules notice if it misses a group.
+// Returns the verdict of each whole that this report is linked to. What its reporter is shown comes
+// from the same query as what's recalculated, so the database's rules notice if it misses one.
 pub fn verdicts_for_report(edit tx: Tx, report_id: Id<Reports>) -> List<Verdict> {
   findings = access.all_findings()
   tx.all<Verdict>("""
-    select * from {findings} head where id in (
+    select * from {findings} where id in (
       select part.head_id from {findings} part
         join {access.all_links()} link on link.finding_id = part.id
       where link.report_id = {report_id})
@@ -54,7 +54,7 @@ pub fn verdicts_for_report(edit tx: Tx, report_id: Id<Reports>) -> List<Verdict>
     """)
 }
 
-// Recalculates each group that this report is linked to, in the order that `groups.lock` needs.
+// Recalculates each whole that this report is linked to, in the order that `wholes.lock` needs.
 pub fn recalculate_for_report(edit tx: Tx, report_id: Id<Reports>) {
   for before in verdicts_for_report(edit tx, report_id) {
     access.save_verdict(edit tx, before, work_out(edit tx, before.id))

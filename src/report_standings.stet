@@ -5,20 +5,20 @@ import server/db { Tx }
 import server/row_ids { Id }
 import ./access { Reader, Reports }
 import ./recalculation { verdicts_for_report }
-import ./standing { Finding, LabeledLink, Standing }
+import ./standing { LinkedWhole, LabeledLink, Standing }
 import ./verdict { Entry }
 
-data LinkInGroup is Row { head_id: Int, link: LabeledLink }
+data LinkInWhole is Row { head_id: Int, link: LabeledLink }
 
-// Returns each group that this report is linked to, with those links.
-fn findings_of(user: Reader, edit tx: Tx, report_id: Id<Reports>) -> List<Finding> {
+// Returns each merged whole that this report is linked to, with those links.
+fn linked_wholes(user: Reader, edit tx: Tx, report_id: Id<Reports>) -> List<LinkedWhole> {
   claim if succeeds {
     any verdicts_for_report(_, asked) returned verdicts {
-      asked == report_id and result.map(finding => finding.verdict) == verdicts
+      asked == report_id and result.map(whole => whole.verdict) == verdicts
     }
   }
 
-  rows = tx.all<LinkInGroup>("""
+  rows = tx.all<LinkInWhole>("""
     select part.head_id, entry.*, link.*, added.added_at from {access.visible_links(user)}
       join {access.all_entries()} entry on entry.id = link.report_id
       join {access.all_findings()} part on part.id = link.finding_id
@@ -27,32 +27,32 @@ fn findings_of(user: Reader, edit tx: Tx, report_id: Id<Reports>) -> List<Findin
     where link.report_id = {report_id} order by part.id
     """)
 
-  by_head = rows.group_by(row => row.head_id)
+  by_whole = rows.group_by(row => row.head_id)
   verdicts_for_report(edit tx, report_id).map(found => {
-    links = by_head.get(found.id) else panic("a group is only found by its links")
-    Finding { verdict: found, links: links.map(row => row.link) }
+    links = by_whole.get(found.id) else panic("a whole is only found by its links")
+    LinkedWhole { verdict: found, links: links.map(row => row.link) }
   })
 }
 
 // Fails with 404 unless this caller can see the report.
 pub fn of_report(user: Reader, edit tx: Tx, report_id: Id<Reports>) -> List<Standing> {
-  // What's shown follows from that report's groups, and a reporter never gets the staff's version.
+  // What's shown follows from that report's wholes, and a reporter never gets the staff's version.
   claim if succeeds {
     any Tx.find<Entry>(_, _, _) returned some(entry) {
-      any findings_of(_, _, asked) returned findings {
+      any linked_wholes(_, _, asked) returned wholes {
         asked == report_id
           and result
             == if user.staff is none {
-              standing.for_reporter(entry, findings)
+              standing.for_reporter(entry, wholes)
             } else {
-              standing.for_staff(entry, findings)
+              standing.for_staff(entry, wholes)
             }
       }
     }
   }
 
   entry = error.found(tx.find<Entry>(access.visible_reports(user), report_id))
-  findings = findings_of(user, edit tx, report_id)
-  if user.staff is none { return standing.for_reporter(entry, findings) }
-  standing.for_staff(entry, findings)
+  wholes = linked_wholes(user, edit tx, report_id)
+  if user.staff is none { return standing.for_reporter(entry, wholes) }
+  standing.for_staff(entry, wholes)
 }

@@ -21,33 +21,33 @@ pub fn LabeledLink.for_staff(self) -> ShownLink {
   }
 }
 
-// A finding's answers, and one report's links to any of its parts.
-pub data Finding { verdict: Verdict, links: List<LabeledLink> }
+// A merged whole's verdict, and one report's links to any of its parts.
+pub data LinkedWhole { verdict: Verdict, links: List<LabeledLink> }
 
-fn Finding.counts_at(self) -> Moment? { verdict.counts_at(@links.map(link => link.bare)) }
+fn LinkedWhole.counts_at(self) -> Moment? { verdict.counts_at(@links.map(link => link.bare)) }
 
 // How a report stands with one finding. Only staff are shown the id.
 pub data Standing { id: Int?, credit: Credit, is_fixed: Bool, links: List<ShownLink> }
 pub Standing is Json
 
-pub fn for_staff(entry: Entry, findings: [Finding]) -> List<Standing> {
-  claim result.size == findings.size
-  claim every at, finding in findings {
-    result[at].id == finding.verdict.id
-      and result[at].credit == entry.credit(finding.counts_at(), finding.verdict.first_report_id)
-      and result[at].is_fixed == finding.verdict.is_fixed
-      and result[at].links == finding.links.map(link => link.for_staff())
+pub fn for_staff(entry: Entry, wholes: [LinkedWhole]) -> List<Standing> {
+  claim result.size == wholes.size
+  claim every at, whole in wholes {
+    result[at].id == whole.verdict.id
+      and result[at].credit == entry.credit(whole.counts_at(), whole.verdict.first_report_id)
+      and result[at].is_fixed == whole.verdict.is_fixed
+      and result[at].links == whole.links.map(link => link.for_staff())
   }
 
-  findings.map(finding => standing_with(entry, finding))
+  wholes.map(whole => standing_with(entry, whole))
 }
 
-fn standing_with(entry: Entry, finding: Finding) -> Standing {
+fn standing_with(entry: Entry, whole: LinkedWhole) -> Standing {
   Standing {
-    id: finding.verdict.id,
-    credit: entry.credit(finding.counts_at(), finding.verdict.first_report_id),
-    is_fixed: finding.verdict.is_fixed,
-    links: finding.links.map(link => link.for_staff()),
+    id: whole.verdict.id,
+    credit: entry.credit(whole.counts_at(), whole.verdict.first_report_id),
+    is_fixed: whole.verdict.is_fixed,
+    links: whole.links.map(link => link.for_staff()),
   }
 }
 
@@ -86,11 +86,11 @@ fn in_order(standings: [Standing]) -> List<Standing> {
   standings.sorted_by(shown => shown.key())
 }
 
-pub fn for_reporter(entry: Entry, findings: [Finding]) -> List<Standing> {
+pub fn for_reporter(entry: Entry, wholes: [LinkedWhole]) -> List<Standing> {
   // A reporter is told just what staff are, but for the ids.
-  claim is_permutation(result, for_staff(entry, findings).map(shown => shown.without_ids()))
+  claim is_permutation(result, for_staff(entry, wholes).map(shown => shown.without_ids()))
 
-  in_order(for_staff(entry, findings).map(shown => shown.without_ids()))
+  in_order(for_staff(entry, wholes).map(shown => shown.without_ids()))
 }
 
 // No order tells a reporter which of a finding's parts is older.
@@ -139,12 +139,12 @@ proof fn one_order(one: [Standing], other: [Standing]) {
 }
 
 // Nor which finding is.
-pub proof fn order_of_findings_is_hidden(entry: Entry, one: [Finding], other: [Finding]) {
+pub proof fn order_of_findings_is_hidden(entry: Entry, one: [LinkedWhole], other: [LinkedWhole]) {
   require is_permutation(one, other)
 
   claim for_reporter(entry, one) == for_reporter(entry, other)
 
-  permutation_map(one, other, finding => standing_with(entry, finding))
+  permutation_map(one, other, whole => standing_with(entry, whole))
   permutation_map(for_staff(entry, one), for_staff(entry, other), shown => shown.without_ids())
   one_order(
     for_staff(entry, one).map(shown => shown.without_ids()),
@@ -154,7 +154,7 @@ pub proof fn order_of_findings_is_hidden(entry: Entry, one: [Finding], other: [F
 
 // It makes no difference to a reporter which findings they are, who else is first, or what was
 // promised to anyone else.
-pub proof fn reporter_learns_nothing_else(entry: Entry, one: [Finding], other: [Finding]) {
+pub proof fn reporter_learns_nothing_else(entry: Entry, one: [LinkedWhole], other: [LinkedWhole]) {
   require one.size == other.size
   require every at in 0..one.size {
     one[at].verdict.is_fixed == other[at].verdict.is_fixed

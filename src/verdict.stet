@@ -7,7 +7,7 @@ import json { Json }
 import sql { Row }
 import time { Date }
 
-// The answers that are stored on a group's head, whose id this is.
+// The answers that are stored on a merged whole, whose id this is.
 pub data Verdict { id: Int, first_report_id: Int?, disclose_on: Date?, is_fixed: Bool }
 pub Verdict is Row
 

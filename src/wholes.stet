@@ -1,5 +1,8 @@
-// A group is a finding, called its head, and all that has been merged into it. A merge moves
-// nothing: each finding in the group keeps its own rows, so a separation can undo it exactly.
+// A merged whole is a finding and all that has been merged into it, which may be nothing. Each of
+// those is one of its parts. A merge moves no rows, so a separation can undo it exactly.
+//
+// The whole has the id of the one part that isn't merged into another, and that part's row has its
+// summary and its verdict. Every part has that id in the column `head_id`.
 import error
 import json { Json }
 import sql { Row }
@@ -8,8 +11,7 @@ import server/db { Tx }
 import server/row_ids { Id }
 import ./access { Findings, Staff, Triager }
 
-// A group, as its head's row describes it.
-pub data Head {
+pub data Whole {
   id: Id<Findings>,
   summary: Text,
   first_report_id: Int?,
@@ -17,13 +19,13 @@ pub data Head {
   is_fixed: Bool,
 }
 
-pub Head is Json { writes_null = true }
-pub Head is Row
+pub Whole is Json { writes_null = true }
+pub Whole is Row
 
-// Returns the head of this finding's group, or fails with 404.
-pub fn head_of(staff: Staff, edit tx: Tx, id: Id<Findings>) -> Head {
+// Returns the merged whole that this finding is a part of, or fails with 404.
+pub fn whole_of(staff: Staff, edit tx: Tx, id: Id<Findings>) -> Whole {
   findings = access.findings(staff)
-  error.found(tx.one<Head>("""
+  error.found(tx.one<Whole>("""
     select * from {findings} where id = (select part.head_id from {findings} part where part.id = {id})
     """))
 }
@@ -39,10 +41,10 @@ pub fn with_merged(staff: Staff, edit tx: Tx, id: Id<Findings>) -> List<Id<Findi
     """)
 }
 
-// A change that writes several findings has to lock their heads first, and in the order of their
+// A change that writes several findings has to lock their wholes first, and in the order of their
 // ids. Otherwise two such changes can deadlock, and those that wait behind them get 503.
-pub fn lock(triager: Triager, edit tx: Tx, heads: [Id<Findings>]) {
+pub fn lock(triager: Triager, edit tx: Tx, ids: [Id<Findings>]) {
   _ = tx.all<Int>("""
-    select id from {triager.findings()} where id = any({heads}) order by id for no key update
+    select id from {triager.findings()} where id = any({ids}) order by id for no key update
     """)
 }

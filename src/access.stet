@@ -373,7 +373,7 @@ pub fn all_entries() -> sql.Rows<Entry> {
 }
 
 // A finding without its summary, which a triager may have taken from someone's report.
-pub data BareFinding is Row { verdict: Verdict, head_id: Int }
+pub data BareFinding is Row { id: Int, verdict: Verdict, head_id: Int }
 
 pub fn all_findings() -> sql.Rows<BareFinding> {
   without_text<BareFinding>(
@@ -401,6 +401,9 @@ pub fn all_supplements() -> sql.Rows<BareSupplement> {
   without_text(Supplements.whole(Reports.whole()).any_owner_read<BareSupplement>("true"))
 }
 
-pub fn save_verdict(edit tx: Tx, before: Verdict, after: Verdict) {
-  tx.save(Findings.rows(), before, after)
+pub data SavedVerdict is Row { id: Int, verdict: Verdict }
+
+// Writes only the answers that differ, if any do.
+pub fn save_verdict(edit tx: Tx, before: SavedVerdict, verdict: Verdict) {
+  tx.save(Findings.rows(), before, SavedVerdict { id: before.id, verdict })
 }

@@ -122,7 +122,7 @@ fn credit_of(whole: Whole, own: [Linked]) -> ReportCredit {
     reporter_id: own[0].reporter_id,
     reporter_name: own[0].reporter_name,
     linked_to: own.map(each => each.link.finding_id),
-    credit: entry.credit(counts_at, whole.first_report_id),
+    credit: entry.credit(counts_at, whole.verdict.value.first_report_id),
     counts_at,
     links: own.map(each => each.link.for_staff()),
   }

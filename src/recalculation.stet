@@ -1,8 +1,9 @@
 // Keeps each merged whole's stored verdict in step with its rows. A reporter who completes or
 // withdraws a report can move the credit, so this reads every caller's rows, without their text.
+import format { Flat }
 import server/db { Tx }
 import server/row_ids { Id }
-import ./access { Findings, Reports, Triager }
+import ./access { Findings, Reports, SavedVerdict, Triager }
 import ./wholes { Whole, whole_of }
 import ./verdict { Affected, Link, Verdict }
 
@@ -25,27 +26,31 @@ fn work_out(edit tx: Tx, whole_id: Int) -> Verdict {
     """)
 
   Verdict {
-    id: whole_id,
     first_report_id: verdict.first_report(links),
     disclose_on: verdict.earliest_promise(links.map(link => link.entry)),
     is_fixed: verdict.is_fixed(affected),
   }
 }
 
+// Saves a merged whole's new verdict, and returns it.
+fn update(edit tx: Tx, before: SavedVerdict) -> Verdict {
+  after = work_out(edit tx, before.id)
+  access.save_verdict(edit tx, before, after)
+  after
+}
+
 // Brings this finding's merged whole up to date with its rows. Call it after changing any of them.
 pub fn recalculate(triager: Triager, edit tx: Tx, id: Id<Findings>) -> Whole {
-  before = whole_of(triager.staff, edit tx, id)
-  Verdict { first_report_id, disclose_on, is_fixed, .. } = work_out(edit tx, before.id.value)
-  after = Whole { ..copy before, first_report_id, disclose_on, is_fixed }
-  tx.save(triager.findings(), before, after)
-  after
+  whole = whole_of(triager.staff, edit tx, id)
+  after = update(edit tx, SavedVerdict { id: whole.id.value, verdict: whole.verdict.value })
+  Whole { ..whole, verdict: Flat(after) }
 }
 
 // Returns the verdict of each whole that this report is linked to. What its reporter is shown comes
 // from the same query as what's recalculated, so the database's rules notice if it misses one.
-pub fn verdicts_for_report(edit tx: Tx, report_id: Id<Reports>) -> List<Verdict> {
+pub fn verdicts_for_report(edit tx: Tx, report_id: Id<Reports>) -> List<SavedVerdict> {
   findings = access.all_findings()
-  tx.all<Verdict>("""
+  tx.all<SavedVerdict>("""
     select * from {findings} where id in (
       select part.head_id from {findings} part
         join {access.all_links()} link on link.finding_id = part.id
@@ -56,7 +61,5 @@ pub fn verdicts_for_report(edit tx: Tx, report_id: Id<Reports>) -> List<Verdict>
 
 // Recalculates each whole that this report is linked to, in the order that `wholes.lock` needs.
 pub fn recalculate_for_report(edit tx: Tx, report_id: Id<Reports>) {
-  for before in verdicts_for_report(edit tx, report_id) {
-    access.save_verdict(edit tx, before, work_out(edit tx, before.id))
-  }
+  for before in verdicts_for_report(edit tx, report_id) { _ = update(edit tx, before) }
 }

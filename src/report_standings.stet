@@ -3,7 +3,7 @@ import error
 import sql { Row }
 import server/db { Tx }
 import server/row_ids { Id }
-import ./access { Reader, Reports }
+import ./access { Reader, Reports, SavedVerdict }
 import ./recalculation { verdicts_for_report }
 import ./standing { LinkedWhole, LabeledLink, Standing }
 import ./verdict { Entry }
@@ -14,7 +14,8 @@ data LinkInWhole is Row { head_id: Int, link: LabeledLink }
 fn linked_wholes(user: Reader, edit tx: Tx, report_id: Id<Reports>) -> List<LinkedWhole> {
   claim if succeeds {
     any verdicts_for_report(_, asked) returned verdicts {
-      asked == report_id and result.map(whole => whole.verdict) == verdicts
+      asked == report_id
+        and result.map(whole => SavedVerdict { id: whole.id, verdict: whole.verdict }) == verdicts
     }
   }
 
@@ -30,7 +31,7 @@ fn linked_wholes(user: Reader, edit tx: Tx, report_id: Id<Reports>) -> List<Link
   by_whole = rows.group_by(row => row.head_id)
   verdicts_for_report(edit tx, report_id).map(found => {
     links = by_whole.get(found.id) else panic("a whole is only found by its links")
-    LinkedWhole { verdict: found, links: links.map(row => row.link) }
+    LinkedWhole { id: found.id, verdict: found.verdict, links: links.map(row => row.link) }
   })
 }
 

@@ -22,7 +22,7 @@ pub fn LabeledLink.for_staff(self) -> ShownLink {
 }
 
 // A merged whole's verdict, and one report's links to any of its parts.
-pub data LinkedWhole { verdict: Verdict, links: List<LabeledLink> }
+pub data LinkedWhole { id: Int, verdict: Verdict, links: List<LabeledLink> }
 
 fn LinkedWhole.counts_at(self) -> Moment? { verdict.counts_at(@links.map(link => link.bare)) }
 
@@ -33,7 +33,7 @@ pub Standing is Json
 pub fn for_staff(entry: Entry, wholes: [LinkedWhole]) -> List<Standing> {
   claim result.size == wholes.size
   claim every at, whole in wholes {
-    result[at].id == whole.verdict.id
+    result[at].id == whole.id
       and result[at].credit == entry.credit(whole.counts_at(), whole.verdict.first_report_id)
       and result[at].is_fixed == whole.verdict.is_fixed
       and result[at].links == whole.links.map(link => link.for_staff())
@@ -44,7 +44,7 @@ pub fn for_staff(entry: Entry, wholes: [LinkedWhole]) -> List<Standing> {
 
 fn standing_with(entry: Entry, whole: LinkedWhole) -> Standing {
   Standing {
-    id: whole.verdict.id,
+    id: whole.id,
     credit: entry.credit(whole.counts_at(), whole.verdict.first_report_id),
     is_fixed: whole.verdict.is_fixed,
     links: whole.links.map(link => link.for_staff()),

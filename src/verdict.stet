@@ -7,8 +7,9 @@ import json { Json }
 import sql { Row }
 import time { Date }
 
-// The answers that are stored on a merged whole, whose id this is.
-pub data Verdict { id: Int, first_report_id: Int?, disclose_on: Date?, is_fixed: Bool }
+// The answers that are stored on a merged whole.
+pub data Verdict { first_report_id: Int?, disclose_on: Date?, is_fixed: Bool }
+pub Verdict is Json { writes_null = true }
 pub Verdict is Row
 
 // ## Credit

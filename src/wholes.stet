@@ -4,23 +4,15 @@
 // The whole has the id of the one part that isn't merged into another, and that part's row has its
 // summary and its verdict. Every part has that id in the column `head_id`.
 import error
+import format { Flat }
 import json { Json }
 import sql { Row }
-import time { Date }
 import server/db { Tx }
 import server/row_ids { Id }
 import ./access { Findings, Staff, Triager }
+import ./verdict { Verdict }
 
-pub data Whole {
-  id: Id<Findings>,
-  summary: Text,
-  first_report_id: Int?,
-  disclose_on: Date?,
-  is_fixed: Bool,
-}
-
-pub Whole is Json { writes_null = true }
-pub Whole is Row
+pub data Whole is Json, Row { id: Id<Findings>, summary: Text, verdict: Flat<Verdict> }
 
 // Returns the merged whole that this finding is a part of, or fails with 404.
 pub fn whole_of(staff: Staff, edit tx: Tx, id: Id<Findings>) -> Whole {

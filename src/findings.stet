@@ -12,6 +12,7 @@ import server/verbs { Verbs }
 import ./access { Findings, Login, Reports, Staff, Triager }
 import ./fields { Line, Paging }
 import ./wholes { Whole, whole_of }
+import ./link_times
 import ./other_part { Record, refuse_if_any_other_has }
 import ./recalculation { recalculate }
 import ./standing { LabeledLink, ShownLink }
@@ -45,6 +46,7 @@ Part is Row
 // `listed_by` has the parts that list it, and `fixes` the versions that fix it.
 data AffectedProduct is Json, Row { id: Int, name: Text, listed_by: List<Int>, fixes: List<Text> }
 
+data ReportersLink is Row { reporter_id: Int, link: LabeledLink }
 data Linked is Row { reporter_id: Int, reporter_name: Text, link: LabeledLink }
 
 // `linked_to` has the parts that the report is linked to.
@@ -91,17 +93,15 @@ fn products_of(staff: Staff, edit tx: Tx, whole: Whole) -> List<AffectedProduct>
 
 // Lists each report once, by its time on this finding, and then by its submission.
 fn credits_of(staff: Staff, edit tx: Tx, whole: Whole) -> List<ReportCredit> {
+  timed: sql.Rows<ReportersLink> =
+    link_times.join(access.links(staff), access.reports(staff), access.supplements(staff))
   rows = tx.all<Linked>("""
-    select report.id, status, submitted_at, completed_at, promised_on, reporter_id,
-      reporter.name as reporter_name, link.*, supplement.added_at
+    select link.*, reporter.name as reporter_name
     from {access.findings(staff)}
-      join {access.links(staff)} on link.finding_id = finding.id
-      join {access.reports(staff)} on report.id = link.report_id
-      join {access.account_names(staff)} reporter on reporter.id = report.reporter_id
-      left join {access.supplements(staff)}
-        on supplement.report_id = link.report_id and supplement.number = link.counts_from
+      join {timed} link on link.finding_id = finding.id
+      join {access.account_names(staff)} reporter on reporter.id = link.reporter_id
     where finding.head_id = {whole.id}
-    order by submitted_at, report.id, finding.id
+    order by link.submitted_at, link.id, finding.id
     """)
 
   // The sort is stable, so ties stay in the order of submission.

@@ -1,11 +1,15 @@
 // Keeps each merged whole's stored verdict in step with its rows. A reporter who completes or
 // withdraws a report can move the credit, so this reads every caller's rows, without their text.
 import format { Flat }
+import sql { Row }
 import server/db { Tx }
 import server/row_ids { Id }
 import ./access { Findings, Reports, SavedVerdict, Triager }
+import ./link_times
 import ./wholes { Whole, whole_of }
 import ./verdict { Affected, Link, Verdict }
+
+data PartLink is Row { finding_id: Int, link: Link }
 
 // Returns the answers that follow from a merged whole's rows as they are now.
 fn work_out(edit tx: Tx, whole_id: Int) -> Verdict {
@@ -16,12 +20,10 @@ fn work_out(edit tx: Tx, whole_id: Int) -> Verdict {
     where finding.head_id = {whole_id}
     """)
 
+  timed: sql.Rows<PartLink> =
+    link_times.join(access.all_links(), access.all_entries(), access.all_supplements())
   links = tx.all<Link>("""
-    select entry.*, link.counts_from, added.added_at from {findings} finding
-      join {access.all_links()} link on link.finding_id = finding.id
-      join {access.all_entries()} entry on entry.id = link.report_id
-      left join {access.all_supplements()} added
-        on added.report_id = link.report_id and added.number = link.counts_from
+    select link.* from {findings} finding join {timed} link on link.finding_id = finding.id
     where finding.head_id = {whole_id}
     """)
 

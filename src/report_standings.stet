@@ -4,6 +4,7 @@ import sql { Row }
 import server/db { Tx }
 import server/row_ids { Id }
 import ./access { Reader, Reports, SavedVerdict }
+import ./link_times
 import ./recalculation { verdicts_for_report }
 import ./standing { LinkedWhole, LabeledLink, Standing }
 import ./verdict { Entry }
@@ -19,13 +20,12 @@ fn linked_wholes(user: Reader, edit tx: Tx, report_id: Id<Reports>) -> List<Link
     }
   }
 
+  timed: sql.Rows<LabeledLink> =
+    link_times.join(access.visible_links(user), access.all_entries(), access.all_supplements())
   rows = tx.all<LinkInWhole>("""
-    select part.head_id, entry.*, link.*, added.added_at from {access.visible_links(user)}
-      join {access.all_entries()} entry on entry.id = link.report_id
+    select part.head_id, link.* from {timed} link
       join {access.all_findings()} part on part.id = link.finding_id
-      left join {access.all_supplements()} added
-        on added.report_id = link.report_id and added.number = link.counts_from
-    where link.report_id = {report_id} order by part.id
+    where link.id = {report_id} order by part.id
     """)
 
   by_whole = rows.group_by(row => row.head_id)

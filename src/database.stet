@@ -203,8 +203,7 @@ pub Migrations is db.Schema {
         """,
     ),
     db.step("add_link_label", "alter table link add column label text"),
-    // `answer_number` is the first text to follow a question: 0 for the report's completion, or a
-    // supplement's number. Times could tie, or be out of order between overlapping requests.
+    // turns.stet explains `answer_number`.
     // An older build takes every link to count from the report itself, so it mustn't start.
     db.step(
       "add_link_question",

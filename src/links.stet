@@ -11,7 +11,7 @@ import ./fields { Line, Passage }
 import ./wholes { Whole, whole_of }
 import ./other_part { Record, refuse_if_only_others_have }
 import ./recalculation { recalculate }
-import ./supplements
+import ./turns { Texts }
 import ./verdict { Entry }
 
 pub fn add_routes(edit router: http.Router<Login>) {
@@ -28,14 +28,13 @@ pub fn add_routes(edit router: http.Router<Login>) {
 data Terms { label: Line?? = none, question: Passage? = none, counts_from: Int? = none }
 Terms is Json { null_is_none = false }
 
-// Returns the number that a report's next text will have, where its completion is 0.
-fn next_text(triager: Triager, edit tx: Tx, report_id: Id<Reports>) -> Int {
+// Fails with 404 if there's no such report.
+fn find_texts(triager: Triager, edit tx: Tx, report_id: Id<Reports>) -> Texts {
   report = error.found(tx.find<Entry>(triager.reports(), report_id))
-  if report.completed_at is none { return 0 }
-  supplements.count(edit tx, access.supplements(triager.staff), report_id) + 1
+  turns.texts_of(edit tx, report, access.supplements(triager.staff))
 }
 
-fn read_terms(body: http.Body, sent: http.Later<Terms>, next: Int) -> Terms {
+fn read_terms(body: http.Body, sent: http.Later<Terms>, texts: Texts) -> Terms {
   if body.bytes.is_empty() { return Terms {} }
   terms = sent.read()
   number = terms.counts_from else return terms
@@ -43,7 +42,8 @@ fn read_terms(body: http.Body, sent: http.Later<Terms>, next: Int) -> Terms {
     fail error.bad_request("send either question or counts_from, and not both")
   }
 
-  if number != 0 and not (1 <= number < next) {
+  // A link may count from a report that isn't complete yet.
+  if not (0 <= number <= texts.supplements) {
     fail error.bad_request(
       "counts_from must be 0, or the number of one of this report's supplements"
     )
@@ -69,8 +69,8 @@ fn link(
   claim before Triager.links(_, part) { part == id }
 
   whole = whole_of(triager.staff, edit tx, id)
-  next = next_text(triager, edit tx, report_id)
-  terms = read_terms(body, sent, next)
+  texts = find_texts(triager, edit tx, report_id)
+  terms = read_terms(body, sent, texts)
   if has_link(triager, edit tx, id, report_id) {
     if terms == Terms {} { return whole }
     fail error.conflict("this finding already has that link", code: "link_exists")
@@ -79,7 +79,7 @@ fn link(
   var counts_from = terms.counts_from
   if counts_from is none and terms.question is none {
     // The flaw may only be described in a supplement, which mustn't get the report's place in line.
-    if next > 1 {
+    if texts.supplements > 0 {
       fail error.conflict(
         "this report has supplements, so send counts_from or a question",
         code: "choose_text",
@@ -92,7 +92,7 @@ fn link(
   tx.execute("""
     insert into {triager.links(id)} (finding_id, report_id, label, question, answer_number, counts_from)
     values ({id}, {report_id}, {terms.label else none}, {terms.question},
-      {terms.question.map(_ => next)}, {counts_from})
+      {texts.answer_number(terms.question)}, {counts_from})
     """)
   recalculate(triager, edit tx, id)
 }
@@ -114,8 +114,8 @@ fn change_link(
   refuse_if_only_others_have(triager.staff, edit tx, id, links_to(triager, report_id))
   if not has_link(triager, edit tx, id, report_id) { fail error.not_found() }
 
-  next = next_text(triager, edit tx, report_id)
-  terms = read_terms(body, sent, next)
+  texts = find_texts(triager, edit tx, report_id)
+  terms = read_terms(body, sent, texts)
   if terms.label is some(label) {
     tx.must_change("update {triager.links(id)} set label = {label} where report_id = {report_id}")
   }
@@ -124,7 +124,7 @@ fn change_link(
   if terms.question is not none or terms.counts_from is not none {
     tx.must_change("""
       update {triager.links(id)} set question = {terms.question},
-        answer_number = {terms.question.map(_ => next)}, counts_from = {terms.counts_from}
+        answer_number = {texts.answer_number(terms.question)}, counts_from = {terms.counts_from}
       where report_id = {report_id}
       """)
   }

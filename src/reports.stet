@@ -16,6 +16,7 @@ import ./recalculation { recalculate_for_report }
 import ./report_standings
 import ./standing { Standing }
 import ./supplements { Supplement }
+import ./turns { Party }
 import ./verdict { Status }
 
 pub fn add_routes(edit router: http.Router<Login>) {
@@ -78,9 +79,6 @@ Report is Row
 
 // ## Reading
 
-type Party = triager | reporter
-Party is Json
-
 data Filter is http.Query { is_linked: Bool? = none, awaits: Party? = none }
 
 fn list_reports(user: Reader, edit tx: Tx, filter: Filter, paging: Paging) -> Page<Report> {
@@ -91,18 +89,7 @@ fn list_reports(user: Reader, edit tx: Tx, filter: Filter, paging: Paging) -> Pa
       rows.where("{is_linked} = exists (select 1 from {links} l where l.report_id = report.id)")
   }
 
-  if filter.awaits is some(party) {
-    rows = rows.where("""
-      report.status = 'open' and exists (
-        select 1 from {access.visible_links(user)} l
-        where l.report_id = report.id and l.question is not null
-          and {party is :triager} = (
-            (l.answer_number = 0 and report.completed_at is not null) or exists (
-              select 1 from {access.visible_supplements(user)} s
-              where s.report_id = l.report_id and s.number = l.answer_number)))
-      """)
-  }
-
+  if filter.awaits is some(party) { rows = rows.where(turns.awaits(user, party)) }
   tx.page<Report>(rows, "id", paging.page())
 }
 

@@ -7,8 +7,9 @@ import server/http { Created }
 import server/row
 import server/row_ids { Id }
 import server/verbs { Verbs }
-import ./access { Login, Reader, Reporter, Reports, Supplements }
+import ./access { Login, Reader, Reporter, Reports }
 import ./fields { Passage }
+import ./turns
 import ./verdict { Entry }
 
 pub fn add_routes(edit router: http.Router<Login>) {
@@ -31,11 +32,6 @@ pub fn of_report(user: Reader, edit tx: Tx, id: Id<Reports>) -> List<Supplement>
   tx.all<Supplement>("""
     select * from {access.visible_supplements(user)} where report_id = {id} order by number
     """)
-}
-
-// They're numbered from 1, so this is also the number of the latest.
-pub fn count(edit tx: Tx, rows: sql.Rows<Supplements>, id: Id<Reports>) -> Int {
-  row.required(tx.one<Int>("select count(*) from {rows} where report_id = {id}"))
 }
 
 data Answer is Json { text: Passage }
@@ -64,12 +60,13 @@ fn add_supplement(
   }
 
   rows = reporter.supplements()
-  number = count(edit tx, rows.read_only(), id) + 1
-  if number > max_supplements {
+  texts = turns.texts_of(edit tx, report, rows.read_only())
+  if texts.supplements >= max_supplements {
     fail error.conflict("this report has as many as it may", code: "too_many_supplements")
   }
 
   Created(row.required(tx.execute_one<Supplement>("""
-    insert into {rows.under_parent(id)} (number, text) values ({number}, {new.text}) returning *
+    insert into {rows.under_parent(id)} (number, text) values ({texts.next_number()}, {new.text})
+    returning *
     """)))
 }

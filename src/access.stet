@@ -1,5 +1,6 @@
 // Who is calling, and which rows they may reach. A statement takes each table from one of these
 // functions, so a handler can only do what its caller's type allows.
+part tokens
 
 import error
 import json { Json }
@@ -16,76 +17,13 @@ import server/verbs
 import ./verdict { Affected, Entry, Verdict }
 
 // ## Callers
+// Each kind's `admit` has to call `confirm_token`, for the reasons in tokens.stet.
 
 // In order of rank, since the library knows a role by its number. A reporter is an outsider. Staff
 // can read everything, a triager can also change findings, and an admin can also manage accounts.
 pub type Role = reporter | staff | triager | admin
 pub Role is Json
 pub Role is Row
-
-// The first migration adds this account.
-const first_admin_id = 1
-
-// Who signed in, and with which token. The first admin's token is a setting, so it has no hash.
-pub type Login { account_id: Int, token_hash: [u8; 32]? }
-
-data TokenOwner is Row { id: Int, role: Role }
-
-pub fn sign_in(request: http.SignInRequest, admin_token: keys.Key) -> auth.SignIn<Login> {
-  proof = auth.verify_key("ADMIN_TOKEN", request.bearer(), admin_token) catch e {
-    return auth.key_unavailable(e)
-  }
-
-  if proof is not none {
-    first_admin = Login { account_id: first_admin_id, token_hash: none }
-    return auth.by_proof_lookup_with_id(
-      proof,
-      _ => :found(first_admin, Int(Role.admin)),
-      login => "{login.account_id}",
-    )
-  }
-
-  auth.by_hash_with_id(
-    request.bearer(),
-    hash => {
-      owner = Accounts.whole().find_by_token<TokenOwner>("token_hash", hash) else return :unknown
-      :found(Login { account_id: owner.id, token_hash: hash }, Int(owner.role))
-    },
-    login => "{login.account_id}",
-  )
-}
-
-// Sign-in comes before a request's body, which its sender can hold back until they're shut out. So
-// each kind of caller below checks the token again, in the handler's own transaction. That's a
-// read-only one for a query, and for the library's first look at a caller who has a large body.
-fn confirm_token(edit tx: Tx, caller: SignedIn<Login>) {
-  hash = caller.id.token_hash else return
-  account = Accounts.writable(caller.owner())
-  is_change = tx.one<Bool>("""
-    select current_setting('transaction_read_only') = 'off' from {account} where token_hash = {hash}
-    """)
-    else fail error.new(401, "this token has been replaced", code: "token_replaced")
-  if is_change { hold_token(edit tx, account, caller.id.account_id) }
-}
-
-// Keeps this account's token from being replaced until the change ends. If that has happened since
-// the change began, `for share` makes it start again.
-//
-// Postgres lets a shared row lock pass an update that's waiting, so a stream of changes could hold
-// off the replacement. An advisory lock is granted in turn, so the row is only locked after one.
-fn hold_token(edit tx: Tx, account: sql.Writable<Accounts>, id: Int) {
-  _ = tx.one<Int>("""
-    select id from {account}
-    where pg_advisory_xact_lock_shared(hashtextextended(current_schema(), {id})) is not null
-    for share
-    """)
-}
-
-// Waits for this account's changes that are under way, and makes its later ones wait. This is the
-// lock that `hold_token` shares. Its key has the schema, since apps can share a database.
-fn pause_changes(edit tx: Tx, id: Int) {
-  _ = tx.one<Text>("select pg_advisory_xact_lock(hashtextextended(current_schema(), {id}))::text")
-}
 
 pub check Reporter { caller: SignedIn<Login> }
 
@@ -152,25 +90,6 @@ pub Admin is verbs.Caller<Login> {
   }
 }
 
-// An admin who has paused the changes of the account in the path, to replace its token.
-pub check ReplacingAdmin { admin: Admin }
-
-pub data InAccount { id: Int }
-
-pub ReplacingAdmin is verbs.Caller<Login> {
-  checks = ["admin"]
-  role = Int(Role.admin)
-
-  // The two accounts are locked in the order of their ids, or two replacements could deadlock.
-  fn admit(take by: http.Staff<Login>, given: InAccount, edit tx: Tx) -> ReplacingAdmin {
-    own_id = http.caller_of_staff(by).id.account_id
-    if given.id <= own_id { pause_changes(edit tx, given.id) }
-    admin = Admin { staff: admit_staff(edit tx, by) }
-    if given.id > own_id { pause_changes(edit tx, given.id) }
-    ReplacingAdmin { admin }
-  }
-}
-
 // ## Accounts
 
 pub type Accounts {}
@@ -182,11 +101,6 @@ Accounts is tables.OfMember {
 
 pub fn Admin.accounts(self) -> sql.Writable<Accounts, sql.Everyone> {
   Accounts.whole().for_staff(@staff.caller)
-}
-
-// Leaves out the first admin, since a stored token would outlast a change of the setting.
-pub fn ReplacingAdmin.token_holders(self) -> sql.Writable<Accounts, sql.Everyone> {
-  @admin.accounts().where("id <> {first_admin_id}")
 }
 
 pub data AccountName is Row { id: Int, name: Text }

@@ -17,7 +17,7 @@ import ./report_standings
 import ./standing { Standing }
 import ./supplements { Supplement }
 import ./turns { Party }
-import ./verdict { Status }
+import ./verdict { Entry, Status }
 
 pub fn add_routes(edit router: http.Router<Login>) {
   router.query("GET /reports", list_reports)
@@ -133,9 +133,25 @@ fn submit(reporter: Reporter, edit tx: Tx, draft: Draft) -> Created<Report> {
     """)))
 }
 
-fn is_linked(reporter: Reporter, edit tx: Tx, id: Id<Reports>) -> Bool {
-  tx.one<Int>("select report_id from {reporter.links()} where report_id = {id} limit 1") is not none
+// Returns a report that this reporter may still add to, or fails with 404 or 409.
+pub fn find_open(reporter: Reporter, edit tx: Tx, id: Id<Reports>) -> Entry {
+  report = error.found(tx.find<Entry>(reporter.reports(), id))
+  if report.status is not :open {
+    fail error.conflict("this report isn't open", code: "not_open")
+  }
+
+  report
 }
+
+// A triager linked it for what it said.
+fn refuse_if_linked(reporter: Reporter, edit tx: Tx, id: Id<Reports>) {
+  links = reporter.links()
+  if tx.one<Int>("select report_id from {links} where report_id = {id} limit 1") is not none {
+    fail error.conflict("a linked report can only be filled in", code: "already_linked")
+  }
+}
+
+fn clears_title(body: json.Doc) -> Bool { body.at("title").value() is :null }
 
 fn amend(
   reporter: Reporter,
@@ -144,26 +160,20 @@ fn amend(
   body: http.Later<json.Doc>,
   patch: http.Patch<Draft>,
 ) -> Report {
-  rows = reporter.reports()
-  report = error.found(tx.find<Report>(rows, id))
-  if report.status is not :open {
-    fail error.conflict("this report isn't open", code: "not_open")
-  }
-
   // Otherwise a flaw that was found later could take this report's place in line.
-  if report.completed_at is not none {
+  if find_open(reporter, edit tx, id).completed_at is not none {
     fail error.conflict("a complete report can't be changed", code: "already_complete")
   }
 
-  // A triager linked it for what it said. A Draft can't have a null title, so look for that first.
-  before = find_draft(edit tx, rows.read_only(), id)
-  is_rewrite =
-    body.read().at("title").value() is :null or not patch.applied_to(before).only_adds_to(before)
-  if is_rewrite and is_linked(reporter, edit tx, id) {
-    fail error.conflict("a linked report can only be filled in", code: "already_linked")
-  }
+  // On a linked report a null title gets 409, whatever else was sent. The patch would give 400 for
+  // it, or for another field, so it's looked for in the body itself.
+  if clears_title(body.read()) { refuse_if_linked(reporter, edit tx, id) }
 
+  rows = reporter.reports()
+  before = find_draft(edit tx, rows.read_only(), id)
   draft = patch.applied_to(before)
+  if not draft.only_adds_to(before) { refuse_if_linked(reporter, edit tx, id) }
+
   amended = row.required(tx.execute_one<Report>("""
     update {rows} set title = {draft.title}, product = {draft.product},
       description = {draft.description}, impact = {draft.impact},

@@ -9,8 +9,8 @@ import server/row_ids { Id }
 import server/verbs { Verbs }
 import ./access { Login, Reader, Reporter, Reports }
 import ./fields { Passage }
+import ./reports
 import ./turns
-import ./verdict { Entry }
 
 pub fn add_routes(edit router: http.Router<Login>) {
   // The longest one fits, even if JSON escapes every character.
@@ -45,11 +45,7 @@ fn add_supplement(
   // Only a triager can make it count.
   claim never uses access.save_verdict
 
-  report = error.found(tx.find<Entry>(reporter.reports(), id))
-  if report.status is not :open {
-    fail error.conflict("this report isn't open", code: "not_open")
-  }
-
+  report = reports.find_open(reporter, edit tx, id)
   if report.completed_at is none {
     fail error.conflict("fill in the report instead", code: "not_complete")
   }

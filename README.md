@@ -13,7 +13,7 @@ You need Stet, Postgres 14 or later, curl and jq. This starts the service on a d
 
     export ADMIN_TOKEN=$(openssl rand -hex 16)
     stet run > run.log 2>&1 &
-    until curl -s 127.0.0.1:8080/healthz; do sleep 1; done
+    until curl -s 127.0.0.1:8080/healthz > /dev/null; do sleep 1; done
 
 In the same shell, have Ann and then Bo sign up and send a report.
 

@@ -11,12 +11,12 @@ import server/row_ids { Id }
 import server/verbs { Verbs }
 import ./access { Findings, Login, Reports, Staff, Triager }
 import ./fields { Line, Paging }
-import ./wholes { Whole, whole_of }
 import ./link_times
 import ./other_part { Record, refuse_if_any_other_has }
 import ./recalculation { recalculate }
 import ./standing { LabeledLink, ShownLink }
 import ./verdict { Credit }
+import ./wholes { Whole, whole_of }
 
 pub fn add_routes(edit router: http.Router<Login>) {
   router.query("GET /findings", list_findings)

@@ -8,9 +8,9 @@ import server/row_ids { Id }
 import server/verbs { Verbs }
 import ./access { Findings, Login, Products, Triager }
 import ./fields { Line }
-import ./wholes { Whole, whole_of }
 import ./other_part { Record, refuse_if_only_others_have }
 import ./recalculation { recalculate }
+import ./wholes { Whole, whole_of }
 
 pub fn add_routes(edit router: http.Router<Login>) {
   router.change("PUT /findings/:id/products/:product_id", add_product)

@@ -8,11 +8,11 @@ import server/row_ids { Id }
 import server/verbs { Verbs }
 import ./access { Findings, Login, Reports, Triager }
 import ./fields { Line, Passage }
-import ./wholes { Whole, whole_of }
 import ./other_part { Record, refuse_if_only_others_have }
 import ./recalculation { recalculate }
 import ./turns { Texts }
 import ./verdict { Entry }
+import ./wholes { Whole, whole_of }
 
 pub fn add_routes(edit router: http.Router<Login>) {
   router.change("DELETE /findings/:id/reports/:report_id", unlink)

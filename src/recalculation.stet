@@ -6,8 +6,8 @@ import server/db { Tx }
 import server/row_ids { Id }
 import ./access { Findings, Reports, SavedVerdict, Triager }
 import ./link_times
-import ./wholes { Whole, whole_of }
 import ./verdict { Affected, Link, Verdict }
+import ./wholes { Whole, whole_of }
 
 data PartLink is Row { finding_id: Int, link: Link }
 
